@@ -1,0 +1,28 @@
+// Chooses the requests for a set of needs.
+import ./link { Link, cycle_us }
+import ./memory { Controller, SizeLimit }
+import ./merging { cheapest_requests }
+import ./requests { Need, Request }
+import ./schedule { is_on_time }
+
+// `size_limit` is less than the controller's if the requests were shortened to keep them on time.
+pub data Proposal { requests: List<Request>, size_limit: SizeLimit }
+
+// Proposes the cheapest requests, unless they'd be late and shorter ones wouldn't.
+pub fn propose(needs: [Need], controller: Controller, link: Link) -> Proposal {
+  cheapest = cheapest_requests(needs, controller, link)
+  var requests = copy cheapest, stricter = copy controller
+  while not is_on_time(requests, link) {
+    longest = requests.map(request => request.span.size()).max() else 0
+
+    // Shorter requests never cost less in all, so they can't rescue a line that's overloaded.
+    if longest <= 4 or link.total_busy_us(requests) > cycle_us {
+      return Proposal { requests: cheapest, size_limit: controller.size_limit }
+    }
+
+    stricter.size_limit = max(4, longest * 2 / 3)
+    requests = cheapest_requests(needs, stricter, link)
+  }
+
+  Proposal { requests, size_limit: stricter.size_limit }
+}

@@ -1,0 +1,27 @@
+import ./memory { Span }
+import ./rate { Rate }
+
+const slow_link = Link { speed: :b9600, delay_ms: 0 }
+const controller = Controller { size_limit: 125 }
+
+// One fast word, and far from it a hundred words that change slowly.
+fn needs_with_table_at(rate: Rate) -> List<Need> {
+  table_needs =
+    List.filled_by(50, i => Need { span: Span { start: 500 + 2 * i, end: 502 + 2 * i }, rate })
+  [Need { span: Span { start: 0, end: 1 }, rate: :ms100 }] + table_needs
+}
+
+test "a long request is cut up so that a fast one isn't held up" {
+  needs = needs_with_table_at(:s10)
+  expect not is_on_time(cheapest_requests(needs, controller, slow_link), slow_link)
+  proposal = propose(needs, controller, slow_link)
+  expect proposal.size_limit < 100 and is_on_time(proposal.requests, slow_link)
+}
+
+test "the cheapest requests are kept if they're on time, or if nothing would be" {
+  for (rate, link) in [(Rate.s10, Link { speed: :b115200, delay_ms: 0 }), (Rate.ms100, slow_link)] {
+    proposal = propose(needs_with_table_at(rate), controller, link)
+    expect proposal.size_limit == 125
+    expect proposal.requests.map(it => it.span.text()).sorted() == ["0", "500–599"]
+  }
+}

@@ -1,0 +1,55 @@
+import ./memory { Span }
+import ./rate { Rate }
+
+// One word takes 17.188 ms here, and a hundred take 244.063 ms.
+const slow_link = Link { speed: :b9600, delay_ms: 0 }
+
+fn request(start: Size, words: Size, rate: Rate) -> Request {
+  Request { span: Span { start, end: start + words }, rate }
+}
+
+expect first_cycle([], slow_link).is_empty() and is_on_time([], slow_link)
+
+test "the nearest deadline goes first, and the line then rests until something is due" {
+  exchanges = first_cycle([request(0, 1, :s1), request(50, 1, :ms500)], slow_link)
+  expect exchanges[..3].map(it => (it.request.span.start, it.start_us, it.end_us))
+    == [(50, 0, 17_188), (0, 17_188, 34_376), (50, 500_000, 517_188)]
+  expect exchanges.size == 30
+}
+
+test "a long request makes a fast one late, though the line is mostly idle" {
+  plan = [request(0, 1, :ms100), request(200, 100, :s10)]
+  expect link.percent(slow_link.total_busy_us(plan)) == "19.7%"
+  late = first_cycle(plan, slow_link).filter(it => it.is_late)
+  expect late.map(it => (it.request.span.start, it.start_us)) == [(0, 261_251)]
+  expect not is_on_time(plan, slow_link)
+}
+
+test "an overloaded line still gives the slowest request its turn" {
+  plan = [request(0, 100, :ms100), request(200, 1, :s10)]
+  expect first_cycle(plan, slow_link).any(it => it.request.rate == :s10)
+}
+
+type Words = Int where 1 <= it <= 40
+
+test "a plan that's on time answers each request in every period, cycle after cycle" (
+  sizes: [(Words, Rate); 3],
+  link: Link,
+) {
+  plan = List.filled_by(3, i => request(i * 100, sizes[i].0, sizes[i].1))
+  if not is_on_time(plan, link) {
+    expect first_cycle(plan, link).any(it => it.is_late)
+    return
+  }
+
+  var line = Line(plan, link), answers = [0; 3], last_end_us = 0
+  while last_end_us < 3 * cycle_us {
+    exchange = line.send_next() else panic("the plan isn't empty")
+    edit count = answers[exchange.request.span.start / 100]
+    period_us = exchange.request.rate.period_ms * 1000
+    expect max(last_end_us, count * period_us) <= exchange.start_us
+    expect exchange.end_us <= (count + 1) * period_us
+    count += 1
+    last_end_us = exchange.end_us
+  }
+}
