@@ -1,0 +1,69 @@
+// A project that can be planned. The page only ever holds one of these, so an edit that would leave
+// a value unreadable is refused, and the rules hold at every moment and not only at export.
+import ./memory { Zone, word_count }
+import ./project { Project }
+import ./values { Value, all_values, is_complete }
+
+// The most values that the invented panel has room for.
+pub const max_values = 1000
+
+pub type Problem =
+  | past_the_end(Value)
+  | forbidden(Value, Zone)
+  | overlap(Value, Value)
+  | too_many_values
+  | no_screens
+  | unknown_block(motor_name: Text)
+  | repeated_id
+
+pub type Checked { pub readonly project: Project, pub readonly values: List<Value> }
+  claim @project.screens.size > 0
+  claim is_complete(@values, @project)
+  claim every value in @values { @project.controller.allows(value.span) }
+  claim every value in @values {
+    every other in @values { not value.span.splits(other.span) }
+  }
+
+pub fn check(take project: Project) -> Checked fails Problem {
+  claim if succeeds { result.project == project }
+
+  if project.screens.is_empty() { fail Problem.no_screens }
+  check_references(project)
+  values = all_values(project)
+  if values.size > max_values { fail Problem.too_many_values }
+  for value in values {
+    if value.span.end > word_count { fail Problem.past_the_end(value) }
+    if project.controller.zone_in(value.span) is some(zone) { fail Problem.forbidden(value, zone) }
+    if values.first_where(other => value.span.splits(other.span)) is some(other) {
+      fail Problem.overlap(value, other)
+    }
+  }
+
+  Checked { project, values }
+}
+
+fn check_references(project: Project) {
+  ids = project.ids()
+  if Set.of(ids).size < ids.size { fail Problem.repeated_id }
+  for widget in project.widgets() {
+    if widget.content is :motor(motor) and project.block(motor.block_id) is none {
+      fail Problem.unknown_block(widget.name)
+    }
+  }
+}
+
+// These are worded for a change that was refused.
+pub fn Problem.explain(self) -> Text {
+  match self {
+    :past_the_end(value) => "{place_of(value)} would run past the last word, {word_count - 1}."
+    :forbidden(value, zone) =>
+      "{place_of(value)} would be in the forbidden range {zone.span().text()}."
+    :overlap(value, other) => "{place_of(value)} would split {place_of(other)}."
+    :too_many_values => "The panel has room for {max_values.with_commas()} values."
+    :no_screens => "A project needs at least one screen."
+    :unknown_block(motor_name) => "“{motor_name}” would be left without its motor block."
+    :repeated_id => "Two things would have the same id."
+  }
+}
+
+fn place_of(value: Value) -> Text { "“{value.name()}” at {value.span.text()}" }

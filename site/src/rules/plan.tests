@@ -1,0 +1,14 @@
+import ./fixtures { checked_small_project }
+
+fn plan_of(screen_index: Size) -> List<Text> {
+  plan_screen(checked_small_project(), screen_index).requests
+    .map(it => "{it.span.text()} at {it.rate.label}")
+}
+
+test "a screen's plan has its own values, the alarms, and the fault of a motor that's elsewhere" {
+  expect plan_of(0) == ["0 at 1 s", "100–102 at 250 ms", "108 at 2 s", "200 at 1 s"]
+}
+
+test "a motor's parts are read from its base, each at its own rate" {
+  expect plan_of(1) == ["0 at 1 s", "200–202 at 500 ms", "203–204 at 10 s"]
+}

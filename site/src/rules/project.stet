@@ -1,0 +1,76 @@
+// Everything that an engineer sets up. This is what's saved, and what an export calls the layout.
+import json { Json }
+import ./frame { Frame }
+import ./link { Link }
+import ./memory { Address, Controller }
+import ./rate { Rate }
+
+pub table Format | words: Size | label: Str {
+  int16          | 1           | "16-bit integer"
+  int32          | 2           | "32-bit counter"
+  float32        | 2           | "32-bit float"
+  float64        | 4           | "64-bit float"
+}
+
+pub type Bit = Int where 0 <= it <= 15, "A word has bits 0 to 15."
+pub type Offset = Int where 0 <= it <= 255, "An offset is 0 to 255 words."
+pub type Bound = Int where -999_999_999 <= it <= 999_999_999, "That has too many digits."
+
+// How a number is stored, and the range over which it's drawn.
+pub data Quantity { format: Format, low: Bound = 0, high: Bound = 100, unit: Text = "" }
+  where low < high, "The minimum has to be less than the maximum."
+
+pub type Style = gauge | tank | trend | readout
+pub type Color = green | amber | red | blue
+
+pub data Meter { style: Style, quantity: Quantity }
+pub data Lamp { bit: Bit, color: Color = :green }
+pub data Motor { block_id: Int }
+
+pub type Content = meter(Meter) | lamp(Lamp) | motor(Motor)
+pub Content is Json { tag = :member("type") }
+
+// A motor's address is its base, to which the offsets of its block's parts are added.
+pub data Widget {
+  key id: Int,
+  name: Text,
+  frame: Frame,
+  address: Address,
+  rate: Rate,
+  content: Content,
+}
+
+pub data Screen { key id: Int, name: Text, widgets: List<Widget> = [] }
+
+pub type Role = state(Bit) | alarm(Bit) | number(Quantity)
+
+// A part with no rate of its own is read at its motor's. An alarm is always read at the alarm rate.
+pub data Part { key id: Int, name: Text, offset: Offset, role: Role, rate: Rate? = none }
+
+// A faceplate that's defined once, and placed for any number of motors.
+pub data Block { key id: Int, name: Text, parts: List<Part> = [] }
+
+pub data Alarm { key id: Int, message: Text, address: Address, bit: Bit }
+
+pub data Project {
+  name: Text,
+  controller: Controller,
+  link: Link,
+  alarm_rate: Rate,
+  alarms: List<Alarm> = [],
+  blocks: List<Block> = [],
+  screens: List<Screen>,
+}
+
+pub Project is Json
+
+pub fn Project.widgets(self) -> List<Widget> { @screens.flat_map(screen => screen.widgets) }
+
+pub fn Project.block(self, id: Int) -> read Block? { @blocks.first_where(block => block.id == id) }
+
+// Screens, widgets, blocks, parts and alarms are all numbered in one series.
+pub fn Project.ids(self) -> List<Int> {
+  var ids = @screens.map(it => it.id) + @widgets().map(it => it.id) + @alarms.map(it => it.id)
+  for block in @blocks { ids.append([block.id] + block.parts.map(it => it.id)) }
+  ids
+}

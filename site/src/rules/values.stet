@@ -1,0 +1,109 @@
+// The values that a project reads from the controller.
+import ./memory { Span }
+import ./project { Alarm, Bit, Part, Project, Quantity, Widget }
+import ./rate { Rate }
+import ./requests { Need }
+
+pub type Kind = bit(Bit) | number(Quantity)
+
+pub fn Kind.words(self) -> Size {
+  match self {
+    :bit(_) => 1
+    :number(quantity) => quantity.format.words
+  }
+}
+
+// A value's owner is a widget or an alarm. Only a motor's values have a part.
+pub data Value {
+  owner_id: Int,
+  owner_name: Text,
+  part_name: Text? = none,
+  span: Span,
+  kind: Kind,
+  rate: Rate,
+  is_alarm: Bool = false,
+} where span.size() == kind.words()
+
+pub fn Value.name(self) -> Text {
+  if @part_name is some(part) { "{@owner_name}: {part}" } else { @owner_name }
+}
+
+pub fn Value.need(self) -> Need { Need { span: @span, rate: @rate } }
+
+fn span_of(kind: Kind, address: Size) -> Span {
+  Span { start: address, end: address + kind.words() }
+}
+
+// What a widget shows. A motor has a value for each part of its block, in the same order.
+pub fn values_of(widget: Widget, project: Project) -> List<Value> {
+  claim every value in result { value.owner_id == widget.id }
+  claim every value in result {
+    if value.is_alarm { value.rate == project.alarm_rate }
+  }
+
+  match widget.content {
+    :meter(meter) => [only_value(widget, :number(meter.quantity))]
+    :lamp(lamp) => [only_value(widget, :bit(lamp.bit))]
+    :motor(motor) => {
+      block = project.block(motor.block_id) else return []
+      block.parts.map(part => value_of_part(part, widget, project.alarm_rate))
+    }
+  }
+}
+
+fn only_value(widget: Widget, take kind: Kind) -> Value {
+  span = span_of(kind, widget.address)
+  Value { owner_id: widget.id, owner_name: widget.name, span, kind, rate: widget.rate }
+}
+
+fn value_of_part(part: Part, motor: Widget, alarm_rate: Rate) -> Value {
+  kind: Kind = match part.role {
+    :state(bit) | :alarm(bit) => :bit(bit)
+    :number(quantity) => :number(quantity)
+  }
+
+  is_alarm = part.role is :alarm(_)
+  Value {
+    owner_id: motor.id,
+    owner_name: motor.name,
+    part_name: part.name,
+    span: span_of(kind, motor.address + part.offset),
+    kind,
+    rate: if is_alarm { alarm_rate } else { part.rate else motor.rate },
+    is_alarm,
+  }
+}
+
+fn value_of_alarm(alarm: Alarm, rate: Rate) -> Value {
+  kind = Kind.bit(alarm.bit)
+  span = span_of(kind, alarm.address)
+  Value { owner_id: alarm.id, owner_name: alarm.message, span, kind, rate, is_alarm: true }
+}
+
+// Nothing that the project shows or watches is missing from these values.
+pub spec fn is_complete(values: [Value], project: Project) -> Bool {
+  has_alarms = every alarm in project.alarms {
+    any value in values {
+      value.is_alarm and value.span.start == alarm.address and value.rate == project.alarm_rate
+    }
+  }
+
+  has_alarms and every screen in project.screens { has_widgets(values, screen.widgets, project) }
+}
+
+spec fn has_widgets(values: [Value], widgets: [Widget], project: Project) -> Bool {
+  every widget in widgets {
+    every value in values_of(widget, project) { values.has(value) }
+  }
+}
+
+pub fn all_values(project: Project) -> List<Value> {
+  claim is_complete(result, project)
+
+  var values = project.alarms.map(alarm => value_of_alarm(alarm, project.alarm_rate))
+  for screen in project.screens {
+    for widget in screen.widgets { values.append(values_of(widget, project)) }
+  }
+
+  values
+}
