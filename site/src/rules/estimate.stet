@@ -1,0 +1,108 @@
+// What a screen's plan costs on the line, whether it keeps the values fresh, and who is to blame.
+import ./checked { Checked, check }
+import ./link { Link, cycle_us }
+import ./plan { plan_screen, wanted_values }
+import ./rate { Rate }
+import ./requests { Request }
+import ./schedule { Exchange, first_cycle }
+import ./values { Value }
+
+// Above this, there's little room left for a retry or for an operator's command.
+const comfortable_us = cycle_us * 8 / 10
+
+pub table Verdict | label: Str   | is_fresh: Bool {
+  fresh           | "Fresh"      | true
+  tight           | "Tight"      | true
+  late            | "Late"       | false
+  overloaded      | "Overloaded" | false
+}
+
+// The part of the load that's owed to one widget, or to all the alarms if `widget_id` is none.
+pub data Share { widget_id: Int?, name: Text, busy_us: Int }
+
+pub data Estimate {
+  values: List<Value>,
+  requests: List<Request>,
+  size_limit: Int,
+  exchanges: List<Exchange>,
+  busy_us: Int,
+  verdict: Verdict,
+}
+
+pub fn estimate(checked: Checked, screen_index: Size) -> Estimate {
+  link = checked.project.link
+  plan = plan_screen(checked, screen_index)
+  busy_us = link.total_busy_us(plan.requests)
+  exchanges = first_cycle(plan.requests, link)
+  Estimate {
+    values: wanted_values(checked, checked.project.screens[screen_index]),
+    requests: plan.requests,
+    size_limit: plan.size_limit,
+    verdict: verdict_on(busy_us, exchanges),
+    exchanges,
+    busy_us,
+  }
+}
+
+fn verdict_on(busy_us: Int, exchanges: [Exchange]) -> Verdict {
+  if busy_us > cycle_us { return :overloaded }
+  if exchanges.any(exchange => exchange.is_late) { return :late }
+  if busy_us > comfortable_us { :tight } else { :fresh }
+}
+
+pub fn Estimate.is_late(self, request: Request) -> Bool {
+  @exchanges.any(exchange => exchange.is_late and exchange.request == request)
+}
+
+pub fn Estimate.served_by(self, request: Request) -> List<Value> {
+  @values.filter(value => request.serves(value.need()))
+}
+
+// The load if every value had a request of its own.
+pub fn Estimate.unmerged_us(self, link: Link) -> Int {
+  @values.sum(value => link.busy_us(Request { span: value.span, rate: value.rate }))
+}
+
+// Each request's time is divided among the values that it serves, by the words a second that each
+// asks for. So a slow value that rides along in a fast request pays little. The costliest is first.
+pub fn Estimate.shares(self, link: Link) -> List<Share> {
+  var shares = Map<Int?, Share>()
+  for request in @requests {
+    served = @served_by(request)
+    weights = served.map(value => value.span.size() * value.rate.reads_per_cycle())
+    for index, busy_us in divide(link.busy_us(request), weights) {
+      share = empty_share_for(served[index])
+      shares.get_or_insert(share.widget_id, share).busy_us += busy_us
+    }
+  }
+
+  shares.values().sorted_by(share => -share.busy_us)
+}
+
+fn empty_share_for(value: Value) -> Share {
+  if value.is_alarm { return Share { widget_id: none, name: "Alarms", busy_us: 0 } }
+  Share { widget_id: value.owner_id, name: value.owner_name, busy_us: 0 }
+}
+
+// The last part takes what rounding leaves over, so the parts add up to the whole.
+fn divide(whole: Int, weights: [Int]) -> List<Int> {
+  total = weights.sum()
+  var parts = weights.map(weight => whole * weight / total)
+  left_over = whole - parts.sum()
+  if edit parts.last() is some(last) { last += left_over }
+  parts
+}
+
+pub data Relief { rate: Rate, saved_us: Int }
+
+// What reading one widget a step more slowly would save, which is found by planning again. It's
+// none if nothing would be saved, as when a neighbor keeps the same request going.
+pub fn relief(checked: Checked, screen_index: Size, widget_id: Int, busy_us: Int) -> Relief? {
+  var project = copy checked.project
+  edit widget = try project.screens[screen_index].widgets.first_where(it => it.id == widget_id)
+  rate = try widget.rate.slower()
+  widget.rate = rate
+  slowed = check(project) catch _ { panic("a rate can't make a value unreadable") }
+  saved_us = busy_us - slowed.project.link.total_busy_us(plan_screen(slowed, screen_index).requests)
+  if saved_us > 0 { Relief { rate, saved_us } } else { none }
+}
