@@ -7,6 +7,10 @@
   --spacing: 3.5px;
   --radius: 7px;
 
+  --good: #1f9d55;
+  --tight: #e09400;
+  --bad: #dc3545;
+
   /* The panel is dark, whether the page is light or dark. */
   --hmi-screen: #0d131b;
   --hmi-tile: #1a2430;

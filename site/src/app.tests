@@ -1,4 +1,6 @@
 import test_tabs { css, open_tab }
+import ./helpers { load_of, open_small_project, open_with }
+import ./rules/fixtures { small_project }
 
 with test_tabs
 
@@ -10,4 +12,34 @@ test "the panel draws the open screen, and its buttons open the others" {
     "Heating zone", "Holding zone", "Cooling zone", "Hot water", "Steam pressure", "Energy used",
   ]
   expect tab.texts(css(".widget .bit")) == ["Running", "Tripped"]
+}
+
+// The figures are worked out in rules/estimate.tests.
+test "the load, and each block's share of it, follow the open screen" {
+  tab = open_small_project()
+  expect load_of(tab) == "13.1%"
+  expect tab.texts(css(".merging"))
+    == ["5 values in 4 requests. Read one by one, they'd take 14.5%."]
+  expect tab.texts(css(".share-name")) == ["Pressure", "Alarms", "Feed", "Burner"]
+  expect tab.texts(css(".share-load")) == ["7.5%", "3.8%", "1.0%", "1.0%"]
+
+  // This is 10 × 18,594 µs for the alarm, 20 × 20,886 for the motor and 19,740 for its hours.
+  tab.click("Open Pumps")
+  expect load_of(tab) == "6.3%"
+  expect tab.texts(css(".screen-load")) == ["13.1%", "6.3%"]
+}
+
+test "an overloaded screen says so, and its costliest block is listed first" {
+  tab = open_tab("/")
+  expect tab.is_visible("Fresh") and not tab.is_visible("Overloaded")
+  tab.click("Open Conveyors")
+  expect tab.is_visible("Overloaded") and tab.texts(css(".share-name"))[0] == "Infeed"
+  tab.click("Show all 9")
+  expect tab.count(css(".share")) == 9
+}
+
+test "a saved project that breaks a rule isn't opened" {
+  var broken = small_project()
+  broken.alarms[0].address = 104
+  expect open_with(broken).texts(css(".screen-name")) == ["Filler", "Conveyors", "Pasteurizer"]
 }

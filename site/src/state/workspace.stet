@@ -1,9 +1,21 @@
 // The project that's being edited, and the screen of it that's open.
+import json
+import storage
+import ../rules/checked { Checked, check }
+import ../rules/project { Project }
 import ../rules/sample { sample }
+
+// Saved text is checked as any edit is, since another version or a person may have written it.
+fn read_saved(text: Str) -> Project? {
+  found = try json.try_decode<Project>(text)
+  (check(found) catch _ { return none }).project
+}
+
+live saved = storage.slot("project", sample().project, from_text: read_saved)
 
 var chosen_screen_id: Int? = none
 
-pub live checked = sample()
+pub live checked: Checked = check(@saved.value) catch _ { panic("only a sound project is saved") }
 pub live project = @checked.project
 
 // If the chosen screen has gone, the first one is open.

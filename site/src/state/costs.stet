@@ -1,0 +1,11 @@
+// The plans and loads that follow from the project.
+import ../rules/estimate { estimate }
+import ./workspace
+
+// There's one for each screen, in order.
+pub live estimates =
+  List.filled_by(workspace.project.screens.size, index => estimate(workspace.checked, index))
+
+// These are for the open screen.
+pub live current = @estimates[workspace.screen_index]
+pub live shares = @current.shares(workspace.project.link)

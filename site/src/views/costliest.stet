@@ -1,0 +1,37 @@
+// The open screen's load, block by block.
+import ../rules/estimate { Share }
+import ../rules/link { percent }
+import ../state/costs
+
+const first_few = 6
+
+pub view Costliest() {
+  var shows_all = false
+
+  shares = costs.shares
+
+  <section aria-label="Costliest blocks">
+    <h2>"Costliest blocks"</h2>
+    if shares.is_empty() {
+      <p class="muted">"Nothing is read while this screen is open."</p>
+    }
+    <ol>
+      for index, share in shares key share.widget_id else 0 {
+        if @shows_all or index < first_few { <ShareRow share={share} most_us={shares[0].busy_us}/> }
+      }
+    </ol>
+    if shares.size > first_few {
+      <button class="link" on.click={@shows_all = not @shows_all}>
+        if @shows_all { "Show fewer" } else { "Show all {shares.size}" }
+      </button>
+    }
+  </section>
+}
+
+view ShareRow(share: Share, most_us: Int) {
+  <li class="share" class.alarms={share.widget_id is none}>
+    <span class="share-name">{share.name}</span>
+    <span class="share-load">{percent(share.busy_us)}</span>
+    <span class="share-bar" style.width="{share.busy_us * 100 / most_us}%"></span>
+  </li>
+}

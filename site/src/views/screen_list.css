@@ -1,0 +1,6 @@
+.screen { display: grid; grid-template-columns: minmax(0, 1fr) auto; gap: 4px 8px; width: 100%; padding: 7px 9px 9px; border-radius: var(--radius); text-align: start }
+.screen:hover { background: var(--muted) }
+.screen[aria-current="true"] { background: var(--accent); font-weight: 600 }
+.screen > :global(:last-child) { grid-column: 1 / -1 }
+.screen-name { overflow: hidden; text-overflow: ellipsis; white-space: nowrap }
+.screen-load { font-variant-numeric: tabular-nums }
