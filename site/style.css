@@ -22,3 +22,14 @@
   --hmi-amber: #fbbf24;
   --hmi-red: #ff5c5c;
 }
+
+/* Each rate keeps its color everywhere, from hot for the fastest to gray for the slowest. */
+[data-rate="ms100"] { --rate: #d1277c }
+[data-rate="ms250"] { --rate: #9646d6 }
+[data-rate="ms500"] { --rate: #4263eb }
+[data-rate="s1"] { --rate: #0b7fae }
+[data-rate="s2"] { --rate: #0d8570 }
+[data-rate="s10"] { --rate: #6b7686 }
+
+input, select { min-width: 0 }
+.toasts { --toasts-inset: auto 300px 1rem auto }

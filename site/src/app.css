@@ -1,9 +1,5 @@
 .app { display: grid; grid-template: auto minmax(0, 1fr) / 264px minmax(0, 1fr) 288px; height: 100dvh }
 
-header { display: flex; grid-column: 1 / -1; gap: 8px 24px; align-items: center; min-height: 50px; padding: 0 16px; border-bottom: 1px solid var(--border); background: var(--card) }
-h1 { display: flex; gap: 8px; align-items: center; margin: 0; font-size: 1.15rem; letter-spacing: -0.01em }
-h1 :global(svg) { color: var(--primary-text) }
-
 main { padding: 14px 18px; overflow: auto; background: var(--muted) }
 aside { overflow: auto; background: var(--card) }
 aside > :global(section) { padding: 14px 16px; border-bottom: 1px solid var(--border) }

@@ -1,15 +1,28 @@
 // Taktwerk builds operator screens, and plans how they read their controller.
-import icons { Icon }
+import widgets/toasts { ToastList }
+import widgets/tooltips { Tooltips }
+import ./state/workspace
 import ./views/costliest { Costliest }
 import ./views/editor { Editor }
+import ./views/inspector { Inspector }
 import ./views/load { LoadSummary }
 import ./views/screen_list { ScreenList }
+import ./views/top_bar { TopBar }
 
 view Page() {
   <div class="app">
-    <header><h1><Icon name={icons.gauge}/>"Taktwerk"</h1></header>
-    <aside class="left"><ScreenList/></aside>
-    <main><Editor/></main>
+    <TopBar/>
+    <aside class="left"><ScreenList/><Inspector/></aside>
+    <main>
+      if workspace.is_saved_project_unreadable {
+        <p class="alert warning" role="alert">
+          "The saved project couldn't be read, so this is the sample."
+        </p>
+      }
+      <Editor/>
+    </main>
     <aside class="right"><LoadSummary/><Costliest/></aside>
+    <ToastList/>
+    <Tooltips/>
   </div>
 }

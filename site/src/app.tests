@@ -41,5 +41,7 @@ test "an overloaded screen says so, and its costliest block is listed first" {
 test "a saved project that breaks a rule isn't opened" {
   var broken = small_project()
   broken.alarms[0].address = 104
-  expect open_with(broken).texts(css(".screen-name")) == ["Filler", "Conveyors", "Pasteurizer"]
+  tab = open_with(broken)
+  expect tab.texts(css(".screen-name")) == ["Filler", "Conveyors", "Pasteurizer"]
+  expect tab.is_visible("The saved project couldn't be read, so this is the sample.")
 }

@@ -20,8 +20,19 @@ pub type Bound = Int where -999_999_999 <= it <= 999_999_999, "That has too many
 pub data Quantity { format: Format, low: Bound = 0, high: Bound = 100, unit: Text = "" }
   where low < high, "The minimum has to be less than the maximum."
 
-pub type Style = gauge | tank | trend | readout
-pub type Color = green | amber | red | blue
+pub table Style | label: Str {
+  gauge         | "Gauge"
+  trend         | "Trend"
+  tank          | "Tank"
+  readout       | "Readout"
+}
+
+pub table Color | label: Str {
+  green         | "Green"
+  amber         | "Amber"
+  red           | "Red"
+  blue          | "Blue"
+}
 
 pub data Meter { style: Style, quantity: Quantity }
 pub data Lamp { bit: Bit, color: Color = :green }
@@ -29,6 +40,14 @@ pub data Motor { block_id: Int }
 
 pub type Content = meter(Meter) | lamp(Lamp) | motor(Motor)
 pub Content is Json { tag = :member("type") }
+
+pub fn Content.label(self) -> Text {
+  match self {
+    :meter(meter) => meter.style.label
+    :lamp(_) => "Lamp"
+    :motor(_) => "Motor"
+  }
+}
 
 // A motor's address is its base, to which the offsets of its block's parts are added.
 pub data Widget {

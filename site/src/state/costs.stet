@@ -1,5 +1,5 @@
 // The plans and loads that follow from the project.
-import ../rules/estimate { estimate }
+import ../rules/estimate { Share, estimate }
 import ./workspace
 
 // There's one for each screen, in order.
@@ -9,3 +9,6 @@ pub live estimates =
 // These are for the open screen.
 pub live current = @estimates[workspace.screen_index]
 pub live shares = @current.shares(workspace.project.link)
+pub live costliest_widgets = first_three(@shares.filter(share => share.widget_id is not none))
+
+fn first_three(ranked: [Share]) -> List<Share> { ranked[..min(ranked.size, 3)] }

@@ -1,6 +1,8 @@
-// The project that's being edited, and the screen of it that's open.
+// The project that's being edited, which is saved in the browser, and the screen of it that's open.
 import json
 import storage
+import extra/undo { History }
+import widgets/toasts
 import ../rules/checked { Checked, check }
 import ../rules/project { Project }
 import ../rules/sample { sample }
@@ -11,15 +13,63 @@ fn read_saved(text: Str) -> Project? {
   (check(found) catch _ { return none }).project
 }
 
-live saved = storage.slot("project", sample().project, from_text: read_saved)
-
+var history = History<Project>.new(max_steps: 200)
 var chosen_screen_id: Int? = none
+
+// An undo that reached back past another tab's change would erase it.
+live saved = storage.slot(
+  "project",
+  sample().project,
+  from_text: read_saved,
+  on.outside_change: @history.clear(),
+)
 
 pub live checked: Checked = check(@saved.value) catch _ { panic("only a sound project is saved") }
 pub live project = @checked.project
+pub live is_saved_project_unreadable = @saved.is_unreadable
+pub live can_undo = @history.can_undo()
+pub live can_redo = @history.can_redo()
 
 // If the chosen screen has gone, the first one is open.
 pub live screen_index = @project.screens.find_where(it => it.id == @chosen_screen_id) else 0
 pub live screen = @project.screens[@screen_index]
 
 pub fn open_screen(id: Int) { @chosen_screen_id = id }
+
+// Every edit comes through here. One that would break a rule is refused, and gives false.
+pub fn change(make_change: fn(edit Project)) -> ignorable Bool {
+  var changed = copy @project
+  make_change(edit changed)
+  if changed == @project { return true }
+  accepted = check(changed) catch problem {
+    refuse(problem.explain())
+    return false
+  }
+
+  @history.record(@project)
+  @saved.set(accepted.project)
+  true
+}
+
+pub fn refuse(reason: Str) {
+  toasts.show("Not changed. {reason}", kind: :error, duration: 9s)
+}
+
+pub fn undo() {
+  var earlier = copy @project
+  if @history.undo(edit earlier) { return_to(earlier) }
+}
+
+pub fn redo() {
+  var later = copy @project
+  if @history.redo(edit later) { return_to(later) }
+}
+
+// Opens the screen that differs, if any does, so that the step can be seen.
+fn return_to(version: Project) {
+  if version.screens.first_where(it => not @project.screens.has(it)) is some(differing) {
+    open_screen(differing.id)
+  }
+
+  @saved.set(version)
+}

@@ -1,7 +1,9 @@
 // The open screen's load, block by block.
-import ../rules/estimate { Share }
+import ../rules/estimate { Share, relief }
 import ../rules/link { percent }
 import ../state/costs
+import ../state/selection
+import ../state/workspace
 
 const first_few = 6
 
@@ -30,8 +32,35 @@ pub view Costliest() {
 
 view ShareRow(share: Share, most_us: Int) {
   <li class="share" class.alarms={share.widget_id is none}>
-    <span class="share-name">{share.name}</span>
+    if share.widget_id is some(id) {
+      <button
+        class="plain share-name"
+        class.chosen={selection.is_selected(id)}
+        on.click={selection.select(id)}
+      >
+        {share.name}
+      </button>
+    } else {
+      <span class="share-name">{share.name}</span>
+    }
     <span class="share-load">{percent(share.busy_us)}</span>
     <span class="share-bar" style.width="{share.busy_us * 100 / most_us}%"></span>
+    if share.widget_id is some(id) and costs.costliest_widgets.has(share) {
+      <SlowDown widget_id={id} name={share.name}/>
+    }
   </li>
+}
+
+view SlowDown(widget_id: Int, name: Str) {
+  live found = relief(workspace.checked, workspace.screen_index, widget_id, costs.current.busy_us)
+
+  if @found is some(offer) {
+    <button
+      class="link relief"
+      aria-label="Slow {name} to {offer.rate.label}"
+      on.click={selection.change_widget(widget_id, it => it.rate = offer.rate)}
+    >
+      "Slow to {offer.rate.label} and save {percent(offer.saved_us)}"
+    </button>
+  }
 }

@@ -1,1 +1,17 @@
 .project-name { padding-right: 0.9em; overflow: hidden; color: var(--hmi-dim); text-overflow: ellipsis }
+
+.widget { border-radius: calc(var(--cell) * 0.6); outline: none; cursor: grab }
+.widget:hover { box-shadow: inset 0 0 0 1.5px var(--hmi-track) }
+.widget.selected { z-index: 2; box-shadow: inset 0 0 0 2px var(--hmi-ink) }
+
+.cost {
+  position: absolute;
+  inset: -3px 8px auto auto;
+  z-index: 1;
+  padding: 0 6px;
+  border-radius: 9px;
+  background: #ff9d5c;
+  color: #2a1200;
+  font-size: clamp(8px, var(--cell) * 0.72, 12px);
+  font-weight: 700;
+}

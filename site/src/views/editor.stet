@@ -1,8 +1,11 @@
 // The panel as it's edited.
+import ../rules/link { percent }
 import ../rules/machine { Machine }
 import ../rules/project { Widget }
 import ../rules/reading { still_reading }
 import ../rules/values { values_of }
+import ../state/costs
+import ../state/selection
 import ../state/workspace
 import ./faces { Face }
 import ./panel { Panel, Placed }
@@ -19,5 +22,23 @@ pub view Editor() {
 view EditedWidget(widget: Widget) {
   live readings = values_of(widget, workspace.project).map(value => still_reading(value, @machine))
 
-  <Placed frame={widget.frame} class="widget"><Face widget={widget} readings={@readings}/></Placed>
+  cost = costs.costliest_widgets.first_where(share => share.widget_id == widget.id)
+
+  <Placed
+    frame={widget.frame}
+    class="widget"
+    class.selected={selection.is_selected(widget.id)}
+    role="button"
+    tabindex="0"
+    aria-label="{widget.content.label()} {widget.name}"
+    aria-pressed={selection.is_selected(widget.id)}
+    on.focus={selection.select(widget.id)}
+  >
+    <Face widget={widget} readings={@readings}/>
+    if cost is some(share) {
+      <span class="cost" data-tip="One of this screen's costliest blocks">
+        {percent(share.busy_us)}
+      </span>
+    }
+  </Placed>
 }

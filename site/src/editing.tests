@@ -1,0 +1,80 @@
+import test_tabs { css, open_tab }
+import ./helpers { enter, last_toast, load_of, open_small_project, saved_project }
+
+with test_tabs
+
+test "a new rate changes the load, lasts through a reload, and can be undone and redone" {
+  tab = open_small_project()
+  tab.click("Gauge Pressure")
+  tab.click("1 s")
+  expect load_of(tab) == "6.8%"
+  tab.click("Undo")
+  expect load_of(tab) == "13.1%" and tab.is_disabled("Undo")
+  tab.click("Redo")
+  tab.reload()
+  expect load_of(tab) == "6.8%"
+}
+
+test "an address that's forbidden, or that splits a value, is refused with the reason" {
+  tab = open_small_project()
+  tab.click("Lamp Burner")
+  enter(tab, "Address", "105")
+  expect last_toast(tab).contains("“Burner” at 105 would be in the forbidden range 104–107.")
+  enter(tab, "Address", "202")
+  expect last_toast(tab).contains("“Burner” at 202 would split “Pump: Speed” at 201–202.")
+  expect tab.value("Address") == "102" and tab.is_disabled("Undo")
+  enter(tab, "Address", "103")
+  expect saved_project(tab).screens[0].widgets[1].address == 103
+}
+
+test "a blank name and an upside-down range are refused" {
+  tab = open_small_project()
+  tab.click("Gauge Feed")
+  enter(tab, "Name", "  ")
+  enter(tab, "Minimum", "100")
+  expect tab.value("Name") == "Feed" and tab.value("Minimum") == "0"
+  enter(tab, "Minimum", "-40")
+  expect tab.texts(css(".selected text")) == ["-40", "100"]
+}
+
+test "an entry that's left unfinished goes to its own widget, and not to the next one" {
+  tab = open_small_project()
+  tab.click("Gauge Feed")
+  tab.type("Name", "Feed water")
+  tab.click("Gauge Pressure")
+  expect saved_project(tab).screens[0].widgets.map(it => it.name)
+    == ["Pressure", "Burner", "Feed water"]
+  expect tab.value("Name") == "Pressure"
+}
+
+test "slowing a costly block saves what was promised" {
+  tab = open_small_project()
+  expect tab.texts(css(".cost")) == ["7.5%", "1.0%", "1.0%"]
+  expect tab.texts(css(".relief"))[0] == "Slow to 500 ms and save 4.2%"
+  tab.click("Slow Pressure to 500 ms")
+  expect load_of(tab) == "8.9%"
+}
+
+test "undo opens the screen that it changes" {
+  tab = open_small_project()
+  tab.click("Slow Pressure to 500 ms")
+  tab.click("Open Pumps")
+  tab.click("Undo")
+  expect load_of(tab) == "13.1%"
+}
+
+test "two tabs build on each other's changes, and neither can undo the other's" {
+  first = open_small_project()
+  second = open_tab("/")
+  first.click("Slow Pressure to 500 ms")
+  second.click("Slow Feed to 10 s")
+  expect saved_project(first).screens[0].widgets.map(it => it.rate) == [:ms500, :s1, :s10]
+  expect first.is_disabled("Undo") and load_of(first) == load_of(second)
+}
+
+test "editing goes on when the browser's storage is full" {
+  tab = open_small_project()
+  tab.set_storage_full(true)
+  tab.click("Slow Pressure to 500 ms")
+  expect load_of(tab) == "8.9%"
+}

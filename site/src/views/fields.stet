@@ -1,0 +1,64 @@
+// Fields that several forms share. Each shows what's in the project, so an entry that's refused
+// goes back to what it was.
+import unicode
+import ../rules/project { Format, Quantity }
+import ../rules/rate { Rate }
+import ../state/workspace
+
+pub view NameInput(name: Text, on.rename: Text, ...input) {
+  fn finish(typed: Str) {
+    trimmed = unicode.trim(typed)
+    if trimmed.is_empty() { workspace.refuse("A name can't be blank.") } else { on.rename(trimmed) }
+  }
+
+  <input maxlength="40" autocomplete="off" value={name} on.change={finish(value)} .../>
+}
+
+pub view RatePicker(label: Str, rate: Rate, on.pick: Rate) {
+  <div class="rates" role="group" aria-label={label}>
+    <span aria-hidden="true">{label}</span>
+    for choice in Rate.all {
+      <button
+        class="small"
+        data-rate={choice}
+        aria-pressed={choice == rate}
+        on.click={on.pick(choice)}
+      >
+        {choice.label}
+      </button>
+    }
+  </div>
+}
+
+pub view QuantityFields(quantity: Quantity, on.edit: Quantity) {
+  fn set_range(low: Int, high: Int) {
+    if low >= high {
+      return workspace.refuse("The minimum has to be less than the maximum.")
+    }
+
+    on.edit(Quantity { ..quantity, low, high })
+  }
+
+  <label class="format">
+    "Format"
+    <select value={quantity.format} on.change={on.edit(Quantity { ..quantity, format: value })}>
+      for format in Format.all { <option value={format.name}>{format.label}</option> }
+    </select>
+  </label>
+  <div class="range">
+    <label>
+      "Minimum" <input value={quantity.low} on.change={set_range(value, quantity.high)}/>
+    </label>
+    <label>
+      "Maximum" <input value={quantity.high} on.change={set_range(quantity.low, value)}/>
+    </label>
+    <label>
+      "Unit"
+      <input
+        maxlength="8"
+        value={quantity.unit}
+        on.change={on.edit(Quantity { ..quantity, unit: value.trim() })}
+      />
+    </label>
+  </div>
+}

@@ -1,0 +1,77 @@
+// The settings of the selected widget.
+import ../rules/project { Color, Content, Lamp, Meter, Motor, Widget }
+import ../state/selection
+import ../state/workspace
+import ./fields { NameInput, QuantityFields, RatePicker }
+
+pub view Inspector() {
+  <section class="inspector" aria-label="Selected widget">
+    if selection.widget is some(widget) {
+      <Settings widget={widget} key={widget.id}/>
+    } else {
+      <p class="muted">
+        "Select something on the panel to choose which words it reads, and how often."
+      </p>
+    }
+  </section>
+}
+
+view Settings(widget: Widget) {
+  fn set_content(content: Content) {
+    selection.change_widget(widget.id, it => it.content = content)
+  }
+
+  <h2>{widget.content.label()}</h2>
+  <div class="settings">
+    <label class="whole">
+      "Name"
+      <NameInput
+        name={widget.name}
+        on.rename={selection.change_widget(widget.id, it => it.name = value)}
+      />
+    </label>
+    <label>
+      if widget.content is :motor(_) { "Base address" } else { "Address" }
+      <input
+        inputmode="numeric"
+        value={widget.address}
+        on.change={selection.change_widget(widget.id, it => it.address = value)}
+      />
+    </label>
+    match widget.content {
+      :meter(meter) => <QuantityFields
+        quantity={meter.quantity}
+        on.edit={set_content(:meter(Meter { ..meter, quantity: value }))}
+      />
+      :lamp(lamp) => <LampFields lamp={lamp} on.edit={set_content(:lamp(value))}/>
+      :motor(motor) => <BlockField motor={motor} on.edit={set_content(:motor(value))}/>
+    }
+    <RatePicker
+      label="Read every"
+      rate={widget.rate}
+      on.pick={selection.change_widget(widget.id, it => it.rate = value)}
+    />
+  </div>
+}
+
+view LampFields(lamp: Lamp, on.edit: Lamp) {
+  <label>
+    "Bit"
+    <input inputmode="numeric" value={lamp.bit} on.change={on.edit(Lamp { ..lamp, bit: value })}/>
+  </label>
+  <label class="whole">
+    "Color"
+    <select value={lamp.color} on.change={on.edit(Lamp { ..lamp, color: value })}>
+      for color in Color.all { <option value={color.name}>{color.label}</option> }
+    </select>
+  </label>
+}
+
+view BlockField(motor: Motor, on.edit: Motor) {
+  <label>
+    "Block"
+    <select value={motor.block_id} on.change={on.edit(Motor { block_id: value })}>
+      for block in workspace.project.blocks { <option value={block.id}>{block.name}</option> }
+    </select>
+  </label>
+}
