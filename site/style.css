@@ -33,3 +33,7 @@
 
 input, select { min-width: 0 }
 .toasts { --toasts-inset: auto 300px 1rem auto }
+
+/* A heading with its buttons at the far end. */
+.heading { display: flex; gap: 4px; align-items: center }
+.heading > :first-child { margin-right: auto }

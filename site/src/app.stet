@@ -1,16 +1,24 @@
 // Taktwerk builds operator screens, and plans how they read their controller.
+import widgets/shortcuts
 import widgets/toasts { ToastList }
 import widgets/tooltips { Tooltips }
+import ./state/commands
 import ./state/workspace
 import ./views/costliest { Costliest }
 import ./views/editor { Editor }
 import ./views/inspector { Inspector }
 import ./views/load { LoadSummary }
+import ./views/palette { Palette }
 import ./views/screen_list { ScreenList }
 import ./views/top_bar { TopBar }
 
 view Page() {
-  <div class="app">
+  var listener = shortcuts.Listener()
+
+  <div
+    class="app"
+    on.keydown={if @listener.press(event, commands.available) is some(id) { commands.run(id) }}
+  >
     <TopBar/>
     <aside class="left"><ScreenList/><Inspector/></aside>
     <main>
@@ -19,6 +27,7 @@ view Page() {
           "The saved project couldn't be read, so this is the sample."
         </p>
       }
+      <Palette/>
       <Editor/>
     </main>
     <aside class="right"><LoadSummary/><Costliest/></aside>

@@ -93,3 +93,5 @@ pub fn Project.ids(self) -> List<Int> {
   for block in @blocks { ids.append([block.id] + block.parts.map(it => it.id)) }
   ids
 }
+
+pub fn Project.unused_id(self) -> Int { (@ids().max() else 0) + 1 }

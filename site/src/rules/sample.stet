@@ -81,7 +81,7 @@ fn filler() -> List<Row> {
     ("Line speed", (20, 0, 12, 11), 104, :ms250, meter(:gauge, 400, "/min", :int16)),
     ("Bottles today", (8, 11, 12, 5), 110, :s2, meter(:readout, 200_000, "", :int32)),
     ("Rejects", (20, 11, 12, 5), 112, :s2, meter(:readout, 900, "", :int32)),
-    ("Product temperature", (0, 16, 32, 10), 106, :s1, meter(:trend, 20, "°C", :float32)),
+    ("Product temperature", (0, 16, 20, 10), 106, :s1, meter(:trend, 20, "°C", :float32)),
     ("Filler drive", (32, 0, 16, 11), 200, :ms500, motor(drive_id)),
     ("Capper", (32, 11, 16, 7), 208, :s1, motor(starter_id)),
     ("Automatic", (32, 18, 8, 4), 120, :s1, lamp(0, :green)),

@@ -1,5 +1,8 @@
 // The widget that's selected, and the changes that can be made to widgets.
-import ../rules/project { Widget }
+import widgets/toasts
+import ../rules/frame { Frame }
+import ../rules/placing { blank_widget, free_address, free_frame }
+import ../rules/project { Content, Widget }
 import ./workspace
 
 var chosen_id: Int? = none
@@ -19,4 +22,43 @@ pub fn change_widget(id: Int, make_change: fn(edit Widget)) {
       }
     }
   })
+}
+
+// Without a frame, the widget goes wherever there's room.
+pub fn add(content: Content, frame: Frame? = none) {
+  place(blank_widget(workspace.project, content), frame)
+}
+
+// The copy has the same settings, but words of its own.
+pub fn duplicate() {
+  original = @widget else return
+  blank = blank_widget(workspace.project, original.content)
+  place(Widget { ..original, id: blank.id, name: blank.name }, none)
+}
+
+fn place(new_widget: Widget, chosen_frame: Frame?) {
+  address = free_address(workspace.checked, workspace.screen, new_widget)
+    else return workspace.refuse("The controller has no free words left for it.")
+  room = chosen_frame else free_frame(workspace.screen, new_widget.frame)
+  placed = Widget { ..new_widget, address, frame: room else new_widget.frame.moved(2, 2) }
+  index = workspace.screen_index
+  if not workspace.change(project => project.screens[index].widgets.push(placed)) { return }
+  select(placed.id)
+  if room is none {
+    toasts.show("There was no room for “{placed.name}”, so it lies on top.")
+  }
+}
+
+pub fn delete() {
+  id = @widget?.id else return
+  index = workspace.screen_index
+  workspace.change(project => project.screens[index].widgets.retain(it => it.id != id))
+}
+
+pub fn move(right: Int, down: Int) {
+  change_widget(@widget?.id else return, it => it.frame = it.frame.moved(right, down))
+}
+
+pub fn resize(right: Int, down: Int) {
+  change_widget(@widget?.id else return, it => it.frame = it.frame.resized(right, down))
 }

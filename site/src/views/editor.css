@@ -15,3 +15,11 @@
   font-size: clamp(8px, var(--cell) * 0.72, 12px);
   font-weight: 700;
 }
+
+.grid {
+  display: grid;
+  grid-area: 1 / 1 / -1 / -1;
+  place-items: center;
+  background: radial-gradient(var(--hmi-track) 0.8px, transparent 1.2px) calc(var(--cell) / 2) calc(var(--cell) / 2) / var(--cell) var(--cell);
+  color: var(--hmi-dim);
+}

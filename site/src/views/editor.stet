@@ -15,6 +15,11 @@ live machine = Machine(workspace.checked.values)
 pub view Editor() {
   <Panel>
     view message() { <span class="project-name">{workspace.project.name}</span> }
+    <div class="grid" on.pointerdown={selection.select(none)}>
+      if workspace.screen.widgets.is_empty() {
+        <p>"This screen is empty. Click a part above, or drag it here."</p>
+      }
+    </div>
     for widget in workspace.screen.widgets { <EditedWidget widget={widget}/> }
   </Panel>
 }

@@ -1,4 +1,5 @@
 // The settings of the selected widget.
+import icons { Icon }
 import ../rules/project { Color, Content, Lamp, Meter, Motor, Widget }
 import ../state/selection
 import ../state/workspace
@@ -21,7 +22,25 @@ view Settings(widget: Widget) {
     selection.change_widget(widget.id, it => it.content = content)
   }
 
-  <h2>{widget.content.label()}</h2>
+  <div class="heading">
+    <h2>{widget.content.label()}</h2>
+    <button
+      class="ghost icon small"
+      aria-label="Duplicate"
+      data-tip="Duplicate"
+      on.click={selection.duplicate()}
+    >
+      <Icon name={icons.copy_plus}/>
+    </button>
+    <button
+      class="ghost icon small"
+      aria-label="Delete"
+      data-tip="Delete"
+      on.click={selection.delete()}
+    >
+      <Icon name={icons.trash}/>
+    </button>
+  </div>
   <div class="settings">
     <label class="whole">
       "Name"

@@ -1,0 +1,58 @@
+import test_tabs { BrowserTab, css, open_tab }
+import ./helpers { last_toast, load_of, open_small_project, saved_project }
+
+with test_tabs
+
+fn frame_of(tab: BrowserTab, name: Str) -> (Int, Int, Int, Int) {
+  widget =
+    saved_project(tab).widgets().first_where(it => it.name == name) else panic("no such widget")
+  (widget.frame.x, widget.frame.y, widget.frame.width, widget.frame.height)
+}
+
+test "each new part gets a free place, free words and a name of its own" {
+  tab = open_small_project()
+  tab.click("Add Gauge")
+  expect frame_of(tab, "Gauge 1") == (30, 0, 12, 10) and tab.value("Address") == "109"
+  tab.click("Add Gauge")
+  expect frame_of(tab, "Gauge 2") == (0, 10, 12, 10) and tab.value("Address") == "111"
+  tab.click("Add Motor")
+  tab.click("Drive")
+  expect tab.value("Name") == "Motor 1" and tab.value("Base address") == "113"
+}
+
+test "a part that has no room lies on top, and the page says so" {
+  tab = open_tab("/")
+  tab.click("Add Trend")
+  expect last_toast(tab).contains("There was no room for “Trend 1”")
+}
+
+test "a duplicate keeps the settings, but reads other words" {
+  tab = open_small_project()
+  tab.click("Gauge Pressure")
+  tab.press("ctrl+d")
+  widgets = saved_project(tab).screens[0].widgets
+  expect widgets[3].content == widgets[0].content and widgets[3].rate == :ms250
+  expect widgets[3].address == 109
+}
+
+test "the keys move, resize and delete the selected widget, but not while typing" {
+  tab = open_small_project()
+  tab.click("Gauge Pressure")
+  for key in ["left", "down", "down", "shift+right"] { tab.press(key) }
+  expect frame_of(tab, "Pressure") == (0, 2, 11, 10)
+  tab.press_in("Name", "delete")
+  expect tab.count(css(".widget")) == 3
+  tab.press_in("Gauge Pressure", "delete")
+  tab.press("delete")
+  expect tab.count(css(".widget")) == 2 and load_of(tab) == "6.6%"
+  tab.press("ctrl+z")
+  expect load_of(tab) == "13.1%"
+}
+
+test "a widget on a screen that was left can't be deleted unseen" {
+  tab = open_small_project()
+  tab.click("Gauge Pressure")
+  tab.click("Open Pumps")
+  tab.press("delete")
+  expect tab.is_disabled("Undo")
+}

@@ -1,0 +1,39 @@
+// What the keys do.
+import widgets/shortcuts { Command }
+import ./selection
+import ./workspace
+
+pub type Action = undo | redo | duplicate | delete | deselect | move(Int, Int) | resize(Int, Int)
+
+const anywhere: List<Command<Action>> = [
+  Command { id: :undo, label: "Undo", keys: "mod+z" },
+  Command { id: :redo, label: "Redo", keys: "mod+shift+z" },
+]
+
+const on_a_widget: List<Command<Action>> = [
+  Command { id: :duplicate, label: "Duplicate", keys: "mod+d" },
+  Command { id: :delete, label: "Delete", keys: "delete" },
+  Command { id: :deselect, label: "Select nothing", keys: "escape" },
+  Command { id: :move(-1, 0), label: "Move left", keys: "left" },
+  Command { id: :move(1, 0), label: "Move right", keys: "right" },
+  Command { id: :move(0, -1), label: "Move up", keys: "up" },
+  Command { id: :move(0, 1), label: "Move down", keys: "down" },
+  Command { id: :resize(-1, 0), label: "Make narrower", keys: "shift+left" },
+  Command { id: :resize(1, 0), label: "Make wider", keys: "shift+right" },
+  Command { id: :resize(0, -1), label: "Make shorter", keys: "shift+up" },
+  Command { id: :resize(0, 1), label: "Make taller", keys: "shift+down" },
+]
+
+pub live available = if selection.widget is none { anywhere } else { anywhere + on_a_widget }
+
+pub fn run(chosen: Action) {
+  match chosen {
+    :undo => workspace.undo()
+    :redo => workspace.redo()
+    :duplicate => selection.duplicate()
+    :delete => selection.delete()
+    :deselect => selection.select(none)
+    :move(right, down) => selection.move(right, down)
+    :resize(right, down) => selection.resize(right, down)
+  }
+}
