@@ -56,3 +56,52 @@ test "a widget on a screen that was left can't be deleted unseen" {
   tab.press("delete")
   expect tab.is_disabled("Undo")
 }
+
+// Moves the pointer to a corner of the screen's grid.
+fn point_at_cell(tab: BrowserTab, column: F64, row: F64) {
+  cell = tab.bounding_box(css("#field")).width / 48.0
+  tab.point_at(css("#field"), column * cell, row * cell)
+}
+
+fn hold(tab: BrowserTab, from: (F64, F64), to: (F64, F64)) {
+  point_at_cell(tab, from.0, from.1)
+  tab.pointer_down()
+  point_at_cell(tab, (from.0 + to.0) / 2.0, (from.1 + to.1) / 2.0)
+  point_at_cell(tab, to.0, to.1)
+}
+
+test "a drag moves or resizes a widget in one step" {
+  tab = open_small_project()
+  hold(tab, (5.0, 5.0), (12.0, 17.0))
+  tab.pointer_up()
+  expect frame_of(tab, "Pressure") == (7, 12, 10, 10)
+  hold(tab, (16.6, 21.6), (20.6, 19.6))
+  tab.pointer_up()
+  expect frame_of(tab, "Pressure") == (7, 12, 14, 8)
+  tab.click("Undo")
+  expect frame_of(tab, "Pressure") == (7, 12, 10, 10)
+}
+
+test "Escape takes a drag back, and other keys wait for it to end" {
+  tab = open_small_project()
+  hold(tab, (5.0, 5.0), (12.0, 17.0))
+  tab.press("delete")
+  tab.press("escape")
+  tab.pointer_up()
+  expect frame_of(tab, "Pressure") == (0, 0, 10, 10) and tab.is_disabled("Undo")
+}
+
+test "a part that's dragged from the palette lands under the pointer, or nowhere if it misses" {
+  tab = open_small_project()
+  tab.hover("Add Lamp")
+  tab.pointer_down()
+  point_at_cell(tab, 30.0, 20.0)
+  tab.pointer_up()
+  expect frame_of(tab, "Lamp 1") == (26, 18, 8, 4)
+  tab.hover("Add Lamp")
+  tab.pointer_down()
+  point_at_cell(tab, 30.0, 20.0)
+  tab.hover(css(".load"))
+  tab.pointer_up()
+  expect tab.count(css(".widget")) == 4
+}

@@ -1,9 +1,18 @@
 // What the keys do.
 import widgets/shortcuts { Command }
+import ./gesture
 import ./selection
 import ./workspace
 
-pub type Action = undo | redo | duplicate | delete | deselect | move(Int, Int) | resize(Int, Int)
+pub type Action =
+  | undo
+  | redo
+  | duplicate
+  | delete
+  | deselect
+  | cancel_drag
+  | move(Int, Int)
+  | resize(Int, Int)
 
 const anywhere: List<Command<Action>> = [
   Command { id: :undo, label: "Undo", keys: "mod+z" },
@@ -24,7 +33,14 @@ const on_a_widget: List<Command<Action>> = [
   Command { id: :resize(0, 1), label: "Make taller", keys: "shift+down" },
 ]
 
-pub live available = if selection.widget is none { anywhere } else { anywhere + on_a_widget }
+// A key that changed a widget in the middle of a drag would be overwritten by the drop.
+pub live available: List<Command<Action>> = if gesture.is_dragging {
+  [Command { id: :cancel_drag, label: "Take the drag back", keys: "escape" }]
+} else if selection.widget is none {
+  anywhere
+} else {
+  anywhere + on_a_widget
+}
 
 pub fn run(chosen: Action) {
   match chosen {
@@ -33,6 +49,7 @@ pub fn run(chosen: Action) {
     :duplicate => selection.duplicate()
     :delete => selection.delete()
     :deselect => selection.select(none)
+    :cancel_drag => gesture.cancel()
     :move(right, down) => selection.move(right, down)
     :resize(right, down) => selection.resize(right, down)
   }

@@ -23,3 +23,8 @@
   background: radial-gradient(var(--hmi-track) 0.8px, transparent 1.2px) calc(var(--cell) / 2) calc(var(--cell) / 2) / var(--cell) var(--cell);
   color: var(--hmi-dim);
 }
+
+.grip { position: absolute; inset: auto 0 0 auto; width: 20px; height: 20px; cursor: nwse-resize; touch-action: none }
+.grip::after { content: ""; position: absolute; inset: 9px 0 0 9px; border-radius: 3px; background: var(--hmi-ink) }
+
+.landing { z-index: 3; border: 2px dashed var(--hmi-ink); border-radius: calc(var(--cell) * 0.6); background: #38bdf826 }

@@ -5,6 +5,7 @@ import ../rules/project { Widget }
 import ../rules/reading { still_reading }
 import ../rules/values { values_of }
 import ../state/costs
+import ../state/gesture
 import ../state/selection
 import ../state/workspace
 import ./faces { Face }
@@ -21,6 +22,7 @@ pub view Editor() {
       }
     </div>
     for widget in workspace.screen.widgets { <EditedWidget widget={widget}/> }
+    if gesture.new_frame is some(frame) { <Placed frame={frame} class="landing">""</Placed> }
   </Panel>
 }
 
@@ -30,7 +32,7 @@ view EditedWidget(widget: Widget) {
   cost = costs.costliest_widgets.first_where(share => share.widget_id == widget.id)
 
   <Placed
-    frame={widget.frame}
+    frame={gesture.frame_of(widget)}
     class="widget"
     class.selected={selection.is_selected(widget.id)}
     role="button"
@@ -38,12 +40,30 @@ view EditedWidget(widget: Widget) {
     aria-label="{widget.content.label()} {widget.name}"
     aria-pressed={selection.is_selected(widget.id)}
     on.focus={selection.select(widget.id)}
+    on.keydown.enter.prevent={
+      selection.select(widget.id)
+      Window.focus("widget-name")
+    }
+    on.pointerdown={
+      selection.select(widget.id)
+      gesture.press(:move(widget), event)
+    }
+    on.touchmove={if gesture.is_dragging { event.prevent_default() }}
   >
     <Face widget={widget} readings={@readings}/>
     if cost is some(share) {
       <span class="cost" data-tip="One of this screen's costliest blocks">
         {percent(share.busy_us)}
       </span>
+    }
+    if selection.is_selected(widget.id) {
+      <span
+        class="grip"
+        on.pointerdown={
+          event.stop_propagation()
+          gesture.press(:resize(widget), event)
+        }
+      ></span>
     }
   </Placed>
 }

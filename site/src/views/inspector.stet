@@ -45,6 +45,7 @@ view Settings(widget: Widget) {
     <label class="whole">
       "Name"
       <NameInput
+        id="widget-name"
         name={widget.name}
         on.rename={selection.change_widget(widget.id, it => it.name = value)}
       />

@@ -2,6 +2,7 @@
 import icons { Icon }
 import widgets/menus { Menu, MenuItem }
 import ../rules/project { Content, Lamp, Meter, Motor, Quantity, Style }
+import ../state/gesture
 import ../state/selection
 import ../state/workspace
 
@@ -30,7 +31,12 @@ pub view Palette() {
 }
 
 view PartButton(content: Content, children: view()) {
-  <button aria-label="Add {content.label()}" on.click={selection.add(content)}>
+  <button
+    aria-label="Add {content.label()}"
+    on.click={selection.add(content)}
+    on.pointerdown={gesture.press(:add(content), event)}
+    on.touchmove={if gesture.is_dragging { event.prevent_default() }}
+  >
     children() {content.label()}
   </button>
 }
