@@ -1,5 +1,5 @@
 import test_tabs { css, open_tab }
-import ./helpers { load_of, open_small_project, open_with }
+import ./helpers { enter, load_of, open_small_project, open_with }
 import ./rules/fixtures { small_project }
 
 with test_tabs
@@ -44,4 +44,26 @@ test "a saved project that breaks a rule isn't opened" {
   tab = open_with(broken)
   expect tab.texts(css(".screen-name")) == ["Filler", "Conveyors", "Pasteurizer"]
   expect tab.is_visible("The saved project couldn't be read, so this is the sample.")
+}
+
+test "a new screen reads nothing but the alarms" {
+  tab = open_small_project()
+  tab.click("Add a screen")
+  enter(tab, "Screen name", "Service")
+  expect tab.texts(css(".screen-name")) == ["Boiler", "Pumps", "Service"]
+  expect tab.texts(css(".share-name")) == ["Alarms"] and load_of(tab) == "3.8%"
+}
+
+test "deleting a screen takes its motors' alarms out of every plan, and the last screen stays" {
+  tab = open_small_project()
+  tab.click("Open Pumps")
+  tab.click("Delete this screen")
+  expect tab.texts(css(".screen-load")) == ["11.2%"] and tab.is_disabled("Delete this screen")
+}
+
+test "screens can be put in order, and the open one stays open" {
+  tab = open_small_project()
+  tab.focus(css(".screens li:first-child button:not(.screen)"))
+  for key in ["space", "down", "space"] { tab.press(key) }
+  expect tab.texts(css(".screen-load")) == ["6.3%", "13.1%"] and load_of(tab) == "13.1%"
 }

@@ -1,20 +1,42 @@
-// The settings of the selected widget.
+// The settings of the selected widget, or else of the open screen.
 import icons { Icon }
 import ../rules/project { Color, Content, Lamp, Meter, Motor, Widget }
+import ../state/screens
 import ../state/selection
 import ../state/workspace
 import ./fields { NameInput, QuantityFields, RatePicker }
 
 pub view Inspector() {
-  <section class="inspector" aria-label="Selected widget">
+  <section class="inspector" aria-label="Settings">
     if selection.widget is some(widget) {
       <Settings widget={widget} key={widget.id}/>
     } else {
-      <p class="muted">
-        "Select something on the panel to choose which words it reads, and how often."
-      </p>
+      <ScreenSettings key={workspace.screen.id}/>
     }
   </section>
+}
+
+view ScreenSettings() {
+  <div class="heading">
+    <h2>"This screen"</h2>
+    <button
+      class="ghost icon small"
+      aria-label="Delete this screen"
+      data-tip="Delete this screen"
+      disabled={workspace.project.screens.size == 1}
+      on.click={screens.delete_open()}
+    >
+      <Icon name={icons.trash}/>
+    </button>
+  </div>
+  <div class="settings">
+    <label class="whole">
+      "Screen name" <NameInput name={workspace.screen.name} on.rename={screens.rename_open(value)}/>
+    </label>
+    <p class="whole muted">
+      "Select something on the panel to choose which words it reads, and how often."
+    </p>
+  </div>
 }
 
 view Settings(widget: Widget) {

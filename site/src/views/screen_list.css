@@ -4,3 +4,6 @@
 .screen > :global(:last-child) { grid-column: 1 / -1 }
 .screen-name { overflow: hidden; text-overflow: ellipsis; white-space: nowrap }
 .screen-load { font-variant-numeric: tabular-nums }
+
+.screens { gap: 2px; margin: 4px -6px 0 }
+.screens > :global(li) { gap: 0; padding: 0; border: 0; background: none; box-shadow: none }
