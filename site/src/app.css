@@ -4,6 +4,6 @@ main { display: flex; flex-direction: column; gap: 12px; padding: 14px 18px; ove
 aside { overflow: auto; background: var(--card) }
 aside > :global(section) { padding: 14px 16px; border-bottom: 1px solid var(--border) }
 aside > :global(section:last-child) { border-bottom: 0 }
-aside :global(h2) { margin: 0; color: var(--muted-foreground); font-size: 0.78rem; font-weight: 600; letter-spacing: 0.05em; text-transform: uppercase }
+aside :global(h2) { margin-block: 0; color: var(--muted-foreground); font-size: 0.78rem; font-weight: 600; letter-spacing: 0.05em; text-transform: uppercase }
 .left { border-right: 1px solid var(--border) }
 .right { border-left: 1px solid var(--border) }

@@ -3,11 +3,14 @@ import widgets/shortcuts
 import widgets/toasts { ToastList }
 import widgets/tooltips { Tooltips }
 import ./state/commands
+import ./state/costs
 import ./state/workspace
 import ./views/costliest { Costliest }
 import ./views/editor { Editor }
 import ./views/inspector { Inspector }
 import ./views/load { LoadSummary }
+import ./views/traffic { Traffic }
+import ./views/memory_map { MemoryMap }
 import ./views/palette { Palette }
 import ./views/screen_list { ScreenList }
 import ./views/top_bar { TopBar }
@@ -29,6 +32,12 @@ view Page() {
       }
       <Palette/>
       <Editor/>
+      <MemoryMap/>
+      <Traffic
+        title="The first two seconds on the line"
+        exchanges={costs.current.exchanges}
+        from_us={0}
+      />
     </main>
     <aside class="right"><LoadSummary/><Costliest/></aside>
     <ToastList/>

@@ -1,3 +1,4 @@
 .inspector p { margin: 0 }
-.settings { display: grid; grid-template-columns: minmax(0, 2fr) minmax(0, 3fr); gap: 10px 6px; margin-top: 10px }
+.settings { display: grid; grid-template-columns: 90px minmax(0, 1fr); gap: 10px 6px; margin-top: 10px }
 .whole { grid-column: 1 / -1 }
+label { white-space: nowrap }

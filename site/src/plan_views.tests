@@ -1,0 +1,37 @@
+import test_tabs { css }
+import ./helpers { open_small_project }
+
+with test_tabs
+
+test "the memory map draws each value, zone and request over its own words" {
+  tab = open_small_project()
+  expect tab.texts(css(".every")) == ["1 s", "250 ms", "2 s", "1 s"]
+
+  // The second stretch begins at word 100, and a word is 15 pixels wide, less a margin.
+  stretch = tab.bounding_boxes(css(".stretch"))[1]
+  for (tip, first, words) in [
+    ("100–101: Pressure", 0.0, 2.0),
+    ("104–107 forbidden: Locked", 4.0, 4.0),
+    ("Reads 100–102 every 250 ms", 0.0, 3.0),
+    ("108: Feed", 8.0, 1.0),
+  ] {
+    box = tab.bounding_box(css("[data-tip='{tip}']"))
+    expect (box.x - stretch.x, box.width) == (first * 15.0 + 1.0, words * 15.0 - 2.0)
+  }
+}
+
+test "a word on the map selects its widget" {
+  tab = open_small_project()
+  tab.click(css("[data-tip='108: Feed']"))
+  expect tab.value("Name") == "Feed" and tab.count(css(".word.chosen")) == 1
+}
+
+test "the traffic has every exchange of the first two seconds" {
+  tab = open_small_project()
+  expect ["ms250", "s1", "s2"].map(rate => tab.count(css(".exchange[data-rate={rate}]")))
+    == [8, 4, 1]
+  wire = tab.bounding_box(css(".wire"))
+  fifth = tab.bounding_boxes(css(".exchange[data-rate=ms250]"))[4]
+  expect (fifth.x - wire.x).is_near(wire.width / 2.0, 0.5)
+  expect fifth.width.is_near(wire.width * 20.886 / 2000.0, 0.5)
+}

@@ -1,0 +1,97 @@
+// The words that the open screen reads, with the requests that fetch them drawn underneath.
+import ../rules/memory { Span }
+import ../rules/requests { Request }
+import ../rules/stretches { Stretch, stretches }
+import ../rules/values { Value }
+import ../state/costs
+import ../state/selection
+import ../state/workspace
+
+pub view MemoryMap() {
+  live found = stretches(costs.current.requests)
+
+  <section class="sheet" aria-label="Memory map">
+    <div class="heading">
+      <h2>"From words to requests"</h2>
+      <ul class="legend">
+        <li><span class="word" data-rate="ms500"></span>"Value"</li>
+        <li><span class="word alarm" data-rate="s1"></span>"Alarm"</li>
+        <li><span class="zone"></span>"Forbidden"</li>
+        <li><span class="bracket" data-rate="ms500"></span>"Request"</li>
+      </ul>
+    </div>
+    if @found.is_empty() { <p class="muted">"There's nothing to read yet."</p> }
+    <div class="stretches">
+      for stretch in @found key stretch.span.start { <StretchMap stretch={stretch}/> }
+    </div>
+  </section>
+}
+
+view StretchMap(stretch: Stretch) {
+  span = stretch.span
+  values = costs.current.values.filter(value => span.contains(value.span))
+
+  <div class="stretch" style.--words={span.size()}>
+    <span class="addresses">
+      <span>"{span.start}"</span>
+      if span.size() > 4 { <span>"{span.end - 1}"</span> }
+    </span>
+    <span class="cells"></span>
+    for index, zone in workspace.project.controller.forbidden key index {
+      if span.contains(zone.span()) {
+        <Words
+          within={span}
+          span={zone.span()}
+          class="zone"
+          data-tip="{zone.span().text()} forbidden: {zone.reason}"
+        />
+      }
+    }
+    for start in Set.of(values.map(value => value.span.start)) {
+      <SharedWords within={span} values={values.filter(value => value.span.start == start)}/>
+    }
+    for index, bar in stretch.bars key index {
+      <RequestBar within={span} request={bar.request} lane={bar.lane}/>
+    }
+  </div>
+}
+
+// The values have the same words. They're drawn once, in the color of the fastest.
+view SharedWords(within: Span, values: [Value]) {
+  fastest = values.min_by(value => value.rate.period_ms) else return
+
+  <Words
+    within={within}
+    span={fastest.span}
+    class="word"
+    class.alarm={values.any(value => value.is_alarm)}
+    class.chosen={values.any(value => selection.is_selected(value.owner_id))}
+    data-rate={fastest.rate}
+    data-tip="{fastest.span.text()}: {values.map(value => value.name()).join(", ")}"
+    on.click={selection.select(fastest.owner_id)}
+  />
+}
+
+view RequestBar(within: Span, request: Request, lane: Int) {
+  <Words
+    within={within}
+    span={request.span}
+    row={lane + 3}
+    class="request"
+    data-rate={request.rate}
+    data-tip="Reads {request.span.text()} every {request.rate.label}"
+  >
+    <span class="bracket"></span>
+    <span class="every">{request.rate.label}</span>
+  </Words>
+}
+
+view Words(within: Span, span: Span, row: Int = 2, children: view(), ...div) {
+  <div
+    style.grid-row={row}
+    style.grid-column="{span.start - within.start + 1} / span {span.size()}"
+    ...
+  >
+    children()
+  </div>
+}
