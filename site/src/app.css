@@ -1,6 +1,7 @@
 .app { display: grid; grid-template: auto minmax(0, 1fr) / 264px minmax(0, 1fr) 288px; height: 100dvh }
 
-main { display: flex; flex-direction: column; gap: 12px; padding: 14px 18px; overflow: auto; background: var(--muted) }
+main { padding: 14px 18px; overflow: auto; background: var(--muted) }
+.section { display: grid; grid-template-columns: minmax(0, 1fr); gap: 12px; max-width: 1080px; margin: 0 auto; padding: 0 }
 aside { overflow: auto; background: var(--card) }
 aside > :global(section) { padding: 14px 16px; border-bottom: 1px solid var(--border) }
 aside > :global(section:last-child) { border-bottom: 0 }

@@ -1,17 +1,16 @@
 // Taktwerk builds operator screens, and plans how they read their controller.
 import widgets/shortcuts
+import widgets/tabs
 import widgets/toasts { ToastList }
 import widgets/tooltips { Tooltips }
 import ./state/commands
-import ./state/costs
+import ./state/navigation
 import ./state/workspace
 import ./views/costliest { Costliest }
-import ./views/editor { Editor }
 import ./views/inspector { Inspector }
 import ./views/load { LoadSummary }
-import ./views/traffic { Traffic }
-import ./views/memory_map { MemoryMap }
-import ./views/palette { Palette }
+import ./views/panel_page { PanelPage }
+import ./views/plan_page { PlanPage }
 import ./views/screen_list { ScreenList }
 import ./views/top_bar { TopBar }
 
@@ -24,23 +23,23 @@ view Page() {
   >
     <TopBar/>
     <aside class="left"><ScreenList/><Inspector/></aside>
-    <main>
-      if workspace.is_saved_project_unreadable {
-        <p class="alert warning" role="alert">
-          "The saved project couldn't be read, so this is the sample."
-        </p>
-      }
-      <Palette/>
-      <Editor/>
-      <MemoryMap/>
-      <Traffic
-        title="The first two seconds on the line"
-        exchanges={costs.current.exchanges}
-        from_us={0}
-      />
-    </main>
+    <main><OpenSection/></main>
     <aside class="right"><LoadSummary/><Costliest/></aside>
     <ToastList/>
     <Tooltips/>
   </div>
+}
+
+view OpenSection() {
+  <tabs.Panel id="sections" class="section">
+    if workspace.is_saved_project_unreadable {
+      <p class="alert warning" role="alert">
+        "The saved project couldn't be read, so this is the sample."
+      </p>
+    }
+    match navigation.section {
+      :panel => <PanelPage/>
+      :plan => <PlanPage/>
+    }
+  </tabs.Panel>
 }

@@ -1,5 +1,6 @@
 import test_tabs { css }
-import ./helpers { open_small_project }
+import ./helpers { open_small_project, open_with }
+import ./rules/fixtures { gauge, small_project, widget }
 
 with test_tabs
 
@@ -28,10 +29,48 @@ test "a word on the map selects its widget" {
 
 test "the traffic has every exchange of the first two seconds" {
   tab = open_small_project()
+  tab.click("Reading plan")
   expect ["ms250", "s1", "s2"].map(rate => tab.count(css(".exchange[data-rate={rate}]")))
     == [8, 4, 1]
   wire = tab.bounding_box(css(".wire"))
   fifth = tab.bounding_boxes(css(".exchange[data-rate=ms250]"))[4]
   expect (fifth.x - wire.x).is_near(wire.width / 2.0, 0.5)
   expect fifth.width.is_near(wire.width * 20.886 / 2000.0, 0.5)
+}
+
+test "the table has each request's words, time, load and values" {
+  tab = open_small_project()
+  tab.click("Reading plan")
+  expect tab.texts(css("tbody td")).chunks(6).map(cells => cells.join(" | ")) == [
+    "0 | 1 | 1 s | 18.6 ms | 1.9% | Door open",
+    "100–102 | 3 | 250 ms | 20.9 ms | 8.4% | Pressure, Burner",
+    "108 | 1 | 2 s | 18.6 ms | 1.0% | Feed",
+    "200 | 1 | 1 s | 18.6 ms | 1.9% | Pump: Fault",
+  ]
+}
+
+test "a request that has to wait too long is marked" {
+  var project = small_project()
+  project.link.delay_ms = 58
+  project.screens[0].widgets[0].rate = :ms100
+  tab = open_with(project)
+  tab.click("Reading plan")
+  expect tab.texts(css(".meaning"))
+    == ["There's time overall, but 1 request waits too long behind others."]
+  expect tab.texts(css(".rate")) == ["1 s", "100 ms late", "2 s", "1 s"]
+  expect tab.count(css(".exchange.late")) > 0
+}
+
+test "the page says when requests were shortened to stay on time" {
+  var project = small_project()
+  project.controller.size_limit = 125
+  project.link.speed = :b9600
+  project.screens[0].widgets[0].rate = :ms100
+  for i in 0..25 {
+    project.screens[0].widgets.push(widget(100 + i, "Total", 500 + 4 * i, :s10, gauge(:float64)))
+  }
+
+  tab = open_with(project)
+  tab.click("Reading plan")
+  expect tab.has_text(css(".alert"), "Requests are kept to") and tab.is_visible("Fresh")
 }

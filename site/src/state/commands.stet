@@ -1,6 +1,7 @@
 // What the keys do.
 import widgets/shortcuts { Command }
 import ./gesture
+import ./navigation
 import ./selection
 import ./workspace
 
@@ -36,7 +37,7 @@ const on_a_widget: List<Command<Action>> = [
 // A key that changed a widget in the middle of a drag would be overwritten by the drop.
 pub live available: List<Command<Action>> = if gesture.is_dragging {
   [Command { id: :cancel_drag, label: "Take the drag back", keys: "escape" }]
-} else if selection.widget is none {
+} else if selection.widget is none or navigation.section != :panel {
   anywhere
 } else {
   anywhere + on_a_widget

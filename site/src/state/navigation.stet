@@ -1,0 +1,10 @@
+// Which part of the builder fills the middle of the page.
+
+pub table Section | label: Str {
+  panel           | "Panel"
+  plan            | "Reading plan"
+}
+
+pub var section = Section.panel
+
+pub fn go_to(next: Section) { @section = next }
