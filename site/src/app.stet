@@ -6,6 +6,8 @@ import widgets/tooltips { Tooltips }
 import ./state/commands
 import ./state/navigation
 import ./state/workspace
+import ./views/alarms_page { AlarmsPage }
+import ./views/controller_page { ControllerPage }
 import ./views/costliest { Costliest }
 import ./views/inspector { Inspector }
 import ./views/load { LoadSummary }
@@ -40,6 +42,8 @@ view OpenSection() {
     match navigation.section {
       :panel => <PanelPage/>
       :plan => <PlanPage/>
+      :alarms => <AlarmsPage/>
+      :controller => <ControllerPage/>
     }
   </tabs.Panel>
 }

@@ -1,6 +1,6 @@
 // What a screen's plan costs on the line, whether it keeps the values fresh, and who is to blame.
 import ./checked { Checked, check }
-import ./link { Link, cycle_us }
+import ./link { Link, Speed, cycle_us }
 import ./plan { plan_screen, wanted_values }
 import ./rate { Rate }
 import ./requests { Request }
@@ -42,6 +42,13 @@ pub fn estimate(checked: Checked, screen_index: Size) -> Estimate {
     exchanges,
     busy_us,
   }
+}
+
+// The estimate as it would be at another speed.
+pub fn estimate_at(speed: Speed, checked: Checked, screen_index: Size) -> Estimate {
+  var project = copy checked.project
+  project.link.speed = speed
+  estimate(check(project) catch _ { panic("a speed can't make a value unreadable") }, screen_index)
 }
 
 fn verdict_on(busy_us: Int, exchanges: [Exchange]) -> Verdict {

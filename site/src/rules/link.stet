@@ -45,6 +45,8 @@ pub fn percent(busy_us: Int) -> Text {
   "{tenths / 10}.{tenths % 10}%"
 }
 
+pub fn milliseconds(time_us: Int) -> Text { "{(F64(time_us) / 1000.0).to_fixed(1)} ms" }
+
 // One word makes 15 bytes, or 165 bits, and 32 words make 847 bits.
 expect Link { speed: :b9600, delay_ms: 0 }.time_us(1) == 17_188
 expect Link { speed: :b19200, delay_ms: 10 }.time_us(32) == 54_115

@@ -2,7 +2,7 @@
 import ./checked { Checked }
 import ./frame { Frame, columns, rows }
 import ./memory { Address, Span, word_count }
-import ./project { Block, Content, Project, Screen, Style, Widget }
+import ./project { Bit, Block, Content, Project, Screen, Style, Widget }
 import ./values { values_of }
 
 // The first of "Gauge 1", "Gauge 2" and so on that isn't taken.
@@ -75,4 +75,17 @@ pub fn free_words(checked: Checked, words: Size, from: Address) -> Address? {
   }
 
   none
+}
+
+// Another bit of the newest alarm's word costs nothing to read, so that's tried first.
+pub fn free_alarm_bit(checked: Checked) -> (Address, Bit)? {
+  newest = checked.project.alarms.last() else return (try free_words(checked, 1, 0), 0)
+  sharing = checked.values.filter(value => value.span.start == newest.address)
+  for bit in 0..=15 {
+    if sharing.all(value => value.kind is :bit(taken) and taken != bit) {
+      return (newest.address, bit)
+    }
+  }
+
+  (try free_words(checked, 1, newest.address), 0)
 }

@@ -1,4 +1,5 @@
 // Everything that an engineer sets up. This is what's saved, and what an export calls the layout.
+import fields
 import json { Json }
 import ./frame { Frame }
 import ./link { Link }
@@ -70,6 +71,7 @@ pub data Part { key id: Int, name: Text, offset: Offset, role: Role, rate: Rate?
 pub data Block { key id: Int, name: Text, parts: List<Part> = [] }
 
 pub data Alarm { key id: Int, message: Text, address: Address, bit: Bit }
+pub Alarm is fields.Fields
 
 pub data Project {
   name: Text,

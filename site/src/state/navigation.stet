@@ -3,6 +3,8 @@
 pub table Section | label: Str {
   panel           | "Panel"
   plan            | "Reading plan"
+  alarms          | "Alarms"
+  controller      | "Controller"
 }
 
 pub var section = Section.panel

@@ -4,7 +4,7 @@ import ../rules/project { Color, Content, Lamp, Meter, Motor, Widget }
 import ../state/screens
 import ../state/selection
 import ../state/workspace
-import ./fields { NameInput, QuantityFields, RatePicker }
+import ./inputs { NameInput, QuantityFields, RatePicker }
 
 pub view Inspector() {
   <section class="inspector" aria-label="Settings">

@@ -2,7 +2,7 @@
 import fields
 import extra/data_table { Table, column }
 import ../rules/estimate { Estimate }
-import ../rules/link { Link, percent }
+import ../rules/link { Link, milliseconds, percent }
 import ../rules/rate { Rate }
 import ../rules/requests { Request }
 import ../state/costs
@@ -87,7 +87,7 @@ view RequestTable() {
         "rate" => <span class="rate" data-rate={row.rate}>
           {row.rate.label} if row.is_late { " " <span class="badge danger">"late"</span> }
         </span>
-        "time_us" => <span class="words">"{(F64(row.time_us) / 1000.0).to_fixed(1)} ms"</span>
+        "time_us" => <span class="words">{milliseconds(row.time_us)}</span>
         "busy_us" => "{percent(row.busy_us)}"
         else => <span class="serves">{row.serves}</span>
       }
