@@ -6,6 +6,7 @@
   --font-size: 14px;
   --spacing: 3.5px;
   --radius: 7px;
+  --background: var(--card);
 
   --good: #1f9d55;
   --tight: #e09400;
@@ -37,3 +38,8 @@ input, select { min-width: 0 }
 /* A heading with its buttons at the far end. */
 .heading { display: flex; gap: 4px; align-items: center }
 .heading > :first-child { margin-right: auto }
+
+/* A card in the middle column. */
+.sheet { display: grid; grid-template-columns: minmax(0, 1fr); gap: 8px; padding: 12px 14px; border: 1px solid var(--border); border-radius: 10px; background: var(--card) }
+.sheet h2 { margin-block: 0; font-size: 1rem }
+.sheet p { margin: 0 }

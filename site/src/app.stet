@@ -7,6 +7,7 @@ import ./state/commands
 import ./state/navigation
 import ./state/workspace
 import ./views/alarms_page { AlarmsPage }
+import ./views/blocks_page { BlocksPage }
 import ./views/controller_page { ControllerPage }
 import ./views/costliest { Costliest }
 import ./views/inspector { Inspector }
@@ -42,6 +43,7 @@ view OpenSection() {
     match navigation.section {
       :panel => <PanelPage/>
       :plan => <PlanPage/>
+      :blocks => <BlocksPage/>
       :alarms => <AlarmsPage/>
       :controller => <ControllerPage/>
     }

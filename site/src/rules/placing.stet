@@ -2,7 +2,7 @@
 import ./checked { Checked }
 import ./frame { Frame, columns, rows }
 import ./memory { Address, Span, word_count }
-import ./project { Bit, Block, Content, Project, Screen, Style, Widget }
+import ./project { Bit, Block, Content, Offset, Part, Project, Role, Screen, Style, Widget }
 import ./values { values_of }
 
 // The first of "Gauge 1", "Gauge 2" and so on that isn't taken.
@@ -69,12 +69,16 @@ pub fn free_address(checked: Checked, screen: Screen, widget: Widget) -> Address
 pub fn free_words(checked: Checked, words: Size, from: Address) -> Address? {
   for step in 0..word_count {
     start = (from + step) % word_count
-    span = Span { start, end: start + words }
-    if span.end > word_count or checked.project.controller.zone_in(span) is not none { continue }
-    if not checked.values.any(value => value.span.overlaps(span)) { return start }
+    if is_free(checked, Span { start, end: start + words }) { return start }
   }
 
   none
+}
+
+fn is_free(checked: Checked, span: Span) -> Bool {
+  span.end <= word_count
+    and checked.project.controller.zone_in(span) is none
+    and not checked.values.any(value => value.span.overlaps(span))
 }
 
 // Another bit of the newest alarm's word costs nothing to read, so that's tried first.
@@ -88,4 +92,44 @@ pub fn free_alarm_bit(checked: Checked) -> (Address, Bit)? {
   }
 
   (try free_words(checked, 1, newest.address), 0)
+}
+
+// A new part for a block. A lamp or an alarm joins the block's other bits if there's room, and
+// anything else gets the first offset that's free in the block and in each of its motors.
+pub fn new_part(checked: Checked, block: Block, role: Role) -> Part? {
+  name = unused_name(role.label(), block.parts.map(it => it.name))
+  part = Part { id: checked.project.unused_id(), name, offset: 0, role }
+  if role is not :number(_) and spare_bit(block) is some((offset, bit)) {
+    return Part { ..part, offset, role: if role is :alarm(_) { :alarm(bit) } else { :state(bit) } }
+  }
+
+  Part { ..part, offset: try free_offset(checked, block, role.words()) }
+}
+
+fn spare_bit(block: Block) -> (Offset, Bit)? {
+  offset = (try block.parts.first_where(part => part.role is not :number(_))).offset
+  sharing = block.parts.filter(part => part.offset == offset)
+  for bit in 0..=15 {
+    if not sharing.any(part => part.role == :state(bit) or part.role == :alarm(bit)) {
+      return (offset, bit)
+    }
+  }
+
+  none
+}
+
+fn free_offset(checked: Checked, block: Block, words: Size) -> Offset? {
+  bases = checked.project.motors_of(block.id).map(motor => motor.address)
+  for offset in 0..=255 {
+    is_taken =
+      block.parts.any(it => it.offset < offset + words and offset < it.offset + it.role.words())
+    if not is_taken and bases.all(base => is_free(checked, Span {
+      start: base + offset,
+      end: base + offset + words,
+    })) {
+      return offset
+    }
+  }
+
+  none
 }

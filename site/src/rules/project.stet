@@ -64,6 +64,18 @@ pub data Screen { key id: Int, name: Text, widgets: List<Widget> = [] }
 
 pub type Role = state(Bit) | alarm(Bit) | number(Quantity)
 
+pub fn Role.label(self) -> Str {
+  match self {
+    :state(_) => "Lamp"
+    :alarm(_) => "Alarm"
+    :number(_) => "Number"
+  }
+}
+
+pub fn Role.words(self) -> Size {
+  if self is :number(quantity) { quantity.format.words } else { 1 }
+}
+
 // A part with no rate of its own is read at its motor's. An alarm is always read at the alarm rate.
 pub data Part { key id: Int, name: Text, offset: Offset, role: Role, rate: Rate? = none }
 
@@ -88,6 +100,10 @@ pub Project is Json
 pub fn Project.widgets(self) -> List<Widget> { @screens.flat_map(screen => screen.widgets) }
 
 pub fn Project.block(self, id: Int) -> read Block? { @blocks.first_where(block => block.id == id) }
+
+pub fn Project.motors_of(self, block_id: Int) -> List<Widget> {
+  @widgets().filter(widget => widget.content == :motor(Motor { block_id }))
+}
 
 // Screens, widgets, blocks, parts and alarms are all numbered in one series.
 pub fn Project.ids(self) -> List<Int> {

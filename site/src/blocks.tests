@@ -1,0 +1,63 @@
+import test_tabs { BrowserTab, css }
+import ./helpers { enter, last_toast, load_of, open_with, saved_project }
+import ./rules/fixtures { gauge, small_project, widget }
+import ./rules/project { Motor }
+
+with test_tabs
+
+// A second motor follows the first in memory, and a gauge lies just past the second.
+fn open_two_motors() -> BrowserTab {
+  var project = small_project()
+  project.screens[1].widgets.push(widget(21, "Fan", 206, :ms500, :motor(Motor { block_id: 30 })))
+  project.screens[1].widgets.push(widget(22, "Draft", 211, :s1, gauge(:int16)))
+  tab = open_with(project)
+  tab.click("Open Pumps")
+  tab.click("Motor blocks")
+  tab
+}
+
+test "a new part appears in every motor, at an offset that's free in all of them" {
+  tab = open_two_motors()
+  expect tab.texts(css(".users")) == ["A change here reaches 2 motors: Pump, Fan."]
+  tab.click("Add a number")
+  tab.click("Add an alarm")
+  parts = saved_project(tab).blocks[0].parts
+  expect parts[4].offset == 12 and (parts[5].offset, parts[5].role) == (0, :alarm(2))
+  tab.click("Panel")
+  expect tab.count(css(".widget .part", text: "Number 1")) == 2
+}
+
+test "an offset that would split a value of the next motor is refused" {
+  tab = open_two_motors()
+  enter(tab, css("[data-part='31'] [name=offset]"), "8")
+  expect last_toast(tab).contains("“Pump: Running” at 208 would split “Fan: Speed” at 207–208.")
+  expect tab.value(css("[data-part='31'] [name=offset]")) == "0"
+}
+
+test "a part can have a rate of its own, or go back to its motor's" {
+  tab = open_two_motors()
+  before = load_of(tab)
+  tab.type(css("[data-part='33'] [name=rate]"), "100 ms")
+  expect saved_project(tab).blocks[0].parts[2].rate == :ms100 and load_of(tab) != before
+  tab.type(css("[data-part='33'] [name=rate]"), "Motor's rate")
+  expect load_of(tab) == before
+}
+
+test "only a block that no motor uses can be deleted" {
+  tab = open_two_motors()
+  expect tab.is_disabled("Delete this block")
+  tab.click("New block")
+  expect tab.value("Block name") == "Block 1"
+  tab.click("Delete Running")
+  tab.click("Delete this block")
+  expect tab.value("Block name") == "Drive"
+}
+
+test "a motor can be switched to another block" {
+  tab = open_two_motors()
+  tab.click("New block")
+  tab.click("Panel")
+  tab.click("Motor Fan")
+  tab.type("Block", "Block 1")
+  expect tab.texts(css(".selected .bit")) == ["Running"]
+}
