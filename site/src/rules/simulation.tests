@@ -1,0 +1,50 @@
+import ./checked { check }
+import ./estimate { estimate }
+import ./fixtures { checked_small_project }
+import ./link { Link }
+import ./sample { sample }
+
+test "a value is unknown until its request is answered, and then holds until the next" {
+  checked = checked_small_project()
+  pressure = checked.values[1]
+  var simulation = Simulation(checked, estimate(checked, 0))
+  simulation.advance(20)
+  expect simulation.reading(pressure).number() is none
+  simulation.advance(240)
+  expect simulation.reading(pressure).number() == simulation.machine.read(pressure, 20)
+  simulation.advance(300)
+  expect simulation.reading(pressure).samples.map(it => it.at_ms) == [20, 270, 520]
+}
+
+test "a trend keeps its last thirty seconds, and another screen's values aren't read" {
+  checked = checked_small_project()
+  var simulation = Simulation(checked, estimate(checked, 0))
+  simulation.advance(60_000)
+  expect simulation.reading(checked.values[1]).samples.size == 121
+  simulation.follow(checked, estimate(checked, 1))
+  simulation.advance(1000)
+  expect simulation.reading(checked.values[1]).samples.is_empty()
+}
+
+fn ever_goes_stale(checked: Checked, plan: Estimate) -> Bool {
+  var simulation = Simulation(checked, plan)
+  for _ in 0..50 {
+    simulation.advance(430)
+    if plan.values.any(value => simulation.reading(value).is_stale) { return true }
+  }
+
+  false
+}
+
+test "the sample's overloaded screen goes stale" {
+  expect ever_goes_stale(sample(), estimate(sample(), 1))
+}
+
+test "nothing goes stale on a screen that's called fresh" (link: Link, which: u8) {
+  set_time_limit(120s)
+  var project = sample().project
+  project.link = link
+  checked = check(project) catch _ { panic("the sample is sound on any line") }
+  plan = estimate(checked, which % 3)
+  if plan.verdict.is_fresh { expect not ever_goes_stale(checked, plan) }
+}
