@@ -41,8 +41,9 @@ pub fn Machine.read(self, value: Value, at_ms: Int) -> F64 {
     :bit(bit) => as_number(wave(point.address + 7 * bit, seconds) > 0.5)
     :number(quantity) if quantity.format is :int32 | :float64 =>
       count(quantity, point.address, seconds)
-    :number(quantity) =>
-      scaled(quantity, if is_stopped { 0.0 } else { wave(point.address, seconds) })
+    // A motor that has stopped is still warm.
+    :number(quantity) if is_stopped and not quantity.unit.contains("°") => scaled(quantity, 0.0)
+    :number(quantity) => scaled(quantity, wave(point.address, seconds))
   }
 }
 

@@ -91,20 +91,27 @@ pub fn Simulation.reading(self, value: Value) -> Reading {
   Reading {
     value,
     now_ms: @now_ms,
-    is_stale: @has_waited_over(2 * value.rate.period_ms, samples),
+    is_stale: @has_missed_a_turn(value.rate.period_ms, samples),
     samples,
   }
 }
 
-// Two answers that are both on time are less than two periods apart, so a longer wait is stale.
-fn Simulation.has_waited_over(self, limit_ms: Int, samples: [Sample]) -> Bool {
-  var until_ms = @now_ms
+// Whether one of the value's periods has lately gone by without an answer. They're counted from
+// the start of the plan, as the schedule's are.
+fn Simulation.has_missed_a_turn(self, period_ms: Int, samples: [Sample]) -> Bool {
+  var later_turn = @turn_at(@now_ms, period_ms)
   for sample in reverse samples {
     if sample.at_ms <= @plan_began_ms { break }
-    if until_ms - sample.at_ms > limit_ms { return true }
-    until_ms = sample.at_ms
-    if until_ms < @now_ms - stale_mark_ms { return false }
+    turn = @turn_at(sample.at_ms, period_ms)
+    if later_turn > turn + 1 { return true }
+    if sample.at_ms < @now_ms - stale_mark_ms { return false }
+    later_turn = turn
   }
 
-  until_ms - @plan_began_ms > limit_ms
+  later_turn > 1
+}
+
+// The first period is turn 1, and an answer at its very end still counts.
+fn Simulation.turn_at(self, at_ms: Int, period_ms: Int) -> Int {
+  (at_ms - @plan_began_ms).ceil_div(period_ms)
 }

@@ -2,6 +2,7 @@
 import widgets/shortcuts { Command }
 import ./gesture
 import ./navigation
+import ./preview
 import ./selection
 import ./workspace
 
@@ -37,7 +38,7 @@ const on_a_widget: List<Command<Action>> = [
 // A key that changed a widget in the middle of a drag would be overwritten by the drop.
 pub live available: List<Command<Action>> = if gesture.is_dragging {
   [Command { id: :cancel_drag, label: "Take the drag back", keys: "escape" }]
-} else if selection.widget is none or navigation.section != :panel {
+} else if selection.widget is none or navigation.section != :panel or preview.is_running {
   anywhere
 } else {
   anywhere + on_a_widget

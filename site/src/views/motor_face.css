@@ -19,6 +19,6 @@
 .line { display: contents }
 .part { overflow: hidden; color: var(--hmi-dim); text-overflow: ellipsis; white-space: nowrap }
 .bar { height: 0.35em; border-radius: 1em; background: var(--hmi-track) }
-.bar span { display: block; height: 100%; border-radius: inherit; background: var(--hmi-ink); transition: width 0.2s }
+.bar span { display: block; height: 100%; border-radius: inherit; background: var(--hmi-ink) }
 .amount { font-variant-numeric: tabular-nums; text-align: end; white-space: nowrap }
 .amount small { color: var(--hmi-dim); font-size: 0.85em }

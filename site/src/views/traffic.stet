@@ -1,10 +1,9 @@
 // Two seconds on the line, with a block for each exchange.
 import ../rules/schedule { Exchange }
-
-pub const window_us = 2_000_000
+import ../rules/simulation { traffic_us }
 
 pub view Traffic(title: Str, exchanges: [Exchange], from_us: Int) {
-  shown = exchanges.filter(it => it.end_us > from_us and it.start_us < from_us + window_us)
+  shown = exchanges.filter(it => it.end_us > from_us and it.start_us < from_us + traffic_us)
 
   <section class="sheet" aria-label="Traffic">
     <div class="heading">
@@ -12,18 +11,20 @@ pub view Traffic(title: Str, exchanges: [Exchange], from_us: Int) {
       if shown.any(it => it.is_late) { <span class="late-key">"Late"</span> }
     </div>
     <div class="wire">
-      for exchange in shown key exchange.start_us {
-        <span
-          class="exchange"
-          class.late={exchange.is_late}
-          data-rate={exchange.request.rate}
-          data-tip="{exchange.request.span.text()}, every {exchange.request.rate.label}"
-          style.left="{across(exchange.start_us - from_us)}%"
-          style.width="{across(exchange.end_us - exchange.start_us)}%"
-        ></span>
-      }
+      <div class="tape" style.translate="{-across(from_us)}%">
+        for exchange in shown key exchange.start_us {
+          <span
+            class="exchange"
+            class.late={exchange.is_late}
+            data-rate={exchange.request.rate}
+            data-tip="{exchange.request.span.text()}, every {exchange.request.rate.label}"
+            style.left="{across(exchange.start_us)}%"
+            style.width="{across(exchange.end_us - exchange.start_us)}%"
+          ></span>
+        }
+      </div>
     </div>
   </section>
 }
 
-fn across(time_us: Int) -> F64 { (F64(time_us) * 100.0 / F64(window_us)).round_to(2) }
+fn across(time_us: Int) -> F64 { (F64(time_us) * 100.0 / F64(traffic_us)).round_to(2) }

@@ -1,0 +1,35 @@
+// The preview, which runs the open screen's plan against the make-believe machine.
+import ../rules/simulation { Simulation }
+import ../rules/values { Value }
+import ./costs
+import ./navigation
+import ./workspace
+
+const tick_ms = 50
+
+// It's none while the panel is being edited.
+pub var simulation: Simulation? = none
+
+pub live is_running = @simulation is not none
+pub live alarms = workspace.checked.values.filter(value => value.is_alarm)
+
+pub fn toggle() {
+  @simulation = if @is_running { none } else { Simulation(workspace.checked, costs.current) }
+}
+
+pub fn is_tripped(alarm: Value) -> Bool { @simulation?.machine.is_tripped(alarm) else false }
+
+pub fn set_tripped(alarm: Value, is_on: Bool) {
+  if edit @simulation is some(running) { running.set_tripped(alarm, is_on) }
+}
+
+task run_the_line {
+  run while @is_running and navigation.section == :panel
+  restart on costs.current, workspace.project
+
+  if edit @simulation is some(running) { running.follow(workspace.checked, costs.current) }
+  loop {
+    await sleep(Duration.from_ms(tick_ms))
+    if edit @simulation is some(running) { running.advance(tick_ms) }
+  }
+}
