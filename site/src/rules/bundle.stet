@@ -1,0 +1,74 @@
+// The file that's exported, which has the layout and the reading plan of every screen.
+import json { Json }
+import ./checked { Checked, check }
+import ./estimate { Verdict, estimate }
+import ./link { percent }
+import ./project { Project }
+
+const format_name = "taktwerk-1"
+
+pub data PlannedRequest { first_word: Int, words: Int, every_ms: Int, serves: List<Text> }
+
+pub data ScreenPlan {
+  screen_id: Int,
+  screen: Text,
+  load: Text,
+  verdict: Verdict,
+  requests: List<PlannedRequest>,
+}
+
+pub data Bundle { format: Text, reading_plan: List<ScreenPlan>, layout: Project }
+pub Bundle is Json
+
+pub fn write_bundle(checked: Checked) -> Text {
+  reading_plan = List.filled_by(checked.project.screens.size, index => screen_plan(checked, index))
+  json.pretty(json.encode(Bundle { format: format_name, reading_plan, layout: checked.project }))
+}
+
+fn screen_plan(checked: Checked, index: Size) -> ScreenPlan {
+  screen = checked.project.screens[index]
+  plan = estimate(checked, index)
+  requests = plan.requests.map(request => PlannedRequest {
+    first_word: request.span.start,
+    words: request.span.size(),
+    every_ms: request.rate.period_ms,
+    serves: plan.served_by(request).map(value => value.name()),
+  })
+
+  ScreenPlan {
+    screen_id: screen.id,
+    screen: screen.name,
+    load: percent(plan.busy_us),
+    verdict: plan.verdict,
+    requests,
+  }
+}
+
+// A file's plan isn't read, since it may have been edited. It's worked out afresh from the layout.
+data Opened { format: Text, layout: Project }
+Opened is Json
+
+pub data Unreadable { reason: Text }
+
+pub fn read_bundle(text: Str) -> Checked fails Unreadable {
+  opened = json.decode<Opened>(text) catch error {
+    fail Unreadable { reason: "It isn't a Taktwerk export: {error}" }
+  }
+
+  if opened.format != format_name {
+    fail Unreadable { reason: "It's from another version of Taktwerk." }
+  }
+
+  check(opened.layout) catch problem { fail Unreadable { reason: problem.explain() } }
+}
+
+// Makes a file's name of a project's, such as "bottling-line-3.json".
+pub fn file_name(project_name: Str) -> Text {
+  var plain = ""
+  for letter in project_name.lower_ascii().chars {
+    plain.push_char(if letter is 'a'..='z' | '0'..='9' or Int(letter) > 127 { letter } else { ' ' })
+  }
+
+  words = plain.split(' ').list().filter(word => not word.is_empty())
+  if words.is_empty() { "panel.json" } else { "{words.join("-")}.json" }
+}
