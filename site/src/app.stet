@@ -1,4 +1,5 @@
 // Taktwerk builds operator screens, and plans how they read their controller.
+import widgets/dialog { ConfirmDialog }
 import widgets/shortcuts
 import widgets/tabs
 import widgets/toasts { ToastList }
@@ -28,6 +29,7 @@ view Page() {
     <aside class="left"><ScreenList/><Inspector/></aside>
     <main><OpenSection/></main>
     <aside class="right"><LoadSummary/><Costliest/></aside>
+    <ConfirmDialog/>
     <ToastList/>
     <Tooltips/>
   </div>

@@ -30,6 +30,13 @@ pub fn sample() -> Checked {
   check(project) catch problem { panic("the sample is refused: {problem.explain()}") }
 }
 
+// It has the sample's connection and blocks, but nothing on its one screen.
+pub fn empty_project() -> Project {
+  controller = Controller { size_limit: 32 }
+  screens: List<Screen> = [Screen { id: 100, name: "Screen 1" }]
+  Project { ..sample().project, name: "New panel", controller, alarms: [], screens }
+}
+
 const forbidden: List<Zone> = [
   Zone { first: 16, last: 63, reason: "Safety processor" },
   Zone { first: 116, last: 119, reason: "Reading clears the counters" },

@@ -35,13 +35,15 @@ const on_a_widget: List<Command<Action>> = [
   Command { id: :resize(0, 1), label: "Make taller", keys: "shift+down" },
 ]
 
+pub const all: List<Command<Action>> = anywhere + on_a_widget
+
 // A key that changed a widget in the middle of a drag would be overwritten by the drop.
 pub live available: List<Command<Action>> = if gesture.is_dragging {
   [Command { id: :cancel_drag, label: "Take the drag back", keys: "escape" }]
 } else if selection.widget is none or navigation.section != :panel or preview.is_running {
   anywhere
 } else {
-  anywhere + on_a_widget
+  all
 }
 
 pub fn run(chosen: Action) {

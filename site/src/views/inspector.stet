@@ -33,6 +33,10 @@ view ScreenSettings() {
     <label class="whole">
       "Screen name" <NameInput name={workspace.screen.name} on.rename={screens.rename_open(value)}/>
     </label>
+    <label class="whole">
+      "Project name"
+      <NameInput name={workspace.project.name} on.rename={workspace.change(it => it.name = value)}/>
+    </label>
     <p class="whole muted">
       "Select something on the panel to choose which words it reads, and how often."
     </p>

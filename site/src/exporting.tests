@@ -1,0 +1,75 @@
+import json
+import test_tabs { BrowserTab, css, open_tab, role }
+import ./helpers { enter, last_toast, load_of, open_small_project, saved_project }
+import ./rules/bundle { Bundle, write_bundle }
+import ./rules/fixtures { checked_small_project }
+
+with test_tabs
+
+fn choose_file(tab: BrowserTab, text: Str) {
+  tab.add_file("rig.json", "application/json", text.bytes)
+  tab.type(css("input[type=file]"), "rig.json")
+}
+
+test "the download has the layout as it's been edited, and each screen's plan" {
+  tab = open_small_project()
+  enter(tab, "Project name", "Rig B")
+  tab.click("Slow Pressure to 500 ms")
+  tab.click("Export")
+  expect tab.count(css("dialog .alert")) == 0
+  tab.click("Download")
+  file = tab.downloads()[0]
+  bundle = json.decode<Bundle>(file.text())
+  expect file.name == "rig-b.json" and bundle.layout == saved_project(tab)
+  expect bundle.reading_plan.map(it => it.load) == ["8.9%", "6.3%"]
+  expect bundle.reading_plan[0].requests.map(it => (it.first_word, it.words, it.every_ms))
+    == [(0, 1, 1000), (100, 3, 500), (108, 1, 2000), (200, 1, 1000)]
+  expect bundle.reading_plan[0].requests[1].serves == ["Pressure", "Burner"]
+}
+
+test "the export warns of a screen that can't be kept fresh" {
+  tab = open_tab("/")
+  tab.click("Export")
+  expect tab.count(css("dialog .alert")) == 1 and tab.has_text(css("dialog .alert"), "Conveyors")
+}
+
+test "opening a file asks first, and can be undone" {
+  tab = open_tab("/")
+  choose_file(tab, write_bundle(checked_small_project()))
+  tab.click("Cancel")
+  expect tab.is_disabled("Undo")
+  choose_file(tab, write_bundle(checked_small_project()))
+  tab.click("Replace")
+  expect load_of(tab) == "13.1%"
+  tab.click("Undo")
+  expect tab.texts(css(".screen-name")) == ["Filler", "Conveyors", "Pasteurizer"]
+}
+
+test "a file that breaks a rule is turned down with the reason" {
+  tab = open_tab("/")
+  choose_file(
+    tab,
+    write_bundle(checked_small_project()).replace(`"address": 102`, `"address": 101`),
+  )
+  expect last_toast(tab).contains("“Burner” at 101 would split “Pressure” at 100–101.")
+  expect tab.is_disabled("Undo")
+}
+
+test "an empty project has something to say on every page" {
+  tab = open_tab("/")
+  tab.click("New")
+  tab.click("Empty project")
+  tab.click("Replace")
+  expect load_of(tab) == "0.0%" and tab.has_text(css("#field"), "This screen is empty.")
+  tab.click("Preview")
+  expect tab.is_disabled("Trip an alarm")
+  for (section, words) in [
+    ("Reading plan", "There's nothing to read yet."),
+    ("Motor blocks", "No motor uses this block yet."),
+    ("Alarms", "There are no alarms yet."),
+    ("Controller", "Every word may be read."),
+  ] {
+    tab.click(role(:tab, section))
+    expect tab.has_text(css("main"), words)
+  }
+}
