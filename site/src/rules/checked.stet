@@ -1,5 +1,6 @@
 // A project that can be planned. The page only ever holds one of these, so an edit that would leave
 // a value unreadable is refused, and the rules hold at every moment and not only at export.
+import ./frame { Frame, columns, rows }
 import ./memory { Zone, word_count }
 import ./project { Project }
 import ./values { Value, all_values, is_complete }
@@ -50,6 +51,18 @@ fn check_references(project: Project) {
       fail Problem.unknown_block(widget.name)
     }
   }
+}
+
+// The same project with every widget in the same place, which leaves its plans as they were.
+pub fn Checked.without_frames(self) -> Checked {
+  var stripped = copy @project
+  for edit screen in stripped.screens {
+    for edit widget in screen.widgets {
+      widget.frame = Frame { x: 0, y: 0, width: columns, height: rows }
+    }
+  }
+
+  check(stripped) catch _ { panic("a frame can't make a value unreadable") }
 }
 
 // These are worded for a change that was refused.

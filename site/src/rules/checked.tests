@@ -1,4 +1,4 @@
-import ./fixtures { gauge, small_project }
+import ./fixtures { checked_small_project, gauge, small_project }
 
 fn verdict_on(change: fn(edit Project)) -> Text {
   var project = small_project()
@@ -35,4 +35,11 @@ test "the thousandth value is the last" {
     gauges = List.filled_by(extra, i => fixtures.widget(100 + i, "G", 500 + i, :s1, gauge(:int16)))
     expect verdict_on(it => it.screens[0].widgets.extend(gauges)) == expected
   }
+}
+
+test "a move makes no difference once the frames are left out" {
+  var moved = small_project()
+  moved.screens[0].widgets[0].frame.y = 9
+  expect check(moved).without_frames() == checked_small_project().without_frames()
+  expect check(moved).without_frames().values == checked_small_project().values
 }

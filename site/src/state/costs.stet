@@ -2,9 +2,12 @@
 import ../rules/estimate { Share, estimate }
 import ./workspace
 
+// Plans follow this and not the project itself, so that moving a widget doesn't plan again.
+pub live unarranged = workspace.checked.without_frames()
+
 // There's one for each screen, in order.
 pub live estimates =
-  List.filled_by(workspace.project.screens.size, index => estimate(workspace.checked, index))
+  List.filled_by(@unarranged.project.screens.size, index => estimate(@unarranged, index))
 
 // These are for the open screen.
 pub live current = @estimates[workspace.screen_index]

@@ -52,7 +52,7 @@ view ShareRow(share: Share, most_us: Int) {
 }
 
 view SlowDown(widget_id: Int, name: Str) {
-  live found = relief(workspace.checked, workspace.screen_index, widget_id, costs.current.busy_us)
+  live found = relief(costs.unarranged, workspace.screen_index, widget_id, costs.current.busy_us)
 
   if @found is some(offer) {
     <button
