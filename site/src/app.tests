@@ -67,3 +67,9 @@ test "screens can be put in order, and the open one stays open" {
   for key in ["space", "down", "space"] { tab.press(key) }
   expect tab.texts(css(".screen-load")) == ["6.3%", "13.1%"] and load_of(tab) == "13.1%"
 }
+
+test "random clicking and typing never panics" {
+  set_time_limit(180s)
+  tab = open_small_project()
+  tab.run_random_steps(150)
+}

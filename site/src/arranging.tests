@@ -105,3 +105,16 @@ test "a part that's dragged from the palette lands under the pointer, or nowhere
   tab.pointer_up()
   expect tab.count(css(".widget")) == 4
 }
+
+test "arrows that are meant for the tabs, a menu or the list of screens don't move the widget" {
+  tab = open_small_project()
+  tab.click("Gauge Feed")
+  tab.press_in("Panel", "right")
+  tab.press("left")
+  tab.click("Add Motor")
+  tab.press("down")
+  tab.press("escape")
+  tab.focus(css(".screens li:first-child button:not(.screen)"))
+  for key in ["space", "down", "escape"] { tab.press(key) }
+  expect tab.value("Name") == "Feed" and tab.is_disabled("Undo")
+}
