@@ -33,10 +33,12 @@
 [data-rate="s10"] { --rate: #6b7686 }
 
 input, select { min-width: 0 }
-.toasts { --toasts-inset: auto 300px 1rem auto }
+
+/* Refusals appear beside the column of settings, and leave the loads in view. */
+@media (min-width: 1121px) { .toasts { --toasts-inset: auto auto 1rem 280px } }
 
 /* A heading with its buttons at the far end. */
-.heading { display: flex; gap: 4px; align-items: center }
+.heading { display: flex; flex-wrap: wrap; gap: 4px; align-items: center }
 .heading > :first-child { margin-right: auto }
 
 /* A card in the middle column. */

@@ -8,3 +8,16 @@ aside > :global(section:last-child) { border-bottom: 0 }
 aside :global(h2) { margin-block: 0; color: var(--muted-foreground); font-size: 0.78rem; font-weight: 600; letter-spacing: 0.05em; text-transform: uppercase }
 .left { border-right: 1px solid var(--border) }
 .right { border-left: 1px solid var(--border) }
+
+/* On a tablet the side columns go under the middle one, and on a phone under each other. */
+@media (max-width: 1120px) {
+  .app { grid-template: none / repeat(2, minmax(0, 1fr)); align-content: start; height: auto; min-height: 100dvh }
+  main { grid-area: 2 / 1 / 3 / -1; border-bottom: 1px solid var(--border) }
+  .right { border-left: 0 }
+}
+
+@media (max-width: 600px) {
+  .app { grid-template-columns: minmax(0, 1fr) }
+  main { padding: 10px 8px }
+  .left { border-right: 0; border-bottom: 1px solid var(--border) }
+}

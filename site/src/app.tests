@@ -1,4 +1,4 @@
-import test_tabs { css, open_tab }
+import test_tabs { css, open_tab, role }
 import ./helpers { enter, load_of, open_small_project, open_with }
 import ./rules/fixtures { small_project }
 
@@ -72,4 +72,15 @@ test "random clicking and typing never panics" {
   set_time_limit(180s)
   tab = open_small_project()
   tab.run_random_steps(150)
+}
+
+test "every page fits a phone" {
+  set_time_limit(120s)
+  tab = open_tab("/")
+  tab.resize(390, 800)
+  for section in ["Reading plan", "Motor blocks", "Alarms", "Controller", "Panel"] {
+    tab.click(role(:tab, section))
+    expect not tab.overflows_horizontally(css("html"))
+      and not tab.overflows_horizontally(css("main"))
+  }
 }

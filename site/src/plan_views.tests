@@ -8,7 +8,7 @@ test "the memory map draws each value, zone and request over its own words" {
   tab = open_small_project()
   expect tab.texts(css(".every")) == ["1 s", "250 ms", "2 s", "1 s"]
 
-  // The second stretch begins at word 100, and a word is 15 pixels wide, less a margin.
+  // The second stretch begins at word 100, and a word is 12 pixels wide, less a margin.
   stretch = tab.bounding_boxes(css(".stretch"))[1]
   for (tip, first, words) in [
     ("100–101: Pressure", 0.0, 2.0),
@@ -17,7 +17,7 @@ test "the memory map draws each value, zone and request over its own words" {
     ("108: Feed", 8.0, 1.0),
   ] {
     box = tab.bounding_box(css("[data-tip='{tip}']"))
-    expect (box.x - stretch.x, box.width) == (first * 15.0 + 1.0, words * 15.0 - 2.0)
+    expect (box.x - stretch.x, box.width) == (first * 12.0 + 1.0, words * 12.0 - 2.0)
   }
 }
 

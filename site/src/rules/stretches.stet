@@ -4,7 +4,7 @@ import ./requests { Request }
 
 // Requests are drawn together if they're this near, as long as the stretch stays short.
 const widest_gap = 8
-const longest_stretch = 60
+const longest_stretch = 40
 
 // Requests that overlap are in different lanes.
 pub data Bar { request: Request, lane: Int }

@@ -7,14 +7,16 @@ import ./workspace
 
 const tick_ms = 50
 
+pub var is_running = false
+
 // It's none while the panel is being edited.
 pub var simulation: Simulation? = none
 
-pub live is_running = @simulation is not none
 pub live alarms = workspace.checked.values.filter(value => value.is_alarm)
 
 pub fn toggle() {
-  @simulation = if @is_running { none } else { Simulation(workspace.checked, costs.current) }
+  @is_running = not @is_running
+  @simulation = if @is_running { Simulation(workspace.checked, costs.current) } else { none }
 }
 
 pub fn is_tripped(alarm: Value) -> Bool { @simulation?.machine.is_tripped(alarm) else false }
@@ -25,7 +27,7 @@ pub fn set_tripped(alarm: Value, is_on: Bool) {
 
 task run_the_line {
   run while @is_running and navigation.section == :panel
-  restart on costs.current, workspace.project
+  restart on costs.current
 
   if edit @simulation is some(running) { running.follow(workspace.checked, costs.current) }
   loop {

@@ -6,7 +6,8 @@
 
 .cost {
   position: absolute;
-  inset: -3px 8px auto auto;
+  inset: -5px auto auto 50%;
+  translate: -50%;
   z-index: 1;
   padding: 0 6px;
   border-radius: 9px;

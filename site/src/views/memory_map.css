@@ -1,5 +1,5 @@
 .stretches { display: flex; flex-wrap: wrap; gap: 10px 28px; align-items: start; padding-inline: 6px }
-.stretch { display: grid; grid-template-columns: repeat(var(--words), minmax(0, 1fr)); width: calc(var(--words) * 15px); max-width: 100% }
+.stretch { display: grid; grid-template-columns: repeat(var(--words), minmax(0, 1fr)); width: calc(var(--words) * 12px); max-width: 100% }
 
 .addresses { display: flex; grid-area: 1 / 1 / 2 / -1; justify-content: space-between; color: var(--muted-foreground); font-size: 11px; font-variant-numeric: tabular-nums }
 .cells { grid-area: 2 / 1 / 3 / -1; height: 20px; background: linear-gradient(to right, transparent 1px, var(--border) 1px calc(100% - 1px), transparent 0) 0 0 / calc(100% / var(--words)) 100% }

@@ -56,7 +56,8 @@ view StretchMap(stretch: Stretch) {
   </div>
 }
 
-// The values have the same words. They're drawn once, in the color of the fastest.
+// The values have the same words. They're drawn once, in the color of the fastest. A click
+// is only a shortcut to the widget, which the keyboard reaches on the panel.
 view SharedWords(within: Span, values: [Value]) {
   fastest = values.min_by(value => value.rate.period_ms) else return
 
@@ -64,6 +65,7 @@ view SharedWords(within: Span, values: [Value]) {
     within={within}
     span={fastest.span}
     class="word"
+    role="presentation"
     class.alarm={values.any(value => value.is_alarm)}
     class.chosen={values.any(value => selection.is_selected(value.owner_id))}
     data-rate={fastest.rate}

@@ -6,7 +6,7 @@
 .details > :global(div) { grid-column: 2; gap: 5px }
 .bit { width: 42px }
 
-@media (max-width: 1240px) {
+@media (max-width: 700px), (1120px < width < 1240px) {
   .part { grid-template-columns: minmax(0, 1fr) 42px 112px auto }
   .details { grid-area: 2 / 1 / 3 / 4 }
 }

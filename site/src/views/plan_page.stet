@@ -69,17 +69,17 @@ view RequestTable() {
   live rows =
     costs.current.requests.map(request => row_for(request, costs.current, workspace.project.link))
   live columns = [
-    column("start", "Words", width: 88),
-    column("size", "Size", width: 64, numeric: true),
-    column("rate", "Every", width: 150),
-    column("time_us", "Takes", width: 92, numeric: true),
-    column("busy_us", "Load", width: 76, numeric: true),
+    column("start", "Words", width: 80),
+    column("size", "Size", width: 68, numeric: true),
+    column("rate", "Every", width: 140),
+    column("time_us", "Takes", width: 84, numeric: true),
+    column("busy_us", "Load", width: 70, numeric: true),
     column("serves", "Serves", sortable: false),
   ]
   live requests =
     data_table.table(@rows, row => "{row.words} {row.rate.label}", @columns, is_paged: false)
 
-  <Table table={@requests} label="Requests" empty="There's nothing to read yet.">
+  <Table class="requests" table={@requests} label="Requests" empty="There's nothing to read yet.">
     view cell(row, field) {
       match field {
         "start" => <span class="words">{row.words}</span>

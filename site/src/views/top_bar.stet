@@ -15,7 +15,7 @@ pub view TopBar() {
   var popup: Popup? = none
 
   <header>
-    <h1><Icon name={icons.gauge}/>"Taktwerk"</h1>
+    <h1><Icon name={icons.gauge}/><span class="wordmark">"Taktwerk"</span></h1>
     <Tabs
       id="sections"
       class="sections"
