@@ -118,3 +118,11 @@ test "arrows that are meant for the tabs, a menu or the list of screens don't mo
   for key in ["space", "down", "escape"] { tab.press(key) }
   expect tab.value("Name") == "Feed" and tab.is_disabled("Undo")
 }
+
+test "Backspace deletes too, and Enter goes to the widget's name" {
+  tab = open_small_project()
+  tab.press_in("Gauge Feed", "enter")
+  expect tab.is_focused("Name") and tab.value("Name") == "Feed"
+  tab.press_in("Gauge Feed", "backspace")
+  expect tab.count(css(".widget")) == 2
+}

@@ -63,7 +63,7 @@ test "a new alarm shares a word, and one that's moved away costs every screen" {
 
 test "the alarm rate covers the alarms of motors too" {
   tab = open_small_project()
-  tab.click("Alarms")
+  tab.click("Show the alarms")
   expect tab.texts(css(".motor-alarms td")) == ["Pump: Fault", "200", "1"]
   tab.click("500 ms")
   expect tab.texts(css(".share-load"))[0] == "7.5%" and load_of(tab) == "16.8%"

@@ -8,6 +8,9 @@ import ./values { Value, all_values, is_complete }
 // The most values that the invented panel has room for.
 pub const max_values = 1000
 
+// A file could have any ids, and there has to be room to count on from the largest.
+const max_id = 999_999_999
+
 pub type Problem =
   | past_the_end(Value)
   | forbidden(Value, Zone)
@@ -15,7 +18,7 @@ pub type Problem =
   | too_many_values
   | no_screens
   | unknown_block(motor_name: Text)
-  | repeated_id
+  | bad_id
 
 pub type Checked { pub readonly project: Project, pub readonly values: List<Value> }
   claim @project.screens.size > 0
@@ -45,7 +48,7 @@ pub fn check(take project: Project) -> Checked fails Problem {
 
 fn check_references(project: Project) {
   ids = project.ids()
-  if Set.of(ids).size < ids.size { fail Problem.repeated_id }
+  if Set.of(ids).size < ids.size or not ids.all(id => 1 <= id <= max_id) { fail Problem.bad_id }
   for widget in project.widgets() {
     if widget.content is :motor(motor) and project.block(motor.block_id) is none {
       fail Problem.unknown_block(widget.name)
@@ -75,7 +78,7 @@ pub fn Problem.explain(self) -> Text {
     :too_many_values => "The panel has room for {max_values.with_commas()} values."
     :no_screens => "A project needs at least one screen."
     :unknown_block(motor_name) => "“{motor_name}” would be left without its motor block."
-    :repeated_id => "Two things would have the same id."
+    :bad_id => "Everything needs an id of its own, from 1 to {max_id.with_commas()}."
   }
 }
 

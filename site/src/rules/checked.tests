@@ -27,7 +27,10 @@ test "no word of a value may be forbidden, or beyond the memory" {
 test "a project needs a screen, its motors' blocks and distinct ids" {
   expect verdict_on(it => it.screens.clear()) == "A project needs at least one screen."
   expect verdict_on(it => it.blocks.clear()) == "“Pump” would be left without its motor block."
-  expect verdict_on(it => it.alarms[0].id = 10) == "Two things would have the same id."
+  for id in [10, 0, Int.max_value()] {
+    expect verdict_on(it => it.alarms[0].id = id)
+      == "Everything needs an id of its own, from 1 to 999,999,999."
+  }
 }
 
 test "the thousandth value is the last" {

@@ -35,6 +35,9 @@ const on_a_widget: List<Command<Action>> = [
   Command { id: :resize(0, 1), label: "Make taller", keys: "shift+down" },
 ]
 
+// A Mac's key that says "delete" is Backspace.
+const delete_on_a_mac: Command<Action> = Command { id: :delete, label: "Delete", keys: "backspace" }
+
 pub const all: List<Command<Action>> = anywhere + on_a_widget
 
 // A key that changed a widget in the middle of a drag would be overwritten by the drop.
@@ -43,7 +46,7 @@ pub live available: List<Command<Action>> = if gesture.is_dragging {
 } else if selection.widget is none or navigation.section != :panel or preview.is_running {
   anywhere
 } else {
-  all
+  all + [delete_on_a_mac]
 }
 
 pub fn run(chosen: Action) {

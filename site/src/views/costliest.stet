@@ -2,6 +2,7 @@
 import ../rules/estimate { Share, relief }
 import ../rules/link { percent }
 import ../state/costs
+import ../state/navigation
 import ../state/selection
 import ../state/workspace
 
@@ -41,7 +42,13 @@ view ShareRow(share: Share, most_us: Int) {
         {share.name}
       </button>
     } else {
-      <span class="share-name">{share.name}</span>
+      <button
+        class="plain share-name"
+        aria-label="Show the alarms"
+        on.click={navigation.go_to(:alarms)}
+      >
+        {share.name}
+      </button>
     }
     <span class="share-load">{percent(share.busy_us)}</span>
     <span class="share-bar" style.width="{share.busy_us * 100 / most_us}%"></span>
