@@ -34,9 +34,34 @@ fn span_of(kind: Kind, address: Size) -> Span {
   Span { start: address, end: address + kind.words() }
 }
 
+spec fn is_at(value: Value, address: Int, words: Int) -> Bool {
+  value.span.start == address and value.span.end == address + words
+}
+
+spec fn is_for_part(value: Value, part: Part, motor: Widget) -> Bool {
+  is_at(value, motor.address + part.offset, part.role.words())
+    and if part.role is :alarm(_) {
+      value.is_alarm
+    } else {
+      value.rate == (part.rate else motor.rate)
+    }
+}
+
 // What a widget shows. A motor has a value for each part of its block, in the same order.
 pub fn values_of(widget: Widget, project: Project) -> List<Value> {
   claim every value in result { value.owner_id == widget.id }
+  claim match widget.content {
+    :meter(meter) => result.size == 1
+      and is_at(result[0], widget.address, meter.quantity.format.words)
+      and result[0].rate == widget.rate
+    :lamp(_) =>
+      result.size == 1 and is_at(result[0], widget.address, 1) and result[0].rate == widget.rate
+    :motor(motor) => if project.block(motor.block_id) is some(block) {
+      result.size == block.parts.size
+        and every index in 0..result.size { is_for_part(result[index], block.parts[index], widget) }
+    }
+  }
+
   claim every value in result {
     if value.is_alarm { value.rate == project.alarm_rate }
   }
