@@ -1,7 +1,8 @@
-import test_tabs { css, open_tab, role, wait }
-import ./helpers { open_small_project }
-import ./rules/fixtures { checked_small_project }
+import test_tabs { BrowserTab, css, open_tab, role, wait }
+import ./helpers { open_small_project, open_with }
+import ./rules/fixtures { checked_small_project, small_project, widget }
 import ./rules/machine { Machine }
+import ./rules/project { Lamp, Meter, Quantity }
 
 with test_tabs
 
@@ -67,4 +68,42 @@ test "the keys don't edit a running panel, and a tripped alarm can be deleted" {
   expect tab.texts(css(".banner")) == ["No alarms"]
   tab.click("Stop")
   expect tab.count(css(".widget")) == 3
+}
+
+// Reads the number out of a style such as "rotate: 12.5deg".
+fn styled_number(tab: BrowserTab, selector: Str) -> F64 {
+  style = tab.attribute(css(selector), "style") else ""
+  var digits = ""
+  for letter in style.chars {
+    if letter is '0'..='9' | '.' | '-' { digits.push_char(letter) }
+  }
+
+  digits.to_float() else panic("{style} has no number")
+}
+
+test "needles, tanks, bars, lamps and trends are drawn from their own values" {
+  var project = small_project()
+  quantity = Quantity { format: :float32, low: -100, high: 300 }
+  project.screens[0].widgets = [
+    widget(10, "Dial", 100, :s1, :meter(Meter { style: :gauge, quantity })),
+    widget(11, "Vat", 110, :s1, :meter(Meter { style: :tank, quantity })),
+    widget(12, "Chart", 120, :ms500, :meter(Meter { style: :trend, quantity })),
+    widget(13, "Pump running", 200, :s1, :lamp(Lamp { bit: 0 })),
+    widget(14, "Pump fault", 200, :s1, :lamp(Lamp { bit: 1 })),
+  ]
+  tab = open_with(project)
+  tab.click("Preview")
+  wait(1400ms)
+  shown = tab.texts(css(".figure"))
+    .map(text => (text.to_float() else panic("{text} is no number")) + 100.0)
+  expect styled_number(tab, ".needle").is_near(shown[0] / 400.0 * 240.0 - 120.0, 0.1)
+  expect styled_number(tab, ".liquid").is_near(shown[1] / 4.0, 0.1)
+  points = (tab.attribute(css("polyline"), "points") else "").split(' ').list()
+  expect points.size == 3
+    and (points[2].cut(',').1?.to_float() else 0.0).is_near(100.0 - shown[2] / 4.0, 0.1)
+  expect tab.count(css(".bulb.on")) == 1 and tab.count(css(".running:nth-child(4) .bulb.on")) == 1
+  tab.click("Touch Pumps")
+  wait(200ms)
+  speed = tab.texts(css(".amount"))[0].cut(' ').0.to_float() else 0.0
+  expect styled_number(tab, ".line:first-child .bar span").is_near(speed, 0.1)
 }
