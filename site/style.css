@@ -42,6 +42,14 @@ input, select { min-width: 0 }
 .heading > :first-child { margin-right: auto }
 
 /* A card in the middle column. */
-.sheet { display: grid; grid-template-columns: minmax(0, 1fr); gap: 8px; padding: 12px 14px; border: 1px solid var(--border); border-radius: 10px; background: var(--card) }
+.sheet {
+  display: grid;
+  grid-template-columns: minmax(0, 1fr);
+  gap: 8px;
+  padding: 12px 14px;
+  border: 1px solid var(--border);
+  border-radius: 10px;
+  background: var(--card);
+}
 .sheet h2 { margin-block: 0; font-size: 1rem }
 .sheet p { margin: 0 }

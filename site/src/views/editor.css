@@ -1,4 +1,9 @@
-.project-name { padding-right: 0.9em; overflow: hidden; color: var(--hmi-dim); text-overflow: ellipsis }
+.project-name {
+  padding-right: 0.9em;
+  overflow: hidden;
+  color: var(--hmi-dim);
+  text-overflow: ellipsis;
+}
 
 .widget { border-radius: calc(var(--cell) * 0.6); outline: none; cursor: grab }
 .widget:hover { box-shadow: inset 0 0 0 1.5px var(--hmi-track) }
@@ -25,7 +30,25 @@
   color: var(--hmi-dim);
 }
 
-.grip { position: absolute; inset: auto 0 0 auto; width: 20px; height: 20px; cursor: nwse-resize; touch-action: none }
-.grip::after { content: ""; position: absolute; inset: 9px 0 0 9px; border-radius: 3px; background: var(--hmi-ink) }
+.grip {
+  position: absolute;
+  inset: auto 0 0 auto;
+  width: 20px;
+  height: 20px;
+  cursor: nwse-resize;
+  touch-action: none;
+}
+.grip::after {
+  content: "";
+  position: absolute;
+  inset: 9px 0 0 9px;
+  border-radius: 3px;
+  background: var(--hmi-ink);
+}
 
-.landing { z-index: 3; border: 2px dashed var(--hmi-ink); border-radius: calc(var(--cell) * 0.6); background: #38bdf826 }
+.landing {
+  z-index: 3;
+  border: 2px dashed var(--hmi-ink);
+  border-radius: calc(var(--cell) * 0.6);
+  background: #38bdf826;
+}

@@ -14,8 +14,19 @@
   text-align: start;
 }
 
-.name { flex: none; overflow: hidden; color: var(--hmi-dim); text-overflow: ellipsis; white-space: nowrap }
-.figure { font-size: 1.55em; font-weight: 600; font-variant-numeric: tabular-nums; white-space: nowrap }
+.name {
+  flex: none;
+  overflow: hidden;
+  color: var(--hmi-dim);
+  text-overflow: ellipsis;
+  white-space: nowrap;
+}
+.figure {
+  font-size: 1.55em;
+  font-weight: 600;
+  font-variant-numeric: tabular-nums;
+  white-space: nowrap;
+}
 .figure small { color: var(--hmi-dim); font-size: 0.6em; font-weight: 400 }
 .readout { margin-block: auto; font-size: 1.25em; text-align: end }
 
@@ -47,9 +58,23 @@
 }
 .under-tank { font-size: 0.9em; text-align: center }
 
-.corner { position: absolute; top: 0.4em; right: 0.75em; padding-left: 0.5em; background: inherit; font-size: 0.85em }
+.corner {
+  position: absolute;
+  top: 0.4em;
+  right: 0.75em;
+  padding-left: 0.5em;
+  background: inherit;
+  font-size: 0.85em;
+}
 .plot { display: flex; flex: 1; gap: 0.5em; min-height: 0; margin-top: 0.8em }
-.axis { display: flex; flex-direction: column; justify-content: space-between; color: var(--hmi-dim); font-size: 0.8em; text-align: end }
+.axis {
+  display: flex;
+  flex-direction: column;
+  justify-content: space-between;
+  color: var(--hmi-dim);
+  font-size: 0.8em;
+  text-align: end;
+}
 .plot svg { flex: 1; min-width: 0; height: 100% }
 .rules, .plot polyline { fill: none; vector-effect: non-scaling-stroke }
 .rules { stroke: var(--hmi-track) }
@@ -57,8 +82,17 @@
 
 .lamp { display: flex; flex: 1; gap: 0.6em; align-items: center; min-height: 0 }
 .lamp-name { overflow: hidden; text-overflow: ellipsis }
-.bulb { flex: none; width: 1.5em; height: 1.5em; border-radius: 50%; background: color-mix(in srgb, var(--light) 20%, #0b1016) }
-.bulb.on { background: radial-gradient(circle at 35% 30%, #fffc, var(--light) 50%); box-shadow: 0 0 0.8em var(--light) }
+.bulb {
+  flex: none;
+  width: 1.5em;
+  height: 1.5em;
+  border-radius: 50%;
+  background: color-mix(in srgb, var(--light) 20%, #0b1016);
+}
+.bulb.on {
+  background: radial-gradient(circle at 35% 30%, #fffc, var(--light) 50%);
+  box-shadow: 0 0 0.8em var(--light);
+}
 .bulb[data-color="green"] { --light: var(--hmi-green) }
 .bulb[data-color="amber"] { --light: var(--hmi-amber) }
 .bulb[data-color="red"] { --light: var(--hmi-red) }

@@ -1,4 +1,13 @@
-.screen { display: grid; grid-template-columns: minmax(0, 1fr) auto; gap: 4px 8px; flex: 1; min-width: 0; padding: 7px 9px 9px; border-radius: var(--radius); text-align: start }
+.screen {
+  display: grid;
+  grid-template-columns: minmax(0, 1fr) auto;
+  gap: 4px 8px;
+  flex: 1;
+  min-width: 0;
+  padding: 7px 9px 9px;
+  border-radius: var(--radius);
+  text-align: start;
+}
 .screen:hover { background: var(--muted) }
 .screen[aria-current="true"] { background: var(--accent); font-weight: 600 }
 .screen > :global(:last-child) { grid-column: 1 / -1 }
