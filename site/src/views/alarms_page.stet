@@ -6,7 +6,7 @@ import ../rules/project { Alarm }
 import ../rules/values { Value }
 import ../state/alarms
 import ../state/workspace
-import ./inputs { NameInput, RatePicker }
+import ./inputs { NameInput, NumberInput, RatePicker }
 
 pub view AlarmsPage() {
   <section class="sheet">
@@ -58,17 +58,17 @@ view AlarmCell(alarm: Alarm, field: Str) {
       name={alarm.message}
       on.rename={alarms.change(alarm.id, it => it.message = value)}
     />
-    "address" => <input
+    "address" => <NumberInput
       aria-label="Address of {alarm.message}"
       inputmode="numeric"
-      value={alarm.address}
-      on.change={alarms.change(alarm.id, it => it.address = value)}
+      number={alarm.address}
+      on.enter={alarms.change(alarm.id, it => it.address = value)}
     />
-    "bit" => <input
+    "bit" => <NumberInput
       aria-label="Bit of {alarm.message}"
       inputmode="numeric"
-      value={alarm.bit}
-      on.change={alarms.change(alarm.id, it => it.bit = value)}
+      number={alarm.bit}
+      on.enter={alarms.change(alarm.id, it => it.bit = value)}
     />
     else => <button
       class="ghost icon small"

@@ -2,10 +2,12 @@
 import fields
 import icons { Icon }
 import extra/data_table { Table, column }
+import ../rules/entry { in_range }
 import ../rules/estimate { estimate_at }
 import ../rules/link { Speed, milliseconds, percent }
 import ../rules/memory { Address, Zone }
 import ../state/workspace
+import ./inputs { NumberInput }
 import ./load { LoadBar }
 
 pub view ControllerPage() {
@@ -30,18 +32,18 @@ view Connection() {
     <div class="limits">
       <label>
         "Answer delay in ms"
-        <input
+        <NumberInput
           inputmode="numeric"
-          value={link.delay_ms}
-          on.change={workspace.change(it => it.link.delay_ms = value)}
+          number={link.delay_ms}
+          on.enter={workspace.change(it => it.link.delay_ms = value)}
         />
       </label>
       <label>
         "Most words in a request"
-        <input
+        <NumberInput
           inputmode="numeric"
-          value={workspace.project.controller.size_limit}
-          on.change={workspace.change(it => it.controller.size_limit = value)}
+          number={workspace.project.controller.size_limit}
+          on.enter={workspace.change(it => it.controller.size_limit = value)}
         />
       </label>
     </div>
@@ -111,13 +113,13 @@ view ZoneTable() {
 }
 
 view NewZone() {
-  var first: Address? = none
-  var last: Address? = none
+  var first: Int? = none
+  var last: Int? = none
   var reason = ""
 
   fn forbid() {
-    from = @first else return
-    to = @last else from
+    from = in_range<Address>(@first else return) catch e { return workspace.refuse(e.reason) }
+    to = in_range<Address>(@last else from) catch e { return workspace.refuse(e.reason) }
     if to < from {
       return workspace.refuse("The last word can't come before the first.")
     }

@@ -1,6 +1,8 @@
 // Fields that several forms share. Each shows what's in the project, so an entry that's refused
 // goes back to what it was.
+import fields
 import unicode
+import ../rules/entry { in_range }
 import ../rules/project { Format, Quantity }
 import ../rules/rate { Rate }
 import ../state/workspace
@@ -12,6 +14,17 @@ pub view NameInput(name: Text, on.rename: Text, ...input) {
   }
 
   <input maxlength="40" autocomplete="off" value={name} on.change={finish(value)} .../>
+}
+
+// The field takes any whole number, since one that's tied to a T could only say "This isn't valid."
+pub view NumberInput<T: fields.Fields + Shown + Copy + Owned>(number: T, on.enter: T, ...input) {
+  fn finish(typed: Int) {
+    on.enter(in_range<T>(typed) catch refusal { return workspace.refuse(refusal.reason) })
+  }
+
+  shown = "{number}".to_int() else panic("T is an Int with a range")
+
+  <input value={shown} on.change={finish(value)} .../>
 }
 
 pub view RatePicker(label: Str, rate: Rate, on.pick: Rate) {
@@ -47,10 +60,10 @@ pub view QuantityFields(quantity: Quantity, on.edit: Quantity) {
   </label>
   <div class="range">
     <label>
-      "Minimum" <input value={quantity.low} on.change={set_range(value, quantity.high)}/>
+      "Minimum" <NumberInput number={quantity.low} on.enter={set_range(value, quantity.high)}/>
     </label>
     <label>
-      "Maximum" <input value={quantity.high} on.change={set_range(quantity.low, value)}/>
+      "Maximum" <NumberInput number={quantity.high} on.enter={set_range(quantity.low, value)}/>
     </label>
     <label>
       "Unit"

@@ -4,7 +4,7 @@ import ../rules/project { Color, Content, Lamp, Meter, Motor, Widget }
 import ../state/screens
 import ../state/selection
 import ../state/workspace
-import ./inputs { NameInput, QuantityFields, RatePicker }
+import ./inputs { NameInput, NumberInput, QuantityFields, RatePicker }
 
 pub view Inspector() {
   <section class="inspector" aria-label="Settings">
@@ -78,10 +78,10 @@ view Settings(widget: Widget) {
     </label>
     <label>
       if widget.content is :motor(_) { "Base address" } else { "Address" }
-      <input
+      <NumberInput
         inputmode="numeric"
-        value={widget.address}
-        on.change={selection.change_widget(widget.id, it => it.address = value)}
+        number={widget.address}
+        on.enter={selection.change_widget(widget.id, it => it.address = value)}
       />
     </label>
     match widget.content {
@@ -103,7 +103,11 @@ view Settings(widget: Widget) {
 view LampFields(lamp: Lamp, on.edit: Lamp) {
   <label>
     "Bit"
-    <input inputmode="numeric" value={lamp.bit} on.change={on.edit(Lamp { ..lamp, bit: value })}/>
+    <NumberInput
+      inputmode="numeric"
+      number={lamp.bit}
+      on.enter={on.edit(Lamp { ..lamp, bit: value })}
+    />
   </label>
   <label class="whole">
     "Color"

@@ -3,7 +3,7 @@ import icons { Icon }
 import ../rules/project { Part, Role }
 import ../rules/rate { Rate }
 import ../state/blocks
-import ./inputs { NameInput, QuantityFields }
+import ./inputs { NameInput, NumberInput, QuantityFields }
 
 pub view PartRow(block_id: Int, part: Part) {
   fn set_role(role: Role) { blocks.change_part(block_id, part.id, it => it.role = role) }
@@ -18,11 +18,11 @@ pub view PartRow(block_id: Int, part: Part) {
     </label>
     <label>
       "Offset"
-      <input
+      <NumberInput
         name="offset"
         inputmode="numeric"
-        value={part.offset}
-        on.change={blocks.change_part(block_id, part.id, it => it.offset = value)}
+        number={part.offset}
+        on.enter={blocks.change_part(block_id, part.id, it => it.offset = value)}
       />
     </label>
     if part.role is :alarm(_) {
@@ -44,11 +44,21 @@ pub view PartRow(block_id: Int, part: Part) {
       match part.role {
         :state(bit) => <label class="bit">
           "Bit"
-          <input name="bit" inputmode="numeric" value={bit} on.change={set_role(:state(value))}/>
+          <NumberInput
+            name="bit"
+            inputmode="numeric"
+            number={bit}
+            on.enter={set_role(:state(value))}
+          />
         </label>
         :alarm(bit) => <label class="bit">
           "Bit"
-          <input name="bit" inputmode="numeric" value={bit} on.change={set_role(:alarm(value))}/>
+          <NumberInput
+            name="bit"
+            inputmode="numeric"
+            number={bit}
+            on.enter={set_role(:alarm(value))}
+          />
         </label>
         :number(quantity) => <QuantityFields
           quantity={quantity}

@@ -1,0 +1,76 @@
+// Every field that takes a number is tried just inside its range, and just outside it.
+import test_tabs { BrowserTab, css, role }
+import ./helpers { enter, last_toast, open_small_project, saved_project }
+
+with test_tabs
+
+const addresses = "The controller has words 0 to 4095."
+const bits = "A word has bits 0 to 15."
+
+fn expect_refusal(tab: BrowserTab, field: Str, typed: Str, reason: Str) {
+  (shown, saved) = (tab.value(field), saved_project(tab))
+  enter(tab, field, typed)
+  expect last_toast(tab).contains("Not changed. {reason}")
+  expect tab.value(field) == shown and saved_project(tab) == saved
+  tab.click("Dismiss")
+}
+
+fn expect_range(tab: BrowserTab, field: Str, least: Int, most: Int, reason: Str) {
+  for outside in [least - 1, most + 1] { expect_refusal(tab, field, "{outside}", reason) }
+  for inside in [most, least] {
+    enter(tab, field, "{inside}")
+    expect tab.value(field) == "{inside}" and last_toast(tab) == ""
+  }
+}
+
+test "a widget's address, bit and range are refused with the reason" {
+  tab = open_small_project()
+  tab.click("Lamp Burner")
+  expect_range(tab, "Address", 0, 4095, addresses)
+  expect_range(tab, "Bit", 0, 15, bits)
+  tab.click("Gauge Pressure")
+  expect_refusal(
+    tab,
+    "Address",
+    "4095",
+    "“Pressure” at 4095–4096 would run past the last word, 4095.",
+  )
+  expect_refusal(tab, "Minimum", "-1000000000", "That has too many digits.")
+  expect_refusal(tab, "Maximum", "1000000000", "That has too many digits.")
+}
+
+test "the size limit and the delay are refused with the reason" {
+  tab = open_small_project()
+  tab.click("Controller")
+  expect_range(tab, "Most words in a request", 4, 125, "The limit is 4 to 125 words.")
+  expect_range(tab, "Answer delay in ms", 0, 200, "The delay is 0 to 200 ms.")
+}
+
+test "an alarm's address and bit are refused with the reason" {
+  tab = open_small_project()
+  tab.click(role(:tab, "Alarms"))
+  expect_range(tab, "Address of Door open", 0, 4095, addresses)
+  expect_range(tab, "Bit of Door open", 0, 15, bits)
+}
+
+test "a part's offset and bit are refused with the reason" {
+  tab = open_small_project()
+  tab.click("Motor blocks")
+  expect_range(tab, css("[data-part='31'] [name=offset]"), 0, 255, "An offset is 0 to 255 words.")
+  expect_range(tab, css("[data-part='31'] [name=bit]"), 0, 15, bits)
+  expect_range(tab, css("[data-part='32'] [name=bit]"), 0, 15, bits)
+}
+
+test "a forbidden range has to lie in the memory" {
+  tab = open_small_project()
+  tab.click("Controller")
+  for (first, last) in [("4096", ""), ("-1", "5"), ("4000", "4096")] {
+    tab.type("First word", first)
+    enter(tab, "Last word", last)
+    expect last_toast(tab).contains("Not changed. {addresses}") and tab.is_disabled("Undo")
+    tab.click("Dismiss")
+  }
+
+  enter(tab, "Last word", "4095")
+  expect tab.is_visible("4000–4095")
+}
