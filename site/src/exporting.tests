@@ -1,8 +1,8 @@
 import json
 import test_tabs { BrowserTab, css, open_tab, role }
-import ./helpers { enter, last_toast, load_of, open_small_project, saved_project }
+import ./helpers { enter, last_toast, load_of, open_small_project, open_with, saved_project }
 import ./rules/bundle { Bundle, write_bundle }
-import ./rules/fixtures { checked_small_project }
+import ./rules/fixtures { checked_small_project, one_of_each_verdict, plant_of }
 
 with test_tabs
 
@@ -31,6 +31,43 @@ test "the export warns of a screen that can't be kept fresh" {
   tab = open_tab("/")
   tab.click("Export")
   expect tab.count(css("dialog .alert")) == 1 and tab.has_text(css("dialog .alert"), "Conveyors")
+}
+
+test "the page, the export's warnings and its file agree on each kind of verdict" {
+  tab = open_with(one_of_each_verdict())
+  for name in ["Fresh", "Tight", "Late", "Overloaded"] {
+    tab.click("Open {name}")
+    expect tab.texts(css(".headline .badge")) == [name]
+  }
+
+  expect tab.texts(css(".screen-load.danger")) == ["78.9%", "154.0%"]
+  tab.click("Export")
+  expect tab.texts(css("dialog .alert")) == [
+    "The connection can't keep Late fresh. Its load is 78.9%, and some answers will be late.",
+    "The connection can't keep Overloaded fresh. Its load is 154.0%, and some answers will be late.",
+  ]
+  tab.click("Download")
+  plans = json.decode<Bundle>(tab.downloads()[0].text()).reading_plan
+  expect plans.map(it => (it.screen, it.load, it.verdict)) == [
+    ("Fresh", "8.5%", :fresh),
+    ("Tight", "85.1%", :tight),
+    ("Late", "78.9%", :late),
+    ("Overloaded", "154.0%", :overloaded),
+  ]
+}
+
+// Boiler has the small project's four requests, one for each motor, and one more for the hours of
+// each of its own twelve.
+test "a long plan is listed and downloaded in full" {
+  tab = open_with(plant_of(24))
+  tab.click("Reading plan")
+  listed =
+    tab.texts(css("tbody td")).chunks(6).map(cells => cells[0].cut_text("–").0.to_int() else -1)
+  tab.click("Export")
+  tab.click("Download")
+  requests = json.decode<Bundle>(tab.downloads()[0].text()).reading_plan[0].requests
+  expect requests.size == 4 + 24 + 12 and requests.map(it => it.first_word) == listed
+  expect requests.last()?.serves == ["Motor 23: Fault"]
 }
 
 test "opening a file asks first, and can be undone" {

@@ -1,5 +1,6 @@
-import ./fixtures { checked_small_project, small_project }
-import ./project { Project }
+import ./fixtures { accepted, checked_small_project, far_apart, small_project }
+import ./link { Delay }
+import ./project { Format, Project }
 
 fn estimate_after(change: fn(edit Project)) -> Estimate {
   var project = small_project()
@@ -40,6 +41,38 @@ test "a line with time to spare is late if a fast request has to wait" {
 
   expect held_up.busy_us < cycle_us and held_up.verdict == :late
 }
+
+// The six requests take 220,000 µs, and six delays.
+fn six_requests(rate: Rate, delay_ms: Delay) -> Estimate {
+  gauges = List.filled(5, (Format.int16, rate)) + [(Format.float64, rate)]
+  estimate(accepted(far_apart(delay_ms, gauges)), 0)
+}
+
+test "a load of exactly 80% is fresh, and anything more is tight" {
+  at_the_edge = six_requests(:ms500, 30)
+  expect (at_the_edge.busy_us, at_the_edge.verdict) == (8_000_000, :fresh)
+  expect six_requests(:ms500, 31).verdict == :tight
+  expect verdict_on(8_000_001, []) == :tight
+}
+
+test "a load of exactly 100% is tight, and anything more is overloaded" {
+  at_the_edge = six_requests(:ms250, 5)
+  expect (at_the_edge.busy_us, at_the_edge.verdict) == (10_000_000, :tight)
+  expect six_requests(:ms250, 6).verdict == :overloaded
+  expect verdict_on(10_000_001, []) == :overloaded
+}
+
+test "an answer that ends exactly at its deadline is on time" {
+  gauges: List<(Format, Rate)> = [
+    (:float64, :ms100), (:int16, :ms250), (:int16, :s10), (:float64, :s10), (:float64, :s10),
+  ]
+  at_the_edge = estimate(accepted(far_apart(6, gauges)), 0)
+  expect at_the_edge.exchanges.any(it => it.request.rate == :ms100 and it.end_us % 100_000 == 0)
+  expect at_the_edge.verdict == :fresh
+  expect estimate(accepted(far_apart(7, gauges)), 0).verdict == :late
+}
+
+expect Verdict.all.filter(verdict => verdict.is_fresh) == [:fresh, :tight]
 
 test "slowing a widget is offered only if it saves time" {
   checked = checked_small_project()

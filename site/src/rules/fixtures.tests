@@ -1,7 +1,7 @@
 // A project that's small enough to work out by hand.
 import ./checked { Checked, check }
 import ./frame { Frame }
-import ./link { Link }
+import ./link { Delay, Link }
 import ./memory { Address, Controller, Zone }
 import ./project {
   Alarm, Block, Content, Format, Lamp, Meter, Motor, Part, Project, Quantity, Screen, Widget,
@@ -72,6 +72,57 @@ pub fn small_project() -> Project {
   }
 }
 
-pub fn checked_small_project() -> Checked {
-  check(small_project()) catch _ { panic("the small project is sound") }
+pub fn checked_small_project() -> Checked { accepted(small_project()) }
+
+// One screen and no alarms, with gauges too far apart to share a request. At this speed, a request
+// for one word takes exactly 34,375 µs and one for four takes 48,125, besides the delay.
+pub fn far_apart(delay_ms: Delay, gauges: [(Format, Rate)]) -> Project {
+  widgets = List.filled_by(
+    gauges.size,
+    i => widget(100 + i, "G{i}", 500 + 50 * i, gauges[i].1, gauge(gauges[i].0)),
+  )
+  Project {
+    ..small_project(),
+    link: Link { speed: :b4800, delay_ms },
+    alarms: [],
+    screens: [Screen { id: 1, name: "Rig", widgets }],
+  }
+}
+
+// Each screen is named for its verdict. A request for one word takes 76,594 µs on this line.
+pub fn one_of_each_verdict() -> Project {
+  Project {
+    ..small_project(),
+    link: Link { speed: :b19200, delay_ms: 68 },
+    alarm_rate: :s10,
+    screens: [
+      lamps_screen(100, "Fresh", [:s1]),
+      lamps_screen(200, "Tight", [:ms250, :ms250, :ms500, :s1]),
+      lamps_screen(300, "Late", [:ms100, :s10, :s10]),
+      lamps_screen(400, "Overloaded", [:ms100, :ms100]),
+    ],
+  }
+}
+
+fn lamps_screen(id: Int, name: Str, rates: [Rate]) -> Screen {
+  widgets = List.filled_by(
+    rates.size,
+    i => widget(id + 1 + i, "L{i}", 500 + 50 * i, rates[i], :lamp(Lamp { bit: 0 })),
+  )
+  Screen { id, name, widgets }
+}
+
+// Its motors are too far apart to share a request, so each screen's plan has one for every motor.
+pub fn plant_of(motors: Size) -> Project {
+  var project = Project { ..small_project(), link: Link { speed: :b115200, delay_ms: 0 } }
+  for i in 0..motors {
+    motor = widget(100 + i, "Motor {i}", 500 + 50 * i, :ms500, :motor(Motor { block_id: 30 }))
+    project.screens[i % 2].widgets.push(motor)
+  }
+
+  project
+}
+
+pub fn accepted(take project: Project) -> Checked {
+  check(project) catch problem { panic("a fixture is refused: {problem.explain()}") }
 }

@@ -25,6 +25,13 @@ test "a long request makes a fast one late, though the line is mostly idle" {
   expect not is_on_time(plan, slow_link)
 }
 
+// Five requests of 39,375 µs and one of 53,125 fill each 250 ms.
+test "a line that's exactly full is on time" {
+  plan = List.filled_by(6, i => request(i * 10, if i == 0 { 4 } else { 1 }, :ms250))
+  expect is_on_time(plan, Link { speed: :b4800, delay_ms: 5 })
+  expect not is_on_time(plan, Link { speed: :b4800, delay_ms: 6 })
+}
+
 test "an overloaded line still gives the slowest request its turn" {
   plan = [request(0, 100, :ms100), request(200, 1, :s10)]
   expect first_cycle(plan, slow_link).any(it => it.request.rate == :s10)
