@@ -2,7 +2,7 @@
 // a value unreadable is refused, and the rules hold at every moment and not only at export.
 import ./frame { Frame, columns, rows }
 import ./memory { Zone, word_count }
-import ./project { Project }
+import ./project { Project, Screen, Widget }
 import ./values { Value, all_values, is_complete }
 
 // The most values that the invented panel has room for.
@@ -58,14 +58,15 @@ fn check_references(project: Project) {
 
 // The same project with every widget in the same place, which leaves its plans as they were.
 pub fn Checked.without_frames(self) -> Checked {
-  var stripped = copy @project
-  for edit screen in stripped.screens {
-    for edit widget in screen.widgets {
-      widget.frame = Frame { x: 0, y: 0, width: columns, height: rows }
-    }
-  }
+  claim result.values == @values
 
-  check(stripped) catch _ { panic("a frame can't make a value unreadable") }
+  screens =
+    @project.screens.map(screen => Screen { ..screen, widgets: screen.widgets.map(without_frame) })
+  Checked { project: Project { ..@project, screens }, values: @values }
+}
+
+fn without_frame(widget: Widget) -> Widget {
+  Widget { ..widget, frame: Frame { x: 0, y: 0, width: columns, height: rows } }
 }
 
 // These are worded for a change that was refused.

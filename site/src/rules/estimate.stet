@@ -2,10 +2,11 @@
 import ./checked { Checked, check }
 import ./link { Link, Speed, cycle_us }
 import ./plan { plan_screen, wanted_values }
+import ./promises { keeps_the_rules }
 import ./rate { Rate }
 import ./requests { Request }
 import ./schedule { Exchange, first_cycle }
-import ./values { Value }
+import ./values { Value, values_of }
 
 // Above this, there's little room left for a retry or for an operator's command.
 const comfortable_us = cycle_us * 8 / 10
@@ -30,6 +31,9 @@ pub data Estimate {
 }
 
 pub fn estimate(checked: Checked, screen_index: Size) -> Estimate {
+  require screen_index < checked.project.screens.size
+  claim keeps_the_rules(result.requests, checked.project.screens[screen_index], checked.project)
+
   link = checked.project.link
   plan = plan_screen(checked, screen_index)
   busy_us = link.total_busy_us(plan.requests)
@@ -41,6 +45,49 @@ pub fn estimate(checked: Checked, screen_index: Size) -> Estimate {
     verdict: verdict_on(busy_us, exchanges),
     exchanges,
     busy_us,
+  }
+}
+
+// There's one for each screen, in order.
+pub fn estimate_all(checked: Checked) -> List<Estimate> {
+  claim result.size == checked.project.screens.size
+  claim every index, plan in result {
+    plan == estimate(checked, index)
+      and keeps_the_rules(plan.requests, checked.project.screens[index], checked.project)
+  }
+
+  List.filled_by(checked.project.screens.size, index => estimate(checked, index))
+}
+
+// The page plans without the frames, and still shows each screen's own estimate.
+pub proof fn frames_make_no_difference(checked: Checked, index: Size) {
+  require index < checked.project.screens.size
+  claim if estimate(checked.without_frames(), index) returns shown
+      and estimate(checked, index) returns own {
+    shown == own
+  }
+
+  unarranged = checked.without_frames()
+  (before, after) = (checked.project.screens[index], unarranged.project.screens[index])
+  prove after.widgets.size == before.widgets.size
+  prove every i in 0..before.widgets.size { after.widgets[i].id == before.widgets[i].id }
+  prove after.widgets.map(widget => widget.id) == before.widgets.map(widget => widget.id)
+  prove wanted_values(unarranged, after) == wanted_values(checked, before)
+}
+
+// So the plans that it shows keep the rules for the project as it really is.
+pub proof fn shown_plans_keep_the_rules(checked: Checked, index: Size) {
+  require index < checked.project.screens.size
+  claim if estimate_all(checked.without_frames()) returns shown {
+    keeps_the_rules(shown[index].requests, checked.project.screens[index], checked.project)
+  }
+
+  unarranged = checked.without_frames()
+  prove every i, screen in checked.project.screens {
+    every j, widget in screen.widgets {
+      values_of(unarranged.project.screens[i].widgets[j], unarranged.project)
+        == values_of(widget, checked.project)
+    }
   }
 }
 
