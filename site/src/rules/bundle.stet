@@ -4,6 +4,8 @@ import ./checked { Checked, check }
 import ./estimate { Verdict, estimate }
 import ./link { percent }
 import ./project { Project }
+import ./promises { keeps_the_rules }
+import ./requests { Request }
 
 const format_name = "taktwerk-1"
 
@@ -20,12 +22,44 @@ pub data ScreenPlan {
 pub data Bundle { format: Text, reading_plan: List<ScreenPlan>, layout: Project }
 pub Bundle is Json
 
+spec fn lists_exactly(written: [PlannedRequest], plan: [Request]) -> Bool {
+  written.size == plan.size and every index, request in plan {
+    written[index].first_word == request.span.start
+      and written[index].first_word + written[index].words == request.span.end
+      and written[index].every_ms == request.rate.period_ms
+  }
+}
+
+// It has the screen's own requests, load and verdict, and those requests keep the rules.
+spec fn is_plan_of(written: ScreenPlan, checked: Checked, index: Size) -> Bool {
+  require index < checked.project.screens.size
+
+  screen = checked.project.screens[index]
+  plan = estimate(checked, index)
+  written.screen_id == screen.id
+    and written.screen == screen.name
+    and written.load == percent(plan.busy_us)
+    and written.verdict == plan.verdict
+    and lists_exactly(written.requests, plan.requests)
+    and keeps_the_rules(plan.requests, screen, checked.project)
+}
+
 pub fn write_bundle(checked: Checked) -> Text {
+  claim any bundle: Bundle {
+    json.means(result, bundle)
+      and bundle.layout == checked.project
+      and bundle.reading_plan.size == checked.project.screens.size
+      and every index, written in bundle.reading_plan { is_plan_of(written, checked, index) }
+  }
+
   reading_plan = List.filled_by(checked.project.screens.size, index => screen_plan(checked, index))
   json.pretty(json.encode(Bundle { format: format_name, reading_plan, layout: checked.project }))
 }
 
 fn screen_plan(checked: Checked, index: Size) -> ScreenPlan {
+  require index < checked.project.screens.size
+  claim is_plan_of(result, checked, index)
+
   screen = checked.project.screens[index]
   plan = estimate(checked, index)
   requests = plan.requests.map(request => PlannedRequest {
