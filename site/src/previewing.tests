@@ -1,6 +1,6 @@
 import test_tabs { BrowserTab, css, open_tab, role, wait }
 import ./helpers { open_small_project, open_with }
-import ./rules/fixtures { checked_small_project, small_project, widget }
+import ./rules/fixtures { checked_small_project, plant_of, small_project, widget }
 import ./rules/machine { Machine }
 import ./rules/project { Lamp, Meter, Quantity }
 
@@ -37,6 +37,17 @@ test "a motor's fault comes through while another screen is open" {
   expect tab.texts(css(".banner")) == ["Pump: Fault"]
   wait(200ms)
   expect tab.texts(css(".bit.on")) == ["Fault"] and tab.texts(css(".amount"))[0] == "0.0 rpm"
+}
+
+test "the preview runs the whole of a long plan" {
+  tab = open_with(plant_of(24))
+  tab.click("Preview")
+  tab.click("Trip an alarm")
+  tab.click("Motor 23: Fault")
+  wait(2100ms)
+  expect tab.texts(css(".banner")) == ["Motor 23: Fault"] and tab.count(css(".stale")) == 0
+  amounts = tab.texts(css(".amount"))
+  expect amounts.size == 24 and not amounts.any(amount => amount.contains("–"))
 }
 
 test "an overloaded screen goes stale, and recovers when its costliest blocks are slowed" {

@@ -1,11 +1,12 @@
 // What a screen's plan costs on the line, whether it keeps the values fresh, and who is to blame.
 import ./checked { Checked, check }
+import ./freshness { answers_keep_values_fresh, nothing_goes_stale }
 import ./link { Link, Speed, cycle_us }
 import ./plan { plan_screen, wanted_values }
 import ./promises { keeps_the_rules }
 import ./rate { Rate }
 import ./requests { Request }
-import ./schedule { Exchange, first_cycle }
+import ./schedule { Exchange, answers_every_period, first_cycle, is_timetable }
 import ./values { Value, values_of }
 
 // Above this, there's little room left for a retry or for an operator's command.
@@ -34,10 +35,35 @@ pub fn estimate(checked: Checked, screen_index: Size) -> Estimate {
   require screen_index < checked.project.screens.size
   claim keeps_the_rules(result.requests, checked.project.screens[screen_index], checked.project)
 
+  // The load is each request's time, as often as it's sent in ten seconds.
+  claim result.busy_us == result.requests.sum(
+    request => checked.project.link.time_us(request.span.size()) * (10_000 / request.rate.period_ms)
+  )
+
+  spec is_any_late = result.exchanges.any(exchange => exchange.is_late)
+  claim match result.verdict {
+    :fresh => not is_any_late and result.busy_us <= 8_000_000
+    :tight => not is_any_late and 8_000_000 < result.busy_us <= 10_000_000
+    :late => is_any_late and result.busy_us <= 10_000_000
+    :overloaded => result.busy_us > 10_000_000
+  }
+
+  claim is_timetable(result.exchanges, checked.project.link)
+  claim if result.verdict.is_fresh { answers_every_period(result.exchanges, result.requests) }
+  claim if result.verdict.is_fresh {
+    nothing_goes_stale(result.exchanges, checked.project.screens[screen_index], checked.project)
+  }
+
   link = checked.project.link
   plan = plan_screen(checked, screen_index)
   busy_us = link.total_busy_us(plan.requests)
   exchanges = first_cycle(plan.requests, link)
+  proof answers_keep_values_fresh(
+    plan.requests,
+    exchanges,
+    checked.project.screens[screen_index],
+    checked.project,
+  )
   Estimate {
     values: wanted_values(checked, checked.project.screens[screen_index]),
     requests: plan.requests,

@@ -28,6 +28,12 @@ pub Link is Json
 
 // The time from the first bit of a question to the last bit of its answer.
 pub fn Link.time_us(self, words: Int) -> Int {
+  // It's 13 bytes and two for each word, at 11 bits a byte and rounded up, and then the delay.
+  spec sending_us = result - @delay_ms * 1000
+  claim (sending_us - 1) * @speed.baud
+    < (13 + 2 * words) * 11 * 1_000_000
+    <= sending_us * @speed.baud
+
   bits = (framing_bytes + 2 * words) * bits_per_byte
   (bits * 1_000_000).ceil_div(@speed.baud) + @delay_ms * 1000
 }

@@ -72,7 +72,7 @@ spec fn reads_all_or_none(request: Span, value: Span) -> Bool {
 }
 
 // One request reads all of these words, at least this often.
-spec fn is_read(start: Int, end: Int, rate: Rate, plan: [Request]) -> Bool {
+pub spec fn is_read(start: Int, end: Int, rate: Rate, plan: [Request]) -> Bool {
   any request in plan {
     request.span.start <= start
       and end <= request.span.end

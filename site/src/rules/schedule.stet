@@ -13,7 +13,11 @@ fn Waiting.period_us(self) -> Int { @request.rate.period_ms * 1000 }
 
 fn Waiting.deadline_us(self) -> Int { @due_us + @period_us() }
 
+spec fn period_end(turn: Waiting) -> Int { turn.due_us + turn.request.rate.period_ms * 1000 }
+
 pub type Line { link: Link, waiting: List<Waiting>, free_at_us: Int }
+
+pub spec fn Line.requests(self) -> [Request] { @waiting.map(turn => turn.request) }
 
 pub fn Line.new(plan: [Request], link: Link, start_us: Int = 0) -> Line {
   waiting = plan.map(request => Waiting { request, due_us: start_us })
@@ -23,6 +27,26 @@ pub fn Line.new(plan: [Request], link: Link, start_us: Int = 0) -> Line {
 // Sends whichever of the requests that are due has the nearest deadline. It's none for an empty
 // plan.
 pub fn Line.send_next(edit self) -> Exchange? {
+  claim @link == old @link and @requests() == old @requests()
+  claim (result is none) == @waiting.is_empty()
+  claim if result is some(exchange) {
+    exchange.start_us >= old @free_at_us
+      and exchange.end_us == exchange.start_us + @link.time_us(exchange.request.span.size())
+      and @free_at_us == exchange.end_us
+  }
+
+  // An answer at the very end of its period is on time, and then only that request's turn moves on.
+  claim if result is some(exchange) {
+    any index, turn in old @waiting {
+      exchange.request == turn.request
+        and turn.due_us <= exchange.start_us
+        and exchange.is_late == (exchange.end_us > period_end(turn))
+        and (exchange.is_late or every at, later in @waiting {
+          later.due_us == if at == index { period_end(turn) } else { (old @waiting)[at].due_us }
+        })
+    }
+  }
+
   start_us = max(@free_at_us, try @waiting.map(it => it.due_us).min())
   chosen = @most_urgent_at(start_us)
   edit turn = @waiting[chosen]
@@ -41,6 +65,11 @@ pub fn Line.send_next(edit self) -> Exchange? {
 }
 
 fn Line.most_urgent_at(self, now_us: Int) -> Int {
+  claim 0 <= result < @waiting.size and @waiting[result].due_us <= now_us
+  claim every other in @waiting {
+    if other.due_us <= now_us { period_end(@waiting[result]) <= period_end(other) }
+  }
+
   var best: Int? = none
   for index, it in @waiting {
     if it.due_us > now_us { continue }
@@ -51,11 +80,58 @@ fn Line.most_urgent_at(self, now_us: Int) -> Int {
   best else panic("the line waits until a request is due")
 }
 
+// The line can carry these one after another, and each takes as long as the link needs for it.
+pub spec fn is_timetable(exchanges: [Exchange], link: Link) -> Bool {
+  every index, exchange in exchanges {
+    exchange.end_us - exchange.start_us == link.time_us(exchange.request.span.size())
+      and exchange.start_us >= if index == 0 { 0 } else { exchanges[index - 1].end_us }
+  }
+}
+
+// Each request is asked and answered within each of its periods, and the line is idle again when
+// the cycle ends.
+pub spec fn answers_every_period(exchanges: [Exchange], plan: [Request]) -> Bool {
+  (every request in plan { is_answered_until(cycle_us, request, exchanges) })
+    and every exchange in exchanges { exchange.end_us <= cycle_us }
+}
+
+spec fn is_answered_until(until_us: Int, request: Request, exchanges: [Exchange]) -> Bool {
+  period_us = request.rate.period_ms * 1000
+  every from_us in 0..until_us {
+    if from_us % period_us == 0 {
+      any exchange in exchanges {
+        exchange.request == request
+          and from_us <= exchange.start_us
+          and exchange.end_us <= from_us + period_us
+      }
+    }
+  }
+}
+
 // Every exchange that falls due in the first cycle. If none is late, the line is idle when the
 // cycle ends, and every later cycle is the same.
 pub fn first_cycle(plan: [Request], link: Link) -> List<Exchange> {
+  claim is_timetable(result, link)
+  claim if not result.any(it => it.is_late) { answers_every_period(result, plan) }
+
   var line = Line(plan, link), exchanges = List<Exchange>()
-  while line.waiting.any(it => it.due_us < cycle_us) { exchanges.push(line.send_next() else break) }
+  while line.waiting.any(it => it.due_us < cycle_us) {
+    invariant line.link == link and line.requests() == plan
+    invariant is_timetable(exchanges, link) and line.free_at_us == (exchanges.last()?.end_us else 0)
+    invariant if not exchanges.any(it => it.is_late) {
+      every turn in line.waiting { turn.due_us >= 0 and turn.due_us % turn.period_us() == 0 }
+    }
+
+    invariant if not exchanges.any(it => it.is_late) {
+      every turn in line.waiting { is_answered_until(turn.due_us, turn.request, exchanges) }
+    }
+
+    invariant if not exchanges.any(it => it.is_late) {
+      every exchange in exchanges { exchange.end_us <= cycle_us }
+    }
+
+    exchanges.push(line.send_next() else break)
+  }
 
   exchanges
 }

@@ -26,6 +26,8 @@ pub type Simulation {
 }
 
 pub fn Simulation.new(checked: Checked, plan: Estimate) -> Simulation {
+  claim result.line.requests() == plan.requests
+
   var simulation = Simulation {
     machine: Machine(checked.values),
     line: Line([], checked.project.link),
@@ -37,6 +39,8 @@ pub fn Simulation.new(checked: Checked, plan: Estimate) -> Simulation {
 
 // Changes to another plan, as when another screen is opened. Values that both have are kept.
 pub fn Simulation.follow(edit self, checked: Checked, plan: Estimate) {
+  claim @line.requests() == plan.requests
+
   var machine = Machine(checked.values)
   for alarm in checked.values.filter(it => it.is_alarm) {
     machine.set_tripped(alarm, @machine.is_tripped(alarm))
@@ -61,6 +65,8 @@ pub fn Simulation.set_tripped(edit self, alarm: Value, is_tripped: Bool) {
 }
 
 pub fn Simulation.advance(edit self, elapsed_ms: Int) {
+  claim @line.requests() == old @line.requests()
+
   @now_ms += elapsed_ms
   now_us = @now_ms * 1000
   while @in_flight is some(exchange) and exchange.end_us <= now_us {
