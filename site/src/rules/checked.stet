@@ -22,13 +22,49 @@ pub type Problem =
 
 pub type Checked { pub readonly project: Project, pub readonly values: List<Value> }
   claim @project.screens.size > 0
+  claim has_its_blocks(@project)
   claim is_complete(@values, @project)
   claim every value in @values { @project.controller.allows(value.span) }
   claim every value in @values {
     every other in @values { not value.span.splits(other.span) }
   }
 
+// The reasons to refuse a project are spelled out again here, with their numbers.
+spec fn is_sound(project: Project) -> Bool {
+  values = all_values(project)
+  project.screens.size > 0
+    and has_good_ids(project)
+    and has_its_blocks(project)
+    and values.size <= 1000
+    and every value in values { is_readable(value, values, project) }
+}
+
+spec fn has_good_ids(project: Project) -> Bool {
+  project.ids().all_distinct(id => id) and every id in project.ids() { 1 <= id <= 999_999_999 }
+}
+
+spec fn has_its_blocks(project: Project) -> Bool {
+  every screen in project.screens {
+    every widget in screen.widgets {
+      if widget.content is :motor(motor) {
+        any block in project.blocks { block.id == motor.block_id }
+      }
+    }
+  }
+}
+
+// It's in the memory and clear of every forbidden range, and shares all of another's words or none.
+spec fn is_readable(value: Value, values: [Value], project: Project) -> Bool {
+  (first, last) = (value.span.start, value.span.end - 1)
+  last <= 4095
+    and (every zone in project.controller.forbidden { last < zone.first or zone.last < first })
+    and every other in values {
+      other.span == value.span or last < other.span.start or other.span.end <= first
+    }
+}
+
 pub fn check(take project: Project) -> Checked fails Problem {
+  claim succeeds == is_sound(project)
   claim if succeeds { result.project == project }
 
   if project.screens.is_empty() { fail Problem.no_screens }
@@ -47,6 +83,8 @@ pub fn check(take project: Project) -> Checked fails Problem {
 }
 
 fn check_references(project: Project) {
+  claim succeeds == (has_good_ids(project) and has_its_blocks(project))
+
   ids = project.ids()
   if Set.of(ids).size < ids.size or not ids.all(id => 1 <= id <= max_id) { fail Problem.bad_id }
   for widget in project.widgets() {

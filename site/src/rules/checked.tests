@@ -33,6 +33,14 @@ test "a project needs a screen, its motors' blocks and distinct ids" {
   }
 }
 
+test "screens, widgets, blocks, parts and alarms can't share an id" {
+  for id in [1, 2, 12, 20, 30, 34] {
+    expect verdict_on(it => it.alarms[0].id = id).starts_with("Everything needs an id")
+  }
+
+  expect verdict_on(it => it.alarms[0].id = 999_999_999) == "accepted"
+}
+
 test "the thousandth value is the last" {
   for (extra, expected) in [(992, "accepted"), (993, "The panel has room for 1,000 values.")] {
     gauges = List.filled_by(extra, i => fixtures.widget(100 + i, "G", 500 + i, :s1, gauge(:int16)))

@@ -99,7 +99,15 @@ pub Project is Json
 
 pub fn Project.widgets(self) -> List<Widget> { @screens.flat_map(screen => screen.widgets) }
 
-pub fn Project.block(self, id: Int) -> read Block? { @blocks.first_where(block => block.id == id) }
+pub fn Project.block(self, id: Int) -> read Block? {
+  claim if result is some(found) {
+    found.id == id and @blocks.has(found)
+  } else {
+    every block in @blocks { block.id != id }
+  }
+
+  @blocks.first_where(block => block.id == id)
+}
 
 pub fn Project.motors_of(self, block_id: Int) -> List<Widget> {
   @widgets().filter(widget => widget.content == :motor(Motor { block_id }))

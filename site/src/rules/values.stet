@@ -43,7 +43,7 @@ spec fn is_for_part(value: Value, part: Part, motor: Widget) -> Bool {
     and if part.role is :alarm(_) {
       value.is_alarm
     } else {
-      value.rate == (part.rate else motor.rate)
+      not value.is_alarm and value.rate == (part.rate else motor.rate)
     }
 }
 
@@ -59,6 +59,8 @@ pub fn values_of(widget: Widget, project: Project) -> List<Value> {
     :motor(motor) => if project.block(motor.block_id) is some(block) {
       result.size == block.parts.size
         and every index in 0..result.size { is_for_part(result[index], block.parts[index], widget) }
+    } else {
+      result.is_empty()
     }
   }
 
@@ -122,8 +124,25 @@ spec fn has_widgets(values: [Value], widgets: [Widget], project: Project) -> Boo
   }
 }
 
+spec fn is_from(project: Project, value: Value) -> Bool {
+  is_an_alarm = any alarm in project.alarms { is_at(value, alarm.address, 1) }
+  is_an_alarm or any screen in project.screens {
+    any widget in screen.widgets { values_of(widget, project).has(value) }
+  }
+}
+
+spec fn value_count(widget: Widget, project: Project) -> Int {
+  if widget.content is :motor(motor) { project.block(motor.block_id)?.parts.size else 0 } else { 1 }
+}
+
 pub fn all_values(project: Project) -> List<Value> {
   claim is_complete(result, project)
+
+  // Nothing is made up or counted twice, which could get a sound project refused.
+  claim every value in result { is_from(project, value) }
+  claim result.size
+    == project.alarms.size
+      + project.screens.sum(screen => screen.widgets.sum(widget => value_count(widget, project)))
 
   var values = project.alarms.map(alarm => value_of_alarm(alarm, project.alarm_rate))
   for screen in project.screens {
