@@ -1,0 +1,153 @@
+// A slow, plain version of what README.md promises, for tests to compare with. It goes word by
+// word, and calls nothing of the planner's, not even for what a widget reads.
+import ./bundle { Bundle, PlannedRequest }
+import ./estimate { Verdict }
+import ./link { Link }
+import ./project { Format, Project, Widget }
+
+data Words { first: Int, count: Int, every_ms: Int, is_alarm: Bool = false }
+
+table words_in(format: Format) -> Int {
+  :int16             => 1
+  :int32 or :float32 => 2
+  :float64           => 4
+}
+
+fn words_of(shown: Widget, layout: Project) -> List<Words> {
+  word = Words { first: shown.address, count: 1, every_ms: shown.rate.period_ms }
+  match shown.content {
+    :lamp(_) => [word]
+    :meter(meter) => [Words { ..word, count: words_in(meter.quantity.format) }]
+    :motor(motor) => layout.blocks
+      .filter(it => it.id == motor.block_id)
+      .flat_map(it => it.parts)
+      .map(part => {
+        own = Words {
+          ..word,
+          first: shown.address + part.offset,
+          every_ms: part.rate?.period_ms else word.every_ms,
+        }
+
+        match part.role {
+          :state(_) => own
+          :alarm(_) => Words { ..own, every_ms: layout.alarm_rate.period_ms, is_alarm: true }
+          :number(quantity) => Words { ..own, count: words_in(quantity.format) }
+        }
+      })
+  }
+}
+
+fn everything_in(layout: Project) -> List<Words> {
+  layout.screens.flat_map(it => it.widgets).flat_map(it => words_of(it, layout))
+    + layout.alarms.map(alarm => Words {
+      first: alarm.address,
+      count: 1,
+      every_ms: layout.alarm_rate.period_ms,
+      is_alarm: true,
+    })
+}
+
+// It takes for granted that there's a screen, that the ids are good and that the panel has room.
+pub fn is_sound(layout: Project) -> Bool {
+  for shown in layout.screens.flat_map(it => it.widgets) {
+    if shown.content is :motor(motor) and not layout.blocks.any(it => it.id == motor.block_id) {
+      return false
+    }
+  }
+
+  // Each word that's in use has the start and the size of the value that it belongs to.
+  var owners = Map<Int, (Int, Int)>()
+  for value in everything_in(layout) {
+    for word in value.first..value.first + value.count {
+      if word > 4095 or is_forbidden(word, layout) { return false }
+      if owners.get_or_insert(word, (value.first, value.count)) != (value.first, value.count) {
+        return false
+      }
+    }
+  }
+
+  true
+}
+
+fn is_forbidden(word: Int, layout: Project) -> Bool {
+  layout.controller.forbidden.any(zone => zone.first <= word <= zone.last)
+}
+
+fn holds(request: PlannedRequest, word: Int) -> Bool {
+  request.first_word <= word < request.first_word + request.words
+}
+
+fn serves(request: PlannedRequest, value: Words) -> Bool {
+  holds(request, value.first)
+    and holds(request, value.first + value.count - 1)
+    and request.every_ms <= value.every_ms
+}
+
+fn time_us(request: PlannedRequest, link: Link) -> Int {
+  ((13 + 2 * request.words) * 11 * 1_000_000).ceil_div(link.speed.baud) + link.delay_ms * 1000
+}
+
+fn busy_us(requests: [PlannedRequest], link: Link) -> Int {
+  requests.sum(request => time_us(request, link) * 10_000 / request.every_ms)
+}
+
+// Plays out two cycles, where the real one stops after the first.
+fn is_ever_late(requests: [PlannedRequest], link: Link) -> Bool {
+  var turns = List<(Int, Int, Int)>()
+  for index, request in requests {
+    for due_ms in 0..20_000 by request.every_ms {
+      turns.push(((due_ms + request.every_ms) * 1000, index, due_ms * 1000))
+    }
+  }
+
+  turns.sort()
+  var now_us = 0
+  while not turns.is_empty() {
+    next = turns.find_where(((_, _, due_us)) => due_us <= now_us) else {
+      now_us = turns.map(((_, _, due_us)) => due_us).min() else now_us
+      continue
+    }
+
+    (deadline_us, index, _) = turns.remove(next)
+    now_us += time_us(requests[index], link)
+    if now_us > deadline_us { return true }
+  }
+
+  false
+}
+
+fn verdict_of(requests: [PlannedRequest], link: Link) -> Verdict {
+  if busy_us(requests, link) > 10_000_000 { return :overloaded }
+  if is_ever_late(requests, link) { return :late }
+  if busy_us(requests, link) > 8_000_000 { :tight } else { :fresh }
+}
+
+// Checks the brief's rules, the load and the verdict, on nothing but what an export says.
+pub fn expect_a_true_export(bundle: Bundle) {
+  layout = bundle.layout
+  everything = everything_in(layout)
+  expect bundle.reading_plan.map(it => it.screen_id) == layout.screens.map(it => it.id)
+  for index, plan in bundle.reading_plan {
+    shown = layout.screens[index].widgets.flat_map(it => words_of(it, layout))
+    wanted = shown.filter(it => not it.is_alarm) + everything.filter(it => it.is_alarm)
+    for value in wanted { expect plan.requests.any(it => serves(it, value)) }
+
+    for request in plan.requests {
+      expect request.words <= layout.controller.size_limit and not request.serves.is_empty()
+      expect request.serves.size == wanted.count(value => serves(request, value))
+      for word in request.first_word..request.first_word + request.words {
+        expect 0 <= word <= 4095 and not is_forbidden(word, layout)
+      }
+
+      for value in everything {
+        for word in value.first..value.first + value.count {
+          expect holds(request, word) == holds(request, value.first)
+        }
+      }
+    }
+
+    tenths = busy_us(plan.requests, layout.link).ceil_div(10_000)
+    expect plan.load == "{tenths / 10}.{tenths % 10}%"
+    expect plan.verdict == verdict_of(plan.requests, layout.link)
+  }
+}
