@@ -27,6 +27,15 @@ test "the download has the layout as it's been edited, and each screen's plan" {
   expect bundle.reading_plan[0].requests[1].serves == ["Pressure", "Burner"]
 }
 
+test "the dialog shows the file that's downloaded" {
+  tab = open_small_project()
+  tab.click("Export")
+  tab.click("Download")
+  expect tab.downloads()[0].text() == write_bundle(checked_small_project())
+  expect tab.has_text(css("dialog"), `"width": 10`)
+    and not tab.has_text(css("dialog"), `"width": 48`)
+}
+
 test "the export warns of a screen that can't be kept fresh" {
   tab = open_tab("/")
   tab.click("Export")

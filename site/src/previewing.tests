@@ -50,6 +50,16 @@ test "the preview runs the whole of a long plan" {
   expect amounts.size == 24 and not amounts.any(amount => amount.contains("–"))
 }
 
+// Each answer takes 219 ms, so no alarm can be read every 100.
+test "the banner doesn't say there are no alarms while it can't keep up with them" {
+  var project = small_project()
+  (project.link.delay_ms, project.alarm_rate) = (200, :ms100)
+  tab = open_with(project)
+  tab.click("Preview")
+  wait(2s)
+  expect tab.texts(css(".banner")) == ["Alarms are stale"]
+}
+
 test "an overloaded screen goes stale, and recovers when its costliest blocks are slowed" {
   set_time_limit(120s)
   tab = open_tab("/")

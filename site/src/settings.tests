@@ -14,6 +14,13 @@ test "each speed shows the load that choosing it gives" {
   expect load_of(tab) == "13.1%"
 }
 
+test "the speeds are tried on the open screen" {
+  tab = open_small_project()
+  tab.click("Open Pumps")
+  tab.click("Controller")
+  expect tab.texts(css(".trial"))[2] == "6.3% Fresh"
+}
+
 test "a size limit has to leave room for the widest value" {
   tab = open_small_project()
   tab.click("Controller")

@@ -18,6 +18,15 @@ test "a long request is cut up so that a fast one isn't held up" {
   expect proposal.size_limit < 100 and is_on_time(proposal.requests, slow_link)
 }
 
+// The fast word takes 50.4 ms of every 100. One request for the other twelve would take 100.8 ms,
+// so the fast word's second answer would come at 201.5 ms.
+test "short requests are cut up too, even on a busy line" {
+  link = Link { speed: :b4800, delay_ms: 16 }
+  proposal = propose(needs_with_table_at(:s10)[..7], controller, link)
+  expect proposal.requests.map(it => it.span.size()).sorted() == [1, 4, 8]
+  expect is_on_time(proposal.requests, link)
+}
+
 test "the cheapest requests are kept if they're on time, or if nothing would be" {
   for (rate, link) in [(Rate.s10, Link { speed: :b115200, delay_ms: 0 }), (Rate.ms100, slow_link)] {
     proposal = propose(needs_with_table_at(rate), controller, link)

@@ -37,6 +37,11 @@ test "an overloaded line still gives the slowest request its turn" {
   expect first_cycle(plan, slow_link).any(it => it.request.rate == :s10)
 }
 
+test "turns that were missed aren't made up" {
+  // They follow each other without a rest, and the 42nd is the first to start after 9.9 s.
+  expect first_cycle([request(0, 100, :ms100)], slow_link).size == 42
+}
+
 type Words = Int where 1 <= it <= 40
 
 test "a plan that's on time answers each request in every period, cycle after cycle" (

@@ -1,6 +1,6 @@
 import ./checked { check }
 import ./estimate { estimate }
-import ./fixtures { checked_small_project }
+import ./fixtures { accepted, checked_small_project, far_apart, one_of_each_verdict }
 import ./link { Link }
 import ./sample { sample }
 
@@ -24,6 +24,35 @@ test "a trend keeps its last thirty seconds, and another screen's values aren't 
   simulation.follow(checked, estimate(checked, 1))
   simulation.advance(1000)
   expect simulation.reading(checked.values[1]).samples.is_empty()
+}
+
+test "a plan that's taken up later starts then, and isn't blamed for the time before" {
+  checked = checked_small_project()
+  pressure = checked.values[1]
+  var simulation = Simulation(checked, estimate(checked, 1))
+  simulation.advance(5030)
+  simulation.follow(checked, estimate(checked, 0))
+  simulation.advance(300)
+  expect simulation.reading(pressure).samples.map(it => it.at_ms) == [5050, 5300]
+  expect not simulation.reading(pressure).is_stale
+}
+
+fn is_stale_at(now_ms: Int, checked: Checked, screen_index: Size) -> Bool {
+  plan = estimate(checked, screen_index)
+  var simulation = Simulation(checked, plan)
+  simulation.advance(now_ms)
+  plan.values.any(value => simulation.reading(value).is_stale)
+}
+
+test "a value is stale as soon as one of its periods has passed with no answer" {
+  // Its first answer comes at 234 ms.
+  unanswered = accepted(far_apart(200, [(:int16, :ms100)]))
+  expect [100, 101].map(now_ms => is_stale_at(now_ms, unanswered, 0)) == [false, true]
+
+  // It's answered at 76 and 229 ms, and in every period once the slow requests are out of the way.
+  held_up = accepted(one_of_each_verdict())
+  expect [200, 201, 1500, 3000].map(now_ms => is_stale_at(now_ms, held_up, 2))
+    == [false, true, true, false]
 }
 
 fn ever_goes_stale(checked: Checked, plan: Estimate) -> Bool {
