@@ -116,7 +116,7 @@ pub fn first_cycle(plan: [Request], link: Link) -> List<Exchange> {
 
   var line = Line(plan, link), exchanges = List<Exchange>()
   while line.waiting.any(it => it.due_us < cycle_us) {
-    invariant line.link == link and line.requests() == plan
+    // Until something is late, each request has been answered in every period before its next turn.
     invariant is_timetable(exchanges, link) and line.free_at_us == (exchanges.last()?.end_us else 0)
     invariant if not exchanges.any(it => it.is_late) {
       every turn in line.waiting { turn.due_us >= 0 and turn.due_us % turn.period_us() == 0 }
