@@ -23,28 +23,44 @@ The project is saved in the browser at each change. Undo lasts until a reload, o
 
 ## The rules that it keeps
 
-These are proved for the plan of every screen, in any project that the page accepts (`site/src/rules/plan.stet`).
+These are proved for the plan of every screen, in any project that the page accepts. `site/src/rules/promises.stet` spells them out.
 
 1. Every value on the screen is read whole by one request, at least as often as its rate.
 2. No request is longer than the size limit, runs past the end of the memory, or includes a forbidden word.
 3. No request reads just part of a multiword value, even one that's on another screen.
 4. Every alarm is read at least as often as the alarm rate, whichever screen is open. That includes the alarms of motors on other screens.
 
-Which words and rate each widget asks for is proved too. The search for cheap requests isn't. It only proposes, and a small proved gate drops any illegal request and adds any missing one.
+The search for cheap requests isn't proved. It only proposes, and a small proved gate drops any illegal request and adds any missing one.
 
 The rules say what the plan asks for. Whether the line has time for it is the verdict's job.
 
-These are only tested:
+### What else is proved, and where each proof stops
 
-- **Which edits are accepted.** It's proved that an accepted project can be planned, but not that a sound one is accepted.
-- **That the plan is the cheapest.** It's compared with trying every plan, on generated sets of four values.
-- **The load, the verdict, each block's share and the promised savings,** against figures worked out by hand. On generated connections, nothing goes stale in the preview of a sample screen that's called fresh.
-- **The export.** After generated edits, the four rules are checked again on the file's text.
-- **Everything that the page draws, saves and does.**
+The proofs are about calls that return, so they don't rule out a panic or a search that never ends. They take the tables of formats, rates and speeds as given.
+
+| Proved | Only tested |
+|-|-|
+| **The export's text** has the whole layout, and for each screen exactly its plan's requests, its load and its verdict. So the four rules hold in the file. | How a load is rounded to a percentage, the names under `serves`, the download, and that the file opens again. |
+| **The plans that are worked out for the page** keep the four rules, and are the same as the export's, though they ignore where the widgets lie. | That the page picks the open screen's plan, which the page tests check after every event, and draws it. |
+| **The preview's line** takes its turns from exactly the requests of the plan that it's given. | That it's given the open screen's plan, which values an answer updates, and the stale marks. |
+| **The load** is each request's time, as often as it's sent. **The verdict** is *overloaded* exactly when that's above 100%, and *fresh* only up to 80%. An answer at the very end of its period is on time. | That a screen is called *late* only if it is. A plain model plays out the line and has to agree. |
+| **On a *fresh* or *tight* screen,** every request is answered in each of its periods, one exchange at a time. Every value on the screen, and every alarm, gets a new answer in each of its own periods. That's for the first ten seconds, after which the line is idle. | That the later cycles go the same way. |
+| **A project is accepted exactly when it's sound.** It has a screen, distinct ids from 1 to 999,999,999, a block for each motor and at most 1,000 values, none of them past word 4095, forbidden or partly on top of another. | Gathering the ids, the wording of a refusal, and that the page sends each edit to that check. |
+| **Which words each widget reads,** and how often. | Which bit of a word it shows. |
+
+A number that's typed or read from a file is checked against its type's range at run time.
+
+These are only tested too:
+
+- **That the plan is the cheapest.** It's compared with trying every plan, on generated sets of four values. Shortening requests to cure a late screen is tested on examples.
+- **Each block's share and the promised savings,** against figures worked out by hand. On generated projects, the shares add up to the load.
+- **Everything that the page draws, saves and does,** including the export's warnings.
+
+A plain model, `rules/model.tests`, shares no code with the planner. It has to agree on whether each generated edit is accepted, and it checks the four rules, the load and the verdict again on the exported text.
 
 ## What the brief left open
 
-- **An edit that would make a value unreadable is refused,** with the reason, so the rules hold at every moment. That's a value in a forbidden range, past word 4095, or partly on top of another. Values may share exactly the same words, as the bits of a status word do. A file or a saved project that breaks a rule isn't opened.
+- **An edit that would make a value unreadable is refused,** with the reason, so the rules hold at every moment. That's a value in a forbidden range, past word 4095, or partly on top of another. A number outside its field's range is refused in the same way. Values may share exactly the same words, as the bits of a status word do. A file or a saved project that breaks a rule isn't opened.
 - **The controller** has 4,096 words of 16 bits, and values of one, two or four words. The panel holds 1,000 values. Near that many, an edit that changes a plan takes about a second, or a few seconds if they're all on one screen.
 - **A request takes** 13 bytes, two more for each word, at 11 bits a byte, and then the controller's answer delay. Nothing is lost or retried.
 - **The verdict** comes from playing out the line's ten-second cycle, with the nearest deadline first. A screen is *fresh* if every request is answered within its period, and *tight* if it's that but above 80% load. It's *late* if a request waits too long behind others, and *overloaded* above 100%. If shorter requests would cure a late screen, the planner tries them, and says so when it uses them.
@@ -55,7 +71,7 @@ These are only tested:
 
 ## The code
 
-`site/src/rules` has plain types and functions, with the claims. `site/src/state` has the vars and the changes to them, and `site/src/views` draws them. Start at `rules/project.stet`, `rules/plan.stet` and `rules/merging.stet`.
+`site/src/rules` has plain types and functions, with the claims. `site/src/state` has the vars and the changes to them, and `site/src/views` draws them. Start at `rules/project.stet`, `rules/promises.stet`, `rules/plan.stet` and `rules/merging.stet`.
 
 The page uses Stet's look, icons, tabs, menus, dialogs, toasts, tooltips, shortcuts and file button, and extra/data_table, sortable, code_view and undo. It leaves out these parts:
 
