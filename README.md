@@ -41,7 +41,7 @@ The proofs are about calls that return, so they don't rule out a panic or a sear
 | Proved | Only tested |
 |-|-|
 | **The export's text** has the whole layout, and for each screen exactly its plan's requests, its load and its verdict. So the four rules hold in the file. | How a load is rounded to a percentage, the names under `serves`, the download, and that the file opens again. |
-| **The plans that are worked out for the page** keep the four rules, and are the same as the export's, though they ignore where the widgets lie. | That the page picks the open screen's plan, which the page tests check after every event, and draws it. |
+| **The plans that are worked out for the page** keep the four rules, and are the same as the export's, though they ignore where the widgets lie. | That the page picks the open screen's plan, and draws it. The page tests check after every event that this plan reads the screen's values and the alarms. |
 | **The preview's line** takes its turns from exactly the requests of the plan that it's given. | That it's given the open screen's plan, which values an answer updates, and the stale marks. |
 | **The load** is each request's time, as often as it's sent. **The verdict** is *overloaded* exactly when that's above 100%, and *fresh* only up to 80%. An answer at the very end of its period is on time. | That a screen is called *late* only if it is. A plain model plays out the line and has to agree. |
 | **On a *fresh* or *tight* screen,** every request is answered in each of its periods, one exchange at a time. Every value on the screen, and every alarm, gets a new answer in each of its own periods. That's for the first ten seconds, after which the line is idle. | That the later cycles go the same way. |

@@ -1,5 +1,6 @@
 // The plans and loads that follow from the project.
-import ../rules/estimate { Share, estimate, estimate_all }
+import ../rules/estimate { Share, estimate_all }
+import ../rules/plan { wanted_values }
 import ./workspace
 
 // Plans follow this and not the project itself, so that moving a widget doesn't plan again.
@@ -13,7 +14,9 @@ pub live current = @estimates[workspace.screen_index]
 pub live shares = @current.shares(workspace.project.link)
 pub live costliest_widgets = first_three(@shares.filter(share => share.widget_id is not none))
 
-// No proof follows a var, so each page test checks this after every event.
-tested claim @current == estimate(workspace.checked, workspace.screen_index)
+// The plan that's shown reads the open screen and the alarms. No proof follows a var, so tests and
+// development builds check this after every event, which is why it mustn't plan again.
+tested claim wanted_values(workspace.checked, workspace.screen)
+  .all(value => @current.requests.any(request => request.serves(value.need())))
 
 fn first_three(ranked: [Share]) -> List<Share> { ranked[..min(ranked.size, 3)] }
