@@ -1,6 +1,6 @@
 // What's typed in a field is kept, however the person goes on from it.
 import json
-import test_tabs { BrowserTab, css, open_blank_tab }
+import test_tabs { BrowserTab, css, open_blank_tab, wait }
 import ./helpers { saved_project }
 import ./rules/fixtures { small_project }
 
@@ -29,4 +29,65 @@ test "a duplicate that's made from a field has what was typed there" {
   tab.type("Unit", "l/h")
   tab.press("ctrl+d")
   expect tab.texts(css(".figure small")) == ["bar", "l/h", "l/h"]
+}
+
+type Way = click(Text) | tap(Text) | key(Text) | finger_drag(Text)
+
+fn go_on(tab: BrowserTab, way: Way) {
+  match way {
+    :click(target) => tab.click(target)
+    :tap(target) => tab.tap(target)
+    :key(keys) => tab.press(keys)
+    :finger_drag(target) => {
+      tab.finger_down(target, 10.0, 10.0)
+      wait(1s)
+      tab.finger_move(css("#field"), 200.0, 250.0)
+      tab.finger_up()
+    }
+  }
+}
+
+fn ways_to_go_on() -> List<Way> {
+  targets: List<Text> = [
+    "Gauge Pressure", css(".grid"), css("[data-tip='102: Burner']"), "Burner", "Add Lamp",
+    "Open Pumps", "Touch Pumps", "Add a screen", "Preview", "Controller",
+  ]
+  targets.flat_map(target => [Way.click(target), Way.tap(target)])
+    + [:finger_drag("Gauge Pressure"), :finger_drag("Add Lamp"), :key("tab"), :key("ctrl+d")]
+}
+
+test "every way on from a field keeps its entry, once and in its own place" {
+  set_time_limit(240s)
+  tab = open_on_a_tablet()
+  var lost = List<Way>()
+  for field in ["Screen name", "Name"] {
+    for way in ways_to_go_on() {
+      tab.store(:local, "project", json.encode(small_project()))
+      tab.reload()
+      if field == "Name" { tab.click("Gauge Feed") }
+      tab.type(field, "Typed")
+      go_on(tab, way)
+      tab.press("tab")
+      boiler = saved_project(tab).screens[0]
+      names = [boiler.name] + boiler.widgets[..3].map(it => it.name)
+      if names.join(" ")
+          != if field == "Name" {
+            "Boiler Pressure Burner Typed"
+          } else {
+            "Typed Pressure Burner Feed"
+          } {
+        lost.push(way)
+      }
+    }
+  }
+
+  expect lost == []
+}
+
+test "Escape is the one way to leave an entry behind" {
+  tab = open_on_a_tablet()
+  tab.click("Gauge Feed")
+  tab.type("Name", "Typed")
+  tab.press("escape")
+  expect saved_project(tab) == small_project()
 }
