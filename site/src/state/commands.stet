@@ -55,7 +55,7 @@ pub fn run(chosen: Action) {
     :redo => workspace.redo()
     :duplicate => selection.duplicate()
     :delete => selection.delete()
-    :deselect => selection.select(none)
+    :deselect => selection.cancel()
     :cancel_drag => gesture.cancel()
     :move(right, down) => selection.move(right, down)
     :resize(right, down) => selection.resize(right, down)

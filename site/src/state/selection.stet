@@ -1,4 +1,5 @@
 // The widget that's selected, and the changes that can be made to widgets.
+import browser
 import widgets/toasts
 import ../rules/frame { Frame }
 import ../rules/placing { blank_widget, free_address, free_frame }
@@ -10,7 +11,23 @@ var chosen_id: Int? = none
 // Nothing is selected while the chosen widget isn't on the open screen.
 pub live widget: Widget? = workspace.screen.widgets.first_where(it => it.id == @chosen_id)
 
-pub fn select(id: Int?) { @chosen_id = id }
+// The settings' fields go when the selection changes, and a field that goes while it has the focus
+// never reports what was typed in it. So it's left first.
+fn finish_typing() {
+  field = document.active_element?.as<HTMLInputElement>() else return
+  field.blur()
+  await next_draw()
+}
+
+pub action select(id: Int?) {
+  queue if running
+
+  await finish_typing()
+  @chosen_id = id
+}
+
+// For Escape, which also drops an entry that's unfinished.
+pub fn cancel() { @chosen_id = none }
 
 pub fn is_selected(id: Int) -> Bool { @widget?.id == id }
 
@@ -30,7 +47,10 @@ pub fn add(content: Content, frame: Frame? = none) {
 }
 
 // The copy has the same settings, but words of its own.
-pub fn duplicate() {
+pub action duplicate() {
+  queue if running
+
+  await finish_typing()
   original = @widget else return
   blank = blank_widget(workspace.project, original.content)
   place(Widget { ..original, id: blank.id, name: blank.name }, none)
