@@ -1,3 +1,4 @@
+import json
 import test_tabs { css, open_tab }
 import ./helpers { enter, last_toast, load_of, open_small_project, saved_project }
 
@@ -70,6 +71,16 @@ test "two tabs build on each other's changes, and neither can undo the other's" 
   second.click("Slow Feed to 10 s")
   expect saved_project(first).screens[0].widgets.map(it => it.rate) == [:ms500, :s1, :s10]
   expect first.is_disabled("Undo") and load_of(first) == load_of(second)
+}
+
+// A tab that's frozen, or in the back/forward cache, doesn't hear of another's saves.
+test "a tab that has missed another's changes doesn't erase them" {
+  tab = open_small_project()
+  var newer = saved_project(tab)
+  newer.screens[0].name = "Boiler house"
+  tab.store(:local, "project", json.encode(newer), is_heard: false)
+  tab.click("Add a screen")
+  expect saved_project(tab).screens[0].name == "Boiler house"
 }
 
 test "editing goes on when the browser's storage is full" {
