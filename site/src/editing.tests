@@ -83,9 +83,34 @@ test "a tab that has missed another's changes doesn't erase them" {
   expect saved_project(tab).screens[0].name == "Boiler house"
 }
 
+// The screens change places, so an edit that was just carried over could land on the wrong one.
+test "no kind of save is made over unseen changes, and the tab then catches up" {
+  tab = open_small_project()
+  for button in ["Slow Pressure to 500 ms", "Slow Feed to 10 s", "Undo", "Gauge Feed"] {
+    tab.click(button)
+  }
+
+  var newer = saved_project(tab)
+  newer.screens.reverse()
+  tab.store(:local, "project", json.encode(newer), is_heard: false)
+  tab.click(each("Undo", "Redo", "Delete", "Add Lamp", "100 ms"))
+  expect saved_project(tab) == newer
+  expect last_toast(tab).contains("Not changed. Another tab has changed the project.")
+  expect tab.texts(css(".screen-name")) == ["Pumps", "Boiler"]
+  expect tab.is_disabled("Undo") and tab.is_disabled("Redo")
+  tab.click("Add a screen")
+  expect saved_project(tab).screens[..2] == newer.screens and saved_project(tab).screens.size == 3
+}
+
 test "editing goes on when the browser's storage is full" {
   tab = open_small_project()
   tab.set_storage_full(true)
   tab.click("Slow Pressure to 500 ms")
   expect load_of(tab) == "8.9%"
+  tab.click("Add a screen")
+  tab.click("Undo")
+  expect load_of(tab) == "8.9%" and tab.count(css(".screen-name")) == 2
+  tab.set_storage_full(false)
+  tab.click("Slow Feed to 10 s")
+  expect saved_project(tab).screens[0].widgets.map(it => it.rate) == [:ms500, :s1, :s10]
 }
