@@ -46,8 +46,27 @@ pub fn change(make_change: fn(edit Project)) -> ignorable Bool {
     return false
   }
 
-  @history.record(@project)
-  @saved.set(accepted.project)
+  before = copy @project
+  if not save(accepted.project) { return false }
+  @history.record(before)
+  true
+}
+
+type OutOfDate {}
+
+// A tab that was frozen may have missed another's saves. Its change was meant for the project that
+// it showed, so that's refused and the tab catches up.
+fn save(version: Project) -> ignorable Bool {
+  shown = copy @project
+  @saved.change(newest => {
+    if newest != shown { fail OutOfDate {} }
+    newest = copy version
+  }) catch _ {
+    @saved.read_again()
+    refuse("Another tab has changed the project. This is its version.")
+    return false
+  }
+
   true
 }
 
@@ -71,5 +90,5 @@ fn return_to(version: Project) {
     open_screen(differing.id)
   }
 
-  @saved.set(version)
+  save(version)
 }
