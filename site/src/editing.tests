@@ -102,6 +102,13 @@ test "no kind of save is made over unseen changes, and the tab then catches up" 
   expect saved_project(tab).screens[..2] == newer.screens and saved_project(tab).screens.size == 3
 }
 
+// A test can't kill its browser, so this checks for the one area that Stet brings back afterward.
+test "a change is saved where it outlasts a crash" {
+  tab = open_tab("/")
+  enter(tab, "Project name", "Line 4")
+  expect (tab.stored(:unsent, "project") else "").contains("Line 4")
+}
+
 test "editing goes on when the browser's storage is full" {
   tab = open_small_project()
   tab.set_storage_full(true)
