@@ -1,6 +1,7 @@
 import json
-import test_tabs { css, open_tab }
+import test_tabs { TabStorageArea, css, open_blank_tab, open_tab }
 import ./helpers { enter, last_toast, load_of, open_small_project, saved_project }
+import ./rules/fixtures { small_project }
 
 with test_tabs
 
@@ -78,7 +79,7 @@ test "a tab that has missed another's changes doesn't erase them" {
   tab = open_small_project()
   var newer = saved_project(tab)
   newer.screens[0].name = "Boiler house"
-  tab.store(:local, "project", json.encode(newer), is_heard: false)
+  tab.store(:unsent, "project", json.encode(newer), is_heard: false)
   tab.click("Add a screen")
   expect saved_project(tab).screens[0].name == "Boiler house"
 }
@@ -92,7 +93,7 @@ test "no kind of save is made over unseen changes, and the tab then catches up" 
 
   var newer = saved_project(tab)
   newer.screens.reverse()
-  tab.store(:local, "project", json.encode(newer), is_heard: false)
+  tab.store(:unsent, "project", json.encode(newer), is_heard: false)
   tab.click(each("Undo", "Redo", "Delete", "Add Lamp", "100 ms"))
   expect saved_project(tab) == newer
   expect last_toast(tab).contains("Not changed. Another tab has changed the project.")
@@ -107,6 +108,26 @@ test "a change is saved where it outlasts a crash" {
   tab = open_tab("/")
   enter(tab, "Project name", "Line 4")
   expect (tab.stored(:unsent, "project") else "").contains("Line 4")
+}
+
+test "a project that an earlier version saved is opened, and edits carry on from it" {
+  tab = open_blank_tab()
+  tab.store(:local, "project", json.encode(small_project()))
+  tab.visit("/")
+  tab.click("Slow Pressure to 500 ms")
+  tab.reload()
+  expect load_of(tab) == "8.9%" and tab.stored(:local, "project") == json.encode(small_project())
+}
+
+test "an unreadable project gets a warning and is kept, whichever version saved it" {
+  area = each(TabStorageArea.local, TabStorageArea.unsent)
+  tab = open_tab("/")
+  tab.store(area, "project", "damaged")
+  tab.reload()
+  expect tab.is_visible("The saved project couldn't be read, so this is the sample.")
+  tab.click("Add a screen")
+  expect not tab.is_visible("The saved project couldn't be read, so this is the sample.")
+  expect tab.stored_keys(area).any(key => tab.stored(area, key) == "damaged")
 }
 
 test "editing goes on when the browser's storage is full" {

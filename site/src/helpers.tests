@@ -1,14 +1,18 @@
 // Steps that the page's tests share.
 import json
-import test_tabs { BrowserTab, css, open_blank_tab }
+import test_tabs { BrowserTab, css, open_tab }
 import ./rules/fixtures { small_project }
 import ./rules/project { Project }
 
 pub fn open_with(project: Project) -> BrowserTab {
-  tab = open_blank_tab()
-  tab.store(:local, "project", json.encode(project))
-  tab.visit("/")
+  tab = open_tab("/")
+  reload_with(tab, project)
   tab
+}
+
+pub fn reload_with(tab: BrowserTab, project: Project) {
+  tab.store(:unsent, "project", json.encode(project))
+  tab.reload()
 }
 
 pub fn open_small_project() -> BrowserTab { open_with(small_project()) }
@@ -23,5 +27,5 @@ pub fn enter(tab: BrowserTab, field: Str, text: Str) {
 pub fn last_toast(tab: BrowserTab) -> Text { tab.texts(css(".toast")).first() else "" }
 
 pub fn saved_project(tab: BrowserTab) -> Project {
-  json.try_decode<Project>(tab.stored(:local, "project") else "") else panic("nothing is saved")
+  json.try_decode<Project>(tab.stored(:unsent, "project") else "") else panic("nothing is saved")
 }

@@ -1,7 +1,6 @@
 // What's typed in a field is kept, however the person goes on from it.
-import json
 import test_tabs { BrowserTab, css, open_blank_tab, wait }
-import ./helpers { saved_project }
+import ./helpers { reload_with, saved_project }
 import ./rules/fixtures { small_project }
 
 with test_tabs
@@ -9,8 +8,8 @@ with test_tabs
 fn open_on_a_tablet() -> BrowserTab {
   tab = open_blank_tab()
   tab.add_touch_screen()
-  tab.store(:local, "project", json.encode(small_project()))
   tab.visit("/")
+  reload_with(tab, small_project())
   tab
 }
 
@@ -62,8 +61,7 @@ test "every way on from a field keeps its entry, once and in its own place" {
   var lost = List<Way>()
   for field in ["Screen name", "Name"] {
     for way in ways_to_go_on() {
-      tab.store(:local, "project", json.encode(small_project()))
-      tab.reload()
+      reload_with(tab, small_project())
       if field == "Name" { tab.click("Gauge Feed") }
       tab.type(field, "Typed")
       go_on(tab, way)

@@ -16,17 +16,24 @@ fn read_saved(text: Str) -> Project? {
 var history = History<Project>.new(max_steps: 200)
 var chosen_screen_id: Int? = none
 
-// An undo that reached back past another tab's change would erase it.
+// Earlier versions saved the project here. It's only read, until this version has saved one.
+live inherited = storage.slot("project", sample().project, from_text: read_saved)
+
+// This area outlasts a crash. An undo that reached back past another tab's change would erase it.
 live saved = storage.slot(
   "project",
-  sample().project,
+  @inherited.value,
   from_text: read_saved,
+  area: :unsent,
   on.outside_change: @history.clear(),
 )
 
 pub live checked: Checked = check(@saved.value) catch _ { panic("only a sound project is saved") }
 pub live project = @checked.project
-pub live is_saved_project_unreadable = @saved.is_unreadable
+
+pub live is_saved_project_unreadable =
+  @saved.is_unreadable or (@saved.found is none and @inherited.is_unreadable)
+
 pub live can_undo = @history.can_undo()
 pub live can_redo = @history.can_redo()
 
