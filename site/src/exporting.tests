@@ -2,7 +2,10 @@ import json
 import test_tabs { BrowserTab, css, open_tab, role }
 import ./helpers { enter, last_toast, load_of, open_small_project, open_with, saved_project }
 import ./rules/bundle { Bundle, write_bundle }
-import ./rules/fixtures { checked_small_project, one_of_each_verdict, plant_of }
+import ./rules/fixtures {
+  accepted, checked_small_project, one_of_each_verdict, plant_of, small_project,
+}
+import ./rules/project { Alarm, Screen }
 
 with test_tabs
 
@@ -89,6 +92,25 @@ test "opening a file asks first, and can be undone" {
   expect load_of(tab) == "13.1%"
   tab.click("Undo")
   expect tab.texts(css(".screen-name")) == ["Filler", "Conveyors", "Pasteurizer"]
+}
+
+// Every screen's plan names every alarm, and there's no limit on screens.
+test "the export of a large plant opens again" {
+  set_time_limit(180s)
+  var project = small_project()
+  project.alarms = List.filled_by(990, i => Alarm {
+    id: 1000 + i,
+    message: "Temperature too high in heating zone {i}",
+    address: 1000 + i / 16,
+    bit: i % 16,
+  })
+
+  project.screens.append(List.filled_by(150, i => Screen { id: 3000 + i, name: "Zone {i}" }))
+  text = write_bundle(accepted(project))
+  expect text.size > 8_000_000
+  tab = open_tab("/")
+  choose_file(tab, text)
+  expect last_toast(tab) == "" and tab.is_visible("Open “Test rig”?")
 }
 
 test "a file that breaks a rule is turned down with the reason" {
