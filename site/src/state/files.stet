@@ -8,17 +8,14 @@ import ../rules/sample { empty_project, sample }
 import ./selection
 import ./workspace
 
-// A full panel's export is under a megabyte.
-const largest_file = 8_000_000
-
 pub fn download() {
   Files.download(File([write_bundle(workspace.checked)], file_name(workspace.project.name)))
 }
 
+// An export grows with the screens, which have no limit, so no file is turned down for its size.
 pub action open(file: File) {
   skip if running
 
-  if Files.size(file) > largest_file { return turn_down("It's too large to be an export.") }
   text = await Files.read_text(file) else return turn_down("It isn't a text file.")
   opened = read_bundle(text) catch refusal { return turn_down(refusal.reason) }
   await replace_with(opened.project, "Open “{opened.project.name}”?")
