@@ -34,3 +34,15 @@ test "the cheapest requests are kept if they're on time, or if nothing would be"
     expect proposal.requests.map(it => it.span.text()).sorted() == ["0", "500–599"]
   }
 }
+
+fn need(start: Size, end: Size, rate: Rate) -> Need { Need { span: Span { start, end }, rate } }
+
+test "a screen is cured when only a limit of 7 or 8 would do it" {
+  link = Link { speed: :b4800, delay_ms: 12 }
+  needs = [
+    need(1, 2, :ms100), need(4, 5, :ms250), need(7, 11, :ms250), need(11, 13, :s1),
+    need(16, 20, :s1),
+  ]
+  expect is_on_time(cheapest_requests(needs, Controller { size_limit: 7 }, link), link)
+  expect is_on_time(propose(needs, Controller { size_limit: 32 }, link).requests, link)
+}
