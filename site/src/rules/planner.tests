@@ -46,3 +46,38 @@ test "a screen is cured when only a limit of 7 or 8 would do it" {
   expect is_on_time(cheapest_requests(needs, Controller { size_limit: 7 }, link), link)
   expect is_on_time(propose(needs, Controller { size_limit: 32 }, link).requests, link)
 }
+
+type Gap = Int where 0 <= it <= 3
+type Words = Int where 1 <= it <= 4
+type Limit = Int where 4 <= it <= 32
+data Neighbor { gap: Gap, words: Words, rate: Rate }
+
+// Few delays leave a screen late but not overloaded, so each case tries all that might.
+test "no size limit that could be typed in gives a cheaper plan that's on time" (
+  neighbors: [Neighbor; 5],
+  size_limit: Limit,
+) {
+  set_time_limit(120s)
+  var needs: List<Need> = [need(0, 1, :ms100)], end = 1
+  for neighbor in neighbors {
+    start = end + neighbor.gap
+    end = start + neighbor.words
+    needs.push(need(start, end, neighbor.rate.slower() else :ms250))
+  }
+
+  for delay_ms in 0..=32 by 2 {
+    link = Link { speed: :b4800, delay_ms }
+    plans = List.filled_by(
+      size_limit - 3,
+      i => cheapest_requests(needs, Controller { size_limit: size_limit - i }, link),
+    )
+    proposal = propose(needs, Controller { size_limit }, link)
+    if plans.first_where(plan => is_on_time(plan, link)) is some(best) {
+      expect is_on_time(proposal.requests, link)
+      expect link.total_busy_us(proposal.requests) == link.total_busy_us(best)
+      expect proposal.requests.all(request => request.span.size() <= proposal.size_limit)
+    } else {
+      expect proposal.requests == plans[0] and proposal.size_limit == size_limit
+    }
+  }
+}
