@@ -3,10 +3,12 @@ import ./checked { Checked, check }
 import ./frame { Frame }
 import ./link { Delay, Link }
 import ./memory { Address, Controller, Zone }
+import ./merging { Search }
 import ./project {
   Alarm, Block, Content, Format, Lamp, Meter, Motor, Part, Project, Quantity, Screen, Widget,
 }
 import ./rate { Rate }
+import ./requests { Need, Request }
 
 pub fn widget(id: Int, name: Str, address: Address, rate: Rate, take content: Content) -> Widget {
   Widget {
@@ -125,4 +127,9 @@ pub fn plant_of(motors: Size) -> Project {
 
 pub fn accepted(take project: Project) -> Checked {
   check(project) catch problem { panic("a fixture is refused: {problem.explain()}") }
+}
+
+// Each call searches afresh, so it's a check on reusing one search for a lower limit.
+pub fn cheapest_requests(needs: [Need], controller: Controller, link: Link) -> List<Request> {
+  Search(needs, controller, link).cheapest_requests(controller.size_limit)
 }

@@ -5,7 +5,7 @@
 // plan is a chain of requests, each with a chain of faster ones inside it. The search builds those
 // chains for every run of neighboring values, one rate at a time, beginning with the fastest.
 import ./link { Link }
-import ./memory { Controller, Span }
+import ./memory { Controller, SizeLimit, Span }
 import ./rate { Rate }
 import ./requests { Need, Request }
 
@@ -16,8 +16,11 @@ data Cover { busy_us: Int = 0, requests: List<Request> = [] }
 // inside it. A row ends where the controller would refuse that request.
 type Pieces = List<List<Cover>>
 
+// Finding the pieces is the slow part, and they serve for any lower size limit too.
+pub type Search { values: List<Need>, pieces: Pieces, slowest: Rate? }
+
 // Any two needs must have the same words or no words in common, and each must be allowed alone.
-pub fn cheapest_requests(needs: [Need], controller: Controller, link: Link) -> List<Request> {
+pub fn Search.new(needs: [Need], controller: Controller, link: Link) -> Search {
   values = in_address_order(needs)
   var pieces: Pieces = List.filled(values.size, List<Cover>())
   var faster: Rate? = none
@@ -25,14 +28,19 @@ pub fn cheapest_requests(needs: [Need], controller: Controller, link: Link) -> L
     // A row is built from itself and the later rows, which still have only the faster rates.
     for first in 0..values.size {
       run = values[first..first + reach(values[first..], controller)]
-      insides = chains(run, pieces[first..], faster)
+      insides = chains(run, pieces[first..], faster, controller.size_limit)
       offer(edit pieces[first], run, insides, rate, link)
     }
 
     faster = rate
   }
 
-  chains(values, pieces, faster)[values.size].requests
+  Search { values, pieces, slowest: faster }
+}
+
+// No request is longer than this limit, or than the controller's.
+pub fn Search.cheapest_requests(self, size_limit: SizeLimit) -> List<Request> {
+  chains(@values, @pieces, @slowest, size_limit)[@values.size].requests
 }
 
 // Keeps only the fastest need for each span.
@@ -54,11 +62,17 @@ fn reach(values: [Need], controller: Controller) -> Int {
 
 // Item n is the cheapest chain of pieces that serves the first n values. It may skip values that
 // are slower than `slowest`, since a request around the chain will serve those.
-fn chains(values: [Need], pieces: [List<Cover>], slowest: Rate?) -> List<Cover> {
+fn chains(
+  values: [Need],
+  pieces: [List<Cover>],
+  slowest: Rate?,
+  size_limit: SizeLimit,
+) -> List<Cover> {
   rate = slowest else return List.filled(values.size + 1, Cover {})
   var covers: List<Cover> = [Cover {}]
   for last, value in values {
-    extended = end_with_piece(covers, pieces)
+    earliest = values.partition_point(it => value.span.end - it.span.start > size_limit)
+    extended = end_with_piece(covers, pieces, earliest)
     may_skip = value.rate.period_ms > rate.period_ms
     covers.push(
       if may_skip and covers[last].busy_us <= extended.busy_us {
@@ -73,11 +87,11 @@ fn chains(values: [Need], pieces: [List<Cover>], slowest: Rate?) -> List<Cover> 
 }
 
 // The cheapest way to serve one more value than the last of `covers` does, by a piece that ends
-// there.
-fn end_with_piece(covers: [Cover], pieces: [List<Cover>]) -> Cover {
+// there and starts no sooner than `earliest`.
+fn end_with_piece(covers: [Cover], pieces: [List<Cover>], earliest: Int) -> Cover {
   last = covers.size - 1
   var best = last, least_us = Int.max_value()
-  for start in reverse 0..=last {
+  for start in reverse earliest..=last {
     piece = pieces[start].get(last - start) else break
     busy_us = covers[start].busy_us + piece.busy_us
     if busy_us <= least_us { (best, least_us) = (start, busy_us) }

@@ -1,3 +1,4 @@
+import ./fixtures { cheapest_requests }
 import ./memory { Zone }
 import ./requests { secure }
 

@@ -1,7 +1,7 @@
 // Chooses the requests for a set of needs.
 import ./link { Link, cycle_us }
 import ./memory { Controller, SizeLimit }
-import ./merging { cheapest_requests }
+import ./merging { Search }
 import ./requests { Need, Request }
 import ./schedule { is_on_time }
 
@@ -10,8 +10,9 @@ pub data Proposal { requests: List<Request>, size_limit: SizeLimit }
 
 // Proposes the cheapest requests, unless they'd be late and shorter ones wouldn't.
 pub fn propose(needs: [Need], controller: Controller, link: Link) -> Proposal {
-  cheapest = cheapest_requests(needs, controller, link)
-  var requests = copy cheapest, stricter = copy controller
+  search = Search(needs, controller, link)
+  cheapest = search.cheapest_requests(controller.size_limit)
+  var requests = copy cheapest, size_limit = controller.size_limit
   while not is_on_time(requests, link) {
     longest = requests.map(request => request.span.size()).max() else 0
 
@@ -20,9 +21,10 @@ pub fn propose(needs: [Need], controller: Controller, link: Link) -> Proposal {
       return Proposal { requests: cheapest, size_limit: controller.size_limit }
     }
 
-    stricter.size_limit = max(4, longest * 2 / 3)
-    requests = cheapest_requests(needs, stricter, link)
+    // No limit is skipped, since the ones that work can lie between two that don't.
+    size_limit = longest - 1
+    requests = search.cheapest_requests(size_limit)
   }
 
-  Proposal { requests, size_limit: stricter.size_limit }
+  Proposal { requests, size_limit }
 }

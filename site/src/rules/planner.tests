@@ -1,3 +1,4 @@
+import ./fixtures { cheapest_requests }
 import ./memory { Span }
 import ./rate { Rate }
 
@@ -19,11 +20,11 @@ test "a long request is cut up so that a fast one isn't held up" {
 }
 
 // The fast word takes 50.4 ms of every 100. One request for the other twelve would take 100.8 ms,
-// so the fast word's second answer would come at 201.5 ms.
+// so the fast word's second answer would come at 201.5 ms. With ten, it comes at 192.4 ms.
 test "short requests are cut up too, even on a busy line" {
   link = Link { speed: :b4800, delay_ms: 16 }
   proposal = propose(needs_with_table_at(:s10)[..7], controller, link)
-  expect proposal.requests.map(it => it.span.size()).sorted() == [1, 4, 8]
+  expect proposal.requests.map(it => it.span.size()).sorted() == [1, 2, 10]
   expect is_on_time(proposal.requests, link)
 }
 
