@@ -60,6 +60,27 @@ test "the banner doesn't say there are no alarms while it can't keep up with the
   expect tab.texts(css(".banner")) == ["Alarms are stale"]
 }
 
+// Each screen's plan starts afresh, and here it's left before the alarms get their turn.
+test "the banner doesn't say there are no alarms while the operator's touches hold them up" {
+  set_time_limit(120s)
+  var project = small_project()
+  (project.link.delay_ms, project.alarm_rate) = (100, :s2)
+  for edit screen in project.screens { screen.widgets[0].rate = :ms100 }
+  tab = open_with(project)
+  tab.click("Preview")
+  wait(2500ms)
+  expect not tab.is_visible("Reading the alarms…")
+  tab.click("Trip an alarm")
+  tab.click("Door open")
+  tab.press("escape")
+  for screen in ["Pumps", "Boiler", "Pumps", "Boiler", "Pumps"] {
+    tab.click("Touch {screen}")
+    wait(1s)
+  }
+
+  expect tab.texts(css(".banner")) == ["Alarms are stale"]
+}
+
 test "an overloaded screen goes stale, and recovers when its costliest blocks are slowed" {
   set_time_limit(120s)
   tab = open_tab("/")
