@@ -1,7 +1,9 @@
 import ./checked { check }
-import ./estimate { estimate }
+import ./estimate { estimate, estimate_all }
 import ./fixtures { accepted, checked_small_project, far_apart, one_of_each_verdict }
 import ./link { Link }
+import ./project { Project }
+import ./rate { Rate }
 import ./sample { sample }
 
 test "a value is unknown until its request is answered, and then holds until the next" {
@@ -76,4 +78,29 @@ test "nothing goes stale on a screen that's called fresh" (link: Link, which: u8
   checked = check(project) catch _ { panic("the sample is sound on any line") }
   plan = estimate(checked, which % 3)
   if plan.verdict.is_fresh { expect not ever_goes_stale(checked, plan) }
+}
+
+type Stay = Int where 0 <= it <= 1500
+data Visit { screen: u8, stay_ms: Stay }
+
+// However its periods are counted, an answer that's over two of them old has missed a whole one.
+test "an old answer is never shown as current, whichever screens are visited" (
+  link: Link,
+  alarm_rate: Rate,
+  visits: [Visit; 12],
+) {
+  set_time_limit(120s)
+  checked = accepted(Project { ..sample().project, link, alarm_rate })
+  plans = estimate_all(checked)
+  var simulation = Simulation(checked, plans[0])
+  for visit in visits {
+    plan = plans[visit.screen % 3]
+    simulation.follow(checked, plan)
+    simulation.advance(visit.stay_ms)
+    for value in plan.values {
+      reading = simulation.reading(value)
+      newest = reading.samples.last() else continue
+      if simulation.now_ms - newest.at_ms > 2 * value.rate.period_ms { expect reading.is_stale }
+    }
+  }
 }
