@@ -105,6 +105,9 @@ pub fn Simulation.reading(self, value: Value) -> Reading {
 // Whether one of the value's periods has lately gone by without an answer. They're counted from
 // the start of the plan, as the schedule's are.
 fn Simulation.has_missed_a_turn(self, period_ms: Int, samples: [Sample]) -> Bool {
+  // A new plan starts the count again, but an answer this old has missed a period by any count.
+  if samples.last() is some(newest) and @now_ms - newest.at_ms > 2 * period_ms { return true }
+
   var later_turn = @turn_at(@now_ms, period_ms)
   for sample in reverse samples {
     if sample.at_ms <= @plan_began_ms { break }
