@@ -1,5 +1,6 @@
 import test_tabs { BrowserTab, css, open_tab }
-import ./helpers { last_toast, load_of, open_small_project, saved_project }
+import ./helpers { last_toast, load_of, open_small_project, open_with, saved_project }
+import ./rules/fixtures { small_project }
 
 with test_tabs
 
@@ -18,6 +19,14 @@ test "each new part gets a free place, free words and a name of its own" {
   tab.click("Add Motor")
   tab.click("Drive")
   expect tab.value("Name") == "Motor 1" and tab.value("Base address") == "113"
+}
+
+test "parts can still be added to a project that has the largest id" {
+  var project = small_project()
+  project.alarms[0].id = 999_999_999
+  tab = open_with(project)
+  tab.click("Add Lamp")
+  expect last_toast(tab) == "" and tab.count(css(".widget")) == 4
 }
 
 test "a part that has no room lies on top, and the page says so" {
