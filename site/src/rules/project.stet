@@ -120,4 +120,9 @@ pub fn Project.ids(self) -> List<Int> {
   ids
 }
 
-pub fn Project.unused_id(self) -> Int { (@ids().max() else 0) + 1 }
+pub fn Project.unused_id(self) -> Int {
+  // It's new, and as small as the number of things allows, so that it's never too large to accept.
+  claim not @ids().has(result) and 1 <= result <= @ids().size + 1
+
+  (@ids().max() else 0) + 1
+}
