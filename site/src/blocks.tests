@@ -61,3 +61,13 @@ test "a motor can be switched to another block" {
   tab.type("Block", "Block 1")
   expect tab.texts(css(".selected .bit")) == ["Running"]
 }
+
+test "a new block and its first part each get an id, even if the free ones are apart" {
+  var project = small_project()
+  project.alarms[0].id = 4
+  tab = open_with(project)
+  tab.click("Motor blocks")
+  tab.click("New block")
+  block = saved_project(tab).blocks[1]
+  expect (block.id, block.parts.map(it => it.id)) == (3, [5])
+}

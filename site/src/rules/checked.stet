@@ -8,7 +8,7 @@ import ./values { Value, all_values, is_complete }
 // The most values that the invented panel has room for.
 pub const max_values = 1000
 
-// A file could have any ids, and there has to be room to count on from the largest.
+// Only a file's ids can come near this, since the page takes the lowest that's free.
 const max_id = 999_999_999
 
 pub type Problem =

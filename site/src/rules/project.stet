@@ -124,5 +124,13 @@ pub fn Project.unused_id(self) -> Int {
   // It's new, and as small as the number of things allows, so that it's never too large to accept.
   claim not @ids().has(result) and 1 <= result <= @ids().size + 1
 
-  (@ids().max() else 0) + 1
+  in_order = @ids().sorted()
+  var id = 1
+  for index, taken in in_order {
+    invariant every earlier in 0..index { in_order[earlier] != id }
+
+    if taken == id { id += 1 }
+  }
+
+  id
 }

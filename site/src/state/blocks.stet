@@ -13,8 +13,12 @@ pub fn open(id: Int) { @chosen_id = id }
 pub fn add() {
   id = workspace.project.unused_id()
   name = unused_name("Block", workspace.project.blocks.map(it => it.name))
-  running = Part { id: id + 1, name: "Running", offset: 0, role: :state(0) }
-  workspace.change(project => project.blocks.push(Block { id, name, parts: [running] }))
+  workspace.change(project => {
+    project.blocks.push(Block { id, name })
+    running = Part { id: project.unused_id(), name: "Running", offset: 0, role: :state(0) }
+    project.blocks[project.blocks.size - 1].parts.push(running)
+  })
+
   open(id)
 }
 
