@@ -1,7 +1,7 @@
 import test_tabs { BrowserTab, css }
 import ./helpers { enter, last_toast, load_of, open_with, saved_project }
 import ./rules/fixtures { gauge, small_project, widget }
-import ./rules/project { Motor }
+import ./rules/project { Alarm, Motor }
 
 with test_tabs
 
@@ -70,4 +70,18 @@ test "a new block and its first part each get an id, even if the free ones are a
   tab.click("New block")
   block = saved_project(tab).blocks[1]
   expect (block.id, block.parts.map(it => it.id)) == (3, [5])
+}
+
+// Some controllers keep all the motors' speeds in one table, far from their status words.
+test "a motor whose parts are far apart is added as long as its own words are free" {
+  var project = small_project()
+  project.blocks[0].parts[2].offset = 250
+  for i in 0..20 {
+    project.alarms.push(Alarm { id: 100 + i, message: "Level", address: 190 + 200 * i, bit: 0 })
+  }
+
+  tab = open_with(project)
+  tab.click("Add Motor")
+  tab.click("Drive")
+  expect last_toast(tab) == "" and tab.value("Name") == "Motor 1"
 }
