@@ -61,15 +61,25 @@ pub fn free_frame(screen: Screen, size: Frame) -> Frame? {
 // An address at which all of the widget's words are unused and allowed. The search begins at the
 // screen's newest widget, since neighbors in memory can share a request.
 pub fn free_address(checked: Checked, screen: Screen, widget: Widget) -> Address? {
-  words =
-    values_of(Widget { ..widget, address: 0 }, checked.project).map(it => it.span.end).max() else 1
-  free_words(checked, words, screen.widgets.last()?.address else 0)
+  spans = values_of(Widget { ..widget, address: 0 }, checked.project).map(it => it.span)
+  from = screen.widgets.last()?.address else 0
+
+  // A motor gets a gap for its whole block if there is one, and otherwise fits around what's there.
+  free_words(checked, spans.map(it => it.end).max() else 1, from)
+    else free_base(checked, spans, from)
 }
 
 pub fn free_words(checked: Checked, words: Size, from: Address) -> Address? {
+  free_base(checked, [Span { start: 0, end: words }], from)
+}
+
+// The spans are counted from the base.
+fn free_base(checked: Checked, spans: [Span], from: Address) -> Address? {
   for step in 0..word_count {
-    start = (from + step) % word_count
-    if is_free(checked, Span { start, end: start + words }) { return start }
+    base = (from + step) % word_count
+    if spans.all(it => is_free(checked, Span { start: base + it.start, end: base + it.end })) {
+      return base
+    }
   }
 
   none
