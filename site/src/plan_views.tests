@@ -74,3 +74,13 @@ test "the page says when requests were shortened to stay on time" {
   tab.click("Reading plan")
   expect tab.has_text(css(".alert"), "Requests are kept to") and tab.is_visible("Fresh")
 }
+
+// Nothing on the map or the line takes the focus, so their tips only show under a pointer.
+test "whatever a tip on the map or the line says can be read with the keyboard alone" {
+  tab = open_small_project()
+  tab.click("Open Pumps")
+  tab.click("Reading plan")
+  for button in ["List the words", "List the turns"] { tab.press_in(button, "enter") }
+  lines = tab.texts(css(".listing li"))
+  expect lines.has("203–204: Pump: Hours") and lines.has("200–202, every 500 ms")
+}
