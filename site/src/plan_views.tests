@@ -1,4 +1,4 @@
-import test_tabs { css }
+import test_tabs { css, open_tab }
 import ./helpers { open_small_project, open_with }
 import ./rules/fixtures { gauge, small_project, widget }
 
@@ -83,4 +83,20 @@ test "whatever a tip on the map or the line says can be read with the keyboard a
   for button in ["List the words", "List the turns"] { tab.press_in(button, "enter") }
   lines = tab.texts(css(".listing li"))
   expect lines.has("203–204: Pump: Hours") and lines.has("200–202, every 500 ms")
+}
+
+test "the plan's page has no tip that's for a pointer only, on any of the sample's screens" {
+  tab = open_tab("/")
+  tab.click("Reading plan")
+  for button in ["List the words", "List the turns"] {
+    if tab.is_visible(button) { tab.press_in(button, "enter") }
+  }
+
+  for screen in ["Filler", "Conveyors", "Pasteurizer"] {
+    tab.click("Open {screen}")
+    lines = tab.texts(css(".listing li"))
+    listed = lines.map(line => ":not([data-tip='{line}'])").join("")
+    expect tab.count(css("main [data-tip]:not(button){listed}")) == 0
+    expect tab.count(css("main [data-tip]:not(button)")) == lines.size
+  }
 }
