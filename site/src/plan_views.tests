@@ -88,10 +88,7 @@ test "whatever a tip on the map or the line says can be read with the keyboard a
 test "the plan's page has no tip that's for a pointer only, on any of the sample's screens" {
   tab = open_tab("/")
   tab.click("Reading plan")
-  for button in ["List the words", "List the turns"] {
-    if tab.is_visible(button) { tab.press_in(button, "enter") }
-  }
-
+  for button in ["List the words", "List the turns"] { tab.press_in(button, "enter") }
   for screen in ["Filler", "Conveyors", "Pasteurizer"] {
     tab.click("Open {screen}")
     lines = tab.texts(css(".listing li"))

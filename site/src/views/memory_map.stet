@@ -1,11 +1,12 @@
 // The words that the open screen reads, with the requests that fetch them drawn underneath.
-import ../rules/memory { Span }
+import ../rules/memory { Span, Zone }
 import ../rules/requests { Request }
 import ../rules/stretches { Stretch, stretches }
 import ../rules/values { Value }
 import ../state/costs
 import ../state/selection
 import ../state/workspace
+import ./listing { Listing }
 
 pub view MemoryMap() {
   live found = stretches(costs.current.requests)
@@ -24,12 +25,41 @@ pub view MemoryMap() {
     <div class="stretches">
       for stretch in @found key stretch.span.start { <StretchMap stretch={stretch}/> }
     </div>
+    <Listing subject="the words" lines={@found.flat_map(stretch => tips_in(stretch))}/>
   </section>
+}
+
+fn zones_in(span: Span) -> List<Zone> {
+  workspace.project.controller.forbidden.filter(zone => span.contains(zone.span()))
+}
+
+// The values in each group have the same words.
+fn groups_in(span: Span) -> List<List<Value>> {
+  values = costs.current.values.filter(value => span.contains(value.span))
+  var groups = Map<Int, List<Value>>()
+  for value in values.sorted_by(it => it.span.start) {
+    groups.get_or_insert(value.span.start, []).push(value)
+  }
+
+  groups.values()
+}
+
+fn zone_tip(zone: Zone) -> Text { "{zone.span().text()} forbidden: {zone.reason}" }
+
+fn group_tip(values: [Value]) -> Text {
+  "{values[0].span.text()}: {values.map(value => value.name()).join(", ")}"
+}
+
+fn request_tip(request: Request) -> Text { "Reads {request.span.text()} every {request.rate.label}" }
+
+fn tips_in(stretch: Stretch) -> List<Text> {
+  stretch.bars.map(bar => request_tip(bar.request))
+    + groups_in(stretch.span).map(group => group_tip(group))
+    + zones_in(stretch.span).map(zone_tip)
 }
 
 view StretchMap(stretch: Stretch) {
   span = stretch.span
-  values = costs.current.values.filter(value => span.contains(value.span))
 
   <div class="stretch" style.--words={span.size()}>
     <span class="addresses">
@@ -37,18 +67,11 @@ view StretchMap(stretch: Stretch) {
       if span.size() > 4 { <span>"{span.end - 1}"</span> }
     </span>
     <span class="cells"></span>
-    for index, zone in workspace.project.controller.forbidden key index {
-      if span.contains(zone.span()) {
-        <Words
-          within={span}
-          span={zone.span()}
-          class="zone"
-          data-tip="{zone.span().text()} forbidden: {zone.reason}"
-        />
-      }
+    for index, zone in zones_in(span) key index {
+      <Words within={span} span={zone.span()} class="zone" data-tip={zone_tip(zone)}/>
     }
-    for start in Set.of(values.map(value => value.span.start)) {
-      <SharedWords within={span} values={values.filter(value => value.span.start == start)}/>
+    for group in groups_in(span) key group[0].span.start {
+      <SharedWords within={span} values={group}/>
     }
     for index, bar in stretch.bars key index {
       <RequestBar within={span} request={bar.request} lane={bar.lane}/>
@@ -69,7 +92,7 @@ view SharedWords(within: Span, values: [Value]) {
     class.alarm={values.any(value => value.is_alarm)}
     class.chosen={values.any(value => selection.is_selected(value.owner_id))}
     data-rate={fastest.rate}
-    data-tip="{fastest.span.text()}: {values.map(value => value.name()).join(", ")}"
+    data-tip={group_tip(values)}
     on.click={selection.select(fastest.owner_id)}
   />
 }
@@ -81,7 +104,7 @@ view RequestBar(within: Span, request: Request, lane: Int) {
     row={lane + 3}
     class="request"
     data-rate={request.rate}
-    data-tip="Reads {request.span.text()} every {request.rate.label}"
+    data-tip={request_tip(request)}
   >
     <span class="bracket"></span>
     <span class="every">{request.rate.label}</span>
