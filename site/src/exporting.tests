@@ -94,6 +94,27 @@ test "opening a file asks first, and can be undone" {
   expect tab.texts(css(".screen-name")) == ["Filler", "Conveyors", "Pasteurizer"]
 }
 
+test "the question before a project is replaced says how far Undo goes" {
+  set_time_limit(180s)
+  tab = open_tab("/")
+  choose_file(tab, write_bundle(checked_small_project()))
+  question = tab.texts(css("dialog")).join("")
+  tab.click("Replace")
+  tab.focus("Gauge Feed")
+  for nudge in 0..200 {
+    tab.press(if nudge % 2 == 0 { "right" } else { "left" })
+  }
+
+  var steps = 0
+  while tab.is_enabled("Undo") {
+    tab.press("ctrl+z")
+    steps += 1
+  }
+
+  expect steps == 200 and saved_project(tab).name == "Test rig"
+  expect question.contains("200 steps") and question.contains("export it first")
+}
+
 // Every screen's plan names every alarm, and there's no limit on screens.
 test "the export of a large plant opens again" {
   set_time_limit(180s)
