@@ -13,7 +13,10 @@ fn read_saved(text: Str) -> Project? {
   (check(found) catch _ { return none }).project
 }
 
-var history = History<Project>.new(max_steps: 200)
+// Each step is a whole copy of the project.
+pub const undo_steps = 200
+
+var history = History<Project>.new(max_steps: undo_steps)
 var chosen_screen_id: Int? = none
 
 // Earlier versions saved the project here. It's only read, until this version has saved one.
