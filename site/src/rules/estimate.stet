@@ -35,6 +35,13 @@ pub fn estimate(checked: Checked, screen_index: Size) -> Estimate {
   require screen_index < checked.project.screens.size
   claim keeps_the_rules(result.requests, checked.project.screens[screen_index], checked.project)
 
+  // The preview and the shares go by these, so an alarm that was left out would never be shown.
+  claim every value in checked.values {
+    result.values.has(value)
+      == (value.is_alarm
+        or checked.project.screens[screen_index].widgets.any(it => it.id == value.owner_id))
+  }
+
   // The load is each request's time, as often as it's sent in ten seconds.
   claim result.busy_us == result.requests.sum(
     request => checked.project.link.time_us(request.span.size()) * (10_000 / request.rate.period_ms)

@@ -19,6 +19,8 @@ pub type Line { link: Link, waiting: List<Waiting>, free_at_us: Int }
 
 pub spec fn Line.requests(self) -> [Request] { @waiting.map(turn => turn.request) }
 
+pub spec fn Line.connection(self) -> Link { @link }
+
 pub fn Line.new(plan: [Request], link: Link, start_us: Int = 0) -> Line {
   waiting = plan.map(request => Waiting { request, due_us: start_us })
   Line { link, waiting, free_at_us: start_us }

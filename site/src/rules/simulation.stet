@@ -26,7 +26,7 @@ pub type Simulation {
 }
 
 pub fn Simulation.new(checked: Checked, plan: Estimate) -> Simulation {
-  claim result.line.requests() == plan.requests
+  claim result.line.requests() == plan.requests and result.line.connection() == checked.project.link
 
   var simulation = Simulation {
     machine: Machine(checked.values),
@@ -39,7 +39,7 @@ pub fn Simulation.new(checked: Checked, plan: Estimate) -> Simulation {
 
 // Changes to another plan, as when another screen is opened. Values that both have are kept.
 pub fn Simulation.follow(edit self, checked: Checked, plan: Estimate) {
-  claim @line.requests() == plan.requests
+  claim @line.requests() == plan.requests and @line.connection() == checked.project.link
 
   var machine = Machine(checked.values)
   for alarm in checked.values.filter(it => it.is_alarm) {
@@ -65,7 +65,7 @@ pub fn Simulation.set_tripped(edit self, alarm: Value, is_tripped: Bool) {
 }
 
 pub fn Simulation.advance(edit self, elapsed_ms: Int) {
-  claim @line.requests() == old @line.requests()
+  claim @line.requests() == old @line.requests() and @line.connection() == old @line.connection()
 
   @now_ms += elapsed_ms
   now_us = @now_ms * 1000

@@ -40,6 +40,10 @@ spec fn is_at(value: Value, address: Int, words: Int) -> Bool {
 
 spec fn is_for_part(value: Value, part: Part, motor: Widget) -> Bool {
   is_at(value, motor.address + part.offset, part.role.words())
+    and value.kind == match part.role {
+      :state(bit) | :alarm(bit) => Kind.bit(bit)
+      :number(quantity) => Kind.number(quantity)
+    }
     and if part.role is :alarm(_) {
       value.is_alarm
     } else {
@@ -53,9 +57,12 @@ pub fn values_of(widget: Widget, project: Project) -> List<Value> {
   claim match widget.content {
     :meter(meter) => result.size == 1
       and is_at(result[0], widget.address, meter.quantity.format.words)
+      and result[0].kind == :number(meter.quantity)
       and result[0].rate == widget.rate
-    :lamp(_) =>
-      result.size == 1 and is_at(result[0], widget.address, 1) and result[0].rate == widget.rate
+    :lamp(lamp) => result.size == 1
+      and is_at(result[0], widget.address, 1)
+      and result[0].kind == :bit(lamp.bit)
+      and result[0].rate == widget.rate
     :motor(motor) => if project.block(motor.block_id) is some(block) {
       result.size == block.parts.size
         and every index in 0..result.size { is_for_part(result[index], block.parts[index], widget) }
@@ -111,7 +118,10 @@ fn value_of_alarm(alarm: Alarm, rate: Rate) -> Value {
 pub spec fn is_complete(values: [Value], project: Project) -> Bool {
   has_alarms = every alarm in project.alarms {
     any value in values {
-      value.is_alarm and value.span.start == alarm.address and value.rate == project.alarm_rate
+      value.is_alarm
+        and value.span.start == alarm.address
+        and value.kind == :bit(alarm.bit)
+        and value.rate == project.alarm_rate
     }
   }
 

@@ -38,8 +38,7 @@ fn turn_down(reason: Str) {
 }
 
 fn replace_with(take other: Project, question: Str) {
-  detail =
-    "It replaces “{workspace.project.name}”. To keep that, export it first. Undo goes back {workspace.undo_steps} steps, and not past a reload or a change in another tab."
+  detail = "It replaces “{workspace.project.name}”. To keep that, export it first. Undo goes back {workspace.undo_steps} steps, and not past a reload or a change in another tab."
   if not await dialog.confirm(question, detail: detail, accept: "Replace") { return }
   workspace.change(project => project = copy other)
   workspace.open_screen(other.screens[0].id)

@@ -50,7 +50,9 @@ fn group_tip(values: [Value]) -> Text {
   "{values[0].span.text()}: {values.map(value => value.name()).join(", ")}"
 }
 
-fn request_tip(request: Request) -> Text { "Reads {request.span.text()} every {request.rate.label}" }
+fn request_tip(request: Request) -> Text {
+  "Reads {request.span.text()} every {request.rate.label}"
+}
 
 fn tips_in(stretch: Stretch) -> List<Text> {
   stretch.bars.map(bar => request_tip(bar.request))
