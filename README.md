@@ -14,12 +14,23 @@ It's a web page with no server, written in Stet. Stet's pages are experimental, 
 The page opens on a sample bottling line. For a quick tour, open its Conveyors screen and press **Preview**. The line is overloaded, so the widgets go stale. Follow the "Slow to…" links at the right until they recover.
 
 - **Panel.** Click a part or drag it onto the screen, and set its address and rate at the left. The map underneath shows the requests as they change. **Preview** runs the plan on made-up values, and lets you trip an alarm.
-- **Reading plan** lists the open screen's requests, and draws their turns on the line.
+- **Reading plan** lists the open screen's requests, and draws their turns on the line. **List the words** and **List the turns** give the drawings' tips as text.
 - **Motor blocks** are defined once, as parts at offsets from a base address. A change reaches every motor that uses the block.
 - **Alarms** and **Controller** have the alarm bits, the line's speed, the size limit and the forbidden ranges.
 - **Export** gives one JSON file with the layout and every screen's plan, and **Open** reads it again.
 
-The project is saved in the browser at each change. Undo lasts until a reload, or until another tab changes the project. The **?** button lists the keys.
+The project is saved in the browser at each change, where it outlasts a crash. What's typed in a field is saved when you leave it or press Enter. Escape drops it in a widget's settings, and so does a reload anywhere. Undo goes back 200 steps, and not past a reload or a change in another tab. If a tab has missed another's changes, its next edit is refused and it catches up. The **?** button lists the keys.
+
+## Questions for the owner
+
+The brief doesn't settle these, and each lets something happen that an operator might not expect.
+
+1. **Should alarms go first on the line?** They're in every plan, but get no priority, and each screen's plan starts afresh when it's opened. So they're late on an overloaded screen, and an operator who keeps moving between busy screens can hold them up for as long as that goes on. The preview then says "Alarms are stale". Putting them first would make some fast values late instead.
+2. **Should *fresh* limit the time between two answers?** It means one answer in each period, so two can be almost two periods apart. A 100 ms lamp on a screen with 66 slow words, at 9,600 baud and no delay, is *fresh* at 19% load, and waits 178 ms once a cycle. A stricter verdict would call more screens late.
+3. **Should a late or overloaded screen be exported?** Today it is, with a warning in the dialog and its verdict in the file. The export could be refused instead.
+4. **Does the real panel send the request with the nearest deadline first?** The verdict takes that for granted, and the export gives only each request's period. A panel that went round them in order could be late on a screen that's called *fresh*.
+5. **How many screens must it handle?** There's no limit, and any edit but a move plans them all again, while the page waits. With 250 motors on 40 screens, that takes 1 to 2 s. With 700 separate alarm words on 40 screens it takes 9 s, and with 500 on 100 screens, 19 s. Planning just the screens that changed would cure that, except for edits to alarms, motors or the line.
+6. **Should a saved project that can't be read be offered for download?** The page warns and shows the sample. The text stays in the browser's storage, but only a developer can get it out. It takes a hand edit or another version to cause this.
 
 ## The rules that it keeps
 
@@ -42,17 +53,18 @@ The proofs are about calls that return, so they don't rule out a panic or a sear
 |-|-|
 | **The export's text** has the whole layout, and for each screen exactly its plan's requests, its load and its verdict. So the four rules hold in the file. | How a load is rounded to a percentage, the names under `serves`, the download, and that the file opens again. |
 | **The plans that are worked out for the page** keep the four rules, and are the same as the export's, though they ignore where the widgets lie. | That the page picks the open screen's plan, and draws it. The page tests check after every event that this plan reads the screen's values and the alarms. |
-| **The preview's line** takes its turns from exactly the requests of the plan that it's given. | That it's given the open screen's plan, which values an answer updates, and the stale marks. |
+| **The preview's line** takes its turns from exactly the requests of the plan that it's given, at the project's speed and delay. | That it's given the open screen's plan, which values an answer updates, and the stale marks. |
 | **The load** is each request's time, as often as it's sent. **The verdict** is *overloaded* exactly when that's above 100%, and *fresh* only up to 80%. An answer at the very end of its period is on time. | That a screen is called *late* only if it is. A plain model plays out the line and has to agree. |
-| **On a *fresh* or *tight* screen,** every request is answered in each of its periods, one exchange at a time. Every value on the screen, and every alarm, gets a new answer in each of its own periods. That's for the first ten seconds, after which the line is idle. | That the later cycles go the same way. |
+| **On a *fresh* or *tight* screen,** every request is answered in each of its periods, one exchange at a time. Every value on the screen, and every alarm, gets a new answer in each of its own periods. That's for the first ten seconds that the screen stays open, after which the line is idle. | That the later cycles go the same way. Nothing is promised across a change of screen. |
 | **A project is accepted exactly when it's sound.** It has a screen, distinct ids from 1 to 999,999,999, a block for each motor and at most 1,000 values, none of them past word 4095, forbidden or partly on top of another. | Gathering the ids, the wording of a refusal, and that the page sends each edit to that check. |
-| **Which words each widget reads,** and how often. | Which bit of a word it shows. |
+| **Which words and which bit each widget and alarm reads,** and how often. | That the page draws that value. |
+| **A new id** is unused, and at most one more than the number of ids. | That each new thing asks for one. |
 
 A number that's typed or read from a file is checked against its type's range at run time.
 
 These are only tested too:
 
-- **That the plan is the cheapest.** It's compared with trying every plan, on generated sets of four values. Shortening requests to cure a late screen is tested on examples.
+- **That the plan is the cheapest.** It's compared with trying every plan, on generated sets of four values. Shortening requests to cure a late screen is compared with trying every size limit, on generated sets of six.
 - **Each block's share and the promised savings,** against figures worked out by hand. On generated projects, the shares add up to the load.
 - **Everything that the page draws, saves and does,** including the export's warnings.
 
@@ -60,14 +72,13 @@ A plain model, `rules/model.tests`, shares no code with the planner. It has to a
 
 ## What the brief left open
 
-- **An edit that would make a value unreadable is refused,** with the reason, so the rules hold at every moment. That's a value in a forbidden range, past word 4095, or partly on top of another. A number outside its field's range is refused in the same way. Values may share exactly the same words, as the bits of a status word do. A file or a saved project that breaks a rule isn't opened.
-- **The controller** has 4,096 words of 16 bits, and values of one, two or four words. The panel holds 1,000 values. Near that many, an edit that changes a plan takes about a second, or a few seconds if they're all on one screen.
+- **An edit that would make a value unreadable is refused,** with the reason, so the rules hold at every moment. That's a value in a forbidden range, past word 4095, or partly on top of another. A number outside its field's range is refused in the same way, and text that isn't a whole number with a plain "This isn't valid." Values may share exactly the same words, as the bits of a status word do. A file or a saved project that breaks a rule isn't opened.
+- **The controller** has 4,096 words of 16 bits, and values of one, two or four words. The panel holds 1,000 values. With that many on one screen, an edit takes a second or two.
 - **A request takes** 13 bytes, two more for each word, at 11 bits a byte, and then the controller's answer delay. Nothing is lost or retried.
-- **The verdict** comes from playing out the line's ten-second cycle, with the nearest deadline first. A screen is *fresh* if every request is answered within its period, and *tight* if it's that but above 80% load. It's *late* if a request waits too long behind others, and *overloaded* above 100%. If shorter requests would cure a late screen, the planner tries them, and says so when it uses them.
-- **A late or overloaded screen can still be exported,** with a warning. Alarms get no priority on the line, so they can be late there too.
+- **The verdict** comes from playing out the line's ten-second cycle, with the nearest deadline first. A screen is *fresh* if every request is answered within its period, and *tight* if it's that but above 80% load. It's *late* if a request waits too long behind others, and *overloaded* above 100%. If a lower size limit would cure a late screen, the planner uses the highest that does, and says so. It tries no other way of cutting up the requests.
 - **A request's cost is shared** among the values that it serves, by the words a second that each asks for. A saving is found by planning again, so it can differ from the share.
 - **Alarms are bits,** and all have one rate.
-- **A widget is marked stale** in the preview when one of its periods passes with no answer.
+- **A widget is marked stale** in the preview when one of its periods passes with no answer. They're counted from when the screen was opened, but an answer that's over two periods old is always stale.
 
 ## The code
 
