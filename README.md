@@ -21,16 +21,26 @@ The page opens on a sample bottling line. For a quick tour, open its Conveyors s
 
 The project is saved in the browser at each change, where it outlasts a crash. What's typed in a field is saved when you leave it or press Enter. Escape drops it in a widget's settings, and so does a reload anywhere. Undo goes back 200 steps, and not past a reload or a change in another tab. If a tab has missed another's changes, its next edit is refused and it catches up. The **?** button lists the keys.
 
-## Questions for the owner
+## What the owner has settled
 
-The brief doesn't settle these, and each lets something happen that an operator might not expect.
+**The order on the line** is the same in the preview, in the drawing and the list of turns, and on the real panel.
 
-1. **Should alarms go first on the line?** They're in every plan, but get no priority, and each screen's plan starts afresh when it's opened. So they're late on an overloaded screen, and an operator who keeps moving between busy screens can hold them up for as long as that goes on. The preview then says "Alarms are stale". Putting them first would make some fast values late instead.
-2. **Should *fresh* limit the time between two answers?** It means one answer in each period, so two can be almost two periods apart. A 100 ms lamp on a screen with 66 slow words, at 9,600 baud and no delay, is *fresh* at 19% load, and waits 178 ms once a cycle. A stricter verdict would call more screens late.
-3. **Should a late or overloaded screen be exported?** Today it is, with a warning in the dialog and its verdict in the file. The export could be refused instead.
-4. **Does the real panel send the request with the nearest deadline first?** The verdict takes that for granted, and the export gives only each request's period. A panel that went round them in order could be late on a screen that's called *fresh*.
-5. **How many screens must it handle?** There's no limit, and any edit but a move plans them all again, while the page waits. With 250 motors on 40 screens, that takes 1 to 2 s. With 700 separate alarm words on 40 screens it takes 9 s, and with 500 on 100 screens, 19 s. Planning just the screens that changed would cure that, except for edits to alarms, motors or the line.
-6. **Should a saved project that can't be read be offered for download?** The page warns and shows the sample. The text stays in the browser's storage, but only a developer can get it out. It takes a hand edit or another version to cause this.
+- An alarm is *overdue* once its newest answer is two alarm periods old, or older. Until it has an answer, that's counted from when the preview began to watch it. A change of screen or plan doesn't reset its age.
+- Whenever the line is free and an alarm is overdue, the open plan's request that serves it goes next, as its turn in its current period. The alarm that has waited longest goes first, and a tie goes by the plan's order. If overdue alarms fill the line, widgets go stale.
+- Otherwise the nearest deadline goes first.
+- An exchange that's under way when the screen or plan changes is finished, and its answer counts. The new plan's periods begin when the line comes free.
+
+So however the operator moves between screens, an overdue alarm waits only for the exchange under way and for alarms that have waited at least as long. A *fresh* or *tight* screen that stays open from the start goes by its deadlines alone.
+
+**The page serves 100 screens.** An edit to one screen that changes no alarm takes about as long as if that were the only screen, and so do its Undo and Redo. Renaming a motor or changing its rate is such an edit. Opening a project, and edits that change the alarms, a motor block, the controller or the line, may plan every screen again while the page waits. After any edits, undos and redos, every screen shows the plan that it would if the project were opened afresh.
+
+***Fresh* means one answer in each period,** so two answers can be almost two periods apart.
+
+**A late or overloaded screen is still exported,** with a warning in the dialog and its verdict in the file.
+
+**The export gives the order,** as `sending_order` and `alarm_overdue_ms` at the top, and `serves_alarm` on each request. Earlier exports, which lack those, still open.
+
+**A saved project that can't be read is offered for download.** The page warns and shows the sample. **Download the saved text** gives the text exactly as it was stored, and changes nothing.
 
 ## The rules that it keeps
 
