@@ -1,6 +1,6 @@
 import test_tabs { BrowserTab, css, open_tab, role, wait }
 import ./helpers { open_small_project, open_with }
-import ./rules/fixtures { checked_small_project, plant_of, small_project, widget }
+import ./rules/fixtures { checked_small_project, plant_of, small_project, two_busy_screens, widget }
 import ./rules/machine { Machine }
 import ./rules/project { Lamp, Meter, Quantity }
 
@@ -79,6 +79,25 @@ test "the banner doesn't say there are no alarms while the operator's touches ho
   }
 
   expect tab.texts(css(".banner")) == ["Alarms are stale"]
+}
+
+// The alarm is overdue at 4 s, and answered at 4,218.768 ms. The shortest stay is less than one
+// tick of the preview's clock.
+test "a tripped alarm comes through however often the operator changes screen" {
+  set_time_limit(120s)
+  stay_ms = each(1000, 50, 40)
+  tab = open_with(two_busy_screens())
+  for button in ["Preview", "Trip an alarm", "Door open"] { tab.click(button) }
+  tab.press("escape")
+  for touch in 0..4200 / stay_ms {
+    wait(Duration.from_ms(stay_ms))
+    tab.click(if touch % 2 == 0 { "Touch Pumps" } else { "Touch Boiler" })
+  }
+
+  wait(Duration.from_ms(4200 % stay_ms))
+  expect tab.texts(css(".banner")) == ["Reading the alarms…"]
+  wait(50ms)
+  expect tab.texts(css(".banner")) == ["Door open"]
 }
 
 test "an overloaded screen goes stale, and recovers when its costliest blocks are slowed" {

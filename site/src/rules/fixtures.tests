@@ -114,6 +114,22 @@ fn lamps_screen(id: Int, name: Str, rates: [Rate]) -> Screen {
   Screen { id, name, widgets }
 }
 
+// Each exchange takes 117,188 µs, so either screen's lamp could fill the line by itself.
+pub fn two_busy_screens() -> Project {
+  lamp = Content.lamp(Lamp { bit: 0 })
+  Project {
+    name: "Busy rig",
+    controller: Controller { size_limit: 32 },
+    link: Link { speed: :b9600, delay_ms: 100 },
+    alarm_rate: :s2,
+    alarms: [Alarm { id: 40, message: "Door open", address: 500, bit: 0 }],
+    screens: [
+      Screen { id: 1, name: "Boiler", widgets: [widget(10, "Burner", 100, :ms100, lamp)] },
+      Screen { id: 2, name: "Pumps", widgets: [widget(20, "Pump", 200, :ms100, lamp)] },
+    ],
+  }
+}
+
 // Its motors are too far apart to share a request, so each screen's plan has one for every motor.
 pub fn plant_of(motors: Size) -> Project {
   var project = Project { ..small_project(), link: Link { speed: :b115200, delay_ms: 0 } }
