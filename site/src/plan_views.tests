@@ -1,6 +1,7 @@
 import test_tabs { css, open_tab }
 import ./helpers { open_small_project, open_with }
-import ./rules/fixtures { gauge, small_project, widget }
+import ./rules/fixtures { gauge, small_project, two_busy_screens, widget }
+import ./rules/project { Alarm }
 
 with test_tabs
 
@@ -59,6 +60,22 @@ test "a request that has to wait too long is marked" {
     == ["There's time overall, but 1 request waits too long behind others."]
   expect tab.texts(css(".rate")) == ["1 s", "100 ms late", "2 s", "1 s"]
   expect tab.count(css(".exchange.late")) > 0
+}
+
+// The lamp has one turn before the alarms are overdue. From then on, one of the three always is.
+test "the turns show overdue alarms going first, and a request that they shut out is marked" {
+  var project = two_busy_screens()
+  project.alarm_rate = :ms100
+  project.alarms.push(Alarm { id: 41, message: "Hot", address: 900, bit: 0 })
+  project.alarms.push(Alarm { id: 42, message: "Dry", address: 1300, bit: 0 })
+  project.screens[0].widgets.push(widget(11, "Total", 300, :s10, gauge(:int16)))
+  tab = open_with(project)
+  tab.click("Reading plan")
+  tab.click("List the turns")
+  words = [100] + List.filled_by(17, i => 500 + i % 3 * 400)
+  expect tab.texts(css(".listing li")) == words.map(word => "{word}, every 100 ms, late")
+  expect tab.count(css(".exchange[data-tip^='100,']")) == 1 and tab.count(css(".exchange")) == 18
+  expect tab.texts(css(".rate"))[..2] == ["100 ms late", "10 s late"]
 }
 
 test "the page says when requests were shortened to stay on time" {

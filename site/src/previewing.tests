@@ -61,7 +61,7 @@ test "the banner doesn't say there are no alarms while it can't keep up with the
 }
 
 // Each screen's plan starts afresh, and here it's left before the alarms get their turn.
-test "the banner doesn't say there are no alarms while the operator's touches hold them up" {
+test "an alarm that was answered once is read again, though the operator's touches hold it up" {
   set_time_limit(120s)
   var project = small_project()
   (project.link.delay_ms, project.alarm_rate) = (100, :s2)
@@ -78,7 +78,7 @@ test "the banner doesn't say there are no alarms while the operator's touches ho
     wait(1s)
   }
 
-  expect tab.texts(css(".banner")) == ["Alarms are stale"]
+  expect tab.texts(css(".banner")) == ["Door open"]
 }
 
 // The alarm is overdue at 4 s, and answered at 4,218.768 ms. The shortest stay is less than one

@@ -2,7 +2,7 @@
 import ./checked { Checked, check }
 import ./freshness { answers_keep_values_fresh, nothing_goes_stale }
 import ./link { Link, Speed, cycle_us }
-import ./plan { plan_screen, wanted_values }
+import ./plan { alarm_needs, plan_screen, wanted_values }
 import ./promises { keeps_the_rules }
 import ./rate { Rate }
 import ./requests { Request }
@@ -64,7 +64,7 @@ pub fn estimate(checked: Checked, screen_index: Size) -> Estimate {
   link = checked.project.link
   plan = plan_screen(checked, screen_index)
   busy_us = link.total_busy_us(plan.requests)
-  exchanges = first_cycle(plan.requests, link)
+  exchanges = first_cycle(plan.requests, link, alarms: alarm_needs(checked))
   proof answers_keep_values_fresh(
     plan.requests,
     exchanges,
@@ -135,8 +135,9 @@ fn verdict_on(busy_us: Int, exchanges: [Exchange]) -> Verdict {
   if busy_us > comfortable_us { :tight } else { :fresh }
 }
 
+// A request that never gets a turn is late too, though it has no exchange to say so.
 pub fn Estimate.is_late(self, request: Request) -> Bool {
-  @exchanges.any(exchange => exchange.is_late and exchange.request == request)
+  @exchanges.count(it => not it.is_late and it.request == request) < request.rate.reads_per_cycle()
 }
 
 pub fn Estimate.served_by(self, request: Request) -> List<Value> {

@@ -44,7 +44,7 @@ pub fn Search.cheapest_requests(self, size_limit: SizeLimit) -> List<Request> {
 }
 
 // Keeps only the fastest need for each span.
-fn in_address_order(needs: [Need]) -> List<Need> {
+pub fn in_address_order(needs: [Need]) -> List<Need> {
   var values = List<Need>()
   for need in needs.sorted_by(need => (need.span.start, need.rate.period_ms)) {
     if values.last()?.span != need.span { values.push(need) }

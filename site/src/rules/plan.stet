@@ -1,15 +1,21 @@
 // The reading plan for a screen.
 import ./checked { Checked }
+import ./merging { in_address_order }
 import ./planner { Proposal, propose }
 import ./project { Screen }
 import ./promises { keeps_the_rules }
-import ./requests { secure }
+import ./requests { Need, secure }
 import ./values { Value }
 
 // What has to be read while a screen is open.
 pub fn wanted_values(checked: Checked, screen: Screen) -> List<Value> {
   shown = screen.widgets.map(widget => widget.id)
   checked.values.filter(value => value.is_alarm or shown.has(value.owner_id))
+}
+
+// There's one for each word that has an alarm.
+pub fn alarm_needs(checked: Checked) -> List<Need> {
+  in_address_order(checked.values.filter(it => it.is_alarm).map(it => it.need()))
 }
 
 pub fn plan_screen(checked: Checked, screen_index: Size) -> Proposal {

@@ -2,7 +2,8 @@
 // is on time if its answer is in by the end of that period. The line can't interrupt an exchange,
 // so a long request can make a fast one late even when there's time to spare overall.
 import ./link { Link, cycle_us }
-import ./requests { Request }
+import ./rate { Rate }
+import ./requests { Need, Request }
 
 // One question and its answer.
 pub data Exchange { request: Request, start_us: Int, end_us: Int, is_late: Bool }
@@ -15,19 +16,44 @@ fn Waiting.deadline_us(self) -> Int { @due_us + @period_us() }
 
 spec fn period_end(turn: Waiting) -> Int { turn.due_us + turn.request.rate.period_ms * 1000 }
 
-pub type Line { link: Link, waiting: List<Waiting>, free_at_us: Int }
+// An alarm has waited since its newest answer, or since it was first watched if it has none.
+pub data WatchedAlarm { need: Need, since_us: Int }
+
+// `turn` is the place in the plan of the first request that serves the alarm.
+data ServedAlarm { need: Need, since_us: Int, turn: Size }
+
+// An alarm is overdue once it has waited this long.
+pub fn overdue_ms(alarm_rate: Rate) -> Int { 2 * alarm_rate.period_ms }
+
+pub type Line { link: Link, waiting: List<Waiting>, alarms: List<ServedAlarm>, free_at_us: Int }
 
 pub spec fn Line.requests(self) -> [Request] { @waiting.map(turn => turn.request) }
 
 pub spec fn Line.connection(self) -> Link { @link }
 
-pub fn Line.new(plan: [Request], link: Link, start_us: Int = 0) -> Line {
+pub fn Line.new(
+  plan: [Request],
+  link: Link,
+  alarms: [WatchedAlarm] = [],
+  start_us: Int = 0,
+) -> Line {
   waiting = plan.map(request => Waiting { request, due_us: start_us })
-  Line { link, waiting, free_at_us: start_us }
+  served = alarms.map(alarm => ServedAlarm {
+    need: alarm.need,
+    since_us: alarm.since_us,
+    turn: plan.find_where(it => it.serves(alarm.need)) else panic("every plan serves every alarm"),
+  })
+
+  Line { link, waiting, alarms: served, free_at_us: start_us }
 }
 
-// Sends whichever of the requests that are due has the nearest deadline. It's none for an empty
-// plan.
+// When the line is free and a request is due. It's none for an empty plan.
+pub fn Line.next_start_us(self) -> Int? {
+  max(@free_at_us, try @waiting.map(it => it.due_us).min())
+}
+
+// Sends the request for an overdue alarm, or else whichever of those that are due has the nearest
+// deadline. It's none for an empty plan.
 pub fn Line.send_next(edit self) -> Exchange? {
   claim @link == old @link and @requests() == old @requests()
   claim (result is none) == @waiting.is_empty()
@@ -49,8 +75,8 @@ pub fn Line.send_next(edit self) -> Exchange? {
     }
   }
 
-  start_us = max(@free_at_us, try @waiting.map(it => it.due_us).min())
-  chosen = @most_urgent_at(start_us)
+  start_us = try @next_start_us()
+  chosen = @most_overdue_at(start_us) else @most_urgent_at(start_us)
   edit turn = @waiting[chosen]
   end_us = start_us + @link.time_us(turn.request.span.size())
   exchange = Exchange {
@@ -63,7 +89,18 @@ pub fn Line.send_next(edit self) -> Exchange? {
   // Turns that were missed aren't made up, since only the newest value matters.
   turn.due_us += ((start_us - turn.due_us) / turn.period_us() + 1) * turn.period_us()
   @free_at_us = end_us
+
+  // Any answer that has an alarm's word counts, even from a request that's too slow to serve it.
+  for edit alarm in @alarms {
+    if exchange.request.span.contains(alarm.need.span) { alarm.since_us = end_us }
+  }
+
   exchange
+}
+
+fn Line.most_overdue_at(self, now_us: Int) -> Int? {
+  overdue = @alarms.filter(it => now_us - it.since_us >= overdue_ms(it.need.rate) * 1000)
+  (try overdue.min_by(it => (it.since_us, it.turn))).turn
 }
 
 fn Line.most_urgent_at(self, now_us: Int) -> Int {
@@ -111,13 +148,15 @@ spec fn is_answered_until(until_us: Int, request: Request, exchanges: [Exchange]
 }
 
 // Every exchange that falls due in the first cycle. If none is late, the line is idle when the
-// cycle ends, and every later cycle is the same.
-pub fn first_cycle(plan: [Request], link: Link) -> List<Exchange> {
+// cycle ends, and every later cycle is the same. Overdue alarms can keep a request waiting for
+// ever, so one that hasn't been sent after a second cycle is left out.
+pub fn first_cycle(plan: [Request], link: Link, alarms: [Need] = []) -> List<Exchange> {
   claim is_timetable(result, link)
   claim if not result.any(it => it.is_late) { answers_every_period(result, plan) }
 
-  var line = Line(plan, link), exchanges = List<Exchange>()
-  while line.waiting.any(it => it.due_us < cycle_us) {
+  var line = Line(plan, link, alarms: alarms.map(need => WatchedAlarm { need, since_us: 0 }))
+  var exchanges = List<Exchange>()
+  while line.waiting.any(it => it.due_us < cycle_us) and line.free_at_us < 2 * cycle_us {
     // Until something is late, each request has been answered in every period before its next turn.
     invariant is_timetable(exchanges, link) and line.free_at_us == (exchanges.last()?.end_us else 0)
     invariant if not exchanges.any(it => it.is_late) {
@@ -138,6 +177,7 @@ pub fn first_cycle(plan: [Request], link: Link) -> List<Exchange> {
   exchanges
 }
 
+// An alarm is only overdue once its request is late, so the alarms make no difference here.
 pub fn is_on_time(plan: [Request], link: Link) -> Bool {
   link.total_busy_us(plan) <= cycle_us and not first_cycle(plan, link).any(it => it.is_late)
 }

@@ -42,6 +42,25 @@ test "turns that were missed aren't made up" {
   expect first_cycle([request(0, 100, :ms100)], slow_link).size == 42
 }
 
+fn alarm_at(word: Size, rate: Rate) -> Need {
+  Need { span: Span { start: word, end: word + 1 }, rate }
+}
+
+test "an alarm is overdue at exactly two periods, and that's its request's turn in the period" {
+  plan = [request(0, 1, :ms500), request(50, 1, :s1)]
+  alarms = [WatchedAlarm { need: alarm_at(50, :s1), since_us: 0 }]
+  (start_us, words) = each((1_999_999, [0, 50, 0, 0]), (2_000_000, [50, 0, 0, 0]))
+  var line = Line(plan, slow_link, alarms: alarms, start_us: start_us)
+  for word in words { expect line.send_next()?.request.span.start == word }
+}
+
+test "the cycle ends though overdue alarms fill the line" {
+  plan = [request(0, 1, :ms100), request(50, 1, :ms100), request(90, 1, :s1)]
+  alarms = [alarm_at(0, :ms100), alarm_at(50, :ms100)]
+  exchanges = first_cycle(plan, Link { ..slow_link, delay_ms: 200 }, alarms: alarms)
+  expect exchanges.size == 93 and exchanges.all(it => it.is_late and it.request.rate == :ms100)
+}
+
 type Words = Int where 1 <= it <= 40
 
 test "a plan that's on time answers each request in every period, cycle after cycle" (

@@ -113,6 +113,25 @@ fn first_difference(turns: [Exchange], others: [Exchange]) -> (Exchange?, Exchan
   none
 }
 
+fn turns_while_touching(project: Project, every_ms: Int) -> List<Exchange> {
+  checked = accepted(project)
+  previewed_turns(List.filled_by(9000 / every_ms, i => stay_on(i % 2, checked, every_ms)))
+}
+
+test "an alarm is read each time that it's overdue, however often the screen changes" {
+  turns = turns_while_touching(two_busy_screens(), each(1000, 50))
+  expect turns.filter(it => it.request.span.start == 500).map(it => (it.start_us, it.end_us))
+    == [(4_101_580, 4_218_768), (8_320_348, 8_437_536)]
+}
+
+test "alarms that have waited equally long go in the plan's order, with nothing between them" {
+  var project = two_busy_screens()
+  project.alarms.insert(each(0, 1), Alarm { id: 41, message: "Hot", address: 900, bit: 0 })
+  turns = turns_while_touching(project, 1000).filter(it => it.request.span.start >= 500)
+  expect turns[..2].map(it => (it.request.span.start, it.end_us))
+    == [(500, 4_218_768), (900, 4_335_956)]
+}
+
 type Plant = bottling | verdicts | busy
 
 fn project_of(plant: Plant, link: Link, alarm_rate: Rate) -> Project {

@@ -4,7 +4,7 @@ import ./checked { Checked }
 import ./estimate { Estimate }
 import ./machine { Machine, Point, point_of }
 import ./reading { Reading, Sample, trend_ms }
-import ./schedule { Exchange, Line }
+import ./schedule { Exchange, Line, WatchedAlarm }
 import ./values { Value }
 
 // A stale mark stays this long after the value has caught up, so that it can be seen.
@@ -13,7 +13,8 @@ const stale_mark_ms = 1500
 // How much of the line's traffic is remembered.
 pub const traffic_us = 2_000_000
 
-data Watch { value: Value, samples: List<Sample> }
+// `since_us` is the time of the newest answer, or until there is one, when the watch began.
+data Watch { value: Value, samples: List<Sample>, since_us: Int }
 
 pub type Simulation {
   pub readonly now_ms: Int = 0,
@@ -37,7 +38,8 @@ pub fn Simulation.new(checked: Checked, plan: Estimate) -> Simulation {
   simulation
 }
 
-// Changes to another plan, as when another screen is opened. Values that both have are kept.
+// Changes to another plan, as when another screen is opened. Values that both have are kept, and
+// its periods begin once any exchange that's under way has ended.
 pub fn Simulation.follow(edit self, checked: Checked, plan: Estimate) {
   claim @line.requests() == plan.requests and @line.connection() == checked.project.link
 
@@ -48,16 +50,30 @@ pub fn Simulation.follow(edit self, checked: Checked, plan: Estimate) {
 
   earlier = replace(edit @watches, Map())
   for value in plan.values {
+    kept: read Watch? = earlier.get(point_of(value))
     @watches[point_of(value)] = Watch {
       value,
-      samples: earlier.get(point_of(value))?.samples else [],
+      samples: kept?.samples else [],
+      since_us: kept?.since_us else (@now_ms * 1000),
     }
   }
 
+  alarms = plan.values.filter(it => it.is_alarm).map(alarm => @once_free(alarm))
+  start_us = @in_flight?.end_us else (@now_ms * 1000)
   @machine = machine
-  @plan_began_ms = @now_ms
-  @line = Line(plan.requests, checked.project.link, start_us: @now_ms * 1000)
-  @in_flight = @line.send_next()
+  @plan_began_ms = start_us / 1000
+  @line = Line(plan.requests, checked.project.link, alarms: alarms, start_us: start_us)
+}
+
+// The alarm as it will be when the line comes free.
+fn Simulation.once_free(self, alarm: Value) -> WatchedAlarm {
+  since_us = if @in_flight is some(exchange) and exchange.request.span.contains(alarm.span) {
+    exchange.end_us
+  } else {
+    @watches[point_of(alarm)].since_us
+  }
+
+  WatchedAlarm { need: alarm.need(), since_us }
 }
 
 pub fn Simulation.set_tripped(edit self, alarm: Value, is_tripped: Bool) {
@@ -69,18 +85,26 @@ pub fn Simulation.advance(edit self, elapsed_ms: Int) {
 
   @now_ms += elapsed_ms
   now_us = @now_ms * 1000
+  if @in_flight is none { @in_flight = send_before(edit @line, now_us) }
   while @in_flight is some(exchange) and exchange.end_us <= now_us {
     @receive(copy exchange)
-    @in_flight = @line.send_next()
+    @in_flight = send_before(edit @line, now_us)
   }
 
   @traffic.retain(exchange => exchange.end_us > now_us - traffic_us)
+}
+
+// Nothing is sent ahead of its time, since the plan may have changed by then.
+fn send_before(edit line: Line, now_us: Int) -> Exchange? {
+  start_us = try line.next_start_us()
+  if start_us < now_us { line.send_next() } else { none }
 }
 
 fn Simulation.receive(edit self, exchange: Exchange) {
   at_ms = exchange.end_us / 1000
   for _, edit watch in @watches {
     if not exchange.request.span.contains(watch.value.span) { continue }
+    watch.since_us = exchange.end_us
     watch.samples.push(Sample { at_ms, number: @machine.read(watch.value, at_ms) })
 
     // One sample is kept beyond the trend's left edge, so that its line reaches the edge.

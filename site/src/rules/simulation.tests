@@ -28,14 +28,16 @@ test "a trend keeps its last thirty seconds, and another screen's values aren't 
   expect simulation.reading(checked.values[1]).samples.is_empty()
 }
 
-test "a plan that's taken up later starts then, and isn't blamed for the time before" {
+// The alarm's exchange is under way until 5,039.48 ms.
+test "a later plan starts when the line comes free, and isn't blamed for the time before" {
   checked = checked_small_project()
   pressure = checked.values[1]
   var simulation = Simulation(checked, estimate(checked, 1))
-  simulation.advance(5030)
+  (change_ms, answers) = each((5030, [5060, 5310]), (5045, [5065, 5315]))
+  simulation.advance(change_ms)
   simulation.follow(checked, estimate(checked, 0))
   simulation.advance(300)
-  expect simulation.reading(pressure).samples.map(it => it.at_ms) == [5050, 5300]
+  expect simulation.reading(pressure).samples.map(it => it.at_ms) == answers
   expect not simulation.reading(pressure).is_stale
 }
 

@@ -12,6 +12,8 @@ pub var is_running = false
 // It's none while the panel is being edited.
 pub var simulation: Simulation? = none
 
+live is_in_view = @is_running and navigation.section == :panel
+
 pub live alarms = workspace.checked.values.filter(value => value.is_alarm)
 
 pub fn toggle() {
@@ -25,11 +27,17 @@ pub fn set_tripped(alarm: Value, is_on: Bool) {
   if edit @simulation is some(running) { running.set_tripped(alarm, is_on) }
 }
 
-task run_the_line {
-  run while @is_running and navigation.section == :panel
+task follow_the_plan {
+  run while @is_in_view
   restart on costs.current
 
   if edit @simulation is some(running) { running.follow(workspace.checked, costs.current) }
+}
+
+// A change of plan doesn't restart this, or quick touches would stop the clock.
+task run_the_line {
+  run while @is_in_view
+
   loop {
     await sleep(Duration.from_ms(tick_ms))
     if edit @simulation is some(running) { running.advance(tick_ms) }
