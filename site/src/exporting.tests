@@ -6,6 +6,7 @@ import ./rules/fixtures {
   accepted, checked_small_project, one_of_each_verdict, plant_of, small_project,
 }
 import ./rules/project { Alarm, Screen }
+import ./rules/sample { sample }
 
 with test_tabs
 
@@ -28,6 +29,31 @@ test "the download has the layout as it's been edited, and each screen's plan" {
   expect bundle.reading_plan[0].requests.map(it => (it.first_word, it.words, it.every_ms))
     == [(0, 1, 1000), (100, 3, 500), (108, 1, 2000), (200, 1, 1000)]
   expect bundle.reading_plan[0].requests[1].serves == ["Pressure", "Burner"]
+}
+
+// The request at 220 passes over a fault word, but only every 2 s.
+test "the download gives the order on the line, and which requests serve an alarm" {
+  tab = open_tab("/")
+  tab.click("Export")
+  tab.click("Download")
+  text = tab.downloads()[0].text()
+  expect text.lines()[2] == `  "sending_order": "overdue alarms, then nearest deadline",`
+  expect text.lines()[3] == `  "alarm_overdue_ms": 2000,`
+  conveyors = json.decode<Bundle>(text).reading_plan[1].requests
+  expect conveyors.filter(it => it.serves_alarm).map(it => it.first_word) == [0, 200, 216, 224, 232]
+  expect conveyors.filter(it => not it.serves_alarm).map(it => it.first_word)
+    == [121, 140, 220, 230]
+}
+
+test "an export opens with the order's fields, and so does an earlier one without them" {
+  lines = write_bundle(sample()).lines().map(line => "{line}")
+  fields = [`"sending_order"`, `"alarm_overdue_ms"`, `"serves_alarm"`]
+  earlier = lines.filter(line => not fields.any(field => line.contains(field)))
+  expect earlier.size < lines.size
+  tab = open_small_project()
+  choose_file(tab, each(lines, earlier).join("\n"))
+  tab.click("Replace")
+  expect saved_project(tab) == sample().project
 }
 
 test "the dialog shows the file that's downloaded" {

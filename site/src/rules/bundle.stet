@@ -6,10 +6,18 @@ import ./link { percent }
 import ./project { Project }
 import ./promises { keeps_the_rules }
 import ./requests { Request }
+import ./schedule { overdue_ms }
 
 const format_name = "taktwerk-1"
+const sending_order = "overdue alarms, then nearest deadline"
 
-pub data PlannedRequest { first_word: Int, words: Int, every_ms: Int, serves: List<Text> }
+pub data PlannedRequest {
+  first_word: Int,
+  words: Int,
+  every_ms: Int,
+  serves_alarm: Bool,
+  serves: List<Text>,
+}
 
 pub data ScreenPlan {
   screen_id: Int,
@@ -19,7 +27,14 @@ pub data ScreenPlan {
   requests: List<PlannedRequest>,
 }
 
-pub data Bundle { format: Text, reading_plan: List<ScreenPlan>, layout: Project }
+pub data Bundle {
+  format: Text,
+  sending_order: Text,
+  alarm_overdue_ms: Int,
+  reading_plan: List<ScreenPlan>,
+  layout: Project,
+}
+
 pub Bundle is Json
 
 spec fn lists_exactly(written: [PlannedRequest], plan: [Request]) -> Bool {
@@ -53,7 +68,13 @@ pub fn write_bundle(checked: Checked) -> Text {
   }
 
   reading_plan = List.filled_by(checked.project.screens.size, index => screen_plan(checked, index))
-  json.pretty(json.encode(Bundle { format: format_name, reading_plan, layout: checked.project }))
+  json.pretty(json.encode(Bundle {
+    format: format_name,
+    sending_order,
+    alarm_overdue_ms: overdue_ms(checked.project.alarm_rate),
+    reading_plan,
+    layout: checked.project,
+  }))
 }
 
 fn screen_plan(checked: Checked, index: Size) -> ScreenPlan {
@@ -66,6 +87,7 @@ fn screen_plan(checked: Checked, index: Size) -> ScreenPlan {
     first_word: request.span.start,
     words: request.span.size(),
     every_ms: request.rate.period_ms,
+    serves_alarm: plan.values.any(value => value.is_alarm and request.serves(value.need())),
     serves: plan.served_by(request).map(value => value.name()),
   })
 

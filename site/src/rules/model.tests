@@ -91,7 +91,8 @@ fn busy_us(requests: [PlannedRequest], link: Link) -> Int {
   requests.sum(request => time_us(request, link) * 10_000 / request.every_ms)
 }
 
-// Plays out two cycles, where the real one stops after the first.
+// Plays out two cycles, where the real one stops after the first. It goes by the deadlines alone,
+// since putting overdue alarms first mustn't change a verdict.
 fn is_ever_late(requests: [PlannedRequest], link: Link) -> Bool {
   var turns = List<(Int, Int, Int)>()
   for index, request in requests {
@@ -126,6 +127,8 @@ fn verdict_of(requests: [PlannedRequest], link: Link) -> Verdict {
 pub fn expect_a_true_export(bundle: Bundle) {
   layout = bundle.layout
   everything = everything_in(layout)
+  expect bundle.sending_order == "overdue alarms, then nearest deadline"
+  expect bundle.alarm_overdue_ms == 2 * layout.alarm_rate.period_ms
   expect bundle.reading_plan.map(it => it.screen_id) == layout.screens.map(it => it.id)
   for index, plan in bundle.reading_plan {
     shown = layout.screens[index].widgets.flat_map(it => words_of(it, layout))
@@ -135,6 +138,7 @@ pub fn expect_a_true_export(bundle: Bundle) {
     for request in plan.requests {
       expect request.words <= layout.controller.size_limit and not request.serves.is_empty()
       expect request.serves.size == wanted.count(value => serves(request, value))
+      expect request.serves_alarm == wanted.any(value => value.is_alarm and serves(request, value))
       for word in request.first_word..request.first_word + request.words {
         expect 0 <= word <= 4095 and not is_forbidden(word, layout)
       }
