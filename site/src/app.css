@@ -13,6 +13,13 @@ main { padding: 14px 18px; overflow: auto; background: var(--muted) }
   margin: 0 auto;
   padding: 0;
 }
+.unreadable {
+  display: flex;
+  flex-wrap: wrap;
+  gap: 8px;
+  align-items: center;
+  justify-content: space-between;
+}
 aside { overflow: auto; background: var(--card) }
 aside > :global(section) { padding: 14px 16px; border-bottom: 1px solid var(--border) }
 aside > :global(section:last-child) { border-bottom: 0 }

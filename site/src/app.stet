@@ -5,6 +5,7 @@ import widgets/tabs
 import widgets/toasts { ToastList }
 import widgets/tooltips { Tooltips }
 import ./state/commands
+import ./state/files
 import ./state/navigation
 import ./state/workspace
 import ./views/alarms_page { AlarmsPage }
@@ -38,8 +39,9 @@ view Page() {
 view OpenSection() {
   <tabs.Panel id="sections" class="section">
     if workspace.is_saved_project_unreadable {
-      <p class="alert warning" role="alert">
-        "The saved project couldn't be read, so this is the sample."
+      <p class="alert warning unreadable" role="alert">
+        <span>"The saved project couldn't be read, so this is the sample."</span>
+        <button on.click={files.download_saved_text()}>"Download the saved text"</button>
       </p>
     }
     match navigation.section {

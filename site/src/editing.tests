@@ -2,6 +2,7 @@ import json
 import test_tabs { TabStorageArea, css, open_blank_tab, open_tab }
 import ./helpers { enter, last_toast, load_of, open_small_project, saved_project }
 import ./rules/fixtures { small_project }
+import ./rules/project { Project }
 
 with test_tabs
 
@@ -128,6 +129,41 @@ test "an unreadable project gets a warning and is kept, whichever version saved 
   tab.click("Add a screen")
   expect not tab.is_visible("The saved project couldn't be read, so this is the sample.")
   expect tab.stored_keys(area).any(key => tab.stored(area, key) == "damaged")
+}
+
+test "an unreadable project is downloaded exactly as it was stored, and nothing changes" {
+  area = each(TabStorageArea.local, TabStorageArea.unsent)
+  text = each(
+    `{"name": "Füller 2", "screens": [`,
+    "\u{feff} two\r\nlines\n",
+    "",
+    json.encode(Project { ..small_project(), screens: [] }),
+  )
+  tab = open_tab("/")
+  expect not tab.is_visible("Download the saved text")
+  tab.store(:local, "project", "an earlier version's")
+  tab.store(area, "project", text)
+  tab.reload()
+  keys = tab.stored_keys(:unsent)
+  tab.click("Download the saved text")
+  expect tab.downloads().map(file => file.text()) == [text]
+  expect tab.stored(area, "project") == text and tab.stored_keys(:unsent) == keys
+  tab.reload()
+  expect tab.is_visible("The saved project couldn't be read, so this is the sample.")
+  expect tab.texts(css(".screen-name")) == ["Filler", "Conveyors", "Pasteurizer"]
+}
+
+test "the download is still the unreadable text after a save that the tab has missed" {
+  tab = open_tab("/")
+  tab.store(:unsent, "project", "damaged")
+  tab.reload()
+  tab.store(:unsent, "project", json.encode(small_project()), is_heard: false)
+  tab.store(:unsent, "project.unread", "damaged", is_heard: false)
+  tab.click("Download the saved text")
+  tab.store(:unsent, "project.unread", none, is_heard: false)
+  tab.click("Download the saved text")
+  expect tab.downloads().map(file => file.text()) == ["damaged"]
+  expect last_toast(tab).contains("The saved text is no longer in this browser.")
 }
 
 test "editing goes on when the browser's storage is full" {

@@ -12,6 +12,14 @@ pub fn download() {
   Files.download(File([write_bundle(workspace.checked)], file_name(workspace.project.name)))
 }
 
+pub fn download_saved_text() {
+  if workspace.unreadable_text() is some(text) {
+    Files.download(File([text], "saved-project.txt"))
+  } else {
+    toasts.show("The saved text is no longer in this browser.", kind: :error)
+  }
+}
+
 // An export grows with the screens, which have no limit, so no file is turned down for its size.
 pub action open(file: File) {
   skip if running

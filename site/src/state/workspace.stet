@@ -37,6 +37,16 @@ pub live project = @checked.project
 pub live is_saved_project_unreadable =
   @saved.is_unreadable or (@saved.found is none and @inherited.is_unreadable)
 
+// If another tab has saved over the text without this one hearing, the slot has set it aside.
+pub fn unreadable_text() -> Text? {
+  texts = [
+    Storage.get(:unsent, "project"),
+    Storage.get(:unsent, "project.unread"),
+    Storage.get(:local, "project"),
+  ]
+  texts.filter_map(text => text).first_where(text => read_saved(text) is none)
+}
+
 pub live can_undo = @history.can_undo()
 pub live can_redo = @history.can_redo()
 
