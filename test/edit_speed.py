@@ -1,0 +1,161 @@
+#!/usr/bin/env python3
+"""Times edits to the first of 100 screens in the built page, and again with the other 99 deleted.
+
+A page test's clock is simulated, so this drives Chromium itself.
+"""
+import functools
+import http.server
+import json
+import os
+import shutil
+import subprocess
+import sys
+import tempfile
+import threading
+
+ROUNDS = 3
+
+
+def widget(id, name, x, address, rate, content):
+    frame = {"x": x, "y": 0, "width": 10, "height": 10}
+    return dict(id=id, name=name, frame=frame, address=address, rate=rate, content=content)
+
+
+def many_alarms(screen_count):
+    lamp = {"type": "lamp", "bit": 0}
+    return {
+        "name": "500 alarms",
+        "controller": {"size_limit": 125},
+        "link": {"speed": "b9600", "delay_ms": 10},
+        "alarm_rate": "s10",
+        "alarms": [dict(id=1000 + i, message=f"A{i}", address=4 * i, bit=0) for i in range(500)],
+        "screens": [
+            dict(id=1 + i, name=f"S{i}", widgets=[widget(200 + i, "L", 0, 3500 + i, "ms100", lamp)])
+            for i in range(screen_count)
+        ],
+    }
+
+
+# Each is what to select first, and then the edit.
+EDITS = [
+    ("select('Lamp L')", "enter('Name', 'Burner')"),
+    ("select('Lamp L')", "click('1 s')"),
+]
+
+STEPS = """
+const all = selector => [...document.querySelectorAll(selector)];
+const control = name => all('button, [role=button]')
+  .find(it => (it.ariaLabel ?? it.textContent) == name);
+const click = name => control(name).click();
+const select = name => { document.activeElement.blur(); control(name).focus(); };
+const saved = () => JSON.stringify(localStorage);
+const drawn = () => new Promise(done => requestAnimationFrame(() => setTimeout(done)));
+const until = async holds => { while (!holds()) await drawn(); };
+
+function enter(label, text) {
+  const field = all('label').find(it => it.textContent == label).control;
+  field.value = text;
+  for (const type of ['input', 'change']) field.dispatchEvent(new Event(type, { bubbles: true }));
+}
+
+async function open_project(layout) {
+  await until(() => control('Export'));
+  const files = new DataTransfer(), [field] = all('input[type=file]');
+  files.items.add(new File([JSON.stringify({ format: 'taktwerk-1', layout })], 'plant.json'));
+  field.files = files.files;
+  field.dispatchEvent(new Event('change', { bubbles: true }));
+  await until(() => control('Replace'));
+  return time(() => click('Replace'));
+}
+
+async function time(step) {
+  await drawn();
+  const before = saved(), start = performance.now();
+  step();
+  await until(() => saved() != before);
+  await drawn();
+  return performance.now() - start;
+}
+"""
+
+
+class Tab:
+    """Chromium reads DevTools commands from descriptor 3, and answers on 4."""
+
+    def __init__(self, chromium, address):
+        self.chromium, self.count, self.session = chromium, 0, {}
+        target = self.call("Target.createTarget", url="about:blank")
+        self.session = self.call("Target.attachToTarget", flatten=True, **target)
+        self.call("Emulation.setFocusEmulationEnabled", enabled=True)
+        self.call("Page.navigate", url=address)
+        self.run(STEPS)
+
+    def call(self, method, **params):
+        self.count += 1
+        command = dict(id=self.count, method=method, params=params, **self.session)
+        self.chromium.stdin.write(json.dumps(command).encode() + b"\0")
+        self.chromium.stdin.flush()
+        while True:
+            text = b"".join(iter(lambda: self.chromium.stdout.read(1) or b"\0", b"\0"))
+            reply = json.loads(text or sys.exit(f"Chromium ended during {method}."))
+            if reply.get("id") == self.count:
+                return reply["result"]
+
+    def run(self, script):
+        reply = self.call("Runtime.evaluate", expression=script, awaitPromise=True)
+        assert "exceptionDetails" not in reply, reply
+        return reply["result"].get("value")
+
+
+def best_times(tab, project, edits):
+    print(f"opening took {tab.run(f'open_project({json.dumps(project)})'):.0f} ms")
+    times = {}
+    for selection, edit in edits * ROUNDS:
+        tab.run("click('Open S0'); drawn()")
+        tab.run(selection)
+        for step in [edit, "click('Undo')", "click('Redo')", "click('Undo')"]:
+            times.setdefault((selection, edit, step), []).append(tab.run(f"time(() => {step})"))
+    return {step: min(taken) for step, taken in times.items()}
+
+
+def count_slow_steps(tab, plant, edits):
+    alone, among = (best_times(tab, plant(screen_count), edits) for screen_count in (1, 100))
+    slow = [step for step in alone if among[step] > 2 * alone[step] + 100]
+    for step in alone:
+        verdict = "SLOW" if step in slow else "ok"
+        print(f"{verdict:4} {alone[step]:5.0f} ms alone, {among[step]:5.0f} among 100:", *step)
+    return len(slow)
+
+
+class Site(http.server.SimpleHTTPRequestHandler):
+    def log_message(self, *_):
+        pass
+
+
+def main():
+    site = functools.partial(Site, directory=os.environ["SITE"])
+    server = http.server.ThreadingHTTPServer(("127.0.0.1", 0), site)
+    threading.Thread(target=server.serve_forever, daemon=True).start()
+    program = os.environ.get("CHROME") or os.environ.get("CHROME_PATH") or shutil.which("chromium")
+    with tempfile.TemporaryDirectory(ignore_cleanup_errors=True) as profile:
+        flags = ["--headless", "--no-sandbox", "--remote-debugging-pipe", "--window-size=1400,900"]
+        chromium = subprocess.Popen(
+            ["sh", "-c", 'exec "$@" 3<&0 4>&1 >/dev/null 2>&1', "sh", program, *flags,
+             "--disable-background-networking", f"--user-data-dir={profile}"],
+            stdin=subprocess.PIPE,
+            stdout=subprocess.PIPE,
+        )
+        watchdog = threading.Timer(900, chromium.kill)
+        watchdog.start()
+        try:
+            tab = Tab(chromium, f"http://127.0.0.1:{server.server_port}/")
+            slow = count_slow_steps(tab, many_alarms, EDITS)
+        finally:
+            watchdog.cancel()
+            chromium.terminate()
+            chromium.wait()
+    sys.exit(f"{slow} steps take much longer among 100 screens." if slow else 0)
+
+
+if __name__ == "__main__":
+    main()
