@@ -36,10 +36,35 @@ def many_alarms(screen_count):
     }
 
 
-# Each is what to select first, and then the edit.
-EDITS = [
+# On 100 screens this has 999 values, which leaves room for one more.
+def many_motors(screen_count):
+    project = many_alarms(screen_count)
+    roles = [{"state": 0}, {"alarm": 1}] + 2 * [{"number": {"format": "int16"}}]
+    parts = [dict(id=901 + i, name=f"P{i}", offset=i, role=role) for i, role in enumerate(roles)]
+    motor = {"type": "motor", "block_id": 900}
+    for i, screen in enumerate(project["screens"]):
+        screen["widgets"] += [
+            widget(400 + i, "M", 12, 1000 + 16 * i, "ms500", motor),
+            widget(600 + i, "N", 24, 1008 + 16 * i, "s2", motor),
+        ]
+    blocks = [dict(id=900, name="Drive", parts=parts)]
+    return dict(project, name="200 motors", alarms=project["alarms"][:99], blocks=blocks)
+
+
+# Each is what to select first, and then an edit that changes no alarm.
+LAMP_EDITS = [
     ("select('Lamp L')", "enter('Name', 'Burner')"),
     ("select('Lamp L')", "click('1 s')"),
+]
+OTHER_EDITS = [
+    ("select('Lamp L')", "enter('Address', '3400')"),
+    ("select('Lamp L')", "enter('Bit', '3')"),
+    ("select('Lamp L')", "click('Delete')"),
+    ("select('Motor M')", "enter('Name', 'Capper')"),
+    ("select('Motor M')", "click('1 s')"),
+    ("", "click('Add Gauge')"),
+    ("", "enter('Screen name', 'Boiler')"),
+    ("", "click('Add a screen')"),
 ]
 
 STEPS = """
@@ -149,7 +174,8 @@ def main():
         watchdog.start()
         try:
             tab = Tab(chromium, f"http://127.0.0.1:{server.server_port}/")
-            slow = count_slow_steps(tab, many_alarms, EDITS)
+            slow = count_slow_steps(tab, many_alarms, LAMP_EDITS)
+            slow += count_slow_steps(tab, many_motors, OTHER_EDITS)
         finally:
             watchdog.cancel()
             chromium.terminate()
