@@ -1,8 +1,10 @@
 import json
 import test_tabs { TabStorageArea, css, open_blank_tab, open_tab }
-import ./helpers { enter, last_toast, load_of, open_small_project, saved_project }
-import ./rules/fixtures { small_project }
-import ./rules/project { Project }
+import ./helpers { enter, last_toast, load_of, open_small_project, open_with, saved_project }
+import ./rules/fixtures { small_project, widget }
+import ./rules/link { Link }
+import ./rules/memory { Controller }
+import ./rules/project { Alarm, Lamp, Project, Screen }
 
 with test_tabs
 
@@ -64,6 +66,52 @@ test "undo opens the screen that it changes" {
   tab.click("Open Pumps")
   tab.click("Undo")
   expect load_of(tab) == "13.1%"
+}
+
+test "moving a motor changes the other screens' plans, and Undo changes them back" {
+  set_time_limit(120s)
+  tab = open_tab("/")
+  tab.focus("Motor Capper")
+  enter(tab, "Base address", "300")
+  moved = tab.texts(css(".screen-load"))
+  tab.click("List the words")
+  for screen in ["Conveyors", "Pasteurizer"] {
+    tab.click("Touch {screen}")
+    expect tab.texts(css(".listing li")).has("Reads 300 every 1 s")
+  }
+
+  tab.click("Undo")
+  expect tab.texts(css(".screen-load")) == ["46.7%", "114.8%", "41.6%"]
+  tab.click("Redo")
+  expect tab.texts(css(".screen-load")) == moved
+  tab.reload()
+  expect tab.texts(css(".screen-load")) == moved and moved[2] != "41.6%"
+}
+
+// test/edit_speed.py times these edits.
+test "an edit to one of 100 screens changes its load alone" {
+  set_time_limit(180s)
+  tab = open_with(Project {
+    name: "Large plant",
+    controller: Controller { size_limit: 125 },
+    link: Link { speed: :b9600, delay_ms: 10 },
+    alarm_rate: :s10,
+    alarms: List.filled_by(500, i => Alarm { id: 1000 + i, message: "A", address: 4 * i, bit: 0 }),
+    screens: List.filled_by(100, i => Screen {
+      id: 1 + i,
+      name: "S{i}",
+      widgets: [widget(200 + i, "L", 3500 + i, :ms100, :lamp(Lamp { bit: 0 }))],
+    }),
+  })
+
+  tab.focus("Lamp L")
+  enter(tab, "Name", "Burner")
+  expect load_of(tab) == "88.2%" and tab.texts(css(".share-name")) == ["Alarms", "Burner"]
+  tab.click("1 s")
+  loads = tab.texts(css(".screen-load"))
+  expect loads[0] == load_of(tab) and loads.count(load => load == "88.2%") == 99
+  tab.click("Undo")
+  expect load_of(tab) == "88.2%" and loads[0] != "88.2%"
 }
 
 test "two tabs build on each other's changes, and neither can undo the other's" {

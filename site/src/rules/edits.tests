@@ -2,20 +2,22 @@
 import json
 import ./bundle { Bundle, read_bundle, write_bundle }
 import ./checked { Checked, check }
-import ./estimate { estimate_all }
+import ./estimate { estimate }
 import ./fixtures { accepted, gauge, one_of_each_verdict, plant_of, small_project, widget }
 import ./link { Link }
 import ./memory { Address, Zone }
 import ./model { expect_a_true_export, is_sound }
 import ./project { Alarm, Block, Format, Lamp, Motor, Part, Project, Quantity, Role }
 import ./rate { Rate }
+import ./replanning { replan }
 import ./sample { sample }
 
 fn expect_true_answers(checked: Checked) {
   text = write_bundle(checked)
   expect_a_true_export(json.decode<Bundle>(text) catch error { panic("{error}") })
   expect read_bundle(text).project == checked.project
-  for plan in estimate_all(checked.without_frames()) {
+  for index in 0..checked.project.screens.size {
+    plan = estimate(checked, index)
     shares = plan.shares(checked.project.link).map(share => share.busy_us)
     expect shares.sum() == plan.busy_us and shares == shares.sorted().reversed()
   }
@@ -125,6 +127,35 @@ test "just the sound edits are accepted, and the export is true after them" (
   }
 
   expect_true_answers(checked)
+}
+
+type Change = step(Step) | link(Link) | size_limit(Limit) | alarm_rate(Rate) | reorder | undo
+
+test "plans that are carried from edit to edit are those of a project that's opened afresh" (
+  changes: [Change; 12],
+) {
+  set_time_limit(120s)
+  var checked = accepted(with_three_blocks())
+  var before = copy checked.project, plans = replan(checked, [])
+  for change in changes {
+    var edited = copy checked.project
+    match change {
+      :step(step) => apply(edit edited, step)
+      :link(link) => edited.link = link
+      :size_limit(limit) => edited.controller.size_limit = limit
+      :alarm_rate(rate) => edited.alarm_rate = rate
+      :reorder => edited.screens.reverse()
+      :undo => edited = before
+    }
+
+    before = checked.project
+    checked = check(edited) catch _ { continue }
+    plans = replan(checked, plans)
+    for index in 0..2 {
+      afresh = estimate(checked, index)
+      expect plans[index].forecast.with_values(afresh.values) == afresh
+    }
+  }
 }
 
 test "each kind of value can end at the last word, and no later" {

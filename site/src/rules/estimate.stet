@@ -2,12 +2,12 @@
 import ./checked { Checked, check }
 import ./freshness { answers_keep_values_fresh, nothing_goes_stale }
 import ./link { Link, Speed, cycle_us }
-import ./plan { alarm_needs, plan_screen, wanted_values }
+import ./plan { Demand, demand_of, plan_for, plan_screen, wanted_values }
 import ./promises { keeps_the_rules }
 import ./rate { Rate }
 import ./requests { Request }
 import ./schedule { Exchange, answers_every_period, first_cycle, is_timetable }
-import ./values { Value, values_of }
+import ./values { Value }
 
 // Above this, there's little room left for a retry or for an operator's command.
 const comfortable_us = cycle_us * 8 / 10
@@ -21,6 +21,15 @@ pub table Verdict | label: Str   | is_fresh: Bool {
 
 // The part of the load that's owed to one widget, or to all the alarms if `widget_id` is none.
 pub data Share { widget_id: Int?, name: Text, busy_us: Int }
+
+// The part of an estimate that follows from a screen's demand, and is slow to work out.
+pub data Forecast {
+  requests: List<Request>,
+  size_limit: Int,
+  exchanges: List<Exchange>,
+  busy_us: Int,
+  verdict: Verdict,
+}
 
 pub data Estimate {
   values: List<Value>,
@@ -61,18 +70,17 @@ pub fn estimate(checked: Checked, screen_index: Size) -> Estimate {
     nothing_goes_stale(result.exchanges, checked.project.screens[screen_index], checked.project)
   }
 
-  link = checked.project.link
-  plan = plan_screen(checked, screen_index)
-  busy_us = link.total_busy_us(plan.requests)
-  exchanges = first_cycle(plan.requests, link, alarms: alarm_needs(checked))
-  proof answers_keep_values_fresh(
-    plan.requests,
-    exchanges,
-    checked.project.screens[screen_index],
-    checked.project,
-  )
-  Estimate {
-    values: wanted_values(checked, checked.project.screens[screen_index]),
+  screen = checked.project.screens[screen_index]
+  found = forecast(demand_of(checked, screen_index))
+  proof answers_keep_values_fresh(found.requests, found.exchanges, screen, checked.project)
+  found.with_values(wanted_values(checked, screen))
+}
+
+pub fn forecast(demand: Demand) -> Forecast {
+  plan = plan_for(demand)
+  busy_us = demand.link.total_busy_us(plan.requests)
+  exchanges = first_cycle(plan.requests, demand.link, alarms: demand.alarms)
+  Forecast {
     requests: plan.requests,
     size_limit: plan.size_limit,
     verdict: verdict_on(busy_us, exchanges),
@@ -81,45 +89,9 @@ pub fn estimate(checked: Checked, screen_index: Size) -> Estimate {
   }
 }
 
-// There's one for each screen, in order.
-pub fn estimate_all(checked: Checked) -> List<Estimate> {
-  claim result.size == checked.project.screens.size
-  claim every index, plan in result {
-    plan == estimate(checked, index)
-      and keeps_the_rules(plan.requests, checked.project.screens[index], checked.project)
-  }
-
-  List.filled_by(checked.project.screens.size, index => estimate(checked, index))
-}
-
-// The page plans without the frames, and still shows each screen's own estimate.
-pub proof fn frames_make_no_difference(checked: Checked, index: Size) {
-  require index < checked.project.screens.size
-  claim if estimate(checked.without_frames(), index) returns shown
-      and estimate(checked, index) returns own {
-    shown == own
-  }
-
-  // The planner only asks a screen for its widgets' ids.
-  unarranged = checked.without_frames()
-  (before, after) = (checked.project.screens[index], unarranged.project.screens[index])
-  prove after.widgets.map(widget => widget.id) == before.widgets.map(widget => widget.id)
-}
-
-// So the plans that it shows keep the rules for the project as it really is.
-pub proof fn shown_plans_keep_the_rules(checked: Checked, index: Size) {
-  require index < checked.project.screens.size
-  claim if estimate_all(checked.without_frames()) returns shown {
-    keeps_the_rules(shown[index].requests, checked.project.screens[index], checked.project)
-  }
-
-  unarranged = checked.without_frames()
-  prove every i, screen in checked.project.screens {
-    every j, widget in screen.widgets {
-      values_of(unarranged.project.screens[i].widgets[j], unarranged.project)
-        == values_of(widget, checked.project)
-    }
-  }
+pub fn Forecast.with_values(self, take values: List<Value>) -> Estimate {
+  Forecast { requests, size_limit, exchanges, busy_us, verdict } = self
+  Estimate { values, requests, size_limit, exchanges, busy_us, verdict }
 }
 
 // The estimate as it would be at another speed.

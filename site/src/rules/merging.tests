@@ -86,10 +86,9 @@ test "no plan is cheaper, and the gate has nothing to mend" (
 
   plan = cheapest_requests(needs.reversed(), controller, link)
   expect link.total_busy_us(plan) == least_by_trying_all(needs, needs, controller, link)
-  values = needs.map(it => it.span)
-  if not needs.all(it => requests.is_legal(it.span, controller, values)) {
+  if not needs.all(it => requests.is_legal(it.span, controller, needs)) {
     panic("the values are apart")
   }
 
-  expect secure(plan, needs, controller, values) == plan
+  expect secure(plan, needs, controller) == plan
 }

@@ -1,11 +1,13 @@
 // The reading plan for a screen.
 import ./checked { Checked }
+import ./link { Link }
+import ./memory { Controller }
 import ./merging { in_address_order }
 import ./planner { Proposal, propose }
-import ./project { Screen }
+import ./project { Project, Screen }
 import ./promises { keeps_the_rules }
 import ./requests { Need, secure }
-import ./values { Value }
+import ./values { Value, values_of }
 
 // What has to be read while a screen is open.
 pub fn wanted_values(checked: Checked, screen: Screen) -> List<Value> {
@@ -13,19 +15,39 @@ pub fn wanted_values(checked: Checked, screen: Screen) -> List<Value> {
   checked.values.filter(value => value.is_alarm or shown.has(value.owner_id))
 }
 
+// All that a screen's plan depends on. It has no names, and of the other screens only their alarms.
+pub data Demand { shown: List<Need>, alarms: List<Need>, controller: Controller, link: Link }
+
+pub fn demand_of(checked: Checked, screen_index: Size) -> Demand {
+  demand_with(alarm_needs(checked), checked.project.screens[screen_index], checked.project)
+}
+
+pub fn all_demands(checked: Checked) -> List<Demand> {
+  alarms = alarm_needs(checked)
+  checked.project.screens.map(screen => demand_with(alarms, screen, checked.project))
+}
+
 // There's one for each word that has an alarm.
-pub fn alarm_needs(checked: Checked) -> List<Need> {
+fn alarm_needs(checked: Checked) -> List<Need> {
   in_address_order(checked.values.filter(it => it.is_alarm).map(it => it.need()))
+}
+
+fn demand_with(alarms: [Need], screen: Screen, project: Project) -> Demand {
+  values = screen.widgets.flat_map(widget => values_of(widget, project))
+  shown = values.filter(it => not it.is_alarm).map(it => it.need())
+  Demand { shown, alarms, controller: project.controller, link: project.link }
+}
+
+pub fn plan_for(demand: Demand) -> Proposal {
+  needs = demand.shown + demand.alarms
+  proposal = propose(needs, demand.controller, demand.link)
+  in_order = proposal.requests.sorted_by(request => (request.span.start, request.rate.period_ms))
+  Proposal { ..proposal, requests: secure(in_order, needs, demand.controller) }
 }
 
 pub fn plan_screen(checked: Checked, screen_index: Size) -> Proposal {
   require screen_index < checked.project.screens.size
   claim keeps_the_rules(result.requests, checked.project.screens[screen_index], checked.project)
 
-  project = checked.project
-  needs = wanted_values(checked, project.screens[screen_index]).map(value => value.need())
-  spans = checked.values.map(value => value.span)
-  proposal = propose(needs, project.controller, project.link)
-  in_order = proposal.requests.sorted_by(request => (request.span.start, request.rate.period_ms))
-  Proposal { ..proposal, requests: secure(in_order, needs, project.controller, spans) }
+  plan_for(demand_of(checked, screen_index))
 }

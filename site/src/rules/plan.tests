@@ -1,4 +1,5 @@
-import ./fixtures { checked_small_project }
+import ./fixtures { accepted, checked_small_project }
+import ./sample { sample }
 
 fn plan_of(screen_index: Size) -> List<Text> {
   plan_screen(checked_small_project(), screen_index).requests
@@ -7,6 +8,15 @@ fn plan_of(screen_index: Size) -> List<Text> {
 
 test "a screen's plan has its own values, the alarms, and the fault of a motor that's elsewhere" {
   expect plan_of(0) == ["0 at 1 s", "100–102 at 250 ms", "108 at 2 s", "200 at 1 s"]
+}
+
+test "a screen's demand doesn't change with the order of the screens, or another's motor's name or rate" {
+  var project = sample().project
+  edit motor = project.screens[0].widgets[7]
+  (motor.name, motor.rate) = ("Corker", :ms100)
+  project.screens.reverse()
+  (before, after) = (all_demands(sample()), all_demands(accepted(project)).reversed())
+  expect after[0] != before[0] and after[1..] == before[1..]
 }
 
 test "a motor's parts are read from its base, each at its own rate" {

@@ -12,26 +12,24 @@ pub fn Request.serves(self, need: Need) -> Bool {
   @span.contains(need.span) and @rate.period_ms <= need.rate.period_ms
 }
 
-// `values` has the span of every value in the project, whichever screen it's on.
-pub fn is_legal(span: Span, controller: Controller, values: [Span]) -> Bool {
-  controller.allows(span) and not values.any(value => span.splits(value))
+// No two values overlap in part. So a request that begins where one does, and ends where one does,
+// can't split any, even on another screen.
+pub fn is_legal(span: Span, controller: Controller, needs: [Need]) -> Bool {
+  controller.allows(span)
+    and needs.any(need => need.span.start == span.start)
+    and needs.any(need => need.span.end == span.end)
 }
 
 // Drops each proposed request that's illegal, and gives each need that's left over its own request.
-pub fn secure(
-  proposed: [Request],
-  needs: [Need],
-  controller: Controller,
-  values: [Span],
-) -> List<Request> {
-  proved require every need in needs { is_legal(need.span, controller, values) }
+pub fn secure(proposed: [Request], needs: [Need], controller: Controller) -> List<Request> {
+  proved require every need in needs { controller.allows(need.span) }
   claim every need in needs {
     any request in result { request.serves(need) }
   }
 
-  claim every request in result { is_legal(request.span, controller, values) }
+  claim every request in result { is_legal(request.span, controller, needs) }
 
-  var plan = proposed.filter(request => is_legal(request.span, controller, values))
+  var plan = proposed.filter(request => is_legal(request.span, controller, needs))
   for need in needs {
     if not plan.any(request => request.serves(need)) {
       plan.push(Request { span: need.span, rate: need.rate })

@@ -8,9 +8,7 @@ fn request(start: Size, end: Size, rate: Rate) -> Request {
   Request { span: Span { start, end }, rate }
 }
 
-fn secured(proposed: [Request]) -> List<Request> {
-  secure(proposed, [flow, level], controller, [flow.span, level.span])
-}
+fn secured(proposed: [Request]) -> List<Request> { secure(proposed, [flow, level], controller) }
 
 test "a good proposal is kept as it is" {
   expect secured([request(0, 3, :ms500)]) == [request(0, 3, :ms500)]
@@ -21,6 +19,10 @@ test "a request that crosses a forbidden word, splits a value or is too long is 
   expect secured([request(0, 5, :ms500)]) == one_each
   expect secured([request(1, 3, :ms500)]) == one_each
   expect secured([request(5, 14, :ms500)]) == one_each
+}
+
+test "a request that ends past its values is replaced, since it may split another screen's" {
+  expect secured([request(0, 4, :ms500)]) == [request(0, 2, :ms500), request(2, 3, :s1)]
 }
 
 test "a value whose request is too slow gets a faster one" {

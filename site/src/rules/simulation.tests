@@ -1,5 +1,5 @@
 import ./checked { check }
-import ./estimate { estimate, estimate_all }
+import ./estimate { estimate }
 import ./fixtures { accepted, checked_small_project, far_apart, one_of_each_verdict }
 import ./link { Link }
 import ./project { Project }
@@ -93,7 +93,7 @@ test "an old answer is never shown as current, whichever screens are visited" (
 ) {
   set_time_limit(120s)
   checked = accepted(Project { ..sample().project, link, alarm_rate })
-  plans = estimate_all(checked)
+  plans = List.filled_by(3, index => estimate(checked, index))
   var simulation = Simulation(checked, plans[0])
   for visit in visits {
     plan = plans[visit.screen % 3]

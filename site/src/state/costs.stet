@@ -1,16 +1,29 @@
 // The plans and loads that follow from the project.
-import ../rules/estimate { Share, estimate_all }
+import ../rules/estimate { Share }
 import ../rules/plan { wanted_values }
+import ../rules/replanning { Planned, replan }
 import ./workspace
 
-// Plans follow this and not the project itself, so that moving a widget doesn't plan again.
+// Savings follow this and not the project itself, so that moving a widget doesn't plan again.
 pub live unarranged = workspace.checked.without_frames()
 
+// This only saves time. The plans are the same whatever it holds.
+var earlier_plans: List<Planned> = []
+
 // There's one for each screen, in order.
-pub live estimates = estimate_all(@unarranged)
+pub live plans = replan(workspace.checked, @earlier_plans)
+
+task remember_plans {
+  restart on @plans
+
+  @earlier_plans = @plans
+}
 
 // These are for the open screen.
-pub live current = @estimates[workspace.screen_index]
+pub live current = @plans[workspace.screen_index].forecast.with_values(
+  wanted_values(workspace.checked, workspace.screen)
+)
+
 pub live shares = @current.shares(workspace.project.link)
 pub live costliest_widgets = first_three(@shares.filter(share => share.widget_id is not none))
 

@@ -63,7 +63,7 @@ view SpeedChoice(speed: Speed) {
     on.click={workspace.change(it => it.link.speed = speed)}
   >
     <span><b>{speed.baud.with_commas()}</b>" baud"</span>
-    <LoadBar estimate={@trial}/>
+    <LoadBar busy_us={@trial.busy_us} verdict={@trial.verdict}/>
     <small class="trial">"{percent(@trial.busy_us)} {@trial.verdict.label}"</small>
   </button>
 }

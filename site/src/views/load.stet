@@ -4,9 +4,9 @@ import ../rules/link { cycle_us, percent }
 import ../state/costs
 import ../state/workspace
 
-pub view LoadBar(estimate: Estimate) {
-  <span class="load-bar" data-verdict={estimate.verdict}>
-    <span style.width="{min(estimate.busy_us * 100 / cycle_us, 100)}%"></span>
+pub view LoadBar(busy_us: Int, verdict: Verdict) {
+  <span class="load-bar" data-verdict={verdict}>
+    <span style.width="{min(busy_us * 100 / cycle_us, 100)}%"></span>
   </span>
 }
 
@@ -40,7 +40,7 @@ pub view LoadSummary() {
       <strong class="load">{percent(estimate.busy_us)}</strong>
       <VerdictBadge verdict={estimate.verdict}/>
     </div>
-    <LoadBar estimate={estimate}/>
+    <LoadBar busy_us={estimate.busy_us} verdict={estimate.verdict}/>
     <p class="meaning" role="status">{meaning_of(estimate)}</p>
     if not estimate.values.is_empty() {
       <p class="merging muted">
