@@ -1,8 +1,7 @@
 // A project that can be planned. The page only ever holds one of these, so an edit that would leave
 // a value unreadable is refused, and the rules hold at every moment and not only at export.
-import ./frame { Frame, columns, rows }
 import ./memory { Zone, word_count }
-import ./project { Project, Screen, Widget }
+import ./project { Project }
 import ./values { Value, all_values, is_complete }
 
 // The most values that the invented panel has room for.
@@ -92,19 +91,6 @@ fn check_references(project: Project) {
       fail Problem.unknown_block(widget.name)
     }
   }
-}
-
-// The same project with every widget in the same place, which leaves its plans as they were.
-pub fn Checked.without_frames(self) -> Checked {
-  claim result.values == @values
-
-  screens =
-    @project.screens.map(screen => Screen { ..screen, widgets: screen.widgets.map(without_frame) })
-  Checked { project: Project { ..@project, screens }, values: @values }
-}
-
-fn without_frame(widget: Widget) -> Widget {
-  Widget { ..widget, frame: Frame { x: 0, y: 0, width: columns, height: rows } }
 }
 
 // These are worded for a change that was refused.

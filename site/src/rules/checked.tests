@@ -47,10 +47,3 @@ test "the thousandth value is the last" {
     expect verdict_on(it => it.screens[0].widgets.extend(gauges)) == expected
   }
 }
-
-test "a move makes no difference once the frames are left out" {
-  var moved = small_project()
-  moved.screens[0].widgets[0].frame.y = 9
-  expect check(moved).without_frames() == checked_small_project().without_frames()
-  expect check(moved).without_frames().values == checked_small_project().values
-}

@@ -2,7 +2,7 @@
 import ./checked { Checked, check }
 import ./freshness { answers_keep_values_fresh, nothing_goes_stale }
 import ./link { Link, Speed, cycle_us }
-import ./plan { Demand, demand_of, plan_for, plan_screen, wanted_values }
+import ./plan { Demand, demand_of, plan_for, wanted_values }
 import ./promises { keeps_the_rules }
 import ./rate { Rate }
 import ./requests { Request }
@@ -71,7 +71,7 @@ pub fn estimate(checked: Checked, screen_index: Size) -> Estimate {
   }
 
   screen = checked.project.screens[screen_index]
-  found = forecast(demand_of(checked, screen_index))
+  found = forecast(demand_of(checked, screen))
   proof answers_keep_values_fresh(found.requests, found.exchanges, screen, checked.project)
   found.with_values(wanted_values(checked, screen))
 }
@@ -151,16 +151,22 @@ fn divide(whole: Int, weights: [Int]) -> List<Int> {
   parts
 }
 
-pub data Relief { rate: Rate, saved_us: Int }
+// What a screen would demand if one widget were read a step more slowly, at this rate.
+pub data Slowdown { rate: Rate, demand: Demand }
 
-// What reading one widget a step more slowly would save, which is found by planning again. It's
-// none if nothing would be saved, as when a neighbor keeps the same request going.
-pub fn relief(checked: Checked, screen_index: Size, widget_id: Int, busy_us: Int) -> Relief? {
-  var project = copy checked.project
-  edit widget = try project.screens[screen_index].widgets.first_where(it => it.id == widget_id)
+pub fn slow_down(checked: Checked, screen_index: Size, widget_id: Int) -> Slowdown? {
+  var screen = copy checked.project.screens[screen_index]
+  edit widget = try screen.widgets.first_where(it => it.id == widget_id)
   rate = try widget.rate.slower()
   widget.rate = rate
-  slowed = check(project) catch _ { panic("a rate can't make a value unreadable") }
-  saved_us = busy_us - slowed.project.link.total_busy_us(plan_screen(slowed, screen_index).requests)
-  if saved_us > 0 { Relief { rate, saved_us } } else { none }
+  Slowdown { rate, demand: demand_of(checked, screen) }
+}
+
+pub data Relief { rate: Rate, saved_us: Int }
+
+// What it would save, which is found by planning again. It's none if nothing would be saved, as
+// when a neighbor keeps the same request going.
+pub fn Slowdown.relief(self, busy_us: Int) -> Relief? {
+  saved_us = busy_us - @demand.link.total_busy_us(plan_for(@demand).requests)
+  if saved_us > 0 { Relief { rate: @rate, saved_us } } else { none }
 }

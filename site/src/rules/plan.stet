@@ -18,8 +18,8 @@ pub fn wanted_values(checked: Checked, screen: Screen) -> List<Value> {
 // All that a screen's plan depends on. It has no names, and of the other screens only their alarms.
 pub data Demand { shown: List<Need>, alarms: List<Need>, controller: Controller, link: Link }
 
-pub fn demand_of(checked: Checked, screen_index: Size) -> Demand {
-  demand_with(alarm_needs(checked), checked.project.screens[screen_index], checked.project)
+pub fn demand_of(checked: Checked, screen: Screen) -> Demand {
+  demand_with(alarm_needs(checked), screen, checked.project)
 }
 
 pub fn all_demands(checked: Checked) -> List<Demand> {
@@ -45,9 +45,11 @@ pub fn plan_for(demand: Demand) -> Proposal {
   Proposal { ..proposal, requests: secure(in_order, needs, demand.controller) }
 }
 
-pub fn plan_screen(checked: Checked, screen_index: Size) -> Proposal {
+pub proof fn plans_keep_the_rules(checked: Checked, screen_index: Size) {
   require screen_index < checked.project.screens.size
-  claim keeps_the_rules(result.requests, checked.project.screens[screen_index], checked.project)
 
-  plan_for(demand_of(checked, screen_index))
+  spec screen = checked.project.screens[screen_index]
+  claim if plan_for(demand_of(checked, screen)) returns plan {
+    keeps_the_rules(plan.requests, screen, checked.project)
+  }
 }

@@ -2,7 +2,8 @@ import ./fixtures { accepted, checked_small_project }
 import ./sample { sample }
 
 fn plan_of(screen_index: Size) -> List<Text> {
-  plan_screen(checked_small_project(), screen_index).requests
+  checked = checked_small_project()
+  plan_for(demand_of(checked, checked.project.screens[screen_index])).requests
     .map(it => "{it.span.text()} at {it.rate.label}")
 }
 
@@ -10,7 +11,13 @@ test "a screen's plan has its own values, the alarms, and the fault of a motor t
   expect plan_of(0) == ["0 at 1 s", "100–102 at 250 ms", "108 at 2 s", "200 at 1 s"]
 }
 
-test "a screen's demand doesn't change with the order of the screens, or another's motor's name or rate" {
+test "a move makes no difference to any screen's demand" {
+  var moved = sample().project
+  moved.screens[0].widgets[0].frame.y = 9
+  expect all_demands(accepted(moved)) == all_demands(sample())
+}
+
+test "the screens' order, and a motor's name and rate, leave other screens' demands alone" {
   var project = sample().project
   edit motor = project.screens[0].widgets[7]
   (motor.name, motor.rate) = ("Corker", :ms100)

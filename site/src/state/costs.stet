@@ -4,9 +4,6 @@ import ../rules/plan { wanted_values }
 import ../rules/replanning { Planned, replan }
 import ./workspace
 
-// Savings follow this and not the project itself, so that moving a widget doesn't plan again.
-pub live unarranged = workspace.checked.without_frames()
-
 // This only saves time. The plans are the same whatever it holds.
 var earlier_plans: List<Planned> = []
 

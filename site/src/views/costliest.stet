@@ -1,5 +1,5 @@
 // The open screen's load, block by block.
-import ../rules/estimate { Share, relief }
+import ../rules/estimate { Share, slow_down }
 import ../rules/link { percent }
 import ../state/costs
 import ../state/navigation
@@ -59,7 +59,10 @@ view ShareRow(share: Share, most_us: Int) {
 }
 
 view SlowDown(widget_id: Int, name: Str) {
-  live found = relief(costs.unarranged, workspace.screen_index, widget_id, costs.current.busy_us)
+  // Only the last of these plans, and a move or a new name leaves the first two as they were.
+  live slowdown = slow_down(workspace.checked, workspace.screen_index, widget_id)
+  live busy_us = costs.current.busy_us
+  live found = @slowdown?.relief(@busy_us)
 
   if @found is some(offer) {
     <button
