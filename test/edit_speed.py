@@ -36,7 +36,8 @@ def many_alarms(screen_count):
     }
 
 
-# On 100 screens this has 999 values, which leaves room for one more.
+# On 100 screens this has 999 values, which leaves room for one more. A missing screen leaves its
+# motors' alarms behind, so that the first screen has the same plan either way.
 def many_motors(screen_count):
     project = many_alarms(screen_count)
     roles = [{"state": 0}, {"alarm": 1}] + 2 * [{"number": {"format": "int16"}}]
@@ -48,7 +49,11 @@ def many_motors(screen_count):
             widget(600 + i, "N", 24, 1008 + 16 * i, "s2", motor),
         ]
     blocks = [dict(id=900, name="Drive", parts=parts)]
-    return dict(project, name="200 motors", alarms=project["alarms"][:99], blocks=blocks)
+    alarms = project["alarms"][:99] + [
+        dict(id=2000 + i, message="Fault", address=1001 + 8 * i, bit=1)
+        for i in range(2 * screen_count, 200)
+    ]
+    return dict(project, name="200 motors", alarms=alarms, blocks=blocks)
 
 
 # Each is what to select first, and then an edit that changes no alarm.
