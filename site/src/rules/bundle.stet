@@ -4,7 +4,7 @@ import ./checked { Checked, check }
 import ./estimate { Verdict, estimate }
 import ./link { percent }
 import ./project { Project }
-import ./promises { keeps_the_rules }
+import ./promises { is_read, keeps_the_rules }
 import ./requests { Request }
 import ./schedule { overdue_ms }
 
@@ -45,7 +45,8 @@ spec fn lists_exactly(written: [PlannedRequest], plan: [Request]) -> Bool {
   }
 }
 
-// It has the screen's own requests, load and verdict, and those requests keep the rules.
+// It has the screen's own requests, load and verdict, and those requests keep the rules. Just the
+// ones that read an alarm often enough are marked as serving one.
 spec fn is_plan_of(written: ScreenPlan, checked: Checked, index: Size) -> Bool {
   require index < checked.project.screens.size
 
@@ -57,11 +58,18 @@ spec fn is_plan_of(written: ScreenPlan, checked: Checked, index: Size) -> Bool {
     and written.verdict == plan.verdict
     and lists_exactly(written.requests, plan.requests)
     and keeps_the_rules(plan.requests, screen, checked.project)
+    and every at, request in plan.requests {
+      written.requests[at].serves_alarm == any value in checked.values {
+        value.is_alarm and is_read(value.span.start, value.span.end, value.rate, [request])
+      }
+    }
 }
 
 pub fn write_bundle(checked: Checked) -> Text {
   claim any bundle: Bundle {
     json.means(result, bundle)
+      and bundle.sending_order == "overdue alarms, then nearest deadline"
+      and bundle.alarm_overdue_ms == 2 * checked.project.alarm_rate.period_ms
       and bundle.layout == checked.project
       and bundle.reading_plan.size == checked.project.screens.size
       and every index, written in bundle.reading_plan { is_plan_of(written, checked, index) }

@@ -2,7 +2,7 @@
 import ./checked { Checked, check }
 import ./freshness { answers_keep_values_fresh, nothing_goes_stale }
 import ./link { Link, Speed, cycle_us }
-import ./plan { Demand, demand_of, plan_for, wanted_values }
+import ./plan { Demand, demand_of, plan_for, plans_keep_the_rules, wanted_values }
 import ./promises { keeps_the_rules }
 import ./rate { Rate }
 import ./requests { Request }
@@ -72,6 +72,7 @@ pub fn estimate(checked: Checked, screen_index: Size) -> Estimate {
 
   screen = checked.project.screens[screen_index]
   found = forecast(demand_of(checked, screen))
+  proof plans_keep_the_rules(checked, screen_index)
   proof answers_keep_values_fresh(found.requests, found.exchanges, screen, checked.project)
   found.with_values(wanted_values(checked, screen))
 }

@@ -43,10 +43,26 @@ pub fn Search.cheapest_requests(self, size_limit: SizeLimit) -> List<Request> {
   chains(@values, @pieces, @slowest, size_limit)[@values.size].requests
 }
 
+pub spec fn has_as_fast(needs: [Need], wanted: Need) -> Bool {
+  any need in needs {
+    need.span == wanted.span and need.rate.period_ms <= wanted.rate.period_ms
+  }
+}
+
 // Keeps only the fastest need for each span.
 pub fn in_address_order(needs: [Need]) -> List<Need> {
+  claim every kept in result { needs.has(kept) }
+  claim every need in needs { has_as_fast(result, need) }
+
+  in_order = needs.sorted_by(need => (need.span.start, need.rate.period_ms))
   var values = List<Need>()
-  for need in needs.sorted_by(need => (need.span.start, need.rate.period_ms)) {
+  for index, need in in_order {
+    invariant every kept in values {
+      any at in 0..index { in_order[at] == kept }
+    }
+
+    invariant every at in 0..index { has_as_fast(values, in_order[at]) }
+
     if values.last()?.span != need.span { values.push(need) }
   }
 

@@ -2,7 +2,7 @@
 import ./checked { Checked }
 import ./link { Link }
 import ./memory { Controller }
-import ./merging { in_address_order }
+import ./merging { has_as_fast, in_address_order }
 import ./planner { Proposal, propose }
 import ./project { Project, Screen }
 import ./promises { keeps_the_rules }
@@ -29,6 +29,14 @@ pub fn all_demands(checked: Checked) -> List<Demand> {
 
 // There's one for each word that has an alarm.
 fn alarm_needs(checked: Checked) -> List<Need> {
+  claim every need in result {
+    any value in checked.values { value.is_alarm and value.need() == need }
+  }
+
+  claim every value in checked.values {
+    if value.is_alarm { has_as_fast(result, value.need()) }
+  }
+
   in_address_order(checked.values.filter(it => it.is_alarm).map(it => it.need()))
 }
 
@@ -51,5 +59,58 @@ pub proof fn plans_keep_the_rules(checked: Checked, screen_index: Size) {
   spec screen = checked.project.screens[screen_index]
   claim if plan_for(demand_of(checked, screen)) returns plan {
     keeps_the_rules(plan.requests, screen, checked.project)
+  }
+
+  demand = demand_of(checked, screen)
+  needs = demand.shown + demand.alarms
+  prove every need in demand.shown {
+    any value in checked.values { value.span == need.span }
+  }
+
+  prove every need in demand.alarms {
+    any value in checked.values { value.span == need.span }
+  }
+
+  prove every need in needs {
+    any value in checked.values { value.span == need.span }
+  }
+
+  prove every widget in screen.widgets {
+    every value in values_of(widget, checked.project) {
+      value.is_alarm or demand.shown.has(value.need())
+    }
+  }
+
+  if plan_for(demand) returns plan {
+    prove every need in needs {
+      any request in plan.requests { request.serves(need) }
+    }
+
+    prove every need in demand.shown {
+      any request in plan.requests { request.serves(need) }
+    }
+
+    prove every need in demand.alarms {
+      any request in plan.requests { request.serves(need) }
+    }
+
+    prove every value in checked.values {
+      if value.is_alarm {
+        any request in plan.requests { request.serves(value.need()) }
+      }
+    }
+
+    prove every request in plan.requests {
+      requests.is_legal(request.span, demand.controller, needs)
+    }
+
+    prove promises.reads_the_screen(plan.requests, screen, checked.project)
+    prove promises.reads_every_alarm(plan.requests, checked.project)
+    prove promises.is_allowed(plan.requests, checked.project.controller)
+    prove every request in plan.requests {
+      every value in checked.values { not request.span.splits(value.span) }
+    }
+
+    prove promises.splits_no_value(plan.requests, checked.project)
   }
 }

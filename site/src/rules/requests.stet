@@ -22,12 +22,13 @@ pub fn is_legal(span: Span, controller: Controller, needs: [Need]) -> Bool {
 
 // Drops each proposed request that's illegal, and gives each need that's left over its own request.
 pub fn secure(proposed: [Request], needs: [Need], controller: Controller) -> List<Request> {
-  proved require every need in needs { controller.allows(need.span) }
   claim every need in needs {
     any request in result { request.serves(need) }
   }
 
-  claim every request in result { is_legal(request.span, controller, needs) }
+  claim if every need in needs { controller.allows(need.span) } {
+    every request in result { is_legal(request.span, controller, needs) }
+  }
 
   var plan = proposed.filter(request => is_legal(request.span, controller, needs))
   for need in needs {

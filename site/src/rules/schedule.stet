@@ -25,11 +25,30 @@ data ServedAlarm { need: Need, since_us: Int, turn: Size }
 // An alarm is overdue once it has waited this long.
 pub fn overdue_ms(alarm_rate: Rate) -> Int { 2 * alarm_rate.period_ms }
 
+spec fn overdue_from(alarm: ServedAlarm) -> Int {
+  alarm.since_us + alarm.need.rate.period_ms * 2000
+}
+
 pub type Line { link: Link, waiting: List<Waiting>, alarms: List<ServedAlarm>, free_at_us: Int }
+  claim every alarm in @alarms {
+    alarm.turn < @waiting.size and @waiting[alarm.turn].request.serves(alarm.need)
+  }
+  // An overdue alarm's request is always due, so it never takes a later period's turn.
+  claim every turn in @waiting {
+    turn.due_us <= @free_at_us + turn.request.rate.period_ms * 1000
+  }
+  claim every alarm in @alarms {
+    @waiting[alarm.turn].due_us <= max(@free_at_us, overdue_from(alarm))
+  }
 
 pub spec fn Line.requests(self) -> [Request] { @waiting.map(turn => turn.request) }
 
 pub spec fn Line.connection(self) -> Link { @link }
+
+// No alarm can be overdue before its request's deadline. Only a change of plan breaks this.
+spec fn Line.is_steady(self) -> Bool {
+  every alarm in @alarms { period_end(@waiting[alarm.turn]) <= overdue_from(alarm) }
+}
 
 pub fn Line.new(
   plan: [Request],
@@ -73,6 +92,47 @@ pub fn Line.send_next(edit self) -> Exchange? {
           later.due_us == if at == index { period_end(turn) } else { (old @waiting)[at].due_us }
         })
     }
+  }
+
+  // The line never rests while an alarm is overdue, and what it sends then serves that alarm or one
+  // that has waited at least as long.
+  claim every alarm in old @alarms {
+    result is some(exchange)
+      and exchange.start_us <= max(old @free_at_us, overdue_from(alarm))
+      and if overdue_from(alarm) <= exchange.start_us {
+        any other in old @alarms {
+          exchange.request.serves(other.need) and other.since_us <= alarm.since_us
+        }
+      }
+  }
+
+  // Otherwise no request that's due has a nearer deadline than the one that's sent.
+  claim if result is some(exchange)
+      and every alarm in old @alarms { exchange.start_us < overdue_from(alarm) } {
+    any turn in old @waiting {
+      turn.request == exchange.request
+        and exchange.is_late == (exchange.end_us > period_end(turn))
+        and every other in old @waiting {
+          other.due_us > exchange.start_us or period_end(turn) <= period_end(other)
+        }
+    }
+  }
+
+  // So a steady line goes by its deadlines alone, for as long as it's on time.
+  claim if old @is_steady() { @is_steady() }
+  claim if old @is_steady() and result is some(exchange) and not exchange.is_late {
+    every alarm in old @alarms { exchange.start_us < overdue_from(alarm) }
+  }
+
+  // Only an answer that has an alarm's word ends its wait.
+  claim @alarms.size == old @alarms.size
+  claim every index, alarm in old @alarms {
+    @alarms[index]
+      == if result is some(exchange) and exchange.request.span.contains(alarm.need.span) {
+        ServedAlarm { ..alarm, since_us: exchange.end_us }
+      } else {
+        alarm
+      }
   }
 
   start_us = try @next_start_us()
@@ -157,6 +217,9 @@ pub fn first_cycle(plan: [Request], link: Link, alarms: [Need] = []) -> List<Exc
   var line = Line(plan, link, alarms: alarms.map(need => WatchedAlarm { need, since_us: 0 }))
   var exchanges = List<Exchange>()
   while line.waiting.any(it => it.due_us < cycle_us) and line.free_at_us < 2 * cycle_us {
+    // With this, a screen that's on time takes the turns that it would with no rule for alarms.
+    invariant line.is_steady()
+
     // Until something is late, each request has been answered in every period before its next turn.
     invariant is_timetable(exchanges, link) and line.free_at_us == (exchanges.last()?.end_us else 0)
     invariant if not exchanges.any(it => it.is_late) {
@@ -169,6 +232,10 @@ pub fn first_cycle(plan: [Request], link: Link, alarms: [Need] = []) -> List<Exc
 
     invariant if not exchanges.any(it => it.is_late) {
       every exchange in exchanges { exchange.end_us <= cycle_us }
+    }
+
+    prove if not exchanges.any(it => it.is_late) {
+      any turn in line.waiting { turn.due_us < cycle_us and period_end(turn) <= cycle_us }
     }
 
     exchanges.push(line.send_next() else break)
