@@ -61,17 +61,9 @@ pub proof fn plans_keep_the_rules(checked: Checked, screen_index: Size) {
     keeps_the_rules(plan.requests, screen, checked.project)
   }
 
+  // Every need is some value's, and no two values overlap in part, so a legal request splits none.
   demand = demand_of(checked, screen)
-  needs = demand.shown + demand.alarms
-  prove every need in demand.shown {
-    any value in checked.values { value.span == need.span }
-  }
-
-  prove every need in demand.alarms {
-    any value in checked.values { value.span == need.span }
-  }
-
-  prove every need in needs {
+  prove every need in demand.shown + demand.alarms {
     any value in checked.values { value.span == need.span }
   }
 
@@ -82,35 +74,10 @@ pub proof fn plans_keep_the_rules(checked: Checked, screen_index: Size) {
   }
 
   if plan_for(demand) returns plan {
-    prove every need in needs {
-      any request in plan.requests { request.serves(need) }
-    }
-
-    prove every need in demand.shown {
-      any request in plan.requests { request.serves(need) }
-    }
-
-    prove every need in demand.alarms {
-      any request in plan.requests { request.serves(need) }
-    }
-
-    prove every value in checked.values {
-      if value.is_alarm {
-        any request in plan.requests { request.serves(value.need()) }
-      }
-    }
-
-    prove every request in plan.requests {
-      requests.is_legal(request.span, demand.controller, needs)
-    }
-
     prove promises.reads_the_screen(plan.requests, screen, checked.project)
     prove promises.reads_every_alarm(plan.requests, checked.project)
-    prove promises.is_allowed(plan.requests, checked.project.controller)
     prove every request in plan.requests {
       every value in checked.values { not request.span.splits(value.span) }
     }
-
-    prove promises.splits_no_value(plan.requests, checked.project)
   }
 }
