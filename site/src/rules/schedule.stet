@@ -22,6 +22,10 @@ pub data WatchedAlarm { need: Need, since_us: Int }
 // `turn` is the place in the plan of the first request that serves the alarm.
 data ServedAlarm { need: Need, since_us: Int, turn: Size }
 
+fn ServedAlarm.goes_before(self, other: ServedAlarm) -> Bool {
+  @since_us < other.since_us or (@since_us == other.since_us and @turn < other.turn)
+}
+
 // An alarm is overdue once it has waited this long.
 pub fn overdue_ms(alarm_rate: Rate) -> Int { 2 * alarm_rate.period_ms }
 
@@ -159,8 +163,28 @@ pub fn Line.send_next(edit self) -> Exchange? {
 }
 
 fn Line.most_overdue_at(self, now_us: Int) -> Int? {
-  overdue = @alarms.filter(it => now_us - it.since_us >= overdue_ms(it.need.rate) * 1000)
-  (try overdue.min_by(it => (it.since_us, it.turn))).turn
+  claim if result is some(turn) {
+    any oldest in @alarms {
+      oldest.turn == turn and overdue_from(oldest) <= now_us and every other in @alarms {
+        now_us < overdue_from(other) or oldest.since_us <= other.since_us
+      }
+    }
+  } else {
+    every alarm in @alarms { now_us < overdue_from(alarm) }
+  }
+
+  var best: Int? = none
+  for index, it in @alarms {
+    invariant if best is some(at) { 0 <= at < index and overdue_from(@alarms[at]) <= now_us }
+    invariant every seen in @alarms[..index] {
+      now_us < overdue_from(seen) or (best is some(at) and @alarms[at].since_us <= seen.since_us)
+    }
+
+    if best is some(other) and not it.goes_before(@alarms[other]) { continue }
+    if now_us - it.since_us >= overdue_ms(it.need.rate) * 1000 { best = index }
+  }
+
+  @alarms[try best].turn
 }
 
 fn Line.most_urgent_at(self, now_us: Int) -> Int {
@@ -209,14 +233,14 @@ spec fn is_answered_until(until_us: Int, request: Request, exchanges: [Exchange]
 
 // Every exchange that falls due in the first cycle. If none is late, the line is idle when the
 // cycle ends, and every later cycle is the same. Overdue alarms can keep a request waiting for
-// ever, so one that hasn't been sent after a second cycle is left out.
+// ever, so it stops if there's one when the cycle is over.
 pub fn first_cycle(plan: [Request], link: Link, alarms: [Need] = []) -> List<Exchange> {
   claim is_timetable(result, link)
   claim if not result.any(it => it.is_late) { answers_every_period(result, plan) }
 
   var line = Line(plan, link, alarms: alarms.map(need => WatchedAlarm { need, since_us: 0 }))
   var exchanges = List<Exchange>()
-  while line.waiting.any(it => it.due_us < cycle_us) and line.free_at_us < 2 * cycle_us {
+  while line.waiting.any(it => it.due_us < cycle_us) {
     // With this, a screen that's on time takes the turns that it would with no rule for alarms.
     invariant line.is_steady()
 
@@ -238,6 +262,7 @@ pub fn first_cycle(plan: [Request], link: Link, alarms: [Need] = []) -> List<Exc
       any turn in line.waiting { turn.due_us < cycle_us and period_end(turn) <= cycle_us }
     }
 
+    if line.free_at_us > cycle_us and line.most_overdue_at(line.free_at_us) is not none { break }
     exchanges.push(line.send_next() else break)
   }
 

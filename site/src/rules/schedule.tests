@@ -58,7 +58,9 @@ test "the cycle ends though overdue alarms fill the line" {
   plan = [request(0, 1, :ms100), request(50, 1, :ms100), request(90, 1, :s1)]
   alarms = [alarm_at(0, :ms100), alarm_at(50, :ms100)]
   exchanges = first_cycle(plan, Link { ..slow_link, delay_ms: 200 }, alarms: alarms)
-  expect exchanges.size == 93 and exchanges.all(it => it.is_late and it.request.rate == :ms100)
+
+  // Each takes 217.188 ms, so the 47th is the last to start within ten seconds.
+  expect exchanges.size == 47 and exchanges.all(it => it.is_late and it.request.rate == :ms100)
 }
 
 type Words = Int where 1 <= it <= 40
