@@ -7,6 +7,7 @@ It's a web page with no server, written in Stet. Stet's pages are experimental, 
     stet run --watch    # serves the page, and needs Node 22.15 or later
     stet prove          # proves the rules
     stet test           # runs the tests, some of them in Chromium
+    stet test --scripts # also times edits in the built page, and needs Python 3.10 or later
     stet release        # writes the site to site/dist
 
 ## Using it
@@ -25,14 +26,14 @@ The project is saved in the browser at each change, where it outlasts a crash. W
 
 **The order on the line** is the same in the preview, in the drawing and the list of turns, and on the real panel.
 
-- An alarm is *overdue* once its newest answer is two alarm periods old, or older. Until it has an answer, that's counted from when the preview began to watch it. A change of screen or plan doesn't reset its age.
+- An alarm is *overdue* once its newest answer is two alarm periods old, or older. Until it has an answer, that's counted from when the preview began to watch it. A change of screen or plan doesn't reset its age. Any answer that has its word counts, even from a request that's too slow to serve it.
 - Whenever the line is free and an alarm is overdue, the open plan's request that serves it goes next, as its turn in its current period. The alarm that has waited longest goes first, and a tie goes by the plan's order. If overdue alarms fill the line, widgets go stale.
 - Otherwise the nearest deadline goes first.
 - An exchange that's under way when the screen or plan changes is finished, and its answer counts. The new plan's periods begin when the line comes free.
 
-So however the operator moves between screens, an overdue alarm waits only for the exchange under way and for alarms that have waited at least as long. A *fresh* or *tight* screen that stays open from the start goes by its deadlines alone.
+So however the operator moves between screens, an overdue alarm waits only for the exchange under way and for alarms that have waited at least as long. A *fresh* or *tight* screen that stays open from the start goes by its deadlines alone. The order changes no plan, load or verdict, but it does decide which of a busy screen's requests are marked late. One that never gets a turn is.
 
-**The page serves 100 screens.** An edit to one screen that changes no alarm takes about as long as if that were the only screen, and so do its Undo and Redo. Renaming a motor or changing its rate is such an edit. Opening a project, and edits that change the alarms, a motor block, the controller or the line, may plan every screen again while the page waits. After any edits, undos and redos, every screen shows the plan that it would if the project were opened afresh.
+**The page serves 100 screens.** An edit to one screen that changes no alarm takes about as long as if that were the only screen, and so do its Undo and Redo. Renaming a motor or changing its rate is such an edit. Opening a project, and edits that change the alarms, a motor block, the controller or the line, may plan every screen again while the page waits. That's 3 to 6 s for 500 alarm words on 100 screens, and the worst that was tried, 900 words with a request each, took 13 s. Adding or deleting a motor that has an alarm, or changing its address, changes the alarms. Export plans every screen too. After any edits, undos and redos, every screen shows the plan that it would if the project were opened afresh.
 
 ***Fresh* means one answer in each period,** so two answers can be almost two periods apart.
 
@@ -61,11 +62,12 @@ The proofs are about calls that return, so they don't rule out a panic or a sear
 
 | Proved | Only tested |
 |-|-|
-| **The export's text** has the whole layout, and for each screen exactly its plan's requests, its load and its verdict. So the four rules hold in the file. | How a load is rounded to a percentage, the names under `serves`, the download, and that the file opens again. |
-| **The plans that are worked out for the page** keep the four rules, and are the same as the export's, though they ignore where the widgets lie. | That the page picks the open screen's plan, and draws it. The page tests check after every event that this plan reads the screen's values and the alarms. |
+| **The export's text** has the whole layout, the sending order and the overdue time, and for each screen exactly its plan's requests, which of them serve an alarm, its load and its verdict. So the four rules hold in the file. | How a load is rounded to a percentage, the names under `serves`, the download, and that the file opens again. |
+| **The plans that are worked out for the page** keep the four rules, and are the same as the export's, whichever earlier plans are reused. None of those is worked out again. | That the page keeps its last plans, that an edit leaves the other screens' as they were, and how long it takes. That the page picks the open screen's plan, and draws it. The page tests check after every event that this plan reads the screen's values and the alarms. |
 | **The preview's line** takes its turns from exactly the requests of the plan that it's given, at the project's speed and delay. | That it's given the open screen's plan, which values an answer updates, and the stale marks. |
+| **At each turn on the line,** if an alarm is overdue, the line doesn't rest, and sends a request that serves it or one that has waited at least as long. Otherwise it sends the nearest deadline. Only an answer that has an alarm's word ends its wait. In the first ten seconds of a *fresh* or *tight* screen, no turn finds an alarm overdue. | That the line is told of every alarm, how a tie goes, which period an overdue turn counts for, and all that happens at a change of screen or plan: that the alarms keep their ages, and the exchange under way is finished. |
 | **The load** is each request's time, as often as it's sent. **The verdict** is *overloaded* exactly when that's above 100%, and *fresh* only up to 80%. An answer at the very end of its period is on time. | That a screen is called *late* only if it is. A plain model plays out the line and has to agree. |
-| **On a *fresh* or *tight* screen,** every request is answered in each of its periods, one exchange at a time. Every value on the screen, and every alarm, gets a new answer in each of its own periods. That's for the first ten seconds that the screen stays open, after which the line is idle. | That the later cycles go the same way. Nothing is promised across a change of screen. |
+| **On a *fresh* or *tight* screen,** every request is answered in each of its periods, one exchange at a time. Every value on the screen, and every alarm, gets a new answer in each of its own periods. That's for the first ten seconds that the screen stays open, after which the line is idle. | That the later cycles go the same way. A change of screen can make a value miss a period. |
 | **A project is accepted exactly when it's sound.** It has a screen, distinct ids from 1 to 999,999,999, a block for each motor and at most 1,000 values, none of them past word 4095, forbidden or partly on top of another. | Gathering the ids, the wording of a refusal, and that the page sends each edit to that check. |
 | **Which words and which bit each widget and alarm reads,** and how often. | That the page draws that value. |
 | **A new id** is unused, and at most one more than the number of ids. | That each new thing asks for one. |
@@ -78,7 +80,7 @@ These are only tested too:
 - **Each block's share and the promised savings,** against figures worked out by hand. On generated projects, the shares add up to the load.
 - **Everything that the page draws, saves and does,** including the export's warnings.
 
-A plain model, `rules/model.tests`, shares no code with the planner. It has to agree on whether each generated edit is accepted, and it checks the four rules, the load and the verdict again on the exported text.
+A plain model, `rules/model.tests`, shares no code with the planner. It has to agree on whether each generated edit is accepted, and it checks the four rules, the load and the verdict again on the exported text. Another, in `rules/sending.tests`, has to agree on every turn of the line, over generated tours of the screens with edits along the way.
 
 ## What the brief left open
 
