@@ -74,6 +74,16 @@ pub proof fn plans_keep_the_rules(checked: Checked, screen_index: Size) {
   }
 
   if plan_for(demand) returns plan {
+    prove every need in demand.shown {
+      any request in plan.requests { request.serves(need) }
+    }
+
+    prove every value in checked.values {
+      if value.is_alarm {
+        any request in plan.requests { request.serves(value.need()) }
+      }
+    }
+
     prove promises.reads_the_screen(plan.requests, screen, checked.project)
     prove promises.reads_every_alarm(plan.requests, checked.project)
     prove every request in plan.requests {
