@@ -43,6 +43,21 @@ So however the operator moves between screens, an overdue alarm waits only for t
 
 **A saved project that can't be read is offered for download.** The page warns and shows the sample. **Download the saved text** gives the text exactly as it was stored, and changes nothing.
 
+## Tags
+
+A tag names one of the controller's values. It has an address and a type, which is one of the four formats, a numbered bit, or a motor of some block. A project holds 2,000 at most, apart from its 1,000 values. Names are trimmed, not empty, and unique ignoring case.
+
+These must always hold:
+
+- **Whatever is bound reads exactly its tag's words, in its type,** after any edit, import, Undo or Open. A file where they disagree isn't opened.
+- **A tag, used or not, fits in the memory, and doesn't lie partly on another tag or a value.** A motor tag counts as its block's parts. An unused tag may lie in a forbidden range.
+- **No request splits a tag, and an unused tag changes no plan.**
+- **An import is applied whole or not at all,** as one Undo step.
+
+**Binding.** A gauge, trend, tank or readout can be bound to a number tag, a lamp or an alarm to a bit tag, and a motor to a motor tag. It then takes its address and its format, bit or block from the tag, and keeps the rest. Unbinding keeps what it had, and Duplicate gives an unbound copy. A tag in use can't be deleted, or given a type that a user of it can't show. **Bind matching** binds everything unbound whose address and type match exactly one tag. New widgets and alarms get addresses clear of tags.
+
+**Import tags** reads UTF-8 CSV. The separator is a semicolon if the header has one, and otherwise a comma. The columns are `name`, `address`, `type`, and where needed `bit` and `block`, in any order. The types are `int16`, `int32`, `float32`, `float64`, `bit` and `motor`, and a block's name must match exactly one block. Case and surrounding spaces are ignored. A known name updates its tag, which keeps its spelling and bindings, a new name adds one, and tags that the file lacks stay. Only the final result is judged. A refusal lists every malformed or repeated row by its line, or else a rule that the result would break. **Download tags** writes the list in that form.
+
 ## The rules that it keeps
 
 These are proved for the plan of every screen, in any project that the page accepts. `site/src/rules/promises.stet` spells them out.
@@ -84,7 +99,8 @@ A plain model, `rules/model.tests`, shares no code with the planner. It has to a
 
 ## What the brief left open
 
-- **An edit that would make a value unreadable is refused,** with the reason, so the rules hold at every moment. That's a value in a forbidden range, past word 4095, or partly on top of another. A number outside its field's range is refused in the same way, and text that isn't a whole number with a plain "This isn't valid." Values may share exactly the same words, as the bits of a status word do. A file or a saved project that breaks a rule isn't opened.
+- **An edit that would make a value unreadable is refused,** with the reason, so the rules hold at every moment. That's a value in a forbidden range, past word 4095, or partly on top of another. A number outside its field's range is refused in the same way, and so is text that isn't a number, by saying what the field takes. Values may share exactly the same words, as the bits of a status word do. A file or a saved project that breaks a rule isn't opened.
+- **A scale's ends** may have up to three decimals, after a point or a comma. So "1,000" there is one, and not a thousand.
 - **The controller** has 4,096 words of 16 bits, and values of one, two or four words. The panel holds 1,000 values. With that many on one screen, an edit takes a second or two.
 - **A request takes** 13 bytes, two more for each word, at 11 bits a byte, and then the controller's answer delay. Nothing is lost or retried.
 - **The verdict** comes from playing out the line's ten-second cycle, with the nearest deadline first. A screen is *fresh* if every request is answered within its period, and *tight* if it's that but above 80% load. It's *late* if a request waits too long behind others, and *overloaded* above 100%. If a lower size limit would cure a late screen, the planner uses the highest that does, and says so. It tries no other way of cutting up the requests.
