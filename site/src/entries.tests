@@ -17,6 +17,10 @@ fn expect_refusal(tab: BrowserTab, field: Str, typed: Str, reason: Str) {
 
 fn expect_range(tab: BrowserTab, field: Str, least: Int, most: Int, reason: Str) {
   for outside in [least - 1, most + 1] { expect_refusal(tab, field, "{outside}", reason) }
+  for typed in ["abc", "", "1.5", "99999999999999999999"] {
+    expect_refusal(tab, field, typed, "This field takes a whole number from {least} to {most}.")
+  }
+
   for inside in [most, least] {
     enter(tab, field, "{inside}")
     expect tab.value(field) == "{inside}" and last_toast(tab) == ""
@@ -68,6 +72,13 @@ test "a forbidden range has to lie in the memory" {
     tab.type("First word", first)
     enter(tab, "Last word", last)
     expect last_toast(tab).contains("Not changed. {addresses}") and tab.is_disabled("Undo")
+    tab.click("Dismiss")
+  }
+
+  for (first, last) in [("abc", ""), ("4000", "4o95")] {
+    tab.type("First word", first)
+    enter(tab, "Last word", last)
+    expect last_toast(tab).contains("This field takes a whole number from 0 to 4095.")
     tab.click("Dismiss")
   }
 

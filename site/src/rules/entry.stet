@@ -1,16 +1,28 @@
-// A number that a person has typed, which may be outside its field's range.
+// A number that a person has typed, which may be outside its field's range, or no number at all.
 import fields
+import unicode
 
 data Entry<T> { number: T }
 Entry<T: fields.Fields> is fields.Fields
 
-pub data OutOfRange { reason: Text }
+pub data BadEntry { reason: Text }
 
 // The reason is the sentence that the type gives with its range, so that's written only once.
-pub fn in_range<T: fields.Fields + Owned>(typed: Int) -> T fails OutOfRange {
+pub fn in_range<T: fields.Fields + Owned>(typed: Int) -> T fails BadEntry {
   var texts = Map<Text, Text>()
   texts["number"] = "{typed}"
   if fields.read<Entry<T>>(texts) is some(entry) { return entry.number }
   problems = fields.inspect<Entry<T>>(texts).filter_map(field => field.problem)
-  fail OutOfRange { reason: "{problems[0]}" }
+  fail BadEntry { reason: "{problems[0]}" }
+}
+
+// A thousand may be written as in the person's language, with the mark that isn't its decimal one.
+pub fn whole_number(typed: Str, decimal_mark: Str) -> Int? {
+  plain = unicode.nfkc(unicode.trim(typed))
+  (thousands, rest) = plain.cut_text(if decimal_mark == "," { "." } else { "," })
+  if rest is some(units) and units.size == 3 and thousands.to_int() is some(1..=999) {
+    return "{thousands}{units}".to_int()
+  }
+
+  plain.to_int()
 }

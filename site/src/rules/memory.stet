@@ -2,6 +2,7 @@
 import json { Json }
 
 pub const word_count = 4096
+pub const last_word = word_count - 1
 
 pub type Address = Int where 0 <= it < word_count, "The controller has words 0 to 4095."
 

@@ -2,6 +2,7 @@
 import fields
 import icons { Icon }
 import extra/data_table { Table, column }
+import ../rules/memory { last_word }
 import ../rules/project { Alarm }
 import ../rules/values { Value }
 import ../state/alarms
@@ -62,12 +63,14 @@ view AlarmCell(alarm: Alarm, field: Str) {
       aria-label="Address of {alarm.message}"
       inputmode="numeric"
       number={alarm.address}
+      most={last_word}
       on.enter={alarms.change(alarm.id, it => it.address = value)}
     />
     "bit" => <NumberInput
       aria-label="Bit of {alarm.message}"
       inputmode="numeric"
       number={alarm.bit}
+      most={15}
       on.enter={alarms.change(alarm.id, it => it.bit = value)}
     />
     else => <button

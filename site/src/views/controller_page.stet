@@ -2,12 +2,11 @@
 import fields
 import icons { Icon }
 import extra/data_table { Table, column }
-import ../rules/entry { in_range }
 import ../rules/estimate { estimate_at }
 import ../rules/link { Speed, milliseconds, percent }
-import ../rules/memory { Address, Zone }
+import ../rules/memory { Address, Zone, last_word }
 import ../state/workspace
-import ./inputs { NumberInput }
+import ./inputs { NumberInput, read_number }
 import ./load { LoadBar }
 
 pub view ControllerPage() {
@@ -35,6 +34,7 @@ view Connection() {
         <NumberInput
           inputmode="numeric"
           number={link.delay_ms}
+          most={200}
           on.enter={workspace.change(it => it.link.delay_ms = value)}
         />
       </label>
@@ -43,6 +43,8 @@ view Connection() {
         <NumberInput
           inputmode="numeric"
           number={workspace.project.controller.size_limit}
+          least={4}
+          most={125}
           on.enter={workspace.change(it => it.controller.size_limit = value)}
         />
       </label>
@@ -113,20 +115,23 @@ view ZoneTable() {
 }
 
 view NewZone() {
-  var first: Int? = none
-  var last: Int? = none
+  var first = ""
+  var last = ""
   var reason = ""
 
   fn forbid() {
-    from = in_range<Address>(@first else return) catch e { return workspace.refuse(e.reason) }
-    to = in_range<Address>(@last else from) catch e { return workspace.refuse(e.reason) }
+    from = read_number<Address>(@first, last_word) catch e { return workspace.refuse(e.reason) }
+    to = read_number<Address>(if @last.is_blank() { @first } else { @last }, last_word) catch e {
+      return workspace.refuse(e.reason)
+    }
+
     if to < from {
       return workspace.refuse("The last word can't come before the first.")
     }
 
     zone = Zone { first: from, last: to, reason: @reason.trim() }
     if workspace.change(it => it.controller.forbidden.push(zone)) {
-      (@first, @last, @reason) = (none, none, "")
+      (@first, @last, @reason) = ("", "", "")
     }
   }
 

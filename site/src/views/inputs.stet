@@ -1,8 +1,9 @@
 // Fields that several forms share. Each shows what's in the project, so an entry that's refused
 // goes back to what it was.
 import fields
+import locale
 import unicode
-import ../rules/entry { in_range }
+import ../rules/entry { BadEntry, in_range, whole_number }
 import ../rules/project { Format, Quantity }
 import ../rules/rate { Rate }
 import ../state/workspace
@@ -16,15 +17,28 @@ pub view NameInput(name: Text, on.rename: Text, ...input) {
   <input maxlength="40" autocomplete="off" value={name} on.change={finish(value)} .../>
 }
 
-// The field takes any whole number, since one that's tied to a T could only say "This isn't valid."
-pub view NumberInput<T: fields.Fields + Shown + Copy + Owned>(number: T, on.enter: T, ...input) {
-  fn finish(typed: Int) {
-    on.enter(in_range<T>(typed) catch refusal { return workspace.refuse(refusal.reason) })
+// T decides what's accepted. `least` and `most` are its range, which a refusal can't ask it for.
+pub fn read_number<T: fields.Fields + Owned>(typed: Str, most: Int, least: Int = 0) -> T {
+  number = whole_number(typed, locale.decimal_mark())
+    else fail BadEntry { reason: "This field takes a whole number from {least} to {most}." }
+  in_range<T>(number)
+}
+
+// The field takes any text, since one that's tied to a number could only say "This isn't valid."
+pub view NumberInput<T: fields.Fields + Shown + Copy + Owned>(
+  number: T,
+  most: Int,
+  least: Int = 0,
+  on.enter: T,
+  ...input,
+) {
+  fn finish(typed: Str) {
+    on.enter(read_number<T>(typed, most, least: least) catch refusal {
+      return workspace.refuse(refusal.reason)
+    })
   }
 
-  shown = "{number}".to_int() else panic("T is an Int with a range")
-
-  <input value={shown} on.change={finish(value)} .../>
+  <input autocomplete="off" value="{number}" on.change={finish(value)} .../>
 }
 
 pub view RatePicker(label: Str, rate: Rate, on.pick: Rate) {
@@ -60,10 +74,22 @@ pub view QuantityFields(quantity: Quantity, on.edit: Quantity) {
   </label>
   <div class="range">
     <label>
-      "Minimum" <NumberInput number={quantity.low} on.enter={set_range(value, quantity.high)}/>
+      "Minimum"
+      <NumberInput
+        number={quantity.low}
+        least={-999_999_999}
+        most={999_999_999}
+        on.enter={set_range(value, quantity.high)}
+      />
     </label>
     <label>
-      "Maximum" <NumberInput number={quantity.high} on.enter={set_range(quantity.low, value)}/>
+      "Maximum"
+      <NumberInput
+        number={quantity.high}
+        least={-999_999_999}
+        most={999_999_999}
+        on.enter={set_range(quantity.low, value)}
+      />
     </label>
     <label>
       "Unit"

@@ -1,5 +1,6 @@
 // The settings of the selected widget, or else of the open screen.
 import icons { Icon }
+import ../rules/memory { last_word }
 import ../rules/project { Color, Content, Lamp, Meter, Motor, Widget }
 import ../state/screens
 import ../state/selection
@@ -81,6 +82,7 @@ view Settings(widget: Widget) {
       <NumberInput
         inputmode="numeric"
         number={widget.address}
+        most={last_word}
         on.enter={selection.change_widget(widget.id, it => it.address = value)}
       />
     </label>
@@ -106,6 +108,7 @@ view LampFields(lamp: Lamp, on.edit: Lamp) {
     <NumberInput
       inputmode="numeric"
       number={lamp.bit}
+      most={15}
       on.enter={on.edit(Lamp { ..lamp, bit: value })}
     />
   </label>

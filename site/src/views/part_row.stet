@@ -22,6 +22,7 @@ pub view PartRow(block_id: Int, part: Part) {
         name="offset"
         inputmode="numeric"
         number={part.offset}
+        most={255}
         on.enter={blocks.change_part(block_id, part.id, it => it.offset = value)}
       />
     </label>
@@ -48,6 +49,7 @@ pub view PartRow(block_id: Int, part: Part) {
             name="bit"
             inputmode="numeric"
             number={bit}
+            most={15}
             on.enter={set_role(:state(value))}
           />
         </label>
@@ -57,6 +59,7 @@ pub view PartRow(block_id: Int, part: Part) {
             name="bit"
             inputmode="numeric"
             number={bit}
+            most={15}
             on.enter={set_role(:alarm(value))}
           />
         </label>
