@@ -1,6 +1,6 @@
 // Every field that takes a number is tried just inside its range, and just outside it.
-import test_tabs { BrowserTab, css, role }
-import ./helpers { enter, last_toast, open_small_project, saved_project }
+import test_tabs { BrowserTab, css, open_tab, role }
+import ./helpers { choose_file, enter, exported, last_toast, open_small_project, saved_project }
 
 with test_tabs
 
@@ -84,4 +84,24 @@ test "a forbidden range has to lie in the memory" {
 
   enter(tab, "Last word", "4095")
   expect tab.is_visible("4000–4095")
+}
+
+test "a gauge can be drawn from 0 to 1.6, also after a reload and in an export" {
+  set_time_limit(120s)
+  tab = open_tab("/")
+  tab.focus("Gauge Fill pressure")
+  enter(tab, "Maximum", each("1,6", "1.6"))
+  expect tab.value("Maximum") == "1.6"
+  expect_refusal(tab, "Maximum", "1.6005", "Three decimals is the most")
+  expect_refusal(tab, "Minimum", "1,6", "The minimum has to be less than the maximum.")
+  expect_refusal(tab, "Address", "abc", "This field takes a whole number from 0 to 4095.")
+  ends = css("[aria-label='Gauge Fill pressure'] text")
+  expect tab.texts(ends) == ["0", "1.6"]
+  tab.reload()
+  expect tab.texts(ends) == ["0", "1.6"]
+
+  other = open_tab("/", browser: "laptop")
+  choose_file(other, exported(tab))
+  other.click("Replace")
+  expect other.texts(ends) == ["0", "1.6"]
 }

@@ -1,6 +1,8 @@
 import json
-import test_tabs { BrowserTab, css, open_tab, role }
-import ./helpers { enter, last_toast, load_of, open_small_project, open_with, saved_project }
+import test_tabs { css, open_tab, role }
+import ./helpers {
+  choose_file, enter, last_toast, load_of, open_small_project, open_with, saved_project,
+}
 import ./rules/bundle { Bundle, write_bundle }
 import ./rules/fixtures {
   accepted, checked_small_project, one_of_each_verdict, plant_of, small_project,
@@ -9,11 +11,6 @@ import ./rules/project { Alarm, Screen }
 import ./rules/sample { sample }
 
 with test_tabs
-
-fn choose_file(tab: BrowserTab, text: Str) {
-  tab.add_file("rig.json", "application/json", text.bytes)
-  tab.type(css("input[type=file]"), "rig.json")
-}
 
 test "the download has the layout as it's been edited, and each screen's plan" {
   tab = open_small_project()

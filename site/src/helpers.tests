@@ -29,3 +29,15 @@ pub fn last_toast(tab: BrowserTab) -> Text { tab.texts(css(".toast")).first() el
 pub fn saved_project(tab: BrowserTab) -> Project {
   json.try_decode<Project>(tab.stored(:unsent, "project") else "") else panic("nothing is saved")
 }
+
+pub fn choose_file(tab: BrowserTab, text: Str) {
+  tab.add_file("rig.json", "application/json", text.bytes)
+  tab.type(css("header input[type=file]"), "rig.json")
+}
+
+pub fn exported(tab: BrowserTab) -> Text {
+  tab.click("Export")
+  tab.click("Download")
+  tab.click("Close")
+  tab.downloads().last()?.text() else panic("nothing was downloaded")
+}

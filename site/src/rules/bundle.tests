@@ -1,4 +1,5 @@
-import ./fixtures { checked_small_project }
+import ./fixtures { accepted, checked_small_project, small_project }
+import ./project { Meter, Quantity }
 import ./sample { sample }
 
 expect ["Bottling line 3", "Süd/West: 2", "../"].map(file_name)
@@ -18,4 +19,21 @@ test "a file that's damaged, or that breaks a rule, isn't opened" {
   expect reason_for(good.replace("taktwerk-1", "taktwerk-2"))
     == "It's from another version of Taktwerk."
   expect reason_for(good.replace(`"address": 108`, `"address": 107`)).contains("forbidden range")
+}
+
+// The page exported the sample like this before it had tags or decimals. Only the spacing differs.
+const earlier_export: [u8] = embed "earlier_export.json"
+
+test "an export from before tags and decimals opens, with the loads that it had" {
+  text = earlier_export.utf8_lossy()
+  opened = read_bundle(text)
+  expect opened.project == sample().project
+  expect json.decode<Bundle>(write_bundle(opened)).reading_plan
+    == json.decode<Bundle>(text).reading_plan
+}
+
+test "a scale's ends are exported exactly" (quantity: Quantity) {
+  var layout = small_project()
+  layout.screens[0].widgets[2].content = :meter(Meter { style: :gauge, quantity })
+  expect read_bundle(write_bundle(accepted(layout))).project == layout
 }

@@ -1,6 +1,7 @@
 // A number that a person has typed, which may be outside its field's range, or no number at all.
 import fields
 import unicode
+import ./project { Bound, Thousandths }
 
 data Entry<T> { number: T }
 Entry<T: fields.Fields> is fields.Fields
@@ -25,4 +26,24 @@ pub fn whole_number(typed: Str, decimal_mark: Str) -> Int? {
   }
 
   plain.to_int()
+}
+
+const bounds_taken = "This field takes a number from -999999999 to 999999999."
+
+// A point or a comma always begins the decimals, whatever the person's language.
+pub fn read_bound(typed: Str) -> Bound fails BadEntry {
+  plain = unicode.nfkc(unicode.trim(typed)).replace(",", ".")
+  (whole, rest) = plain.cut('.')
+  decimals = rest else ""
+  digits = (whole.strip_prefix("-") else whole.strip_prefix("+") else whole) + decimals
+  if digits.is_empty() or not digits.bytes.all(it => it.is_digit()) {
+    fail BadEntry { reason: "{bounds_taken} It may have up to three decimals." }
+  }
+
+  if decimals.size > 3 {
+    fail BadEntry { reason: "Three decimals is the most that this field takes." }
+  }
+
+  if Thousandths.read(plain) is some(number) and Bound.of(number) is some(bound) { return bound }
+  fail BadEntry { reason: "That has too many digits. {bounds_taken}" }
 }

@@ -15,11 +15,35 @@ pub table Format | words: Size | label: Str {
 
 pub type Bit = Int where 0 <= it <= 15, "A word has bits 0 to 15."
 pub type Offset = Int where 0 <= it <= 255, "An offset is 0 to 255 words."
-pub type Bound = Int where -999_999_999 <= it <= 999_999_999, "That has too many digits."
+pub type Thousandths = Decimal(3)
+pub type Bound = Thousandths where -999_999_999 <= it <= 999_999_999, "That has too many digits."
+
+pub fn bound_text(bound: Bound) -> Text { "{bound}".without_trailing_zeros() }
 
 // How a number is stored, and the range over which it's drawn.
 pub data Quantity { format: Format, low: Bound = 0, high: Bound = 100, unit: Text = "" }
   where low < high, "The minimum has to be less than the maximum."
+
+// No version is written, since JSON's 6 and 6.000 are the same number.
+pub Quantity is Json {
+  version = 2
+  fn upgrade(take old: QuantityV1) -> Quantity {
+    Quantity {
+      format: old.format,
+      low: Thousandths(old.low),
+      high: Thousandths(old.high),
+      unit: old.unit,
+    }
+  }
+}
+
+// A scale's ends used to be whole numbers.
+type BoundV1 = Int where -999_999_999 <= it <= 999_999_999, "That has too many digits."
+
+data QuantityV1 { format: Format, low: BoundV1 = 0, high: BoundV1 = 100, unit: Text = "" }
+  where low < high, "The minimum has to be less than the maximum."
+
+pub QuantityV1 is Json
 
 pub table Style | label: Str {
   gauge         | "Gauge"

@@ -38,10 +38,10 @@ pub fn level_of(number: F64, quantity: Quantity) -> F64 {
 // A float gets more decimals the narrower its range is.
 pub fn Reading.text(self, quantity: Quantity) -> Text {
   number = @number() else return "– – –"
-  range = quantity.high - quantity.low
-  if quantity.format is :int16 | :int32 or range > 500 {
+  range = F64(quantity.high - quantity.low)
+  if quantity.format is :int16 | :int32 or range > 500.0 {
     return number.round().to_int_clamped().with_commas()
   }
 
-  number.to_fixed(if range <= 10 { 2 } else { 1 })
+  number.to_fixed(if range < 1.0 { 3 } else if range <= 10.0 { 2 } else { 1 })
 }

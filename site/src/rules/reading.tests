@@ -7,6 +7,8 @@ fn reading_of(numbers: [F64]) -> Reading {
 
 test "the newest number is shown, with decimals that suit its range" {
   reading = reading_of([9.0, 1234.567])
+  expect reading.text(Quantity { format: :float32, high: 0.999 }) == "1234.567"
+  expect reading.text(Quantity { format: :float32, high: 1 }) == "1234.57"
   expect reading.text(Quantity { format: :float32, high: 10 }) == "1234.57"
   expect reading.text(Quantity { format: :float32, high: 500 }) == "1234.6"
   expect reading.text(Quantity { format: :int16, high: 10 }) == "1,235"

@@ -1,5 +1,5 @@
 // How each kind of widget looks on the panel.
-import ../rules/project { Color, Quantity, Widget }
+import ../rules/project { Color, Quantity, Widget, bound_text }
 import ../rules/reading { Reading, level_of, trend_ms }
 import ./motor_face { MotorFace }
 
@@ -50,8 +50,8 @@ view Gauge(reading: Reading, quantity: Quantity) {
     }
     <path class="needle" d="M -2 0 L 0 -33 L 2 0 Z" style.rotate="{level * 240.0 - 120.0}deg"/>
     <circle class="hub" r="3.6"/>
-    <text x="-36" y="34">"{quantity.low}"</text>
-    <text x="36" y="34">"{quantity.high}"</text>
+    <text x="-36" y="34">{bound_text(quantity.low)}</text>
+    <text x="36" y="34">{bound_text(quantity.high)}</text>
   </svg>
   <div class="under-dial"><Figure reading={reading} quantity={quantity}/></div>
 }
@@ -77,7 +77,9 @@ fn trend_points(reading: Reading, quantity: Quantity) -> Text {
 view Trend(reading: Reading, quantity: Quantity) {
   <div class="corner"><Figure reading={reading} quantity={quantity}/></div>
   <div class="plot">
-    <div class="axis"><span>"{quantity.high}"</span><span>"{quantity.low}"</span></div>
+    <div class="axis">
+      <span>{bound_text(quantity.high)}</span><span>{bound_text(quantity.low)}</span>
+    </div>
     <svg viewBox="0 0 300 100" preserveAspectRatio="none" aria-hidden="true">
       <path class="rules" d="M0 0H300M0 50H300M0 100H300M100 0V100M200 0V100"/>
       <polyline points={trend_points(reading, quantity)}/>

@@ -3,8 +3,8 @@
 import fields
 import locale
 import unicode
-import ../rules/entry { BadEntry, in_range, whole_number }
-import ../rules/project { Format, Quantity }
+import ../rules/entry { BadEntry, in_range, read_bound, whole_number }
+import ../rules/project { Bound, Format, Quantity, bound_text }
 import ../rules/rate { Rate }
 import ../state/workspace
 
@@ -41,6 +41,14 @@ pub view NumberInput<T: fields.Fields + Shown + Copy + Owned>(
   <input autocomplete="off" value="{number}" on.change={finish(value)} .../>
 }
 
+view BoundInput(bound: Bound, on.enter: Bound) {
+  fn finish(typed: Str) {
+    on.enter(read_bound(typed) catch refusal { return workspace.refuse(refusal.reason) })
+  }
+
+  <input autocomplete="off" value={bound_text(bound)} on.change={finish(value)}/>
+}
+
 pub view RatePicker(label: Str, rate: Rate, on.pick: Rate) {
   <div class="rates" role="group" aria-label={label}>
     <span aria-hidden="true">{label}</span>
@@ -58,7 +66,7 @@ pub view RatePicker(label: Str, rate: Rate, on.pick: Rate) {
 }
 
 pub view QuantityFields(quantity: Quantity, on.edit: Quantity) {
-  fn set_range(low: Int, high: Int) {
+  fn set_range(low: Bound, high: Bound) {
     if low >= high {
       return workspace.refuse("The minimum has to be less than the maximum.")
     }
@@ -74,22 +82,10 @@ pub view QuantityFields(quantity: Quantity, on.edit: Quantity) {
   </label>
   <div class="range">
     <label>
-      "Minimum"
-      <NumberInput
-        number={quantity.low}
-        least={-999_999_999}
-        most={999_999_999}
-        on.enter={set_range(value, quantity.high)}
-      />
+      "Minimum" <BoundInput bound={quantity.low} on.enter={set_range(value, quantity.high)}/>
     </label>
     <label>
-      "Maximum"
-      <NumberInput
-        number={quantity.high}
-        least={-999_999_999}
-        most={999_999_999}
-        on.enter={set_range(quantity.low, value)}
-      />
+      "Maximum" <BoundInput bound={quantity.high} on.enter={set_range(quantity.low, value)}/>
     </label>
     <label>
       "Unit"
