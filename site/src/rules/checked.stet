@@ -1,11 +1,14 @@
 // A project that can be planned. The page only ever holds one of these, so an edit that would leave
 // a value unreadable is refused, and the rules hold at every moment and not only at export.
-import ./memory { Zone, word_count }
-import ./project { Project }
+import unicode
+import ./memory { Span, Zone, first_clash, word_count }
+import ./project { Project, Tag }
+import ./tags { spans_of, tag_spans }
 import ./values { Value, all_values, is_complete }
 
 // The most values that the invented panel has room for.
 pub const max_values = 1000
+pub const max_tags = 2000
 
 // Only a file's ids can come near this, since the page takes the lowest that's free.
 const max_id = 999_999_999
@@ -18,6 +21,12 @@ pub type Problem =
   | no_screens
   | unknown_block(motor_name: Text)
   | bad_id
+  | too_many_tags
+  | bad_tag_name
+  | repeated_tag_name(Text)
+  | tag_without_block(tag_name: Text)
+  | tag_past_the_end(tag_name: Text, span: Span)
+  | tag_overlap(place: Text, other_place: Text)
 
 pub type Checked { pub readonly project: Project, pub readonly values: List<Value> }
   claim @project.screens.size > 0
@@ -78,6 +87,8 @@ pub fn check(take project: Project) -> Checked fails Problem {
     }
   }
 
+  check_tag_names(project.tags)
+  check_tag_words(project, values)
   Checked { project, values }
 }
 
@@ -93,6 +104,31 @@ fn check_references(project: Project) {
   }
 }
 
+fn check_tag_names(tags: [Tag]) {
+  if tags.size > max_tags { fail Problem.too_many_tags }
+  var taken = Set<Text>()
+  for tag in tags {
+    if tag.name.is_empty() or unicode.trim(tag.name) != tag.name { fail Problem.bad_tag_name }
+    if not taken.add(unicode.name_key(tag.name)) { fail Problem.repeated_tag_name(tag.name) }
+  }
+}
+
+fn check_tag_words(project: Project, values: [Value]) {
+  for tag in project.tags {
+    if tag.tag_type is :motor(motor) and project.block(motor.block_id) is none {
+      fail Problem.tag_without_block(tag.name)
+    }
+
+    if spans_of(tag, project).first_where(it => it.end > word_count) is some(span) {
+      fail Problem.tag_past_the_end(tag.name, span)
+    }
+  }
+
+  if first_clash(values.map(it => it.span) + tag_spans(project)) is some((one, other)) {
+    fail Problem.tag_overlap(holder_of(one, project, values), holder_of(other, project, values))
+  }
+}
+
 // These are worded for a change that was refused.
 pub fn Problem.explain(self) -> Text {
   match self {
@@ -104,7 +140,22 @@ pub fn Problem.explain(self) -> Text {
     :no_screens => "A project needs at least one screen."
     :unknown_block(motor_name) => "“{motor_name}” would be left without its motor block."
     :bad_id => "Everything needs an id of its own, from 1 to {max_id.with_commas()}."
+    :too_many_tags => "A project holds {max_tags.with_commas()} tags at most."
+    :bad_tag_name => "A tag's name can't be blank, or begin or end with a space."
+    :repeated_tag_name(name) => "Two tags would be named “{name}”, ignoring case."
+    :tag_without_block(name) => "The tag “{name}” would be left without its motor block."
+    :tag_past_the_end(name, span) =>
+      "The tag “{name}” at {span.text()} would run past the last word, {word_count - 1}."
+    :tag_overlap(place, other_place) => "{place} would lie partly on {other_place}."
   }
 }
 
 fn place_of(value: Value) -> Text { "“{value.name()}” at {value.span.text()}" }
+
+// Names a value or a tag that has just these words.
+fn holder_of(span: Span, project: Project, values: [Value]) -> Text {
+  if values.first_where(it => it.span == span) is some(value) { return place_of(value) }
+  tag = project.tags.first_where(it => spans_of(it, project).has(span))
+    else panic("the span is a value's or a tag's")
+  "“{tag.name}” (a tag) at {span.text()}"
+}

@@ -3,11 +3,11 @@ import json
 import ./bundle { Bundle, read_bundle, write_bundle }
 import ./checked { Checked, check }
 import ./estimate { estimate }
-import ./fixtures { accepted, gauge, one_of_each_verdict, plant_of, small_project, widget }
+import ./fixtures { accepted, gauge, one_of_each_verdict, plant_of, small_project, tag, widget }
 import ./link { Link }
 import ./memory { Address, Zone }
 import ./model { expect_a_true_export, is_sound }
-import ./project { Alarm, Block, Format, Lamp, Motor, Part, Project, Quantity, Role }
+import ./project { Alarm, Block, Format, Lamp, Motor, Part, Project, Quantity, Role, TagType }
 import ./rate { Rate }
 import ./replanning { replan }
 import ./sample { sample }
@@ -60,6 +60,16 @@ fn with_three_blocks() -> Project {
   project
 }
 
+type Named = number(Format) | bit | motor(Model)
+
+fn type_of(named: Named) -> TagType {
+  match named {
+    :number(format) => :number(format)
+    :bit => :bit(0)
+    :motor(kind) => :motor(Motor { block_id: kind.block_id })
+  }
+}
+
 type Edit =
   | add_gauge(Format)
   | add_lamp
@@ -70,6 +80,7 @@ type Edit =
   | move_newest
   | delete_oldest
   | delete_block(Model)
+  | add_tag(Named)
 
 data Step { change: Edit, place: Place, rate: Rate, is_on_second_screen: Bool }
 
@@ -100,6 +111,7 @@ fn apply(edit project: Project, step: Step) {
     :move_newest => if edit widgets.last() is some(newest) { newest.address = address }
     :delete_oldest => if not widgets.is_empty() { _ = widgets.remove(0) }
     :delete_block(kind) => project.blocks.retain(block => block.id != kind.block_id)
+    :add_tag(named) => project.tags.push(tag(id, "T{id}", address, type_of(named)))
   }
 }
 

@@ -5,7 +5,7 @@ import ./link { Delay, Link }
 import ./memory { Address, Controller, Zone }
 import ./merging { Search }
 import ./project {
-  Alarm, Block, Content, Format, Lamp, Meter, Motor, Part, Project, Quantity, Screen, Widget,
+  Alarm, Block, Content, Format, Lamp, Meter, Motor, Part, Project, Quantity, Screen, Tag, TagType, Widget,
 }
 import ./rate { Rate }
 import ./requests { Need, Request }
@@ -24,6 +24,12 @@ pub fn widget(id: Int, name: Str, address: Address, rate: Rate, take content: Co
 pub fn gauge(format: Format) -> Content {
   :meter(Meter { style: :gauge, quantity: Quantity { format, unit: "bar" } })
 }
+
+pub fn tag(id: Int, name: Str, address: Address, tag_type: TagType) -> Tag {
+  Tag { id, name, address, tag_type }
+}
+
+pub const drive_type = TagType.motor(Motor { block_id: 30 })
 
 // On this line, a request for n words takes 7.448 + 1.146 n ms, and 10 ms more for the answer.
 pub fn small_project() -> Project {

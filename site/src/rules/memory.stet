@@ -25,6 +25,23 @@ pub fn Span.text(self) -> Text {
   if @size() == 1 { "{@start}" } else { "{@start}–{@end - 1}" }
 }
 
+// Two spans that share some of their words but not all, if there are any. It goes word by word,
+// since there can be too many spans to compare in pairs at each edit.
+pub fn first_clash(spans: [Span]) -> (Span, Span)? {
+  var holders = Map<Int, Span>()
+  for span in spans {
+    for word in span.start..span.end {
+      if holders.get(word) is some(holder) {
+        if holder != span { return (holder, span) }
+      } else {
+        holders[word] = span
+      }
+    }
+  }
+
+  none
+}
+
 // Words that the controller won't let anyone read. Both ends are included.
 pub data Zone { first: Address, last: Address, reason: Text }
   where first <= last, "The last word can't come before the first."

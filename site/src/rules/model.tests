@@ -47,7 +47,38 @@ fn everything_in(layout: Project) -> List<Words> {
     })
 }
 
-// It takes for granted that there's a screen, that the ids are good and that the panel has room.
+// The first word and the size of everything that a tag names.
+fn tagged_in(layout: Project) -> List<(Int, Int)> {
+  var found = List<(Int, Int)>()
+  for tag in layout.tags {
+    match tag.tag_type {
+      :bit(_) => found.push((tag.address, 1))
+      :number(format) => found.push((tag.address, words_in(format)))
+      :motor(motor) => for part in layout.blocks.filter(it => it.id == motor.block_id).flat_map(it => it.parts) {
+        count = if part.role is :number(quantity) { words_in(quantity.format) } else { 1 }
+        found.push((tag.address + part.offset, count))
+      }
+    }
+  }
+
+  found
+}
+
+fn has_sound_tags(layout: Project) -> Bool {
+  for tag in layout.tags {
+    if tag.tag_type is :motor(motor) and not layout.blocks.any(it => it.id == motor.block_id) {
+      return false
+    }
+  }
+
+  others = tagged_in(layout) + everything_in(layout).map(it => (it.first, it.count))
+  tagged_in(layout).all(((first, count)) => first + count <= 4096 and others.all(
+    other => other == (first, count) or other.0 >= first + count or other.0 + other.1 <= first
+  ))
+}
+
+// It takes for granted that there's a screen, that the ids and the tags' names are good and that the
+// panel has room.
 pub fn is_sound(layout: Project) -> Bool {
   for shown in layout.screens.flat_map(it => it.widgets) {
     if shown.content is :motor(motor) and not layout.blocks.any(it => it.id == motor.block_id) {
@@ -66,7 +97,7 @@ pub fn is_sound(layout: Project) -> Bool {
     }
   }
 
-  true
+  has_sound_tags(layout)
 }
 
 fn is_forbidden(word: Int, layout: Project) -> Bool {
@@ -147,6 +178,10 @@ pub fn expect_a_true_export(bundle: Bundle) {
         for word in value.first..value.first + value.count {
           expect holds(request, word) == holds(request, value.first)
         }
+      }
+
+      for (first, count) in tagged_in(layout) {
+        for word in first..first + count { expect holds(request, word) == holds(request, first) }
       }
     }
 

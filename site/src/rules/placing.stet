@@ -3,6 +3,7 @@ import ./checked { Checked }
 import ./frame { Frame, columns, rows }
 import ./memory { Address, Span, word_count }
 import ./project { Bit, Block, Content, Offset, Part, Project, Role, Screen, Style, Widget }
+import ./tags { spans_of, tag_spans }
 import ./values { values_of }
 
 // The first of "Gauge 1", "Gauge 2" and so on that isn't taken.
@@ -58,8 +59,8 @@ pub fn free_frame(screen: Screen, size: Frame) -> Frame? {
   none
 }
 
-// An address at which all of the widget's words are unused and allowed. The search begins at the
-// screen's newest widget, since neighbors in memory can share a request.
+// An address at which all of the widget's words are allowed, and clear of values and tags. The
+// search begins at the screen's newest widget, since neighbors in memory can share a request.
 pub fn free_address(checked: Checked, screen: Screen, widget: Widget) -> Address? {
   spans = values_of(Widget { ..widget, address: 0 }, checked.project).map(it => it.span)
   from = screen.widgets.last()?.address else 0
@@ -75,9 +76,10 @@ pub fn free_words(checked: Checked, words: Size, from: Address) -> Address? {
 
 // The spans are counted from the base.
 fn free_base(checked: Checked, spans: [Span], from: Address) -> Address? {
+  taken = taken_words(checked)
   for step in 0..word_count {
     base = (from + step) % word_count
-    if spans.all(it => is_free(checked, Span { start: base + it.start, end: base + it.end })) {
+    if spans.all(it => is_free(taken, Span { start: base + it.start, end: base + it.end })) {
       return base
     }
   }
@@ -85,18 +87,30 @@ fn free_base(checked: Checked, spans: [Span], from: Address) -> Address? {
   none
 }
 
-fn is_free(checked: Checked, span: Span) -> Bool {
-  span.end <= word_count
-    and checked.project.controller.zone_in(span) is none
-    and not checked.values.any(value => value.span.overlaps(span))
+// Whether each word is forbidden, or is a value's or a tag's.
+fn taken_words(checked: Checked) -> List<Bool> {
+  zones = checked.project.controller.forbidden.map(it => it.span())
+  var taken = List.filled(word_count, false)
+  for span in zones + checked.values.map(it => it.span) + tag_spans(checked.project) {
+    taken[span.start..span.end].fill(true)
+  }
+
+  taken
+}
+
+fn is_free(taken: [Bool], span: Span) -> Bool {
+  span.end <= word_count and not taken[span.start..span.end].has(true)
 }
 
 // Another bit of the newest alarm's word costs nothing to read, so that's tried first.
 pub fn free_alarm_bit(checked: Checked) -> (Address, Bit)? {
   newest = checked.project.alarms.last() else return (try free_words(checked, 1, 0), 0)
   sharing = checked.values.filter(value => value.span.start == newest.address)
+  word = Span { start: newest.address, end: newest.address + 1 }
+  tags = checked.project.tags.filter(tag => spans_of(tag, checked.project).has(word))
   for bit in 0..=15 {
-    if sharing.all(value => value.kind is :bit(taken) and taken != bit) {
+    if sharing.all(value => value.kind is :bit(taken) and taken != bit)
+        and tags.all(tag => tag.tag_type is :bit(taken) and taken != bit) {
       return (newest.address, bit)
     }
   }
@@ -105,7 +119,7 @@ pub fn free_alarm_bit(checked: Checked) -> (Address, Bit)? {
 }
 
 // A new part for a block. A lamp or an alarm joins the block's other bits if there's room, and
-// anything else gets the first offset that's free in the block and in each of its motors.
+// anything else gets the first offset that's free in the block and in each of its motors and tags.
 pub fn new_part(checked: Checked, block: Block, role: Role) -> Part? {
   name = unused_name(role.label(), block.parts.map(it => it.name))
   part = Part { id: checked.project.unused_id(), name, offset: 0, role }
@@ -130,10 +144,12 @@ fn spare_bit(block: Block) -> (Offset, Bit)? {
 
 fn free_offset(checked: Checked, block: Block, words: Size) -> Offset? {
   bases = checked.project.motors_of(block.id).map(motor => motor.address)
+    + checked.project.tags_of(block.id).map(tag => tag.address)
+  taken = taken_words(checked)
   for offset in 0..=255 {
     is_taken =
       block.parts.any(it => it.offset < offset + words and offset < it.offset + it.role.words())
-    if not is_taken and bases.all(base => is_free(checked, Span {
+    if not is_taken and bases.all(base => is_free(taken, Span {
       start: base + offset,
       end: base + offset + words,
     })) {

@@ -1,7 +1,7 @@
-import ./fixtures { accepted, checked_small_project, gauge, small_project }
+import ./fixtures { accepted, checked_small_project, drive_type, gauge, small_project, tag }
 import ./memory { Zone }
 import ./model { is_sound }
-import ./project { Motor }
+import ./project { Motor, Quantity }
 
 expect unused_name("Gauge", ["Gauge 1", "Gauge 3"]) == "Gauge 2"
 
@@ -63,4 +63,21 @@ test "a new frame takes the first gap that's large enough" {
   expect free_frame(screen, Frame { x: 0, y: 0, width: 18, height: 5 })?.x == 30
   expect free_frame(screen, Frame { x: 0, y: 0, width: 19, height: 5 })?.y == 10
   expect free_frame(screen, Frame { x: 0, y: 0, width: 19, height: 17 }) is none
+}
+
+test "new widgets, alarms and parts keep clear of tags" {
+  var project = small_project()
+  project.tags = [
+    tag(50, "Next", 109, :number(:float32)),
+    tag(51, "Spare", 111, drive_type),
+    tag(52, "Stop", 0, :bit(0)),
+    tag(53, "Beyond", 116, :number(:int16)),
+  ]
+  checked = accepted(project)
+  expect free_address(checked, project.screens[0], blank_widget(project, gauge(:int16))) == 117
+  expect free_alarm_bit(checked) == (0, 1)
+  expect new_part(checked, project.blocks[0], :number(Quantity { format: :int16 }))?.offset == 6
+
+  project.tags[2].tag_type = :number(:int16)
+  expect free_alarm_bit(accepted(project)) == (1, 0)
 }

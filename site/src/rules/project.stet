@@ -109,6 +109,12 @@ pub data Block { key id: Int, name: Text, parts: List<Part> = [] }
 pub data Alarm { key id: Int, message: Text, address: Address, bit: Bit }
 pub Alarm is fields.Fields
 
+pub type TagType = number(Format) | bit(Bit) | motor(Motor)
+
+// A name for one of the controller's values, or for all of a motor's. Nothing reads it by itself.
+pub data Tag { key id: Int, name: Text, address: Address, tag_type: TagType }
+pub Tag is Json { tag_type as "type" }
+
 pub data Project {
   name: Text,
   controller: Controller,
@@ -117,6 +123,7 @@ pub data Project {
   alarms: List<Alarm> = [],
   blocks: List<Block> = [],
   screens: List<Screen>,
+  tags: List<Tag> = [],
 }
 
 pub Project is Json
@@ -137,11 +144,15 @@ pub fn Project.motors_of(self, block_id: Int) -> List<Widget> {
   @widgets().filter(widget => widget.content == :motor(Motor { block_id }))
 }
 
-// Screens, widgets, blocks, parts and alarms are all numbered in one series.
+pub fn Project.tags_of(self, block_id: Int) -> List<Tag> {
+  @tags.filter(tag => tag.tag_type == :motor(Motor { block_id }))
+}
+
+// Screens, widgets, blocks, parts, alarms and tags are all numbered in one series.
 pub fn Project.ids(self) -> List<Int> {
   var ids = @screens.map(it => it.id) + @widgets().map(it => it.id) + @alarms.map(it => it.id)
   for block in @blocks { ids.append([block.id] + block.parts.map(it => it.id)) }
-  ids
+  ids + @tags.map(it => it.id)
 }
 
 pub fn Project.unused_id(self) -> Int {
