@@ -17,6 +17,7 @@ import ./views/load { LoadSummary }
 import ./views/panel_page { PanelPage }
 import ./views/plan_page { PlanPage }
 import ./views/screen_list { ScreenList }
+import ./views/tags_page { TagsPage }
 import ./views/top_bar { TopBar }
 
 view Page() {
@@ -47,6 +48,7 @@ view OpenSection() {
     match navigation.section {
       :panel => <PanelPage/>
       :plan => <PlanPage/>
+      :tags => <TagsPage/>
       :blocks => <BlocksPage/>
       :alarms => <AlarmsPage/>
       :controller => <ControllerPage/>

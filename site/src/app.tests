@@ -78,7 +78,7 @@ test "every page fits a phone" {
   set_time_limit(120s)
   tab = open_tab("/")
   tab.resize(390, 800)
-  for section in ["Reading plan", "Motor blocks", "Alarms", "Controller", "Panel"] {
+  for section in ["Reading plan", "Tags", "Motor blocks", "Alarms", "Controller", "Panel"] {
     tab.click(role(:tab, section))
     expect not tab.overflows_horizontally(css("html"))
       and not tab.overflows_horizontally(css("main"))

@@ -177,6 +177,7 @@ test "an empty project has something to say on every page" {
   expect tab.is_disabled("Trip an alarm")
   for (section, words) in [
     ("Reading plan", "There's nothing to read yet."),
+    ("Tags", "There are no tags yet."),
     ("Motor blocks", "No motor uses this block yet."),
     ("Alarms", "There are no alarms yet."),
     ("Controller", "Every word may be read."),

@@ -114,6 +114,7 @@ pub type TagType = number(Format) | bit(Bit) | motor(Motor)
 // A name for one of the controller's values, or for all of a motor's. Nothing reads it by itself.
 pub data Tag { key id: Int, name: Text, address: Address, tag_type: TagType }
 pub Tag is Json { tag_type as "type" }
+pub Tag is fields.Fields
 
 pub data Project {
   name: Text,
@@ -138,6 +139,14 @@ pub fn Project.block(self, id: Int) -> read Block? {
   }
 
   @blocks.first_where(block => block.id == id)
+}
+
+pub fn Project.type_label(self, tag_type: TagType) -> Text {
+  match tag_type {
+    :number(format) => format.label
+    :bit(_) => "Bit"
+    :motor(motor) => "Motor: {@block(motor.block_id)?.name else "no block"}"
+  }
 }
 
 pub fn Project.motors_of(self, block_id: Int) -> List<Widget> {

@@ -3,6 +3,7 @@
 pub table Section | label: Str {
   panel           | "Panel"
   plan            | "Reading plan"
+  tags            | "Tags"
   blocks          | "Motor blocks"
   alarms          | "Alarms"
   controller      | "Controller"

@@ -8,13 +8,13 @@ import ../rules/project { Bound, Format, Quantity, bound_text }
 import ../rules/rate { Rate }
 import ../state/workspace
 
-pub view NameInput(name: Text, on.rename: Text, ...input) {
+pub view NameInput(name: Text, longest: Int? = 40, on.rename: Text, ...input) {
   fn finish(typed: Str) {
     trimmed = unicode.trim(typed)
     if trimmed.is_empty() { workspace.refuse("A name can't be blank.") } else { on.rename(trimmed) }
   }
 
-  <input maxlength="40" autocomplete="off" value={name} on.change={finish(value)} .../>
+  <input maxlength={longest} autocomplete="off" value={name} on.change={finish(value)} .../>
 }
 
 // T decides what's accepted. `least` and `most` are its range, which a refusal can't ask it for.

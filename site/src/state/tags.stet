@@ -1,0 +1,19 @@
+// Changes to the project's tags.
+import ../rules/memory { Address }
+import ../rules/project { Tag, TagType }
+import ./workspace
+
+pub fn add(name: Str, address: Address, tag_type: TagType) -> Bool {
+  tag = Tag { id: workspace.project.unused_id(), name, address, tag_type }
+  workspace.change(project => project.tags.push(tag))
+}
+
+pub fn change(id: Int, make_change: fn(edit Tag)) {
+  workspace.change(project => {
+    if edit project.tags.first_where(it => it.id == id) is some(tag) { make_change(edit tag) }
+  })
+}
+
+pub fn delete(id: Int) {
+  workspace.change(project => project.tags.retain(it => it.id != id))
+}
