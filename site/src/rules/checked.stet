@@ -1,6 +1,7 @@
 // A project that can be planned. The page only ever holds one of these, so an edit that would leave
 // a value unreadable is refused, and the rules hold at every moment and not only at export.
 import unicode
+import ./bindings { readers_in }
 import ./memory { Span, Zone, first_clash, word_count }
 import ./project { Project, Tag }
 import ./tags { spans_of, tag_spans }
@@ -27,6 +28,9 @@ pub type Problem =
   | tag_without_block(tag_name: Text)
   | tag_past_the_end(tag_name: Text, span: Span)
   | tag_overlap(place: Text, other_place: Text)
+  | missing_tag(user_name: Text)
+  | wrong_type(user_name: Text, tag_name: Text, type_label: Text)
+  | differs_from_tag(user_name: Text, tag_name: Text)
 
 pub type Checked { pub readonly project: Project, pub readonly values: List<Value> }
   claim @project.screens.size > 0
@@ -77,6 +81,7 @@ pub fn check(take project: Project) -> Checked fails Problem {
 
   if project.screens.is_empty() { fail Problem.no_screens }
   check_references(project)
+  check_bindings(project)
   values = all_values(project)
   if values.size > max_values { fail Problem.too_many_values }
   for value in values {
@@ -100,6 +105,19 @@ fn check_references(project: Project) {
   for widget in project.widgets() {
     if widget.content is :motor(motor) and project.block(motor.block_id) is none {
       fail Problem.unknown_block(widget.name)
+    }
+  }
+}
+
+fn check_bindings(project: Project) {
+  for reader in readers_in(project) {
+    tag = project.tag(reader.tag_id else continue) else fail Problem.missing_tag(reader.name)
+    if not reader.can_show(tag.tag_type) {
+      fail Problem.wrong_type(reader.name, tag.name, project.type_label(tag.tag_type))
+    }
+
+    if reader.address != tag.address or reader.tag_type != tag.tag_type {
+      fail Problem.differs_from_tag(reader.name, tag.name)
     }
   }
 }
@@ -147,6 +165,11 @@ pub fn Problem.explain(self) -> Text {
     :tag_past_the_end(name, span) =>
       "The tag “{name}” at {span.text()} would run past the last word, {word_count - 1}."
     :tag_overlap(place, other_place) => "{place} would lie partly on {other_place}."
+    :missing_tag(user_name) => "“{user_name}” would be left without the tag that it's bound to."
+    :wrong_type(user_name, tag_name, type_label) =>
+      "“{user_name}” is bound to “{tag_name}”, and can't show the type “{type_label}”."
+    :differs_from_tag(user_name, tag_name) =>
+      "“{user_name}” would have another address or type than its tag, “{tag_name}”."
   }
 }
 

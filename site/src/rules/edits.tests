@@ -1,5 +1,6 @@
 // Generated edits, and whole plants, are compared with the plain model.
 import json
+import ./bindings { bind_matching, follow_tags, type_shown_by }
 import ./bundle { Bundle, read_bundle, write_bundle }
 import ./checked { Checked, check }
 import ./estimate { estimate }
@@ -81,6 +82,10 @@ type Edit =
   | delete_oldest
   | delete_block(Model)
   | add_tag(Named)
+  | tag_newest
+  | bind_newest(Few)
+  | change_tag(Few, Named?)
+  | delete_tag(Few)
 
 data Step { change: Edit, place: Place, rate: Rate, is_on_second_screen: Bool }
 
@@ -112,13 +117,27 @@ fn apply(edit project: Project, step: Step) {
     :delete_oldest => if not widgets.is_empty() { _ = widgets.remove(0) }
     :delete_block(kind) => project.blocks.retain(block => block.id != kind.block_id)
     :add_tag(named) => project.tags.push(tag(id, "T{id}", address, type_of(named)))
+    :tag_newest => if widgets.last() is some(newest) {
+      project.tags.push(tag(id, "T{id}", newest.address, type_shown_by(newest.content)))
+    }
+    :bind_newest(which) => if edit widgets.last() is some(newest) {
+      newest.tag_id = project.tags.get(which % 3)?.id
+    }
+    :change_tag(which, named) => if edit project.tags.get(which % 3) is some(changed) {
+      changed.address = address
+      if named is some(chosen) { changed.tag_type = type_of(chosen) }
+    }
+    :delete_tag(which) => if which % 3 < project.tags.size { _ = project.tags.remove(which % 3) }
   }
+
+  if step.change is :tag_newest { project = bind_matching(project) }
+  if step.change is :bind_newest(_) | :change_tag(_, _) { project = follow_tags(project) }
 }
 
 type Limit = Int where 4 <= it <= 30
 
 test "just the sound edits are accepted, and the export is true after them" (
-  steps: [Step; 20],
+  steps: [Step; 32],
   size_limit: Limit,
   link: Link,
   alarm_rate: Rate,
@@ -144,7 +163,7 @@ test "just the sound edits are accepted, and the export is true after them" (
 type Change = step(Step) | link(Link) | size_limit(Limit) | alarm_rate(Rate) | reorder | undo
 
 test "plans that are carried from edit to edit are those of a project that's opened afresh" (
-  changes: [Change; 12],
+  changes: [Change; 14],
 ) {
   set_time_limit(120s)
   var checked = accepted(with_three_blocks())

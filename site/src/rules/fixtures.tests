@@ -80,6 +80,22 @@ pub fn small_project() -> Project {
   }
 }
 
+// Everything in the small project but Feed is bound to a tag.
+pub fn bound_project() -> Project {
+  var project = small_project()
+  project.tags = [
+    tag(50, "P", 100, :number(:float32)),
+    tag(51, "B", 102, :bit(0)),
+    tag(52, "M", 200, drive_type),
+    tag(53, "D", 0, :bit(3)),
+  ]
+  project.screens[0].widgets[0].tag_id = 50
+  project.screens[0].widgets[1].tag_id = 51
+  project.screens[1].widgets[0].tag_id = 52
+  project.alarms[0].tag_id = 53
+  project
+}
+
 pub fn checked_small_project() -> Checked { accepted(small_project()) }
 
 // One screen and no alarms, with gauges too far apart to share a request. At this speed, a request

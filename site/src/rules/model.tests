@@ -77,6 +77,25 @@ fn has_sound_tags(layout: Project) -> Bool {
   ))
 }
 
+// Whatever is bound has a tag with its own address and type.
+fn has_sound_bindings(layout: Project) -> Bool {
+  for shown in layout.screens.flat_map(it => it.widgets) {
+    if shown.tag_id is none { continue }
+    tag = layout.tags.first_where(it => it.id == shown.tag_id) else return false
+    is_same_type = match shown.content {
+      :meter(meter) => tag.tag_type == :number(meter.quantity.format)
+      :lamp(lamp) => tag.tag_type == :bit(lamp.bit)
+      :motor(motor) => tag.tag_type == :motor(motor)
+    }
+
+    if not is_same_type or tag.address != shown.address { return false }
+  }
+
+  layout.alarms.all(alarm => alarm.tag_id is none or layout.tags.any(
+    it => it.id == alarm.tag_id and it.address == alarm.address and it.tag_type == :bit(alarm.bit)
+  ))
+}
+
 // It takes for granted that there's a screen, that the ids and the tags' names are good and that the
 // panel has room.
 pub fn is_sound(layout: Project) -> Bool {
@@ -97,7 +116,7 @@ pub fn is_sound(layout: Project) -> Bool {
     }
   }
 
-  has_sound_tags(layout)
+  has_sound_tags(layout) and has_sound_bindings(layout)
 }
 
 fn is_forbidden(word: Int, layout: Project) -> Bool {
@@ -158,6 +177,7 @@ fn verdict_of(requests: [PlannedRequest], link: Link) -> Verdict {
 pub fn expect_a_true_export(bundle: Bundle) {
   layout = bundle.layout
   everything = everything_in(layout)
+  expect has_sound_bindings(layout)
   expect bundle.sending_order == "overdue alarms, then nearest deadline"
   expect bundle.alarm_overdue_ms == 2 * layout.alarm_rate.period_ms
   expect bundle.reading_plan.map(it => it.screen_id) == layout.screens.map(it => it.id)

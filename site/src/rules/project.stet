@@ -74,7 +74,9 @@ pub fn Content.label(self) -> Text {
   }
 }
 
-// A motor's address is its base, to which the offsets of its block's parts are added.
+// A motor's address is its base, to which the offsets of its block's parts are added. A widget or
+// an alarm that's bound to a tag still has its own address and type, which are kept the same as the
+// tag's.
 pub data Widget {
   key id: Int,
   name: Text,
@@ -82,6 +84,7 @@ pub data Widget {
   address: Address,
   rate: Rate,
   content: Content,
+  tag_id: Int? = none,
 }
 
 pub data Screen { key id: Int, name: Text, widgets: List<Widget> = [] }
@@ -106,7 +109,7 @@ pub data Part { key id: Int, name: Text, offset: Offset, role: Role, rate: Rate?
 // A faceplate that's defined once, and placed for any number of motors.
 pub data Block { key id: Int, name: Text, parts: List<Part> = [] }
 
-pub data Alarm { key id: Int, message: Text, address: Address, bit: Bit }
+pub data Alarm { key id: Int, message: Text, address: Address, bit: Bit, tag_id: Int? = none }
 pub Alarm is fields.Fields
 
 pub type TagType = number(Format) | bit(Bit) | motor(Motor)
@@ -140,6 +143,8 @@ pub fn Project.block(self, id: Int) -> read Block? {
 
   @blocks.first_where(block => block.id == id)
 }
+
+pub fn Project.tag(self, id: Int) -> read Tag? { @tags.first_where(tag => tag.id == id) }
 
 pub fn Project.type_label(self, tag_type: TagType) -> Text {
   match tag_type {

@@ -1,0 +1,87 @@
+// How widgets and alarms follow the tags that they're bound to.
+import ./memory { Address }
+import ./project { Alarm, Content, Lamp, Meter, Project, Quantity, Screen, TagType, Widget }
+
+// A widget or an alarm, as far as a tag is concerned.
+pub data Reader { name: Text, address: Address, tag_type: TagType, tag_id: Int? }
+
+pub fn type_shown_by(content: Content) -> TagType {
+  match content {
+    :meter(meter) => :number(meter.quantity.format)
+    :lamp(lamp) => :bit(lamp.bit)
+    :motor(motor) => :motor(motor)
+  }
+}
+
+pub fn widget_reader(widget: Widget) -> Reader {
+  tag_type = type_shown_by(widget.content)
+  Reader { name: widget.name, address: widget.address, tag_type, tag_id: widget.tag_id }
+}
+
+pub fn alarm_reader(alarm: Alarm) -> Reader {
+  tag_type = TagType.bit(alarm.bit)
+  Reader { name: alarm.message, address: alarm.address, tag_type, tag_id: alarm.tag_id }
+}
+
+pub fn readers_in(project: Project) -> List<Reader> {
+  project.screens.flat_map(screen => screen.widgets.map(widget_reader))
+    + project.alarms.map(alarm_reader)
+}
+
+pub fn Reader.can_show(self, other: TagType) -> Bool {
+  (@tag_type, other) is (:number(_), :number(_)) | (:bit(_), :bit(_)) | (:motor(_), :motor(_))
+}
+
+// Gives everything that's bound its tag's address and type. Anything whose tag is missing, or has a
+// type that it can't show, is left for `check` to refuse.
+pub fn follow_tags(project: Project) -> Project {
+  with_each(
+    project,
+    widget => followed_widget(widget, project),
+    alarm => followed_alarm(alarm, project),
+  )
+}
+
+fn followed_widget(widget: Widget, project: Project) -> Widget {
+  tag = project.tag(widget.tag_id else return widget) else return widget
+  content: Content = match (widget.content, tag.tag_type) {
+    (:meter(meter), :number(format)) =>
+      :meter(Meter { ..meter, quantity: Quantity { ..meter.quantity, format } })
+    (:lamp(lamp), :bit(bit)) => :lamp(Lamp { ..lamp, bit })
+    (:motor(_), :motor(motor)) => :motor(motor)
+    else => return widget
+  }
+
+  Widget { ..widget, address: tag.address, content }
+}
+
+fn followed_alarm(alarm: Alarm, project: Project) -> Alarm {
+  tag = project.tag(alarm.tag_id else return alarm) else return alarm
+  if tag.tag_type is :bit(bit) { Alarm { ..alarm, address: tag.address, bit } } else { alarm }
+}
+
+// Binds everything unbound whose address and type match exactly one tag.
+pub fn bind_matching(project: Project) -> Project {
+  with_each(
+    project,
+    widget => Widget { ..widget, tag_id: tag_for(widget_reader(widget), project) },
+    alarm => Alarm { ..alarm, tag_id: tag_for(alarm_reader(alarm), project) },
+  )
+}
+
+fn tag_for(reader: Reader, project: Project) -> Int? {
+  if reader.tag_id is some(id) { return id }
+  matching =
+    project.tags.filter(it => it.address == reader.address and it.tag_type == reader.tag_type)
+  if matching.size == 1 { matching[0].id } else { none }
+}
+
+fn with_each(
+  project: Project,
+  widget_for: fn(Widget) -> Widget,
+  alarm_for: fn(Alarm) -> Alarm,
+) -> Project {
+  screens =
+    project.screens.map(screen => Screen { ..screen, widgets: screen.widgets.map(widget_for) })
+  Project { ..project, screens, alarms: project.alarms.map(alarm_for) }
+}
