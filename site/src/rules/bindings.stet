@@ -60,6 +60,15 @@ fn followed_alarm(alarm: Alarm, project: Project) -> Alarm {
   if tag.tag_type is :bit(bit) { Alarm { ..alarm, address: tag.address, bit } } else { alarm }
 }
 
+// The user is a widget or an alarm. One that's bound to none keeps the address and type that it had.
+pub fn bind(project: Project, user_id: Int, tag_id: Int?) -> Project {
+  follow_tags(with_each(
+    project,
+    widget => if widget.id == user_id { Widget { ..widget, tag_id } } else { widget },
+    alarm => if alarm.id == user_id { Alarm { ..alarm, tag_id } } else { alarm },
+  ))
+}
+
 // Binds everything unbound whose address and type match exactly one tag.
 pub fn bind_matching(project: Project) -> Project {
   with_each(

@@ -46,14 +46,14 @@ pub fn add(content: Content, frame: Frame? = none) {
   place(blank_widget(workspace.project, content), frame)
 }
 
-// The copy has the same settings, but words of its own.
+// The copy has the same settings, but words of its own, and so no tag.
 pub action duplicate() {
   queue if running
 
   await finish_typing()
   original = @widget else return
   blank = blank_widget(workspace.project, original.content)
-  place(Widget { ..original, id: blank.id, name: blank.name }, none)
+  place(Widget { ..original, id: blank.id, name: blank.name, tag_id: none }, none)
 }
 
 fn place(new_widget: Widget, chosen_frame: Frame?) {

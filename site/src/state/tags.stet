@@ -1,4 +1,5 @@
-// Changes to the project's tags.
+// Changes to the project's tags, and to what's bound to them.
+import ../rules/bindings { follow_tags }
 import ../rules/memory { Address }
 import ../rules/project { Tag, TagType }
 import ./workspace
@@ -11,9 +12,14 @@ pub fn add(name: Str, address: Address, tag_type: TagType) -> Bool {
 pub fn change(id: Int, make_change: fn(edit Tag)) {
   workspace.change(project => {
     if edit project.tags.first_where(it => it.id == id) is some(tag) { make_change(edit tag) }
+    project = follow_tags(project)
   })
 }
 
 pub fn delete(id: Int) {
   workspace.change(project => project.tags.retain(it => it.id != id))
+}
+
+pub fn bind(user_id: Int, tag_id: Int?) {
+  workspace.change(project => project = bindings.bind(project, user_id, tag_id))
 }

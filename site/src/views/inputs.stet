@@ -65,7 +65,7 @@ pub view RatePicker(label: Str, rate: Rate, on.pick: Rate) {
   </div>
 }
 
-pub view QuantityFields(quantity: Quantity, on.edit: Quantity) {
+pub view QuantityFields(quantity: Quantity, is_bound: Bool = false, on.edit: Quantity) {
   fn set_range(low: Bound, high: Bound) {
     if low >= high {
       return workspace.refuse("The minimum has to be less than the maximum.")
@@ -76,7 +76,7 @@ pub view QuantityFields(quantity: Quantity, on.edit: Quantity) {
 
   <label class="format">
     "Format"
-    <select value={quantity.format} on.change={on.edit(Quantity { ..quantity, format: value })}>
+    <select disabled={is_bound} value={quantity.format} on.change={on.edit(Quantity { ..quantity, format: value })}>
       for format in Format.all { <option value={format.name}>{format.label}</option> }
     </select>
   </label>

@@ -7,3 +7,5 @@
 }
 .whole { grid-column: 1 / -1 }
 label { white-space: nowrap }
+.tag { display: grid; gap: 5px }
+.tag > span { font-weight: 500 }

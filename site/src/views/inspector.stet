@@ -1,11 +1,13 @@
 // The settings of the selected widget, or else of the open screen.
 import icons { Icon }
+import ../rules/bindings { widget_reader }
 import ../rules/memory { last_word }
 import ../rules/project { Color, Content, Lamp, Meter, Motor, Widget }
 import ../state/screens
 import ../state/selection
 import ../state/workspace
 import ./inputs { NameInput, NumberInput, QuantityFields, RatePicker }
+import ./tag_picker { TagPicker }
 
 pub view Inspector() {
   <section class="inspector" aria-label="Settings">
@@ -49,6 +51,8 @@ view Settings(widget: Widget) {
     selection.change_widget(widget.id, it => it.content = content)
   }
 
+  is_bound = widget.tag_id is not none
+
   <div class="heading">
     <h2>{widget.content.label()}</h2>
     <button
@@ -77,22 +81,26 @@ view Settings(widget: Widget) {
         on.rename={selection.change_widget(widget.id, it => it.name = value)}
       />
     </label>
+    <div class="whole tag">
+      <span aria-hidden="true">"Tag"</span>
+      <TagPicker user_id={widget.id} reader={widget_reader(widget)} label="Tag"/>
+    </div>
     <label>
       if widget.content is :motor(_) { "Base address" } else { "Address" }
       <NumberInput
         inputmode="numeric"
-        number={widget.address}
+        disabled={is_bound} number={widget.address}
         most={last_word}
         on.enter={selection.change_widget(widget.id, it => it.address = value)}
       />
     </label>
     match widget.content {
       :meter(meter) => <QuantityFields
-        quantity={meter.quantity}
+        quantity={meter.quantity} is_bound={is_bound}
         on.edit={set_content(:meter(Meter { ..meter, quantity: value }))}
       />
-      :lamp(lamp) => <LampFields lamp={lamp} on.edit={set_content(:lamp(value))}/>
-      :motor(motor) => <BlockField motor={motor} on.edit={set_content(:motor(value))}/>
+      :lamp(lamp) => <LampFields lamp={lamp} is_bound={is_bound} on.edit={set_content(:lamp(value))}/>
+      :motor(motor) => <BlockField motor={motor} is_bound={is_bound} on.edit={set_content(:motor(value))}/>
     }
     <RatePicker
       label="Read every"
@@ -102,12 +110,12 @@ view Settings(widget: Widget) {
   </div>
 }
 
-view LampFields(lamp: Lamp, on.edit: Lamp) {
+view LampFields(lamp: Lamp, is_bound: Bool, on.edit: Lamp) {
   <label>
     "Bit"
     <NumberInput
       inputmode="numeric"
-      number={lamp.bit}
+      disabled={is_bound} number={lamp.bit}
       most={15}
       on.enter={on.edit(Lamp { ..lamp, bit: value })}
     />
@@ -120,10 +128,10 @@ view LampFields(lamp: Lamp, on.edit: Lamp) {
   </label>
 }
 
-view BlockField(motor: Motor, on.edit: Motor) {
+view BlockField(motor: Motor, is_bound: Bool, on.edit: Motor) {
   <label>
     "Block"
-    <select value={motor.block_id} on.change={on.edit(Motor { block_id: value })}>
+    <select disabled={is_bound} value={motor.block_id} on.change={on.edit(Motor { block_id: value })}>
       for block in workspace.project.blocks { <option value={block.id}>{block.name}</option> }
     </select>
   </label>
