@@ -1,7 +1,7 @@
 import test_tabs { BrowserTab, css, role }
-import ./helpers { enter, open_with, saved_project }
+import ./helpers { enter, last_toast, open_with, saved_project }
 import ./rules/fixtures { bound_project, gauge, small_project, tag }
-import ./rules/project { Block, Motor }
+import ./rules/project { Block, Motor, Project }
 
 with test_tabs
 
@@ -80,4 +80,42 @@ test "an edit to a tag reaches what's bound to it, and one Undo takes both back"
   expect saved_project(tab).alarms[0].bit == 9
   for _ in 0..3 { tab.click("Undo") }
   expect saved_project(tab) == bound_project()
+}
+
+test "a tag is added to the open screen as a bound readout, lamp or motor with its name" {
+  tab = open_with_spare_tags()
+  tab.click("Open Pumps")
+  tab.click(role(:tab, "Tags"))
+  for name in ["Level", "Level high", "Level pump"] { tab.click("Add to screen: {name}") }
+  expect saved_project(tab).screens[1].widgets[1..]
+      .map(it => (it.content.label(), it.name, it.address, it.tag_id))
+    == [
+      ("Readout", "Level", 300, some(51)),
+      ("Lamp", "Level high", 310, some(52)),
+      ("Motor", "Level pump", 320, some(53)),
+    ]
+  expect tab.texts(css(".tags .users"))
+    == ["Nothing", "Level (Pumps)", "Level high (Pumps)", "Level pump (Pumps)"]
+}
+
+test "a tag in a forbidden range can't be added to a screen" {
+  tab = open_with(Project { ..small_project(), tags: [tag(50, "Locked", 105, :bit(0))] })
+  tab.click(role(:tab, "Tags"))
+  tab.click("Add to screen: Locked")
+  expect last_toast(tab).contains("“Locked” at 105 would be in the forbidden range 104–107.")
+  expect tab.is_disabled("Undo")
+}
+
+test "Bind matching is one step to undo, and none if nothing matches" {
+  unbound = Project { ..small_project(), tags: bound_project().tags }
+  tab = open_with(unbound)
+  tab.click(role(:tab, "Tags"))
+  tab.click("Bind matching")
+  expect last_toast(tab).contains("Bound 4 things.") and saved_project(tab) == bound_project()
+  expect tab.texts(css(".tags .users"))
+    == ["Pressure (Boiler)", "Burner (Boiler)", "Pump (Pumps)", "Door open (alarm)"]
+  tab.click("Bind matching")
+  expect last_toast(tab).contains("Nothing unbound matches exactly one tag.")
+  tab.click("Undo")
+  expect saved_project(tab) == unbound and tab.is_disabled("Undo")
 }

@@ -94,3 +94,19 @@ fn with_each(
     project.screens.map(screen => Screen { ..screen, widgets: screen.widgets.map(widget_for) })
   Project { ..project, screens, alarms: project.alarms.map(alarm_for) }
 }
+
+// The names of what uses each tag that's in use, by the tag's id.
+pub fn users_by_tag(project: Project) -> Map<Int, List<Text>> {
+  var users = Map<Int, List<Text>>()
+  for screen in project.screens {
+    for widget in screen.widgets {
+      users.get_or_insert(widget.tag_id else continue, []).push("{widget.name} ({screen.name})")
+    }
+  }
+
+  for alarm in project.alarms {
+    users.get_or_insert(alarm.tag_id else continue, []).push("{alarm.message} (alarm)")
+  }
+
+  users
+}

@@ -2,7 +2,7 @@
 import ./checked { Checked }
 import ./frame { Frame, columns, rows }
 import ./memory { Address, Span, word_count }
-import ./project { Bit, Block, Content, Offset, Part, Project, Role, Screen, Style, Widget }
+import ./project { Bit, Block, Content, Lamp, Meter, Offset, Part, Project, Quantity, Role, Screen, Style, Tag, Widget }
 import ./tags { spans_of, tag_spans }
 import ./values { values_of }
 
@@ -45,6 +45,17 @@ pub fn blank_widget(project: Project, take content: Content) -> Widget {
     rate: :s1,
     content,
   }
+}
+
+// A readout, a lamp or a motor that's bound to the tag, and named after it.
+pub fn widget_for(project: Project, tag: Tag) -> Widget {
+  content: Content = match tag.tag_type {
+    :number(format) => :meter(Meter { style: :readout, quantity: Quantity { format } })
+    :bit(bit) => :lamp(Lamp { bit })
+    :motor(motor) => :motor(motor)
+  }
+
+  Widget { ..blank_widget(project, content), name: tag.name, address: tag.address, tag_id: tag.id }
 }
 
 // The first place, in reading order, where a frame of this size covers nothing.

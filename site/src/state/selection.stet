@@ -2,8 +2,8 @@
 import browser
 import widgets/toasts
 import ../rules/frame { Frame }
-import ../rules/placing { blank_widget, free_address, free_frame }
-import ../rules/project { Content, Widget }
+import ../rules/placing { blank_widget, free_address, free_frame, widget_for }
+import ../rules/project { Content, Tag, Widget }
 import ./workspace
 
 var chosen_id: Int? = none
@@ -46,6 +46,8 @@ pub fn add(content: Content, frame: Frame? = none) {
   place(blank_widget(workspace.project, content), frame)
 }
 
+pub fn add_bound(tag: Tag) { put_on_screen(widget_for(workspace.project, tag), none) }
+
 // The copy has the same settings, but words of its own, and so no tag.
 pub action duplicate() {
   queue if running
@@ -59,8 +61,12 @@ pub action duplicate() {
 fn place(new_widget: Widget, chosen_frame: Frame?) {
   address = free_address(workspace.checked, workspace.screen, new_widget)
     else return workspace.refuse("The controller has no free words left for it.")
+  put_on_screen(Widget { ..new_widget, address }, chosen_frame)
+}
+
+fn put_on_screen(new_widget: Widget, chosen_frame: Frame?) {
   room = chosen_frame else free_frame(workspace.screen, new_widget.frame)
-  placed = Widget { ..new_widget, address, frame: room else new_widget.frame.moved(2, 2) }
+  placed = Widget { ..new_widget, frame: room else new_widget.frame.moved(2, 2) }
   index = workspace.screen_index
   if not workspace.change(project => project.screens[index].widgets.push(placed)) { return }
   select(placed.id)

@@ -1,5 +1,6 @@
 // Changes to the project's tags, and to what's bound to them.
-import ../rules/bindings { follow_tags }
+import widgets/toasts
+import ../rules/bindings { follow_tags, readers_in }
 import ../rules/memory { Address }
 import ../rules/project { Tag, TagType }
 import ./workspace
@@ -23,3 +24,12 @@ pub fn delete(id: Int) {
 pub fn bind(user_id: Int, tag_id: Int?) {
   workspace.change(project => project = bindings.bind(project, user_id, tag_id))
 }
+
+pub fn bind_matching() {
+  before = bound_count()
+  if not workspace.change(project => project = bindings.bind_matching(project)) { return }
+  count = bound_count() - before
+  toasts.show(if count == 0 { "Nothing unbound matches exactly one tag." } else { "Bound {count.with_noun("thing", "things")}." })
+}
+
+fn bound_count() -> Int { readers_in(workspace.project).count(it => it.tag_id is not none) }

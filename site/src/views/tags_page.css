@@ -4,3 +4,4 @@
 .short { width: 90px }
 .filling { width: 100% }
 .number { text-align: end }
+.users { color: var(--muted-foreground); font-size: 12px; white-space: normal }

@@ -3,8 +3,10 @@ import icons { Icon }
 import unicode
 import extra/data_table { Table, column }
 import widgets/toasts
+import ../rules/bindings { users_by_tag }
 import ../rules/memory { Address, last_word }
 import ../rules/project { Bit, Format, Motor, Tag, TagType }
+import ../state/selection
 import ../state/tags
 import ../state/workspace
 import ./inputs { NameInput, NumberInput, read_number }
@@ -13,6 +15,9 @@ pub view TagsPage() {
   <section class="sheet">
     <div class="heading">
       <h2>"Tags"</h2>
+      <button disabled={workspace.project.tags.is_empty()} data-tip="Bind whatever has just one tag's address and type" on.click={tags.bind_matching()}>
+        <Icon name={icons.link}/>"Bind matching"
+      </button>
     </div>
     <p class="muted">
       "A tag names a value in the controller. Whatever is bound to it follows when it moves."
@@ -75,13 +80,21 @@ view TagTable() {
     column("address", "Address", width: 96, searchable: false),
     column("type", "Type", width: 180, has_data: false),
     column("bit", "Bit", width: 68, has_data: false),
+    column("users", "Used by", has_data: false),
     data_table.actions_column("Actions", width: 84),
   ]
+  live users = users_by_tag(workspace.project)
   live listed = data_table.table(workspace.project.tags, tag => "{tag.id}", @columns)
 
   <data_table.Search table={@listed} label="Search tags"/>
   <Table table={@listed} class="tags" label="Tags" empty="There are no tags yet.">
-    view cell(tag, field) { <TagCell tag={tag} field={field} key={tag.id}/> }
+    view cell(tag, field) {
+      if field == "users" {
+        <span class="users">{@users.get(tag.id)?.join(", ") else "Nothing"}</span>
+      } else {
+        <TagCell tag={tag} field={field} key={tag.id}/>
+      }
+    }
   </Table>
   <data_table.Footer table={@listed}/>
 }
@@ -124,6 +137,14 @@ view TagCell(tag: Tag, field: Str) {
 }
 
 view TagActions(tag: Tag) {
+  <button
+    class="ghost icon small"
+    aria-label="Add to screen: {tag.name}"
+    data-tip="Add to screen"
+    on.click={selection.add_bound(tag)}
+  >
+    <Icon name={icons.square_plus}/>
+  </button>
   <button
     class="ghost icon small"
     aria-label="Delete {tag.name}"
