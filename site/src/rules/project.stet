@@ -183,3 +183,15 @@ pub fn Project.unused_id(self) -> Int {
 
   id
 }
+
+// The lowest that are free, for adding many things at once.
+pub fn Project.unused_ids(self, count: Size) -> List<Int> {
+  taken = Set.of(@ids())
+  var found = List<Int>(), id = 0
+  while found.size < count {
+    id += 1
+    if not taken.has(id) { found.push(id) }
+  }
+
+  found
+}
