@@ -7,11 +7,13 @@ import widgets/tooltips { Tooltips }
 import ./state/commands
 import ./state/files
 import ./state/navigation
+import ./state/tag_files
 import ./state/workspace
 import ./views/alarms_page { AlarmsPage }
 import ./views/blocks_page { BlocksPage }
 import ./views/controller_page { ControllerPage }
 import ./views/costliest { Costliest }
+import ./views/import_dialog { ImportDialog }
 import ./views/inspector { Inspector }
 import ./views/load { LoadSummary }
 import ./views/panel_page { PanelPage }
@@ -31,6 +33,7 @@ view Page() {
     <aside class="left"><ScreenList/><Inspector/></aside>
     <main><OpenSection/></main>
     <aside class="right"><LoadSummary/><Costliest/></aside>
+    if tag_files.outcome is some(outcome) { <ImportDialog outcome={outcome}/> }
     <ConfirmDialog/>
     <ToastList/>
     <Tooltips/>

@@ -1,12 +1,14 @@
 // The names of the controller's values.
 import icons { Icon }
 import unicode
+import uploads { FileButton }
 import extra/data_table { Table, column }
 import widgets/toasts
 import ../rules/bindings { users_by_tag }
 import ../rules/memory { Address, last_word }
 import ../rules/project { Bit, Format, Motor, Tag, TagType }
 import ../state/selection
+import ../state/tag_files
 import ../state/tags
 import ../state/workspace
 import ./inputs { NameInput, NumberInput, read_number }
@@ -15,6 +17,10 @@ pub view TagsPage() {
   <section class="sheet">
     <div class="heading">
       <h2>"Tags"</h2>
+      <FileButton accept=".csv,.txt" multiple={false} on.files={for file in value { tag_files.choose(file) }}>
+        <Icon name={icons.upload}/>"Import tags"
+      </FileButton>
+      <button on.click={tag_files.download()}><Icon name={icons.download}/>"Download tags"</button>
       <button disabled={workspace.project.tags.is_empty()} data-tip="Bind whatever has just one tag's address and type" on.click={tags.bind_matching()}>
         <Icon name={icons.link}/>"Bind matching"
       </button>
