@@ -60,13 +60,16 @@ fn followed_alarm(alarm: Alarm, project: Project) -> Alarm {
   if tag.tag_type is :bit(bit) { Alarm { ..alarm, address: tag.address, bit } } else { alarm }
 }
 
-// The user is a widget or an alarm. One that's bound to none keeps the address and type that it had.
+// The user is a widget or an alarm. One that's bound to none keeps the address and type that it
+// had.
 pub fn bind(project: Project, user_id: Int, tag_id: Int?) -> Project {
-  follow_tags(with_each(
-    project,
-    widget => if widget.id == user_id { Widget { ..widget, tag_id } } else { widget },
-    alarm => if alarm.id == user_id { Alarm { ..alarm, tag_id } } else { alarm },
-  ))
+  follow_tags(
+    with_each(
+      project,
+      widget => if widget.id == user_id { Widget { ..widget, tag_id } } else { widget },
+      alarm => if alarm.id == user_id { Alarm { ..alarm, tag_id } } else { alarm },
+    )
+  )
 }
 
 // Binds everything unbound whose address and type match exactly one tag.
@@ -92,7 +95,7 @@ fn with_each(
 ) -> Project {
   screens =
     project.screens.map(screen => Screen { ..screen, widgets: screen.widgets.map(widget_for) })
-  Project { ..project, screens, alarms: project.alarms.map(alarm_for) }
+  Project { ..copy project, screens, alarms: project.alarms.map(alarm_for) }
 }
 
 // The names of what uses each tag that's in use, by the tag's id.

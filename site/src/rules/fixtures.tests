@@ -5,7 +5,8 @@ import ./link { Delay, Link }
 import ./memory { Address, Controller, Zone }
 import ./merging { Search }
 import ./project {
-  Alarm, Block, Content, Format, Lamp, Meter, Motor, Part, Project, Quantity, Screen, Tag, TagType, Widget,
+  Alarm, Block, Content, Format, Lamp, Meter, Motor, Part, Project, Quantity, Screen, Tag, TagType,
+  Widget,
 }
 import ./rate { Rate }
 import ./requests { Need, Request }

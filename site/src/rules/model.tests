@@ -54,7 +54,9 @@ fn tagged_in(layout: Project) -> List<(Int, Int)> {
     match tag.tag_type {
       :bit(_) => found.push((tag.address, 1))
       :number(format) => found.push((tag.address, words_in(format)))
-      :motor(motor) => for part in layout.blocks.filter(it => it.id == motor.block_id).flat_map(it => it.parts) {
+      :motor(motor) => for part in layout.blocks
+          .filter(it => it.id == motor.block_id)
+          .flat_map(it => it.parts) {
         count = if part.role is :number(quantity) { words_in(quantity.format) } else { 1 }
         found.push((tag.address + part.offset, count))
       }
@@ -72,9 +74,12 @@ fn has_sound_tags(layout: Project) -> Bool {
   }
 
   others = tagged_in(layout) + everything_in(layout).map(it => (it.first, it.count))
-  tagged_in(layout).all(((first, count)) => first + count <= 4096 and others.all(
-    other => other == (first, count) or other.0 >= first + count or other.0 + other.1 <= first
-  ))
+  tagged_in(layout).all(
+    ((first, count)) => first + count <= 4096
+      and others.all(
+        other => other == (first, count) or other.0 >= first + count or other.0 + other.1 <= first
+      )
+  )
 }
 
 // Whatever is bound has a tag with its own address and type.
@@ -91,13 +96,18 @@ fn has_sound_bindings(layout: Project) -> Bool {
     if not is_same_type or tag.address != shown.address { return false }
   }
 
-  layout.alarms.all(alarm => alarm.tag_id is none or layout.tags.any(
-    it => it.id == alarm.tag_id and it.address == alarm.address and it.tag_type == :bit(alarm.bit)
-  ))
+  layout.alarms.all(
+    alarm => alarm.tag_id is none
+      or layout.tags.any(
+        it => it.id == alarm.tag_id
+          and it.address == alarm.address
+          and it.tag_type == :bit(alarm.bit)
+      )
+  )
 }
 
-// It takes for granted that there's a screen, that the ids and the tags' names are good and that the
-// panel has room.
+// It takes for granted that there's a screen, that the ids and the tags' names are good and that
+// the panel has room.
 pub fn is_sound(layout: Project) -> Bool {
   for shown in layout.screens.flat_map(it => it.widgets) {
     if shown.content is :motor(motor) and not layout.blocks.any(it => it.id == motor.block_id) {

@@ -2,7 +2,10 @@
 import ./checked { Checked }
 import ./frame { Frame, columns, rows }
 import ./memory { Address, Span, word_count }
-import ./project { Bit, Block, Content, Lamp, Meter, Offset, Part, Project, Quantity, Role, Screen, Style, Tag, Widget }
+import ./project {
+  Bit, Block, Content, Lamp, Meter, Offset, Part, Project, Quantity, Role, Screen, Style, Tag,
+  Widget,
+}
 import ./tags { spans_of, tag_spans }
 import ./values { values_of }
 

@@ -35,4 +35,6 @@ pub fn apply() {
 
 pub fn cancel() { @waiting = none }
 
-pub fn download() { Files.download(File([write_list(workspace.project)], "tags.csv")) }
+pub fn download() {
+  Files.download(File([write_list(workspace.project)], "tags.csv"))
+}

@@ -29,7 +29,15 @@ pub fn bind_matching() {
   before = bound_count()
   if not workspace.change(project => project = bindings.bind_matching(project)) { return }
   count = bound_count() - before
-  toasts.show(if count == 0 { "Nothing unbound matches exactly one tag." } else { "Bound {count.with_noun("thing", "things")}." })
+  toasts.show(
+    if count == 0 {
+      "Nothing unbound matches exactly one tag."
+    } else {
+      "Bound {count.with_noun("thing", "things")}."
+    }
+  )
 }
 
-fn bound_count() -> Int { readers_in(workspace.project).count(it => it.tag_id is not none) }
+fn bound_count() -> Int {
+  readers_in(workspace.project).count(it => it.tag_id is not none)
+}

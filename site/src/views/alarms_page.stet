@@ -39,7 +39,7 @@ pub view AlarmsPage() {
 view OwnAlarms() {
   live columns = [
     column("message", "Message", sortable: false),
-    column("tag_id", "Tag", sortable: false, width: 200),
+    column("tag", "Tag", width: 200, has_data: false),
     column("address", "Address", sortable: false, width: 110),
     column("bit", "Bit", sortable: false, width: 90),
     data_table.actions_column("Actions", width: 56),
@@ -62,18 +62,24 @@ view AlarmCell(alarm: Alarm, field: Str) {
       name={alarm.message}
       on.rename={alarms.change(alarm.id, it => it.message = value)}
     />
-    "tag_id" => <TagPicker user_id={alarm.id} reader={alarm_reader(alarm)} label="Tag of {alarm.message}"/>
+    "tag" => <TagPicker
+      user_id={alarm.id}
+      reader={alarm_reader(alarm)}
+      label="Tag of {alarm.message}"
+    />
     "address" => <NumberInput
       aria-label="Address of {alarm.message}"
       inputmode="numeric"
-      disabled={alarm.tag_id is not none} number={alarm.address}
+      disabled={alarm.tag_id is not none}
+      number={alarm.address}
       most={last_word}
       on.enter={alarms.change(alarm.id, it => it.address = value)}
     />
     "bit" => <NumberInput
       aria-label="Bit of {alarm.message}"
       inputmode="numeric"
-      disabled={alarm.tag_id is not none} number={alarm.bit}
+      disabled={alarm.tag_id is not none}
+      number={alarm.bit}
       most={15}
       on.enter={alarms.change(alarm.id, it => it.bit = value)}
     />

@@ -48,6 +48,7 @@ view Loads(found: Import) {
     before: load_text(costs.plans[index].forecast),
     after: load_text(@after[index].forecast),
   })
+
   live columns = [
     column("screen", "Screen", sortable: false),
     column("before", "Before", sortable: false),

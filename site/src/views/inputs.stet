@@ -76,7 +76,11 @@ pub view QuantityFields(quantity: Quantity, is_bound: Bool = false, on.edit: Qua
 
   <label class="format">
     "Format"
-    <select disabled={is_bound} value={quantity.format} on.change={on.edit(Quantity { ..quantity, format: value })}>
+    <select
+      disabled={is_bound}
+      value={quantity.format}
+      on.change={on.edit(Quantity { ..quantity, format: value })}
+    >
       for format in Format.all { <option value={format.name}>{format.label}</option> }
     </select>
   </label>

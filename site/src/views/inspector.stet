@@ -89,18 +89,28 @@ view Settings(widget: Widget) {
       if widget.content is :motor(_) { "Base address" } else { "Address" }
       <NumberInput
         inputmode="numeric"
-        disabled={is_bound} number={widget.address}
+        disabled={is_bound}
+        number={widget.address}
         most={last_word}
         on.enter={selection.change_widget(widget.id, it => it.address = value)}
       />
     </label>
     match widget.content {
       :meter(meter) => <QuantityFields
-        quantity={meter.quantity} is_bound={is_bound}
+        quantity={meter.quantity}
+        is_bound={is_bound}
         on.edit={set_content(:meter(Meter { ..meter, quantity: value }))}
       />
-      :lamp(lamp) => <LampFields lamp={lamp} is_bound={is_bound} on.edit={set_content(:lamp(value))}/>
-      :motor(motor) => <BlockField motor={motor} is_bound={is_bound} on.edit={set_content(:motor(value))}/>
+      :lamp(lamp) => <LampFields
+        lamp={lamp}
+        is_bound={is_bound}
+        on.edit={set_content(:lamp(value))}
+      />
+      :motor(motor) => <BlockField
+        motor={motor}
+        is_bound={is_bound}
+        on.edit={set_content(:motor(value))}
+      />
     }
     <RatePicker
       label="Read every"
@@ -115,7 +125,8 @@ view LampFields(lamp: Lamp, is_bound: Bool, on.edit: Lamp) {
     "Bit"
     <NumberInput
       inputmode="numeric"
-      disabled={is_bound} number={lamp.bit}
+      disabled={is_bound}
+      number={lamp.bit}
       most={15}
       on.enter={on.edit(Lamp { ..lamp, bit: value })}
     />
@@ -131,7 +142,11 @@ view LampFields(lamp: Lamp, is_bound: Bool, on.edit: Lamp) {
 view BlockField(motor: Motor, is_bound: Bool, on.edit: Motor) {
   <label>
     "Block"
-    <select disabled={is_bound} value={motor.block_id} on.change={on.edit(Motor { block_id: value })}>
+    <select
+      disabled={is_bound}
+      value={motor.block_id}
+      on.change={on.edit(Motor { block_id: value })}
+    >
       for block in workspace.project.blocks { <option value={block.id}>{block.name}</option> }
     </select>
   </label>

@@ -13,8 +13,14 @@ const most_offered = 100
 
 // A tag whose whole name is typed comes first, however many others contain it.
 fn offered(all: [Tag], reader: Reader, typed: Str) -> List<Tag> {
-  var found = all.filter(it => reader.can_show(it.tag_type) and (typed.is_empty() or text_search.contains(it.name, typed)))
-  if not typed.is_empty() { found.sort_by(it => not unicode.equals_no_case(it.name, typed)) }
+  var found = all.filter(
+    it => reader.can_show(it.tag_type)
+      and (typed.is_empty() or text_search.contains(it.name, typed))
+  )
+  if not typed.is_empty() {
+    found.sort_by(it => not unicode.equals_no_case(it.name, typed))
+  }
+
   found.truncate(most_offered)
   found
 }
@@ -24,7 +30,11 @@ pub view TagPicker(user_id: Int, reader: Reader, label: Str) {
   var typed: Text? = none
 
   live search = Text(unicode.trim(@typed else ""))
-  live bound_name: Text = if reader.tag_id is some(id) { workspace.project.tag(id)?.name else "" } else { "" }
+  live bound_name: Text = if reader.tag_id is some(id) {
+    workspace.project.tag(id)?.name else ""
+  } else {
+    ""
+  }
 
   <div class="tag-picker">
     <Combobox
@@ -41,7 +51,12 @@ pub view TagPicker(user_id: Int, reader: Reader, label: Str) {
         tags.bind(user_id, value.id)
       }
     >
-      view row(tag) { {tag.name} " " <small class="muted">"{tag.address}"</small> }
+      view row(tag) {
+        {tag.name} " "
+        <small class="muted">
+          if tag.tag_type is :bit(bit) { "{tag.address}, bit {bit}" } else { "{tag.address}" }
+        </small>
+      }
     </Combobox>
     if reader.tag_id is not none {
       <button

@@ -17,11 +17,19 @@ pub view TagsPage() {
   <section class="sheet">
     <div class="heading">
       <h2>"Tags"</h2>
-      <FileButton accept=".csv,.txt" multiple={false} on.files={for file in value { tag_files.choose(file) }}>
+      <FileButton
+        accept=".csv,.txt"
+        multiple={false}
+        on.files={for file in value { tag_files.choose(file) }}
+      >
         <Icon name={icons.upload}/>"Import tags"
       </FileButton>
       <button on.click={tag_files.download()}><Icon name={icons.download}/>"Download tags"</button>
-      <button disabled={workspace.project.tags.is_empty()} data-tip="Bind whatever has just one tag's address and type" on.click={tags.bind_matching()}>
+      <button
+        disabled={workspace.project.tags.is_empty()}
+        data-tip="Bind whatever has just one tag's address and type"
+        on.click={tags.bind_matching()}
+      >
         <Icon name={icons.link}/>"Bind matching"
       </button>
     </div>
@@ -83,11 +91,11 @@ view TypeSelect(tag_type: TagType, on.pick: TagType, ...select) {
 view TagTable() {
   live columns = [
     column("name", "Name"),
-    column("address", "Address", width: 96, searchable: false),
-    column("type", "Type", width: 180, has_data: false),
-    column("bit", "Bit", width: 68, has_data: false),
+    column("address", "Address", width: 76, searchable: false),
+    column("type", "Type", width: 176, has_data: false),
+    column("bit", "Bit", width: 52, has_data: false),
     column("users", "Used by", has_data: false),
-    data_table.actions_column("Actions", width: 84),
+    data_table.actions_column("Actions", width: 48),
   ]
   live users = users_by_tag(workspace.project)
   live listed = data_table.table(workspace.project.tags, tag => "{tag.id}", @columns)
@@ -96,7 +104,16 @@ view TagTable() {
   <Table table={@listed} class="tags" label="Tags" empty="There are no tags yet.">
     view cell(tag, field) {
       if field == "users" {
-        <span class="users">{@users.get(tag.id)?.join(", ") else "Nothing"}</span>
+        <div class="usage">
+          <span class="users">{@users.get(tag.id)?.join(", ") else "Nothing"}</span>
+          <button
+            class="link"
+            aria-label="Add to screen: {tag.name}"
+            on.click={selection.add_bound(tag)}
+          >
+            "Add to screen"
+          </button>
+        </div>
       } else {
         <TagCell tag={tag} field={field} key={tag.id}/>
       }
@@ -108,7 +125,7 @@ view TagTable() {
 view TagCell(tag: Tag, field: Str) {
   match field {
     "name" => <NameInput
-      class="filling"
+      class="filling tag-name"
       aria-label="Name of {tag.name}"
       name={tag.name}
       longest={none}
@@ -138,25 +155,13 @@ view TagCell(tag: Tag, field: Str) {
         on.enter={tags.change(tag.id, it => it.tag_type = :bit(value))}
       />
     }
-    else => <TagActions tag={tag}/>
+    else => <button
+      class="ghost icon small"
+      aria-label="Delete {tag.name}"
+      data-tip="Delete"
+      on.click={tags.delete(tag.id)}
+    >
+      <Icon name={icons.trash}/>
+    </button>
   }
-}
-
-view TagActions(tag: Tag) {
-  <button
-    class="ghost icon small"
-    aria-label="Add to screen: {tag.name}"
-    data-tip="Add to screen"
-    on.click={selection.add_bound(tag)}
-  >
-    <Icon name={icons.square_plus}/>
-  </button>
-  <button
-    class="ghost icon small"
-    aria-label="Delete {tag.name}"
-    data-tip="Delete"
-    on.click={tags.delete(tag.id)}
-  >
-    <Icon name={icons.trash}/>
-  </button>
 }

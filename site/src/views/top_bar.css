@@ -23,7 +23,7 @@ h1 :global(svg) { color: var(--primary-text) }
 
 @media (max-width: 1120px) { h1 { min-width: 0 } }
 
-@media (max-width: 900px) {
+@media (max-width: 980px) {
   header { flex-wrap: wrap; gap: 0; padding: 6px 10px 0 }
   .sections { order: 1; gap: 12px; width: 100%; overflow-x: auto }
   .tools { gap: 0 }
