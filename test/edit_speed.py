@@ -1,5 +1,6 @@
 #!/usr/bin/env python3
 """Times edits to the first of 100 screens in the built page, and again with the other 99 deleted.
+Then times a rename in the sample, with no tags and with 2,000.
 
 A page test's clock is simulated, so this drives Chromium itself.
 """
@@ -14,6 +15,7 @@ import tempfile
 import threading
 
 ROUNDS = 3
+SAMPLE = os.path.join(os.path.dirname(__file__), "../site/src/rules/earlier_export.json")
 
 
 def widget(id, name, x, address, rate, content):
@@ -157,6 +159,28 @@ def count_slow_steps(tab, plant, edits):
     return len(slow)
 
 
+def best_rename(tab, layout, section):
+    tab.run(f"open_project({json.dumps(layout)})")
+    tab.run("click('Panel'); drawn()")
+    tab.run("select('Gauge Fill pressure'); drawn()")
+    tab.run(f"click('{section}')")
+    return min(tab.run(f"time(() => enter('Name', 'Pressure {n}'))") for n in range(3 * ROUNDS))
+
+
+def count_slow_renames(tab):
+    with open(SAMPLE, encoding="utf-8") as file:
+        sample = json.load(file)["layout"]
+    int16 = {"number": "int16"}
+    tags = [dict(id=1000 + i, name=f"T{i}", address=2000 + i, type=int16) for i in range(2000)]
+    slow = 0
+    for section in ["Panel", "Tags"]:
+        bare, tagged = (best_rename(tab, dict(sample, tags=it), section) for it in ([], tags))
+        slow += tagged > bare + 100
+        verdict = "SLOW" if tagged > bare + 100 else "ok"
+        print(f"{verdict:4} {bare:5.0f} ms with no tags, {tagged:5.0f} with 2,000, on {section}")
+    return slow
+
+
 class Site(http.server.SimpleHTTPRequestHandler):
     def log_message(self, *_):
         pass
@@ -181,11 +205,12 @@ def main():
             tab = Tab(chromium, f"http://127.0.0.1:{server.server_port}/")
             slow = count_slow_steps(tab, many_alarms, LAMP_EDITS)
             slow += count_slow_steps(tab, many_motors, OTHER_EDITS)
+            slow += count_slow_renames(tab)
         finally:
             watchdog.cancel()
             chromium.terminate()
             chromium.wait()
-    sys.exit(f"{slow} steps take much longer among 100 screens." if slow else 0)
+    sys.exit(f"{slow} steps take too long among 100 screens or 2,000 tags." if slow else 0)
 
 
 if __name__ == "__main__":
