@@ -32,9 +32,47 @@ pub fn Reader.can_show(self, other: TagType) -> Bool {
   (@tag_type, other) is (:number(_), :number(_)) | (:bit(_), :bit(_)) | (:motor(_), :motor(_))
 }
 
+spec fn has_followed(before: Reader, after: Reader, project: Project) -> Bool {
+  if before.tag_id is some(id) and project.tag(id) is some(tag) and before.can_show(tag.tag_type) {
+    after == Reader { ..before, address: tag.address, tag_type: tag.tag_type }
+  } else {
+    after == before
+  }
+}
+
+// Only its address, and its format, bit or block, may differ.
+spec fn keeps_the_rest(before: Widget, after: Widget) -> Bool {
+  after == Widget { ..before, address: after.address, content: after.content }
+    and match (before.content, after.content) {
+      (:meter(was), :meter(now)) => now.style == was.style
+        and (now.quantity.low, now.quantity.high) == (was.quantity.low, was.quantity.high)
+        and now.quantity.unit == was.quantity.unit
+      (:lamp(was), :lamp(now)) => now.color == was.color
+      (:motor(_), :motor(_)) => true
+      else => false
+    }
+}
+
 // Gives everything that's bound its tag's address and type. Anything whose tag is missing, or has a
 // type that it can't show, is left for `check` to refuse.
 pub fn follow_tags(project: Project) -> Project {
+  claim result == Project { ..project, screens: result.screens, alarms: result.alarms }
+  claim result.alarms.size == project.alarms.size and every at, alarm in project.alarms {
+    result.alarms[at]
+        == Alarm { ..alarm, address: result.alarms[at].address, bit: result.alarms[at].bit }
+      and has_followed(alarm_reader(alarm), alarm_reader(result.alarms[at]), project)
+  }
+
+  claim result.screens.size == project.screens.size and every index, screen in project.screens {
+    widgets = result.screens[index].widgets
+    result.screens[index] == Screen { ..screen, widgets }
+      and widgets.size == screen.widgets.size
+      and every at, widget in screen.widgets {
+        keeps_the_rest(widget, widgets[at])
+          and has_followed(widget_reader(widget), widget_reader(widgets[at]), project)
+      }
+  }
+
   with_each(
     project,
     widget => followed_widget(widget, project),

@@ -3,7 +3,8 @@
 import unicode
 import ./bindings { readers_in }
 import ./memory { Span, Zone, first_clash, word_count }
-import ./project { Project, Tag }
+import ./project { Project, Tag, Widget }
+import ./promises { reads_its_tags }
 import ./tags { spans_of, tag_spans }
 import ./values { Value, all_values, is_complete }
 
@@ -35,11 +36,13 @@ pub type Problem =
 pub type Checked { pub readonly project: Project, pub readonly values: List<Value> }
   claim @project.screens.size > 0
   claim has_its_blocks(@project)
-  claim is_complete(@values, @project)
+  claim @values == all_values(@project) and is_complete(@values, @project)
   claim every value in @values { @project.controller.allows(value.span) }
   claim every value in @values {
     every other in @values { not value.span.splits(other.span) }
   }
+  claim reads_its_tags(@project)
+  claim has_room_for_tags(@project, @values)
 
 // The reasons to refuse a project are spelled out again here, with their numbers.
 spec fn is_sound(project: Project) -> Bool {
@@ -49,6 +52,9 @@ spec fn is_sound(project: Project) -> Bool {
     and has_its_blocks(project)
     and values.size <= 1000
     and every value in values { is_readable(value, values, project) }
+    and has_its_bindings(project)
+    and has_good_names(project.tags)
+    and has_room_for_tags(project, values)
 }
 
 spec fn has_good_ids(project: Project) -> Bool {
@@ -73,6 +79,56 @@ spec fn is_readable(value: Value, values: [Value], project: Project) -> Bool {
     and every other in values {
       other.span == value.span or last < other.span.start or other.span.end <= first
     }
+}
+
+// Whatever is bound has a tag, with the same address and type.
+spec fn has_its_bindings(project: Project) -> Bool {
+  alarms_agree = every alarm in project.alarms {
+    if alarm.tag_id is some(id) {
+      project.tag(id) is some(tag)
+        and tag.address == alarm.address
+        and tag.tag_type == :bit(alarm.bit)
+    }
+  }
+
+  alarms_agree and every screen in project.screens {
+    every widget in screen.widgets {
+      if widget.tag_id is some(id) { project.tag(id) is some(tag) and agrees_with(widget, tag) }
+    }
+  }
+}
+
+spec fn agrees_with(widget: Widget, tag: Tag) -> Bool {
+  tag.address == widget.address and match widget.content {
+    :meter(meter) => tag.tag_type == :number(meter.quantity.format)
+    :lamp(lamp) => tag.tag_type == :bit(lamp.bit)
+    :motor(motor) => tag.tag_type == :motor(motor)
+  }
+}
+
+spec fn has_good_names(tags: [Tag]) -> Bool {
+  tags.size <= 2000
+    and tags.all_distinct(tag => unicode.name_key(tag.name))
+    and every tag in tags { tag.name != "" and unicode.trim(tag.name) == tag.name }
+}
+
+// Each tag is in the memory, and shares all of a value's or another tag's words or none. It may be
+// forbidden.
+spec fn has_room_for_tags(project: Project, values: [Value]) -> Bool {
+  every tag in project.tags {
+    (if tag.tag_type is :motor(motor) { project.block(motor.block_id) is not none })
+      and every span in spans_of(tag, project) {
+        span.end <= 4096
+          and (every value in values { is_same_or_apart(span, value.span) })
+          and every other in project.tags {
+            every other_span in spans_of(other, project) { is_same_or_apart(span, other_span) }
+          }
+      }
+  }
+}
+
+spec fn is_same_or_apart(one: Span, other: Span) -> Bool {
+  one == other or one.end <= other.start or other.end <= one.start
 }
 
 pub fn check(take project: Project) -> Checked fails Problem {
@@ -110,6 +166,8 @@ fn check_references(project: Project) {
 }
 
 fn check_bindings(project: Project) {
+  claim succeeds == has_its_bindings(project)
+
   for reader in readers_in(project) {
     tag = project.tag(reader.tag_id else continue) else fail Problem.missing_tag(reader.name)
     if not reader.can_show(tag.tag_type) {
@@ -123,15 +181,28 @@ fn check_bindings(project: Project) {
 }
 
 fn check_tag_names(tags: [Tag]) {
+  claim succeeds == has_good_names(tags)
+
   if tags.size > max_tags { fail Problem.too_many_tags }
   var taken = Set<Text>()
-  for tag in tags {
+  for index, tag in tags {
+    invariant has_good_names(tags[..index])
+    invariant every key: Text {
+      taken.has(key) == any at in 0..index { unicode.name_key(tags[at].name) == key }
+    }
+
     if tag.name.is_empty() or unicode.trim(tag.name) != tag.name { fail Problem.bad_tag_name }
     if not taken.add(unicode.name_key(tag.name)) { fail Problem.repeated_tag_name(tag.name) }
   }
 }
 
 fn check_tag_words(project: Project, values: [Value]) {
+  proved require every value in values {
+    every other in values { is_same_or_apart(value.span, other.span) }
+  }
+
+  claim succeeds == has_room_for_tags(project, values)
+
   for tag in project.tags {
     if tag.tag_type is :motor(motor) and project.block(motor.block_id) is none {
       fail Problem.tag_without_block(tag.name)

@@ -16,7 +16,39 @@ pub fn import_file(file: Str, project: Project) -> Import fails Refusal {
   import_list(listed, project) catch problem { fail Refusal.rule(problem.explain()) }
 }
 
+spec fn is_same_name(one: Str, other: Str) -> Bool {
+  unicode.name_key(one) == unicode.name_key(other)
+}
+
 fn import_list(listed: [Listed], project: Project) -> Import {
+  proved require listed.all_distinct(row => unicode.name_key(row.name))
+
+  // Every row is applied.
+  claim if succeeds {
+    every row in listed {
+      any tag in result.checked.project.tags {
+        is_same_name(tag.name, row.name)
+          and tag.address == row.address
+          and tag.tag_type == row.tag_type
+      }
+    }
+  }
+
+  // No tag is lost or respelled, and one that the list lacks stays as it is.
+  claim if succeeds {
+    tags = result.checked.project.tags
+    tags.size == project.tags.size + result.added and every at, tag in project.tags {
+      tags[at].id == tag.id
+        and tags[at].name == tag.name
+        and (tags[at] == tag or any row in listed { is_same_name(tag.name, row.name) })
+    }
+  }
+
+  // Nothing else changes, except that what's bound follows its tag.
+  claim if succeeds {
+    result.checked.project == follow_tags(Project { ..project, tags: result.checked.project.tags })
+  }
+
   updated = updated_tags(project.tags, listed)
   added = new_tags(project, listed)
   checked = check(follow_tags(Project { ..project, tags: updated + added }))

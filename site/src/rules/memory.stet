@@ -28,9 +28,26 @@ pub fn Span.text(self) -> Text {
 // Two spans that share some of their words but not all, if there are any. It goes word by word,
 // since there can be too many spans to compare in pairs at each edit.
 pub fn first_clash(spans: [Span]) -> (Span, Span)? {
+  claim (result is none) == every one in spans {
+    every other in spans { one == other or not one.overlaps(other) }
+  }
+
   var holders = Map<Int, Span>()
-  for span in spans {
+  for index, span in spans {
+    invariant every word, holder in holders {
+      spans.has(holder) and holder.start <= word < holder.end
+    }
+
+    invariant every done in spans[..index] { is_held(done, done.end, holders) }
+
     for word in span.start..span.end {
+      invariant every held, holder in holders {
+        spans.has(holder) and holder.start <= held < holder.end
+      }
+
+      invariant every done in spans[..index] { is_held(done, done.end, holders) }
+      invariant is_held(span, word, holders)
+
       if holders.get(word) is some(holder) {
         if holder != span { return (holder, span) }
       } else {
@@ -39,7 +56,20 @@ pub fn first_clash(spans: [Span]) -> (Span, Span)? {
     }
   }
 
+  // Two that overlap both hold the word at which the later one starts.
+  prove every one in spans {
+    every other in spans {
+      if one.overlaps(other) {
+        holders.get(max(one.start, other.start)) == one and one == other
+      }
+    }
+  }
+
   none
+}
+
+spec fn is_held(span: Span, until: Int, holders: Map<Int, Span>) -> Bool {
+  every word in span.start..until { holders.get(word) == span }
 }
 
 // Words that the controller won't let anyone read. Both ends are included.

@@ -91,3 +91,11 @@ pub proof fn plans_keep_the_rules(checked: Checked, screen_index: Size) {
     }
   }
 }
+
+// A plan follows from its demand, and two projects that differ only in their tags demand the same.
+pub proof fn unused_tags_change_no_plan(checked: Checked, other: Checked, screen: Screen) {
+  require other.project == Project { ..checked.project, tags: other.project.tags }
+  claim if demand_of(checked, screen) returns one and demand_of(other, screen) returns another {
+    one == another
+  }
+}

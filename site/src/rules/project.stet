@@ -144,7 +144,15 @@ pub fn Project.block(self, id: Int) -> read Block? {
   @blocks.first_where(block => block.id == id)
 }
 
-pub fn Project.tag(self, id: Int) -> read Tag? { @tags.first_where(tag => tag.id == id) }
+pub fn Project.tag(self, id: Int) -> read Tag? {
+  claim if result is some(found) {
+    found.id == id and @tags.has(found)
+  } else {
+    every tag in @tags { tag.id != id }
+  }
+
+  @tags.first_where(tag => tag.id == id)
+}
 
 pub fn Project.type_label(self, tag_type: TagType) -> Text {
   match tag_type {
@@ -186,9 +194,15 @@ pub fn Project.unused_id(self) -> Int {
 
 // The lowest that are free, for adding many things at once.
 pub fn Project.unused_ids(self, count: Size) -> List<Int> {
+  claim result.size == count and result.all_distinct(id => id)
+  claim every id in result { id >= 1 and not @ids().has(id) }
+
   taken = Set.of(@ids())
   var found = List<Int>(), id = 0
   while found.size < count {
+    invariant id >= 0 and found.size <= count and found.all_distinct(it => it)
+    invariant every it in found { 1 <= it <= id and not taken.has(it) }
+
     id += 1
     if not taken.has(id) { found.push(id) }
   }

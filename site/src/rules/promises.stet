@@ -1,9 +1,10 @@
 // The four rules that every reading plan keeps, for claims to name. Each is spelled out word by
 // word, so that it doesn't rest on the helpers that the planner uses.
 import ./memory { Controller, Span, word_count }
-import ./project { Project, Screen }
+import ./project { Project, Screen, Tag, Widget }
 import ./rate { Rate }
 import ./requests { Request }
+import ./tags { spans_of }
 import ./values { values_of }
 
 pub spec fn keeps_the_rules(plan: [Request], screen: Screen, project: Project) -> Bool {
@@ -11,6 +12,7 @@ pub spec fn keeps_the_rules(plan: [Request], screen: Screen, project: Project) -
     and reads_every_alarm(plan, project)
     and is_allowed(plan, project.controller)
     and splits_no_value(plan, project)
+    and splits_no_tag(plan, project)
 }
 
 // Every displayed value is covered by a request at least as frequent as it needs.
@@ -61,6 +63,45 @@ pub spec fn splits_no_value(plan: [Request], project: Project) -> Bool {
       }
     }
   }
+}
+
+// The same goes for every tag, used or not, and for each part of a motor tag.
+pub spec fn splits_no_tag(plan: [Request], project: Project) -> Bool {
+  every tag in project.tags {
+    every span in spans_of(tag, project) {
+      every request in plan { reads_all_or_none(request.span, span) }
+    }
+  }
+}
+
+// Whatever is bound reads exactly its tag's words, in its type.
+pub spec fn reads_its_tags(project: Project) -> Bool {
+  alarms_do = every alarm in project.alarms {
+    if alarm.tag_id is some(id) {
+      any tag in project.tags {
+        tag.id == id and tag.address == alarm.address and tag.tag_type == :bit(alarm.bit)
+      }
+    }
+  }
+
+  alarms_do and every screen in project.screens {
+    every widget in screen.widgets {
+      if widget.tag_id is some(id) {
+        any tag in project.tags { tag.id == id and reads_just(tag, widget, project) }
+      }
+    }
+  }
+}
+
+spec fn reads_just(tag: Tag, widget: Widget, project: Project) -> Bool {
+  (values, spans) = (values_of(widget, project), spans_of(tag, project))
+  values.size == spans.size
+    and (every index in 0..spans.size { values[index].span == spans[index] })
+    and match tag.tag_type {
+      :number(format) => values[0].kind is :number(quantity) and quantity.format == format
+      :bit(bit) => values[0].kind == :bit(bit)
+      :motor(motor) => widget.content == :motor(motor)
+    }
 }
 
 spec fn reads_all_or_none(request: Span, value: Span) -> Bool {

@@ -16,26 +16,33 @@ pub data Faults { faults: List<Fault> }
 data Malformed { reason: Text }
 
 pub fn read_list(file: Str, blocks: [Block]) -> List<Listed> fails Faults {
+  claim if succeeds { result.all_distinct(row => unicode.name_key(row.name)) }
+
   sheet = read_sheet(file)
   header = header_of(sheet)
   var listed = List<Listed>(), faults = copy sheet.faults, first_lines = Map<Text, Int>()
   for row in sheet.rows[1..] {
+    invariant listed.all_distinct(it => unicode.name_key(it.name))
+    invariant every it in listed { first_lines.has(unicode.name_key(it.name)) }
+
     // A row that has only other columns, such as a comment, is blank once those are skipped.
     if column_names.all(name => cell(row, header, name).is_empty()) { continue }
     name = csv.unescape_formula(cell(row, header, "name"))
-    first_line = first_lines.get_or_insert(unicode.name_key(name), row.line)
+    name_key = unicode.name_key(name)
+    repeated = copy first_lines.get(name_key)
+    if repeated is none { first_lines[name_key] = row.line }
     entry = read_row(name, row, header, blocks) catch malformed {
       faults.push(Fault { line: row.line, reason: malformed.reason })
       continue
     }
 
-    if first_line == row.line {
-      listed.push(entry)
-    } else {
+    if repeated is some(line) {
       faults.push(Fault {
         line: row.line,
-        reason: "The name “{name}” is repeated from line {first_line}.",
+        reason: "The name “{name}” is repeated from line {line}.",
       })
+    } else {
+      listed.push(entry)
     }
   }
 
