@@ -1,7 +1,7 @@
 // Where a new widget goes, on the screen and in the controller's memory.
 import ./checked { Checked }
 import ./frame { Frame, columns, rows }
-import ./memory { Address, Span, word_count }
+import ./memory { Address, Span, Zone, word_count }
 import ./project {
   Bit, Block, Content, Lamp, Meter, Offset, Part, Project, Quantity, Role, Screen, Style, Tag,
   Widget,
@@ -90,30 +90,29 @@ pub fn free_words(checked: Checked, words: Size, from: Address) -> Address? {
 
 // The spans are counted from the base.
 fn free_base(checked: Checked, spans: [Span], from: Address) -> Address? {
-  taken = taken_words(checked)
+  taken = taken_words(checked, checked.project.controller.forbidden)
   for step in 0..word_count {
     base = (from + step) % word_count
-    if spans.all(it => is_free(taken, Span { start: base + it.start, end: base + it.end })) {
-      return base
-    }
+    if spans.all(it => is_free(taken, it, base)) { return base }
   }
 
   none
 }
 
-// Whether each word is forbidden, or is a value's or a tag's.
-fn taken_words(checked: Checked) -> List<Bool> {
-  zones = checked.project.controller.forbidden.map(it => it.span())
+// Whether each word is in one of the zones, or is a value's or a tag's.
+fn taken_words(checked: Checked, zones: [Zone]) -> List<Bool> {
   var taken = List.filled(word_count, false)
-  for span in zones + checked.values.map(it => it.span) + tag_spans(checked.project) {
+  for span in zones.map(it => it.span())
+      + checked.values.map(it => it.span)
+      + tag_spans(checked.project) {
     taken[span.start..span.end].fill(true)
   }
 
   taken
 }
 
-fn is_free(taken: [Bool], span: Span) -> Bool {
-  span.end <= word_count and not taken[span.start..span.end].has(true)
+fn is_free(taken: [Bool], span: Span, base: Address) -> Bool {
+  base + span.end <= word_count and not taken[base + span.start..base + span.end].has(true)
 }
 
 // Another bit of the newest alarm's word costs nothing to read, so that's tried first.
@@ -157,16 +156,19 @@ fn spare_bit(block: Block) -> (Offset, Bit)? {
 }
 
 fn free_offset(checked: Checked, block: Block, words: Size) -> Offset? {
-  bases = checked.project.motors_of(block.id).map(motor => motor.address)
-    + checked.project.tags_of(block.id).map(tag => tag.address)
-  taken = taken_words(checked)
+  motors = checked.project.motors_of(block.id).map(motor => motor.address)
+  for_motors = taken_words(checked, checked.project.controller.forbidden)
+
+  // A tag that no motor uses may lie in a forbidden range.
+  tags = checked.project.tags_of(block.id).map(tag => tag.address)
+  for_tags = taken_words(checked, [])
   for offset in 0..=255 {
     is_taken =
       block.parts.any(it => it.offset < offset + words and offset < it.offset + it.role.words())
-    if not is_taken and bases.all(base => is_free(taken, Span {
-      start: base + offset,
-      end: base + offset + words,
-    })) {
+    part = Span { start: offset, end: offset + words }
+    if not is_taken
+        and motors.all(base => is_free(for_motors, part, base))
+        and tags.all(base => is_free(for_tags, part, base)) {
       return offset
     }
   }

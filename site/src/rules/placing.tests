@@ -81,3 +81,11 @@ test "new widgets, alarms and parts keep clear of tags" {
   project.tags[2].tag_type = :number(:int16)
   expect free_alarm_bit(accepted(project)) == (1, 0)
 }
+
+test "an unused motor tag in a forbidden range doesn't keep its block from growing" {
+  var project = Project { ..small_project(), tags: [tag(50, "Spare", 1000, drive_type)] }
+  project.controller.forbidden.push(Zone { first: 1000, last: 2000, reason: "" })
+  expect new_part(accepted(project), project.blocks[0], :number(Quantity {
+    format: :int16,
+  }))?.offset == 5
+}

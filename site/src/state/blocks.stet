@@ -34,7 +34,7 @@ pub fn change(id: Int, make_change: fn(edit Block)) {
 
 pub fn add_part(block: Block, role: Role) {
   part = new_part(workspace.checked, block, role)
-    else return workspace.refuse("No offset is free in all of this block's motors.")
+    else return workspace.refuse("No offset is free in all of this block's motors and tags.")
   change(block.id, it => it.parts.push(part))
 }
 
