@@ -41,10 +41,6 @@ pub fn first_clash(spans: [Span]) -> (Span, Span)? {
     invariant every done in spans[..index] { is_held(done, done.end, holders) }
 
     for word in span.start..span.end {
-      invariant every held, holder in holders {
-        spans.has(holder) and holder.start <= held < holder.end
-      }
-
       invariant every done in spans[..index] { is_held(done, done.end, holders) }
       invariant is_held(span, word, holders)
 

@@ -200,7 +200,6 @@ pub fn Project.unused_ids(self, count: Size) -> List<Int> {
   taken = Set.of(@ids())
   var found = List<Int>(), id = 0
   while found.size < count {
-    invariant id >= 0 and found.size <= count and found.all_distinct(it => it)
     invariant every it in found { 1 <= it <= id and not taken.has(it) }
 
     id += 1
