@@ -10,12 +10,21 @@ It's a web page with no server, written in Stet. Stet's pages are experimental, 
     stet test --scripts # also times edits in the built page, and needs Python 3.10 or later
     stet release        # writes the site to site/dist
 
+## Questions for the owner
+
+The page does what each of these says, until it's told otherwise.
+
+- **Is a row with more cells than the header malformed?** It's refused, unless the extra cells are blank, since a cell may have been cut in two. A short row is read as if it ended in blanks, and one with nothing but a comment is skipped.
+- **Should blocks' names be unique?** They still needn't be. But while two blocks share a name, a row that names them is refused, even in a list that the page downloaded.
+- **Does the real panel read a scale's end with decimals?** The export now writes three for each, as in `6.000` and `1.600`.
+
 ## Using it
 
 The page opens on a sample bottling line. For a quick tour, open its Conveyors screen and press **Preview**. The line is overloaded, so the widgets go stale. Follow the "Slow to…" links at the right until they recover.
 
 - **Panel.** Click a part or drag it onto the screen, and set its address and rate at the left. The map underneath shows the requests as they change. **Preview** runs the plan on made-up values, and lets you trip an alarm.
 - **Reading plan** lists the open screen's requests, and draws their turns on the line. **List the words** and **List the turns** give the drawings' tips as text.
+- **Tags** names the controller's values, shows what uses each, and imports and downloads the list. To bind a widget or an alarm, pick a tag in its Tag field, which offers the first 100 that suit what you type.
 - **Motor blocks** are defined once, as parts at offsets from a base address. A change reaches every motor that uses the block.
 - **Alarms** and **Controller** have the alarm bits, the line's speed, the size limit and the forbidden ranges.
 - **Export** gives one JSON file with the layout and every screen's plan, and **Open** reads it again.
@@ -56,7 +65,13 @@ These must always hold:
 
 **Binding.** A gauge, trend, tank or readout can be bound to a number tag, a lamp or an alarm to a bit tag, and a motor to a motor tag. It then takes its address and its format, bit or block from the tag, and keeps the rest. Unbinding keeps what it had, and Duplicate gives an unbound copy. A tag in use can't be deleted, or given a type that a user of it can't show. **Bind matching** binds everything unbound whose address and type match exactly one tag. New widgets and alarms get addresses clear of tags.
 
-**Import tags** reads UTF-8 CSV. The separator is a semicolon if the header has one, and otherwise a comma. The columns are `name`, `address`, `type`, and where needed `bit` and `block`, in any order. The types are `int16`, `int32`, `float32`, `float64`, `bit` and `motor`, and a block's name must match exactly one block. Case and surrounding spaces are ignored. A known name updates its tag, which keeps its spelling and bindings, a new name adds one, and tags that the file lacks stay. Only the final result is judged. A refusal lists every malformed or repeated row by its line, or else a rule that the result would break. **Download tags** writes the list in that form.
+**Import tags** reads UTF-8 CSV. The separator is a semicolon if the header has one, and otherwise a comma. The columns are `name`, `address`, `type`, and where needed `bit` and `block`, in any order. The types are `int16`, `int32`, `float32`, `float64`, `bit` and `motor`, and a block's name must match exactly one block. Case and surrounding spaces are ignored. A known name updates its tag, which keeps its spelling and bindings, a new name adds one, and tags that the file lacks stay. Only the final result is judged. A refusal lists every malformed or repeated row by its line, or else a rule that the result would break. Before anything changes, a summary gives the counts, and each screen's load and verdict before and after.
+
+**Download tags** writes the list in that form, with semicolons and a byte order mark. A name that a spreadsheet would run as a formula, such as `=A1-M1`, gets a `'` before it, which an import takes off again.
+
+Tags are saved and exported as `tags` in the layout. Whatever is bound has a `tag_id` there, beside its own address and type. Earlier projects open with no tags.
+
+With 2,000 tags, a rename in the sample takes about as long as with none, and on 100 screens with everything bound it takes some 15 ms longer. An import that moves alarms plans every screen for its summary, and again when it's applied. That's about 2 s each time for 100 screens and 200 motors.
 
 ## The rules that it keeps
 
@@ -64,7 +79,7 @@ These are proved for the plan of every screen, in any project that the page acce
 
 1. Every value on the screen is read whole by one request, at least as often as its rate.
 2. No request is longer than the size limit, runs past the end of the memory, or includes a forbidden word.
-3. No request reads just part of a multiword value, even one that's on another screen.
+3. No request reads just part of a multiword value, even one that's on another screen, or of a tag, even one that's unused.
 4. Every alarm is read at least as often as the alarm rate, whichever screen is open. That includes the alarms of motors on other screens.
 
 The search for cheap requests isn't proved. It only proposes, and a small proved gate drops any illegal request and adds any missing one.
@@ -83,9 +98,12 @@ The proofs are about calls that return, so they don't rule out a panic or a sear
 | **At each turn on the line,** if an alarm is overdue, the line doesn't rest, and sends a request that serves it or one that has waited at least as long. Otherwise it sends the nearest deadline. Only an answer that has an alarm's word ends its wait. In the first ten seconds of a *fresh* or *tight* screen, no turn finds an alarm overdue. | That the line is told of every alarm, how a tie goes, which period an overdue turn counts for, and all that happens at a change of screen or plan: that the alarms keep their ages, and the exchange under way is finished. |
 | **The load** is each request's time, as often as it's sent. **The verdict** is *overloaded* exactly when that's above 100%, and *fresh* only up to 80%. An answer at the very end of its period is on time. | That a screen is called *late* only if it is. A plain model plays out the line and has to agree. |
 | **On a *fresh* or *tight* screen,** every request is answered in each of its periods, one exchange at a time. Every value on the screen, and every alarm, gets a new answer in each of its own periods. That's for the first ten seconds that the screen stays open, after which the line is idle. | That the later cycles go the same way. A change of screen can make a value miss a period. |
-| **A project is accepted exactly when it's sound.** It has a screen, distinct ids from 1 to 999,999,999, a block for each motor and at most 1,000 values, none of them past word 4095, forbidden or partly on top of another. | Gathering the ids, the wording of a refusal, and that the page sends each edit to that check. |
+| **A project is accepted exactly when it's sound.** It has a screen, distinct ids from 1 to 999,999,999, a block for each motor and at most 1,000 values, none of them past word 4095, forbidden or partly on top of another. It has at most 2,000 tags, with good names and a block for each motor tag, none of them past word 4095 or partly on a value or a tag. Whatever is bound has a tag with its own address and type. | Gathering the ids, the wording of a refusal, and that the page sends each edit to that check. |
+| **Whatever is bound reads exactly its tag's words, in its type,** in every project that's accepted. When tags change, it takes its tag's address and type, and keeps everything else. | Which types a widget or an alarm can show, that the page has it follow after each edit to a tag, Bind matching, Add to screen and the list of users. |
+| **An unused tag changes no plan.** Two accepted projects that differ only in their tags ask the planner for the same. | That new widgets, alarms and parts keep clear of tags. |
+| **An import that's accepted** has applied every row that was read. No tag is lost or respelled, those that the file lacks are unchanged, and nothing else changes but what's bound. | Reading and writing the CSV, the faults and their lines, the summary, that a good file is accepted, and that the page applies the result as one Undo step. |
 | **Which words and which bit each widget and alarm reads,** and how often. | That the page draws that value. |
-| **A new id** is unused, and at most one more than the number of ids. | That each new thing asks for one. |
+| **A new id** is unused, and at most one more than the number of ids. An import's new ids are unused and distinct. | That each new thing asks for one. |
 
 A number that's typed or read from a file is checked against its type's range at run time.
 
@@ -95,12 +113,12 @@ These are only tested too:
 - **Each block's share and the promised savings,** against figures worked out by hand. On generated projects, the shares add up to the load.
 - **Everything that the page draws, saves and does,** including the export's warnings.
 
-A plain model, `rules/model.tests`, shares no code with the planner. It has to agree on whether each generated edit is accepted, and it checks the four rules, the load and the verdict again on the exported text. Another, in `rules/sending.tests`, has to agree on every turn of the line, over generated tours of the screens with edits along the way.
+A plain model, `rules/model.tests`, shares no code with the planner. It has to agree on whether each generated edit or import is accepted, and it checks the four rules, the bindings, the load and the verdict again on the exported text. Another, in `rules/sending.tests`, has to agree on every turn of the line, over generated tours of the screens with edits along the way.
 
 ## What the brief left open
 
 - **An edit that would make a value unreadable is refused,** with the reason, so the rules hold at every moment. That's a value in a forbidden range, past word 4095, or partly on top of another. A number outside its field's range is refused in the same way, and so is text that isn't a number, by saying what the field takes. Values may share exactly the same words, as the bits of a status word do. A file or a saved project that breaks a rule isn't opened.
-- **A scale's ends** may have up to three decimals, after a point or a comma. So "1,000" there is one, and not a thousand.
+- **A scale's ends** may have up to three decimals, after a point or a comma. So "1,000" there is one, and not a thousand. A float on a scale that spans less than 1 is shown with three decimals.
 - **The controller** has 4,096 words of 16 bits, and values of one, two or four words. The panel holds 1,000 values. With that many on one screen, an edit takes a second or two.
 - **A request takes** 13 bytes, two more for each word, at 11 bits a byte, and then the controller's answer delay. Nothing is lost or retried.
 - **The verdict** comes from playing out the line's ten-second cycle, with the nearest deadline first. A screen is *fresh* if every request is answered within its period, and *tight* if it's that but above 80% load. It's *late* if a request waits too long behind others, and *overloaded* above 100%. If a lower size limit would cure a late screen, the planner uses the highest that does, and says so. It tries no other way of cutting up the requests.
@@ -110,11 +128,10 @@ A plain model, `rules/model.tests`, shares no code with the planner. It has to a
 
 ## The code
 
-`site/src/rules` has plain types and functions, with the claims. `site/src/state` has the vars and the changes to them, and `site/src/views` draws them. Start at `rules/project.stet`, `rules/promises.stet`, `rules/plan.stet` and `rules/merging.stet`.
+`site/src/rules` has plain types and functions, with the claims. `site/src/state` has the vars and the changes to them, and `site/src/views` draws them. Start at `rules/project.stet`, `rules/promises.stet`, `rules/plan.stet` and `rules/merging.stet`. For tags, go on to `rules/bindings.stet` and `rules/importing.stet`.
 
-The page uses Stet's look, icons, tabs, menus, dialogs, toasts, tooltips, shortcuts and file button, and extra/data_table, sortable, code_view and undo. It leaves out these parts:
+The page uses Stet's look, icons, tabs, menus, dialogs, toasts, tooltips, shortcuts, combobox and file button, and extra/data_table, sortable, code_view and undo. It leaves out these parts:
 
 - **extra/panes,** since the three columns have to restack on a tablet, and the panel already scales to its room.
 - **extra/zoomable,** since a drag on the panel moves a widget, and the whole panel is always in view.
-- **The combobox,** since every choice is from a short, fixed list.
-- **extra/tree_view and diff_view,** since there's no tree, and nothing to compare.
+- **extra/tree_view and diff_view,** since there's no tree, and no texts to compare.
