@@ -1,10 +1,11 @@
 import json
 import test_tabs { TabStorageArea, css, open_blank_tab, open_tab }
 import ./helpers { enter, last_toast, load_of, open_small_project, open_with, saved_project }
-import ./rules/fixtures { small_project, widget }
+import ./rules/fixtures { earlier_export, small_project, widget }
 import ./rules/link { Link }
 import ./rules/memory { Controller }
 import ./rules/project { Alarm, Lamp, Project, Screen }
+import ./rules/sample { sample }
 
 with test_tabs
 
@@ -166,6 +167,16 @@ test "a project that an earlier version saved is opened, and edits carry on from
   tab.click("Slow Pressure to 500 ms")
   tab.reload()
   expect load_of(tab) == "8.9%" and tab.stored(:local, "project") == json.encode(small_project())
+}
+
+test "a project that was saved before tags and decimals opens as it was" {
+  tab = open_tab("/")
+  layout = json.parse(earlier_export).at("layout").json()
+  tab.store(:unsent, "project", layout.replace("Bottling line 3", "Line 2"))
+  tab.reload()
+  expect tab.value("Project name") == "Line 2"
+  enter(tab, "Project name", "Bottling line 3")
+  expect saved_project(tab) == sample().project
 }
 
 test "an unreadable project gets a warning and is kept, whichever version saved it" {

@@ -1,4 +1,4 @@
-import ./fixtures { accepted, checked_small_project, small_project }
+import ./fixtures { accepted, checked_small_project, earlier_export, small_project }
 import ./project { Meter, Quantity }
 import ./sample { sample }
 
@@ -20,9 +20,6 @@ test "a file that's damaged, or that breaks a rule, isn't opened" {
     == "It's from another version of Taktwerk."
   expect reason_for(good.replace(`"address": 108`, `"address": 107`)).contains("forbidden range")
 }
-
-// The page exported the sample like this before it had tags or decimals. Only the spacing differs.
-const earlier_export: [u8] = embed "earlier_export.json"
 
 test "an export from before tags and decimals opens, with the loads that it had" {
   text = earlier_export.utf8_lossy()

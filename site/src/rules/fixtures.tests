@@ -97,6 +97,9 @@ pub fn bound_project() -> Project {
   project
 }
 
+// The page exported the sample like this before it had tags or decimals. Only the spacing differs.
+pub const earlier_export: [u8] = embed "earlier_export.json"
+
 pub fn checked_small_project() -> Checked { accepted(small_project()) }
 
 // One screen and no alarms, with gauges too far apart to share a request. At this speed, a request
