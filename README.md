@@ -12,11 +12,9 @@ It's a web page with no server, written in Stet. Stet's pages are experimental, 
 
 ## Questions for the owner
 
-The page does what each of these says, until it's told otherwise.
+The page does what this says, until it's told otherwise.
 
-- **Is a row with more cells than the header malformed?** It's refused, unless the extra cells are blank, since a cell may have been cut in two. A short row is read as if it ended in blanks, and one with nothing but a comment is skipped.
-- **Should blocks' names be unique?** They still needn't be. But while two blocks share a name, a row that names them is refused, even in a list that the page downloaded.
-- **Does the real panel read a scale's end with decimals?** The export now writes three for each, as in `6.000` and `1.600`.
+- **Should hiding a motor silence its alarms?** It doesn't. The ticket says that none of a hidden widget's values is read, but the brief keeps every alarm in every plan, and the ticket doesn't lift that. So a hidden motor's alarm bits are still read on every screen, and still reach the banner. Such a motor saves less than deleting it would, and its duplicate adds to the load.
 
 ## Using it
 
@@ -42,7 +40,7 @@ The project is saved in the browser at each change, where it outlasts a crash. W
 
 So however the operator moves between screens, an overdue alarm waits only for the exchange under way and for alarms that have waited at least as long. A *fresh* or *tight* screen that stays open from the start goes by its deadlines alone. The order changes no plan, load or verdict, but it does decide which of a busy screen's requests are marked late. One that never gets a turn is.
 
-**The page serves 100 screens.** An edit to one screen that changes no alarm takes about as long as if that were the only screen, and so do its Undo and Redo. Renaming a motor or changing its rate is such an edit. Opening a project, and edits that change the alarms, a motor block, the controller or the line, may plan every screen again while the page waits. That's 3 to 6 s for 500 alarm words on 100 screens, and the worst that was tried, 900 words with a request each, took 13 s. Adding or deleting a motor that has an alarm, or changing its address, changes the alarms. Export plans every screen too. After any edits, undos and redos, every screen shows the plan that it would if the project were opened afresh.
+**The page serves 100 screens.** An edit to one screen that changes no alarm takes about as long as if that were the only screen, and so do its Undo and Redo. Renaming a motor, hiding it or changing its rate is such an edit. Opening a project, and edits that change the alarms, a motor block, the controller or the line, may plan every screen again while the page waits. That's 3 to 6 s for 500 alarm words on 100 screens, and the worst that was tried, 900 words with a request each, took 13 s. Adding or deleting a motor that has an alarm, or changing its address, changes the alarms. Export plans every screen too. After any edits, undos and redos, every screen shows the plan that it would if the project were opened afresh.
 
 ***Fresh* means one answer in each period,** so two answers can be almost two periods apart.
 
@@ -51,6 +49,29 @@ So however the operator moves between screens, an overdue alarm waits only for t
 **The export gives the order,** as `sending_order` and `alarm_overdue_ms` at the top, and `serves_alarm` on each request. Earlier exports, which lack those, still open.
 
 **A saved project that can't be read is offered for download.** The page warns and shows the sample. **Download the saved text** gives the text exactly as it was stored, and changes nothing.
+
+**An imported row with more cells than the header is refused,** unless the extra cells are blank. A short row is read as if it ended in blanks, and one with nothing but a comment is skipped.
+
+**Blocks may share a name.** While two do, a row that names them is refused, even in a list that the page downloaded.
+
+**The real panel reads a scale's decimals.** The export writes three for each end, as in `6.000` and `1.600`.
+
+## Hidden widgets
+
+Every widget has a **Hidden** switch in its settings. It's off at first, and each change is one Undo step.
+
+These must always hold:
+
+- **A hidden widget is never drawn in the preview.**
+- **Showing a hidden widget is never refused.** As with any edit, a tab that has missed another's changes has to catch up first.
+- **Hiding a widget and showing it again gives back the same project, with the same plans.**
+- **Hiding takes no alarm out of any plan.** A hidden motor's alarms are still read, and count under Alarms among the costliest blocks.
+
+Apart from those alarms, nothing is read for a hidden widget. Plans, loads, verdicts and the costliest blocks are what they'd be without it. Words that it shares with something else are still read for that, at that one's rate, and a request may pass over its words as it does over unused ones.
+
+In the editor it stays in place, dimmed and marked "Hidden", with no made-up value. It can be selected, moved, edited and deleted, and Duplicate gives a hidden copy. It keeps its settings and its words, so it counts toward the 1,000 values, and an edit that's refused while it's shown is refused while it's hidden. If it's bound, it follows its tag and counts as a user.
+
+The switch is saved, and the export keeps the widget in the layout with `"hidden": true`. Earlier projects open with nothing hidden.
 
 ## Tags
 
@@ -77,10 +98,10 @@ With 2,000 tags, a rename in the sample takes about as long as with none, and on
 
 These are proved for the plan of every screen, in any project that the page accepts. `site/src/rules/promises.stet` spells them out.
 
-1. Every value on the screen is read whole by one request, at least as often as its rate.
+1. Every value on the screen is read whole by one request, at least as often as its rate, unless its widget is hidden.
 2. No request is longer than the size limit, runs past the end of the memory, or includes a forbidden word.
-3. No request reads just part of a multiword value, even one that's on another screen, or of a tag, even one that's unused.
-4. Every alarm is read at least as often as the alarm rate, whichever screen is open. That includes the alarms of motors on other screens.
+3. No request reads just part of a multiword value, even one that's hidden or on another screen, or of a tag, even one that's unused.
+4. Every alarm is read at least as often as the alarm rate, whichever screen is open. That includes the alarms of motors that are hidden or on other screens.
 
 The search for cheap requests isn't proved. It only proposes, and a small proved gate drops any illegal request and adds any missing one.
 
