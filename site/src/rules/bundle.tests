@@ -21,10 +21,11 @@ test "a file that's damaged, or that breaks a rule, isn't opened" {
   expect reason_for(good.replace(`"address": 108`, `"address": 107`)).contains("forbidden range")
 }
 
-test "an export from before tags and decimals opens, with the loads that it had" {
+test "an earlier export opens with nothing hidden, and the loads that it had" {
   text = earlier_export.utf8_lossy()
   opened = read_bundle(text)
   expect opened.project == sample().project
+  expect not opened.project.widgets().any(it => it.is_hidden)
   expect json.decode<Bundle>(write_bundle(opened)).reading_plan
     == json.decode<Bundle>(text).reading_plan
 }

@@ -79,6 +79,7 @@ type Edit =
   | forbid
   | add_part(Model, Few, Format?)
   | move_newest
+  | hide_or_show(Few)
   | delete_oldest
   | delete_block(Model)
   | add_tag(Named)
@@ -114,6 +115,10 @@ fn apply(edit project: Project, step: Step) {
       block.parts.push(Part { id, name: "P", offset, role, rate: step.rate })
     }
     :move_newest => if edit widgets.last() is some(newest) { newest.address = address }
+    :hide_or_show(which) => if not widgets.is_empty() {
+      edit switched = widgets[which % widgets.size]
+      switched.is_hidden = not switched.is_hidden
+    }
     :delete_oldest => if not widgets.is_empty() { _ = widgets.remove(0) }
     :delete_block(kind) => project.blocks.retain(block => block.id != kind.block_id)
     :add_tag(named) => project.tags.push(tag(id, "T{id}", address, type_of(named)))

@@ -48,7 +48,9 @@ pub fn estimate(checked: Checked, screen_index: Size) -> Estimate {
   claim every value in checked.values {
     result.values.has(value)
       == (value.is_alarm
-        or checked.project.screens[screen_index].widgets.any(it => it.id == value.owner_id))
+        or checked.project.screens[screen_index].widgets.any(
+          it => it.id == value.owner_id and not it.is_hidden
+        ))
   }
 
   // The load is each request's time, as often as it's sent in ten seconds.

@@ -6,12 +6,12 @@ import ./requests { Request }
 import ./schedule { Exchange, answers_every_period }
 import ./values { values_of }
 
-// Every value on the screen, and every alarm anywhere, gets a new answer in each of its own
+// Every value that the screen shows, and every alarm anywhere, gets a new answer in each of its own
 // periods.
 pub spec fn nothing_goes_stale(exchanges: [Exchange], screen: Screen, project: Project) -> Bool {
   keeps_the_screen = every widget in screen.widgets {
     every value in values_of(widget, project) {
-      stays_fresh(value.span.start, value.span.end, value.rate, exchanges)
+      widget.is_hidden or stays_fresh(value.span.start, value.span.end, value.rate, exchanges)
     }
   }
 

@@ -192,7 +192,9 @@ pub fn expect_a_true_export(bundle: Bundle) {
   expect bundle.alarm_overdue_ms == 2 * layout.alarm_rate.period_ms
   expect bundle.reading_plan.map(it => it.screen_id) == layout.screens.map(it => it.id)
   for index, plan in bundle.reading_plan {
-    shown = layout.screens[index].widgets.flat_map(it => words_of(it, layout))
+    shown = layout.screens[index].widgets
+      .filter(it => not it.is_hidden)
+      .flat_map(it => words_of(it, layout))
     wanted = shown.filter(it => not it.is_alarm) + everything.filter(it => it.is_alarm)
     for value in wanted { expect plan.requests.any(it => serves(it, value)) }
 

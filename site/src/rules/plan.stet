@@ -9,9 +9,9 @@ import ./promises { keeps_the_rules }
 import ./requests { Need, secure }
 import ./values { Value, values_of }
 
-// What has to be read while a screen is open.
+// What has to be read while a screen is open. That includes the alarms of hidden motors.
 pub fn wanted_values(checked: Checked, screen: Screen) -> List<Value> {
-  shown = screen.widgets.map(widget => widget.id)
+  shown = screen.shown_widgets().map(widget => widget.id)
   checked.values.filter(value => value.is_alarm or shown.has(value.owner_id))
 }
 
@@ -41,7 +41,7 @@ fn alarm_needs(checked: Checked) -> List<Need> {
 }
 
 fn demand_with(alarms: [Need], screen: Screen, project: Project) -> Demand {
-  values = screen.widgets.flat_map(widget => values_of(widget, project))
+  values = screen.shown_widgets().flat_map(widget => values_of(widget, project))
   shown = values.filter(it => not it.is_alarm).map(it => it.need())
   Demand { shown, alarms, controller: project.controller, link: project.link }
 }
@@ -69,7 +69,7 @@ pub proof fn plans_keep_the_rules(checked: Checked, screen_index: Size) {
 
   prove every widget in screen.widgets {
     every value in values_of(widget, checked.project) {
-      value.is_alarm or demand.shown.has(value.need())
+      widget.is_hidden or value.is_alarm or demand.shown.has(value.need())
     }
   }
 

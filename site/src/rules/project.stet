@@ -76,7 +76,7 @@ pub fn Content.label(self) -> Text {
 
 // A motor's address is its base, to which the offsets of its block's parts are added. A widget or
 // an alarm that's bound to a tag still has its own address and type, which are kept the same as the
-// tag's.
+// tag's. A hidden widget keeps its words, so showing it can't break a rule.
 pub data Widget {
   key id: Int,
   name: Text,
@@ -85,9 +85,23 @@ pub data Widget {
   rate: Rate,
   content: Content,
   tag_id: Int? = none,
+  is_hidden: Bool = false,
+}
+
+pub Widget is Json {
+  is_hidden as "hidden"
+  omits_defaults = true
 }
 
 pub data Screen { key id: Int, name: Text, widgets: List<Widget> = [] }
+
+// What the operator sees.
+pub fn Screen.shown_widgets(self) -> List<Widget> {
+  claim every widget in result { @widgets.has(widget) and not widget.is_hidden }
+  claim every widget in @widgets { widget.is_hidden or result.has(widget) }
+
+  @widgets.filter(widget => not widget.is_hidden)
+}
 
 pub type Role = state(Bit) | alarm(Bit) | number(Quantity)
 

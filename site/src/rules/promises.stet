@@ -19,12 +19,13 @@ pub spec fn keeps_the_rules(plan: [Request], screen: Screen, project: Project) -
 pub spec fn reads_the_screen(plan: [Request], screen: Screen, project: Project) -> Bool {
   every widget in screen.widgets {
     every value in values_of(widget, project) {
-      is_read(value.span.start, value.span.end, value.rate, plan)
+      widget.is_hidden or is_read(value.span.start, value.span.end, value.rate, plan)
     }
   }
 }
 
-// Alarms stay in the plan whichever screen is open, and so do those of motors on other screens.
+// Alarms stay in the plan whichever screen is open, and so do those of motors that are hidden or on
+// other screens.
 pub spec fn reads_every_alarm(plan: [Request], project: Project) -> Bool {
   reads_own_alarms = every alarm in project.alarms {
     is_read(alarm.address, alarm.address + 1, project.alarm_rate, plan)
