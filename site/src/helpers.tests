@@ -19,6 +19,8 @@ pub fn open_small_project() -> BrowserTab { open_with(small_project()) }
 
 pub fn load_of(tab: BrowserTab) -> Text { tab.texts(css(".load")).join("|") }
 
+pub fn loads_in(tab: BrowserTab) -> List<Text> { tab.texts(css(".screen-load")) }
+
 pub fn enter(tab: BrowserTab, field: Str, text: Str) {
   tab.type(field, text)
   tab.press("enter")

@@ -1,7 +1,7 @@
 // The cases that the owner gave for tags. Most begin where the first one ends.
 import json
 import test_tabs { BrowserTab, css, open_tab, role }
-import ./helpers { choose_file, enter, exported, last_toast, saved_project }
+import ./helpers { choose_file, enter, exported, last_toast, loads_in, saved_project }
 import ./rules/bindings { readers_in }
 import ./rules/bundle { Bundle }
 import ./rules/project { Quantity, Widget }
@@ -36,8 +36,6 @@ fn choose_list(tab: BrowserTab, lines: [Text]) { choose_bytes(tab, lines.join("\
 
 // Added, changed, unchanged and missing.
 fn counts_in(tab: BrowserTab) -> Text { tab.texts(css("dialog dd")).join(" ") }
-
-fn loads_in(tab: BrowserTab) -> List<Text> { tab.texts(css(".screen-load")) }
 
 fn open_tags() -> BrowserTab {
   tab = open_tab("/")

@@ -22,6 +22,8 @@ pub fn still_reading(value: Value, machine: Machine) -> Reading {
   Reading { value, samples, now_ms: trend_ms }
 }
 
+pub fn blank_reading(value: Value) -> Reading { Reading { value, samples: [], now_ms: 0 } }
+
 pub fn Reading.number(self) -> F64? { @samples.last()?.number }
 
 pub fn Reading.is_on(self) -> Bool { @number() == 1.0 }

@@ -31,7 +31,9 @@ pub view AlarmsPage() {
   </section>
   <section class="sheet">
     <h2>"Alarms from motors"</h2>
-    <p class="muted">"Each motor brings the alarms of its block, whichever screen it's on."</p>
+    <p class="muted">
+      "Each motor brings the alarms of its block, whichever screen it's on, and even if it's hidden."
+    </p>
     <MotorAlarms/>
   </section>
 }

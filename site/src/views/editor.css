@@ -9,6 +9,16 @@
 .widget:hover { box-shadow: inset 0 0 0 1.5px var(--hmi-track) }
 .widget.selected { z-index: 2; box-shadow: inset 0 0 0 2px var(--hmi-ink) }
 
+.hidden-mark {
+  position: absolute;
+  inset: auto auto calc(var(--cell) * 0.18) calc(var(--cell) * 0.18);
+  padding: 0 0.5em;
+  border-radius: 0 0.5em;
+  background: var(--hmi-track);
+  font-size: calc(var(--cell) * 0.72);
+  font-weight: 700;
+}
+
 .cost {
   position: absolute;
   inset: -5px auto auto 50%;

@@ -2,7 +2,7 @@
 import ../rules/link { percent }
 import ../rules/machine { Machine }
 import ../rules/project { Widget }
-import ../rules/reading { still_reading }
+import ../rules/reading { blank_reading, still_reading }
 import ../rules/values { values_of }
 import ../state/costs
 import ../state/gesture
@@ -27,7 +27,11 @@ pub view Editor() {
 }
 
 view EditedWidget(widget: Widget) {
-  live readings = values_of(widget, workspace.project).map(value => still_reading(value, @machine))
+  live readings = values_of(widget, workspace.project).map(value => if widget.is_hidden {
+    blank_reading(value)
+  } else {
+    still_reading(value, @machine)
+  })
 
   cost = costs.costliest_widgets.first_where(share => share.widget_id == widget.id)
 
@@ -38,6 +42,7 @@ view EditedWidget(widget: Widget) {
     role="button"
     tabindex="0"
     aria-label="{widget.content.label()} {widget.name}"
+    aria-description={if widget.is_hidden { "Hidden" } else { none }}
     aria-pressed={selection.is_selected(widget.id)}
     on.focus={selection.select(widget.id)}
     on.keydown.enter.prevent={
@@ -51,6 +56,7 @@ view EditedWidget(widget: Widget) {
     on.touchmove={if gesture.is_dragging { event.prevent_default() }}
   >
     <Face widget={widget} readings={@readings}/>
+    if widget.is_hidden { <span class="hidden-mark">"Hidden"</span> }
     if cost is some(share) {
       <span class="cost" data-tip="One of this screen's costliest blocks">
         {percent(share.busy_us)}

@@ -98,6 +98,9 @@
 .bulb[data-color="red"] { --light: var(--hmi-red) }
 .bulb[data-color="blue"] { --light: var(--hmi-ink) }
 
+.dimmed { opacity: 0.55 }
+.dimmed .needle, .dimmed .liquid { display: none }
+
 .stale { --hmi-ink: #7b8794; --hmi-text: #9aa6b2; box-shadow: inset 0 0 0 1.5px var(--hmi-amber) }
 .stale-mark {
   position: absolute;

@@ -7,7 +7,7 @@ import ./motor_face { MotorFace }
 pub view Face(widget: Widget, readings: [Reading]) {
   is_stale = readings.any(reading => reading.is_stale)
 
-  <div class="face" class.stale={is_stale}>
+  <div class="face" class.stale={is_stale} class.dimmed={widget.is_hidden}>
     match widget.content {
       :meter(meter) => {
         <span class="name">{widget.name}</span>

@@ -3,6 +3,7 @@ import icons { Icon }
 import ../rules/bindings { widget_reader }
 import ../rules/memory { last_word }
 import ../rules/project { Color, Content, Lamp, Meter, Motor, Widget }
+import ../rules/values { values_of }
 import ../state/screens
 import ../state/selection
 import ../state/workspace
@@ -117,7 +118,23 @@ view Settings(widget: Widget) {
       rate={widget.rate}
       on.pick={selection.change_widget(widget.id, it => it.rate = value)}
     />
+    <HiddenSwitch widget={widget}/>
   </div>
+}
+
+view HiddenSwitch(widget: Widget) {
+  <label class="whole">
+    <input
+      type="checkbox"
+      role="switch"
+      checked={widget.is_hidden}
+      on.change={selection.change_widget(widget.id, it => it.is_hidden = checked)}
+    />
+    "Hidden"
+  </label>
+  if widget.is_hidden and values_of(widget, workspace.project).any(value => value.is_alarm) {
+    <p class="whole muted">"Its alarms are still read, on every screen."</p>
+  }
 }
 
 view LampFields(lamp: Lamp, is_bound: Bool, on.edit: Lamp) {

@@ -13,7 +13,7 @@ import ./traffic { Traffic }
 pub view RunningPanel(simulation: Simulation) {
   <Panel>
     view message() { <AlarmBanner simulation={simulation}/> }
-    for widget in workspace.screen.widgets {
+    for widget in workspace.screen.shown_widgets() {
       <RunningWidget widget={widget} simulation={simulation}/>
     }
   </Panel>
