@@ -45,7 +45,7 @@ pub type Checked { pub readonly project: Project, pub readonly values: List<Valu
   claim has_room_for_tags(@project, @values)
 
 // The reasons to refuse a project are spelled out again here, with their numbers.
-spec fn is_sound(project: Project) -> Bool {
+pub spec fn is_sound(project: Project) -> Bool {
   values = all_values(project)
   project.screens.size > 0
     and has_good_ids(project)

@@ -41,8 +41,26 @@ fn alarm_needs(checked: Checked) -> List<Need> {
 }
 
 fn demand_with(alarms: [Need], screen: Screen, project: Project) -> Demand {
+  // Nothing is asked for on a hidden widget's behalf.
+  claim every need in result.shown {
+    any widget in screen.widgets {
+      not widget.is_hidden and any value in values_of(widget, project) { value.need() == need }
+    }
+  }
+
+  claim every widget in screen.widgets {
+    every value in values_of(widget, project) {
+      widget.is_hidden or value.is_alarm or result.shown.has(value.need())
+    }
+  }
+
   values = screen.shown_widgets().flat_map(widget => values_of(widget, project))
   shown = values.filter(it => not it.is_alarm).map(it => it.need())
+  prove every widget in screen.shown_widgets() {
+    every value in values_of(widget, project) { values.has(value) }
+  }
+
+  prove every value in values { value.is_alarm or shown.has(value.need()) }
   Demand { shown, alarms, controller: project.controller, link: project.link }
 }
 

@@ -154,6 +154,10 @@ pub fn all_values(project: Project) -> List<Value> {
     == project.alarms.size
       + project.screens.sum(screen => screen.widgets.sum(widget => value_count(widget, project)))
 
+  claim result
+    == project.alarms.map(alarm => value_of_alarm(alarm, project.alarm_rate))
+      + project.screens.flat_map(screen => screen.widgets.flat_map(it => values_of(it, project)))
+
   var values = project.alarms.map(alarm => value_of_alarm(alarm, project.alarm_rate))
   for screen in project.screens {
     for widget in screen.widgets { values.append(values_of(widget, project)) }

@@ -2,6 +2,7 @@
 import browser
 import widgets/toasts
 import ../rules/frame { Frame }
+import ../rules/hiding
 import ../rules/placing { blank_widget, free_address, free_frame, widget_for }
 import ../rules/project { Content, Tag, Widget }
 import ./workspace
@@ -39,6 +40,10 @@ pub fn change_widget(id: Int, make_change: fn(edit Widget)) {
       }
     }
   })
+}
+
+pub fn set_hidden(id: Int, is_hidden: Bool) {
+  workspace.change(project => project = hiding.set_hidden(project, id, is_hidden))
 }
 
 // Without a frame, the widget goes wherever there's room.

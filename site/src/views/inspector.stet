@@ -128,7 +128,7 @@ view HiddenSwitch(widget: Widget) {
       type="checkbox"
       role="switch"
       checked={widget.is_hidden}
-      on.change={selection.change_widget(widget.id, it => it.is_hidden = checked)}
+      on.change={selection.set_hidden(widget.id, checked)}
     />
     "Hidden"
   </label>
