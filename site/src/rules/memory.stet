@@ -38,6 +38,7 @@ pub fn first_clash(spans: [Span]) -> (Span, Span)? {
       spans.has(holder) and holder.start <= word < holder.end
     }
 
+    // Each span so far holds all of its own words.
     invariant every done in spans[..index] { is_held(done, done.end, holders) }
 
     for word in span.start..span.end {

@@ -11,6 +11,11 @@ import ./values { Value, values_of }
 
 // What has to be read while a screen is open. That includes the alarms of hidden motors.
 pub fn wanted_values(checked: Checked, screen: Screen) -> List<Value> {
+  claim every value in checked.values {
+    result.has(value)
+      == (value.is_alarm or screen.widgets.any(it => it.id == value.owner_id and not it.is_hidden))
+  }
+
   shown = screen.shown_widgets().map(widget => widget.id)
   checked.values.filter(value => value.is_alarm or shown.has(value.owner_id))
 }
