@@ -69,6 +69,7 @@ OTHER_EDITS = [
     ("select('Lamp L')", "click('Delete')"),
     ("select('Motor M')", "enter('Name', 'Capper')"),
     ("select('Motor M')", "click('1 s')"),
+    ("select('Motor M')", "all('[role=switch]')[0].click()"),
     ("", "click('Add Gauge')"),
     ("", "enter('Screen name', 'Boiler')"),
     ("", "click('Add a screen')"),
