@@ -20,7 +20,7 @@ The page does what this says, until it's told otherwise.
 
 The page opens on a sample bottling line. For a quick tour, open its Conveyors screen and press **Preview**. The line is overloaded, so the widgets go stale. Follow the "Slow to…" links at the right until they recover.
 
-- **Panel.** Click a part or drag it onto the screen, and set its address and rate at the left. The map underneath shows the requests as they change. **Preview** runs the plan on made-up values, and lets you trip an alarm.
+- **Panel.** Click a part or drag it onto the screen, and set its address and rate at the left. The map underneath shows the requests as they change. **Hidden** takes a widget off the line without deleting it. **Preview** runs the plan on made-up values, and lets you trip an alarm.
 - **Reading plan** lists the open screen's requests, and draws their turns on the line. **List the words** and **List the turns** give the drawings' tips as text.
 - **Tags** names the controller's values, shows what uses each, and imports and downloads the list. To bind a widget or an alarm, pick a tag in its Tag field, which offers the first 100 that suit what you type.
 - **Motor blocks** are defined once, as parts at offsets from a base address. A change reaches every motor that uses the block.
@@ -114,15 +114,17 @@ The proofs are about calls that return, so they don't rule out a panic or a sear
 | Proved | Only tested |
 |-|-|
 | **The export's text** has the whole layout, the sending order and the overdue time, and for each screen exactly its plan's requests, which of them serve an alarm, its load and its verdict. So the four rules hold in the file. | How a load is rounded to a percentage, the names under `serves`, the download, and that the file opens again. |
-| **The plans that are worked out for the page** keep the four rules, and are the same as the export's, whichever earlier plans are reused. None of those is worked out again. | That the page keeps its last plans, that an edit leaves the other screens' as they were, and how long it takes. That the page picks the open screen's plan, and draws it. The page tests check after every event that this plan reads the screen's values and the alarms. |
+| **The plans that are worked out for the page** keep the four rules, and are the same as the export's, whichever earlier plans are reused. None of those is worked out again. | That the page keeps its last plans, that an edit leaves the other screens' as they were, and how long it takes. That the page picks the open screen's plan, and draws it. The page tests check after every event that this plan reads the screen's shown values and the alarms. |
 | **The preview's line** takes its turns from exactly the requests of the plan that it's given, at the project's speed and delay. | That it's given the open screen's plan, which values an answer updates, and the stale marks. |
 | **At each turn on the line,** if an alarm is overdue, the line doesn't rest, and sends a request that serves it or one that has waited at least as long. Otherwise it sends the nearest deadline. Only an answer that has an alarm's word ends its wait. In the first ten seconds of a *fresh* or *tight* screen, no turn finds an alarm overdue. | That the line is told of every alarm, how a tie goes, which period an overdue turn counts for, and all that happens at a change of screen or plan: that the alarms keep their ages, and the exchange under way is finished. |
 | **The load** is each request's time, as often as it's sent. **The verdict** is *overloaded* exactly when that's above 100%, and *fresh* only up to 80%. An answer at the very end of its period is on time. | That a screen is called *late* only if it is. A plain model plays out the line and has to agree. |
-| **On a *fresh* or *tight* screen,** every request is answered in each of its periods, one exchange at a time. Every value on the screen, and every alarm, gets a new answer in each of its own periods. That's for the first ten seconds that the screen stays open, after which the line is idle. | That the later cycles go the same way. A change of screen can make a value miss a period. |
+| **On a *fresh* or *tight* screen,** every request is answered in each of its periods, one exchange at a time. Every value that the screen shows, and every alarm, gets a new answer in each of its own periods. That's for the first ten seconds that the screen stays open, after which the line is idle. | That the later cycles go the same way. A change of screen can make a value miss a period. |
 | **A project is accepted exactly when it's sound.** It has a screen, distinct ids from 1 to 999,999,999, a block for each motor and at most 1,000 values, none of them past word 4095, forbidden or partly on top of another. It has at most 2,000 tags, with good names and a block for each motor tag, none of them past word 4095 or partly on a value or a tag. Whatever is bound has a tag with its own address and type. | Gathering the ids, the wording of a refusal, and that the page sends each edit to that check. |
 | **Whatever is bound reads exactly its tag's words, in its type,** in every project that's accepted. When tags change, it takes its tag's address and type, and keeps everything else. | Which types a widget or an alarm can show, that the page has it follow after each edit to a tag, Bind matching, Add to screen and the list of users. |
 | **An unused tag changes no plan.** Two accepted projects that differ only in their tags ask the planner for the same. | That new widgets, alarms and parts keep clear of tags. |
 | **An import that's accepted** has applied every row that was read. No tag is lost or respelled, those that the file lacks are unchanged, and nothing else changes but what's bound. | Reading and writing the CSV, the faults and their lines, the summary, that a good file is accepted, and that the page applies the result as one Undo step. |
+| **A hidden widget costs nothing but its alarms.** A screen asks the planner for the same as if its hidden widgets weren't on it, apart from their alarms. Only alarms and the shown widgets' values go to the preview and the costliest blocks. | That the loads, verdicts and shares then equal those of a project with the widgets deleted, which is tried on generated choices from the sample. |
+| **The Hidden switch changes nothing else, and no project is accepted or refused because of it.** So the check never refuses to show a widget. Hiding one and showing it again gives back the same project. **The list of shown widgets** has all that aren't hidden, and none that is. | That the preview draws just that list, how the editor draws a hidden widget, Duplicate, Undo, and saving and opening the switch. |
 | **Which words and which bit each widget and alarm reads,** and how often. | That the page draws that value. |
 | **A new id** is unused, and at most one more than the number of ids. An import's new ids are unused and distinct. | That each new thing asks for one. |
 
@@ -149,7 +151,7 @@ A plain model, `rules/model.tests`, shares no code with the planner. It has to a
 
 ## The code
 
-`site/src/rules` has plain types and functions, with the claims. `site/src/state` has the vars and the changes to them, and `site/src/views` draws them. Start at `rules/project.stet`, `rules/promises.stet`, `rules/plan.stet` and `rules/merging.stet`. For tags, go on to `rules/bindings.stet` and `rules/importing.stet`.
+`site/src/rules` has plain types and functions, with the claims. `site/src/state` has the vars and the changes to them, and `site/src/views` draws them. Start at `rules/project.stet`, `rules/promises.stet`, `rules/plan.stet` and `rules/merging.stet`. For tags, go on to `rules/bindings.stet` and `rules/importing.stet`, and for hidden widgets to `rules/hiding.stet`.
 
 The page uses Stet's look, icons, tabs, menus, dialogs, toasts, tooltips, shortcuts, combobox and file button, and extra/data_table, sortable, code_view and undo. It leaves out these parts:
 
