@@ -103,30 +103,41 @@ These are proved for the plan of every screen, in any project that the page acce
 3. No request reads just part of a multiword value, even one that's hidden or on another screen, or of a tag, even one that's unused.
 4. Every alarm is read at least as often as the alarm rate, whichever screen is open. That includes the alarms of motors that are hidden or on other screens.
 
-The search for cheap requests isn't proved. It only proposes, and a small proved gate drops any illegal request and adds any missing one.
+The search for cheap requests isn't proved. It only proposes, and a small proved check drops any illegal request and adds any missing one.
 
 The rules say what the plan asks for. Whether the line has time for it is the verdict's job.
 
 ### What else is proved, and where each proof stops
 
-The proofs are about calls that return, so they don't rule out a panic or a search that never ends. They take the tables of formats, rates and speeds as given.
+Three limits apply to all of the proofs:
+
+- **They cover the calculations, and not the page around them.** It's only tested that the page sends every edit to be checked, uses the open screen's plan, and draws, saves and undoes the right thing.
+- They don't rule out a crash, or a calculation that's slow or never ends.
+- They take the tables of formats, rates and speeds as given.
 
 | Proved | Only tested |
 |-|-|
-| **The export's text** has the whole layout, the sending order and the overdue time, and for each screen exactly its plan's requests, which of them serve an alarm, its load and its verdict. So the four rules hold in the file. | How a load is rounded to a percentage, the names under `serves`, the download, and that the file opens again. |
-| **The plans that are worked out for the page** keep the four rules, and are the same as the export's, whichever earlier plans are reused. None of those is worked out again. | That the page keeps its last plans, that an edit leaves the other screens' as they were, and how long it takes. That the page picks the open screen's plan, and draws it. The page tests check after every event that this plan reads the screen's shown values and the alarms. |
-| **The preview's line** takes its turns from exactly the requests of the plan that it's given, at the project's speed and delay. | That it's given the open screen's plan, which values an answer updates, and the stale marks. |
-| **At each turn on the line,** if an alarm is overdue, the line doesn't rest, and sends a request that serves it or one that has waited at least as long. Otherwise it sends the nearest deadline. Only an answer that has an alarm's word ends its wait. In the first ten seconds of a *fresh* or *tight* screen, no turn finds an alarm overdue. | That the line is told of every alarm, how a tie goes, which period an overdue turn counts for, and all that happens at a change of screen or plan: that the alarms keep their ages, and the exchange under way is finished. |
-| **The load** is each request's time, as often as it's sent. **The verdict** is *overloaded* exactly when that's above 100%, and *fresh* only up to 80%. An answer at the very end of its period is on time. | That a screen is called *late* only if it is. A plain model plays out the line and has to agree. |
-| **On a *fresh* or *tight* screen,** every request is answered in each of its periods, one exchange at a time. Every value that the screen shows, and every alarm, gets a new answer in each of its own periods. That's for the first ten seconds that the screen stays open, after which the line is idle. | That the later cycles go the same way. A change of screen can make a value miss a period. |
-| **A project is accepted exactly when it's sound.** It has a screen, distinct ids from 1 to 999,999,999, a block for each motor and at most 1,000 values, none of them past word 4095, forbidden or partly on top of another. It has at most 2,000 tags, with good names and a block for each motor tag, none of them past word 4095 or partly on a value or a tag. Whatever is bound has a tag with its own address and type. | Gathering the ids, the wording of a refusal, and that the page sends each edit to that check. |
-| **Whatever is bound reads exactly its tag's words, in its type,** in every project that's accepted. When tags change, it takes its tag's address and type, and keeps everything else. | Which types a widget or an alarm can show, that the page has it follow after each edit to a tag, Bind matching, Add to screen and the list of users. |
-| **An unused tag changes no plan.** Two accepted projects that differ only in their tags ask the planner for the same. | That new widgets, alarms and parts keep clear of tags. |
-| **An import that's accepted** has applied every row that was read. No tag is lost or respelled, those that the file lacks are unchanged, and nothing else changes but what's bound. | Reading and writing the CSV, the faults and their lines, the summary, that a good file is accepted, and that the page applies the result as one Undo step. |
-| **A hidden widget costs nothing but its alarms.** A screen asks the planner for the same as if its hidden widgets weren't on it, apart from their alarms. Only alarms and the shown widgets' values go to the preview and the costliest blocks. | That the loads, verdicts and shares then equal those of a project with the widgets deleted, which is tried on generated choices from the sample. |
-| **The Hidden switch changes nothing else, and no project is accepted or refused because of it.** So the check never refuses to show a widget. Hiding one and showing it again gives back the same project. **The list of shown widgets** has all that aren't hidden, and none that is. | That the preview draws just that list, how the editor draws a hidden widget, Duplicate, Undo, and saving and opening the switch. |
-| **Which words and which bit each widget and alarm reads,** and how often. | That the page draws that value. |
-| **A new id** is unused, and at most one more than the number of ids. An import's new ids are unused and distinct. | That each new thing asks for one. |
+| **The export** has the whole layout, the sending order and the overdue time. For each screen it has exactly the plan's requests, which of them serve an alarm, the load and the verdict. So the four rules hold in the file. | How a load is rounded to a percentage, the names under `serves`, and that the file opens again. |
+| **The page's plans are the same as the export's,** even when it reuses earlier plans to save time. It doesn't work out again a plan that it has kept. | That it keeps its last plans, that an edit leaves the other screens' as they were, and how long an edit takes. |
+| **The load** is each request's time, as often as it's sent. **The verdict** is *overloaded* exactly when that's above 100%, and *fresh* only up to 80%. An answer at the very end of its period is on time. | That a screen is called *late* only if it is. |
+| **On a *fresh* or *tight* screen,** every shown value and every alarm gets a new answer in each of its periods, and no turn finds an alarm overdue. That's proved for the ten seconds that the verdict plays out, starting with a free line and no alarm waiting. It isn't promised just after a change of screen or plan, when a value can miss a period and an alarm can be overdue. | That it stays so after those ten seconds, and that the preview of such a screen shows nothing stale. |
+| **Overdue alarms go first.** If an alarm is overdue, the line doesn't rest, and its next request serves that alarm or one that has waited at least as long. Otherwise the nearest deadline goes first. Only an answer that has an alarm's word ends its wait. | That the line is told of every alarm, how a tie goes, and which period an overdue turn counts for. That at a change of screen or plan the alarms keep their ages, and the exchange under way is finished. |
+| **The preview's line** is set up with exactly the plan's requests, at the project's speed and delay. | That the preview takes the turns as time passes, which values an answer updates, and the stale marks. |
+| **A project is accepted exactly when it keeps the rules for a project,** which are listed under this table. | That no id is missed when they're compared, and the wording of a refusal. |
+| **Each widget and alarm reads the words and the bit that its settings give,** at the rate that they give. | |
+| **Whatever is bound reads exactly its tag's words, in its type.** When a tag changes, what's bound to it takes its address and type, and keeps everything else. | Which types a widget or an alarm can show, Bind matching, Add to screen and the list of users. |
+| **An unused tag changes no plan.** | That new widgets, alarms and parts keep clear of tags. |
+| **An import that's accepted** applies every row that was read. No tag is lost or respelled, and those that the file lacks are unchanged. Apart from the tags, only what's bound to them changes. | Reading and writing the CSV, the faults and their lines, the summary, that a good file is accepted, and that no tag is added that the file doesn't list. |
+| **A hidden widget costs nothing but its alarms.** A screen is planned as if its hidden widgets weren't on it, apart from their alarms. | That the loads, verdicts and costliest blocks then equal those of a project with the widgets deleted. |
+| **The Hidden switch changes nothing else, and never decides whether a project is accepted.** So no rule can refuse to show a widget. Hiding one and showing it again gives back the same project. | That a hidden widget is never drawn in the preview: only the list of widgets to draw is proved right. How the editor draws one, Duplicate, and that the switch is saved, exported and opened again. |
+| **A new id** isn't already in use, and an import's new ids all differ. | That each new thing asks for one. |
+
+The rules for a project are these:
+
+- It has a screen, a block for each motor and motor tag, and distinct ids from 1 to 999,999,999.
+- It has at most 1,000 values, hidden or not. None is past word 4095, forbidden, or partly on another.
+- It has at most 2,000 tags, whose names are trimmed, not empty, and unique ignoring case. None is past word 4095, or partly on a value or another tag.
+- Whatever is bound has a tag with the same address and type.
 
 A number that's typed or read from a file is checked against its type's range at run time.
 
@@ -134,7 +145,7 @@ These are only tested too:
 
 - **That the plan is the cheapest.** It's compared with trying every plan, on generated sets of four values. Shortening requests to cure a late screen is compared with trying every size limit, on generated sets of six.
 - **Each block's share and the promised savings,** against figures worked out by hand. On generated projects, the shares add up to the load.
-- **Everything that the page draws, saves and does,** including the export's warnings.
+- **The export's warnings.**
 
 A plain model, `rules/model.tests`, shares no code with the planner. It has to agree on whether each generated edit or import is accepted, and it checks the four rules, the bindings, the load and the verdict again on the exported text. Another, in `rules/sending.tests`, has to agree on every turn of the line, over generated tours of the screens with edits along the way.
 
