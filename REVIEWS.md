@@ -46,3 +46,60 @@ None of these breaks a written rule, but each could hurt a user.
 4. **"Maße" and "Masse" are one name.** With the int16 tag Maße at 600, importing the row `Masse;610;float32` moves and retypes Maße, and adds nothing. The summary only counts one as changed. Should ß differ from ss, or the summary name what it changes?
 5. **With 100 screens, the panel's own buttons reach only the first 55,** and their names can't be read. A selected widget's settings are below the whole list of screens, 4,800 pixels down.
 6. **A hidden widget's scale can still set a shown one's made-up value.** Put a hidden gauge for 0 to 5,000 and then a shown one for 0 to 6 on the same words. The preview shows about 3,700 on the second.
+
+## 2027-01-09, at 687caca (a second look)
+
+### What was tried
+
+This review looked where the one above didn't. All of it was in the released page, in Chromium, with real clicks, keys and touches.
+
+- **Plans with tags.** 56 random projects with bound and unused tags, motors and forbidden ranges, some at the very end of the memory. A separate model checked 585 exported plans against the four rules and their loads. Each was also the cheapest that the model's own search could find.
+- **Promised figures.** In those projects, 50 "Slow to…" savings, 56 loads at another speed and 33 import summaries all came true. The model agreed on 23 refused imports, and 127 Undos each gave back the earlier export.
+- **Entries.** An unfinished entry followed by Escape, a reload, Undo, another screen or block, or a long scroll of the alarms. Also edits in a sorted tag table, double clicks on Delete in the lists, a German browser, and a tablet.
+- **Files.** Exports that were cut short, doubled, nested, or saved with a byte order mark, and tag lists of 50,000 rows.
+- **What the panel draws** in small frames, after a block has grown, and with many alarms tripped.
+- **Size.** 900 bound alarms with 2,000 tags, 200 forbidden ranges, 100 late screens, and the Controller page and the preview with 1,000 values. None took over 8 s. A project like the slow one above still takes 24 s to open.
+
+No wrong plan, load or verdict was found, no panic and no lost work. There are three small bugs.
+
+### Bug 1: Escape keeps the entry, in the preview and on every page but Panel
+
+**Input.** In the sample, select "Fill pressure" and press Preview. Type 130 as its Address, press Escape, and press Stop.
+
+**The right answer** is that the gauge still reads 102, and Filler stays at 46.7%. README.md says of what's typed that "Escape drops it in a widget's settings", and it does while the panel is being edited.
+
+**What it did.** Escape did nothing, and 130 was saved when the field was left. Filler went to 56.6%, and was still there after a reload. The same happens with Reading plan, Tags, Motor blocks, Alarms or Controller open, which all show the same settings.
+
+### Bug 2: a block's new alarm or lamp takes a bit that a tag has
+
+**Input.** In the sample, import this list. Then open Motor blocks, and press "Add an alarm" under Variable drive.
+
+```
+name;address;type;bit
+FillerManual;200;bit;2
+```
+
+**The right answer** is a free bit, such as bit 3. README.md says that "new widgets, alarms and parts keep clear of tags".
+
+**What it did.** The new alarm got bit 2 at offset 0, with no warning. For "Filler drive", that's FillerManual's bit, so the exported panel would raise an alarm whenever the filler is in manual. It's the same if a lamp is bound to the tag, and tripping the alarm in the preview then lights that lamp. "Add a lamp" likewise takes bit 2 when one of the project's own alarms has it.
+
+### Bug 3: a row with more cells than the header can be dropped without a word
+
+**Input.** Import this list, whose last row has slipped three columns to the right.
+
+```
+name;address;type
+Level;600;int16
+;;;Flow;602;float32
+```
+
+**The right answer** is a refusal that names line 3. The owner settled that a row with more cells than the header is refused, and README.md excuses only extra cells that are blank. The file has no column for a comment.
+
+**What it did.** It accepted the file, added Level, and said nothing of Flow. With the row two columns to the right, it's refused.
+
+### For the owner to decide
+
+1. **A number that doesn't fit its frame is cut, and looks like another.** Narrow "Bottles today" to four cells, and 88,181 is drawn as "88,1". At five cells, 44,090,404 is "44,09". A German reader would take both for decimals. Should it shrink, or show that it's cut?
+2. **A placed motor doesn't grow with its block.** Add four numbers to Variable drive. The fourth is read and paid for, but no motor of the sample shows it, and nothing says that it's there. Should the motors grow, or be marked?
+3. **The banner has room for about four alarms.** Trip the sample's own three and "Infeed: Fault". Tripping "Spray pump: Tripped" then changes nothing that can be seen on Filler. Should the banner give a count, or put the newest first?
+4. **A scale's maximum of "250,000" or "250.000" becomes 250,** even for a 32-bit counter, whose value the panel writes as "88,181". README.md names this. An address goes the other way, where "1,000" is word 1000, and "1.000" is refused even in a German browser. Should an entry that could mean either be refused?
