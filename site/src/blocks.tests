@@ -1,7 +1,10 @@
-import test_tabs { BrowserTab, css }
-import ./helpers { enter, last_toast, load_of, open_with, saved_project }
+import test_tabs { BrowserTab, css, open_tab, role }
+import ./helpers {
+  choose_list, enter, last_toast, load_of, loads_in, open_with, sample_loads, saved_project,
+}
 import ./rules/fixtures { gauge, small_project, widget }
-import ./rules/project { Alarm, Motor }
+import ./rules/project { Alarm, Motor, Offset, Role }
+import ./rules/sample { sample }
 
 with test_tabs
 
@@ -84,4 +87,48 @@ test "a motor whose parts are far apart is added as long as its own words are fr
   tab.click("Add Motor")
   tab.click("Drive")
   expect last_toast(tab) == "" and tab.value("Name") == "Motor 1"
+}
+
+fn open_sample_with_tags(rows: [Text]) -> BrowserTab {
+  tab = open_tab("/")
+  tab.click(role(:tab, "Tags"))
+  choose_list(tab, ["name;address;type;bit;block"] + rows)
+  tab.click("Apply")
+  tab
+}
+
+fn add_to_first_block(tab: BrowserTab, button: Str) -> (Offset, Role) {
+  tab.click(role(:tab, "Motor blocks"))
+  tab.click(button)
+  part = saved_project(tab).blocks[0].parts.last() else panic("the block has parts")
+  (part.offset, part.role)
+}
+
+test "a new alarm or lamp passes over a bit that a tag has, in a motor or in a motor tag" {
+  set_time_limit(120s)
+  expect add_to_first_block(open_tab("/", browser: "laptop"), "Add an alarm") == (0, :alarm(2))
+
+  tab = open_sample_with_tags([
+    "FillerManual;200;bit;2",
+    "Spare;600;motor;;Variable drive",
+    "SpareManual;600;bit;3",
+  ])
+  expect add_to_first_block(tab, "Add an alarm") == (0, :alarm(4))
+  expect add_to_first_block(tab, "Add a lamp") == (0, :state(5))
+  expect loads_in(tab) == sample_loads
+
+  // Only the page's own choice keeps clear.
+  enter(tab, css("[data-part='12'] [name=bit]"), "2")
+  expect saved_project(tab).blocks[0].parts[1].role == :alarm(2)
+}
+
+test "a new lamp passes over a bit that one of the project's alarms has" {
+  var project = sample().project
+  (project.alarms[2].address, project.alarms[2].bit) = (216, 2)
+  expect add_to_first_block(open_with(project), "Add a lamp") == (0, :state(3))
+}
+
+test "a new alarm gets a word of its own if a number has the block's first" {
+  tab = open_sample_with_tags(["FillerStatus;200;int16"])
+  expect add_to_first_block(tab, "Add an alarm") == (5, :alarm(0))
 }

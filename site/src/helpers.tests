@@ -4,6 +4,8 @@ import test_tabs { BrowserTab, css, open_tab }
 import ./rules/fixtures { small_project }
 import ./rules/project { Project }
 
+pub const sample_loads: List<Text> = ["46.7%", "114.8%", "41.6%"]
+
 pub fn open_with(project: Project) -> BrowserTab {
   tab = open_tab("/")
   reload_with(tab, project)
@@ -36,6 +38,13 @@ pub fn choose_file(tab: BrowserTab, text: Str) {
   tab.add_file("rig.json", "application/json", text.bytes)
   tab.type(css("header input[type=file]"), "rig.json")
 }
+
+pub fn choose_bytes(tab: BrowserTab, bytes: [u8]) {
+  tab.add_file("tags.csv", "text/csv", bytes)
+  tab.type(css("main input[type=file]"), "tags.csv")
+}
+
+pub fn choose_list(tab: BrowserTab, lines: [Text]) { choose_bytes(tab, lines.join("\r\n").bytes) }
 
 pub fn exported(tab: BrowserTab) -> Text {
   tab.click("Export")

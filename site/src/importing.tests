@@ -1,14 +1,12 @@
 // The cases that the owner gave for tags. Most begin where the first one ends.
 import json
 import test_tabs { BrowserTab, css, open_tab, role }
-import ./helpers { choose_file, enter, exported, last_toast, loads_in, saved_project }
+import ./helpers { choose_bytes, choose_file, choose_list, enter, exported, last_toast, loads_in, sample_loads, saved_project }
 import ./rules/bindings { readers_in }
 import ./rules/bundle { Bundle }
 import ./rules/project { Quantity, Widget }
 
 with test_tabs
-
-const sample_loads: List<Text> = ["46.7%", "114.8%", "41.6%"]
 
 const first_list: List<Text> = [
   "Name;Address;Type;Bit;Block;Comment",
@@ -26,13 +24,6 @@ const moved_alarms: List<Text> = [
   "Estop;500;bit;3;",
   "Capper;300;motor;;Direct starter",
 ]
-
-fn choose_bytes(tab: BrowserTab, bytes: [u8]) {
-  tab.add_file("tags.csv", "text/csv", bytes)
-  tab.type(css("main input[type=file]"), "tags.csv")
-}
-
-fn choose_list(tab: BrowserTab, lines: [Text]) { choose_bytes(tab, lines.join("\r\n").bytes) }
 
 // Added, changed, unchanged and missing.
 fn counts_in(tab: BrowserTab) -> Text { tab.texts(css("dialog dd")).join(" ") }
