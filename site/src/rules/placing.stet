@@ -3,8 +3,8 @@ import ./checked { Checked }
 import ./frame { Frame, columns, rows }
 import ./memory { Address, Span, Zone, word_count }
 import ./project {
-  Bit, Block, Content, Lamp, Meter, Offset, Part, Project, Quantity, Role, Screen, Style, Tag,
-  Widget,
+  Bit, Block, Content, Lamp, Meter, Motor, Offset, Part, Project, Quantity, Role, Screen, Style,
+  Tag, Widget,
 }
 import ./tags { spans_of, tag_spans }
 import ./values { values_of }
@@ -115,8 +115,35 @@ fn is_free(taken: [Bool], span: Span, base: Address) -> Bool {
   base + span.end <= word_count and not taken[base + span.start..base + span.end].has(true)
 }
 
+// No alarm, widget or tag has this bit, hidden or not. A number has all the bits of its words.
+spec fn is_spare(checked: Checked, word: Int, bit: Bit) -> Bool {
+  no_value_has_it = every value in checked.values {
+    if value.span.start <= word < value.span.end { value.kind is :bit(taken) and taken != bit }
+  }
+
+  no_value_has_it and every tag in checked.project.tags {
+    match tag.tag_type {
+      :number(format) => not (tag.address <= word < tag.address + format.words)
+      :bit(taken) => tag.address != word or taken != bit
+      :motor(motor) => if checked.project.block(motor.block_id) is some(block) {
+        is_spare_in(block, word - tag.address, bit)
+      }
+    }
+  }
+}
+
+spec fn is_spare_in(block: Block, offset: Int, bit: Bit) -> Bool {
+  every part in block.parts {
+    if part.offset <= offset < part.offset + part.role.words() {
+      part.role is :state(taken) | :alarm(taken) and taken != bit
+    }
+  }
+}
+
 // Another bit of the newest alarm's word costs nothing to read, so that's tried first.
 pub fn free_alarm_bit(checked: Checked) -> (Address, Bit)? {
+  claim if result is some((address, bit)) { is_spare(checked, address, bit) }
+
   newest = checked.project.alarms.last() else return (try free_words(checked, 1, 0), 0)
   sharing = checked.values.filter(value => value.span.start == newest.address)
   word = Span { start: newest.address, end: newest.address + 1 }
@@ -134,6 +161,18 @@ pub fn free_alarm_bit(checked: Checked) -> (Address, Bit)? {
 // A new part for a block. A lamp or an alarm joins the block's other bits if there's room, and
 // anything else gets the first offset that's free in the block and in each of its motors and tags.
 pub fn new_part(checked: Checked, block: Block, role: Role) -> Part? {
+  // Its bit means nothing else, in the block or in any of the block's motors and motor tags.
+  claim if result is some(part) and part.role is :state(bit) | :alarm(bit) {
+    drive = Motor { block_id: block.id }
+    is_spare_in(block, part.offset, bit)
+      and (every widget in checked.project.widgets() {
+        if widget.content == :motor(drive) { is_spare(checked, widget.address + part.offset, bit) }
+      })
+      and every tag in checked.project.tags {
+        if tag.tag_type == :motor(drive) { is_spare(checked, tag.address + part.offset, bit) }
+      }
+  }
+
   name = unused_name(role.label(), block.parts.map(it => it.name))
   part = Part { id: checked.project.unused_id(), name, offset: 0, role }
   if role is not :number(_) and spare_bit(block) is some((offset, bit)) {
