@@ -86,6 +86,8 @@ These must always hold:
 
 **Binding.** A gauge, trend, tank or readout can be bound to a number tag, a lamp or an alarm to a bit tag, and a motor to a motor tag. It then takes its address and its format, bit or block from the tag, and keeps the rest. Unbinding keeps what it had, and Duplicate gives an unbound copy. A tag in use can't be deleted, or given a type that a user of it can't show. **Bind matching** binds everything unbound whose address and type match exactly one tag. New widgets and alarms get addresses clear of tags.
 
+**A block's new alarm or lamp never gets a bit that something else has,** whether that's a tag, an alarm or a widget, hidden or not, in any of the block's motors and motor tags. A number has all the bits of its words. The part gets the lowest spare bit in the word of the block's first lamp or alarm, or else bit 0 at the offset that a new number would get. A shared bit can still be typed.
+
 **Import tags** reads UTF-8 CSV. The separator is a semicolon if the header has one, and otherwise a comma. The columns are `name`, `address`, `type`, and where needed `bit` and `block`, in any order. The types are `int16`, `int32`, `float32`, `float64`, `bit` and `motor`, and a block's name must match exactly one block. Case and surrounding spaces are ignored. A known name updates its tag, which keeps its spelling and bindings, a new name adds one, and tags that the file lacks stay. Only the final result is judged. A refusal lists every malformed or repeated row by its line, or else a rule that the result would break. Before anything changes, a summary gives the counts, and each screen's load and verdict before and after.
 
 **Download tags** writes the list in that form, with semicolons and a byte order mark. A name that a spreadsheet would run as a formula, such as `=A1-M1`, gets a `'` before it, which an import takes off again.
@@ -126,7 +128,8 @@ Three limits apply to all of the proofs:
 | **A project is accepted exactly when it keeps the rules for a project,** which are listed under this table. | That no id is missed when they're compared, and the wording of a refusal. |
 | **Each widget and alarm reads the words and the bit that its settings give,** at the rate that they give. | |
 | **Whatever is bound reads exactly its tag's words, in its type.** When a tag changes, what's bound to it takes its address and type, and keeps everything else. | Which types a widget or an alarm can show, Bind matching, Add to screen and the list of users. |
-| **An unused tag changes no plan.** | That new widgets, alarms and parts keep clear of tags. |
+| **An unused tag changes no plan.** | That new widgets and numbers keep clear of tags. |
+| **The bit that's chosen for a new alarm, or for a block's new lamp, is one that nothing else has.** For a part, that's in the block and in all of its motors and motor tags. | That a part gets a bit when one is spare, and that it's the lowest. |
 | **An import that's accepted** applies every row that was read. No tag is lost or respelled, and those that the file lacks are unchanged. Apart from the tags, only what's bound to them changes. | Reading and writing the CSV, the faults and their lines, the summary, that a good file is accepted, and that no tag is added that the file doesn't list. |
 | **A hidden widget costs nothing but its alarms.** A screen is planned as if its hidden widgets weren't on it, apart from their alarms. | That the loads, verdicts and costliest blocks then equal those of a project with the widgets deleted. |
 | **The Hidden switch changes nothing else, and never decides whether a project is accepted.** So no rule can refuse to show a widget. Hiding one and showing it again gives back the same project. | That a hidden widget is never drawn in the preview: only the list of widgets to draw is proved right. How the editor draws one, Duplicate, and that the switch is saved, exported and opened again. |

@@ -1,7 +1,10 @@
 // The cases that the owner gave for tags. Most begin where the first one ends.
 import json
 import test_tabs { BrowserTab, css, open_tab, role }
-import ./helpers { choose_bytes, choose_file, choose_list, enter, exported, last_toast, loads_in, sample_loads, saved_project }
+import ./helpers {
+  choose_bytes, choose_file, choose_list, enter, exported, last_toast, loads_in, sample_loads,
+  saved_project,
+}
 import ./rules/bindings { readers_in }
 import ./rules/bundle { Bundle }
 import ./rules/project { Quantity, Widget }

@@ -6,7 +6,7 @@ import ./project {
   Bit, Block, Content, Lamp, Meter, Motor, Offset, Part, Project, Quantity, Role, Screen, Style,
   Tag, Widget,
 }
-import ./tags { spans_of, tag_spans }
+import ./tags { spans_of, spans_with_bit, tag_spans }
 import ./values { values_of }
 
 // The first of "Gauge 1", "Gauge 2" and so on that isn't taken.
@@ -101,13 +101,33 @@ fn free_base(checked: Checked, spans: [Span], from: Address) -> Address? {
 
 // Whether each word is in one of the zones, or is a value's or a tag's.
 fn taken_words(checked: Checked, zones: [Zone]) -> List<Bool> {
-  var taken = List.filled(word_count, false)
-  for span in zones.map(it => it.span())
-      + checked.values.map(it => it.span)
-      + tag_spans(checked.project) {
-    taken[span.start..span.end].fill(true)
+  claim every word, is_taken in result {
+    is_taken or every bit: Bit { is_spare(checked, word, bit) }
   }
 
+  words_in(
+    zones.map(it => it.span()) + checked.values.map(it => it.span) + tag_spans(checked.project)
+  )
+}
+
+// Whether a value or a tag has this bit of each word.
+fn words_with_bit(checked: Checked, bit: Bit) -> List<Bool> {
+  claim every word, is_taken in result { is_taken or is_spare(checked, word, bit) }
+
+  of_values = checked.values.filter(it => it.kind.has_bit(bit)).map(it => it.span)
+  words_in(
+    of_values + checked.project.tags.flat_map(it => spans_with_bit(it, checked.project, bit))
+  )
+}
+
+fn words_in(spans: [Span]) -> List<Bool> {
+  claim result.size == word_count
+  claim every span in spans {
+    every word in span.start..span.end { result[word] }
+  }
+
+  var taken = List.filled(word_count, false)
+  for span in spans { taken[span.start..span.end].fill(true) }
   taken
 }
 
@@ -158,8 +178,8 @@ pub fn free_alarm_bit(checked: Checked) -> (Address, Bit)? {
   (try free_words(checked, 1, newest.address), 0)
 }
 
-// A new part for a block. A lamp or an alarm joins the block's other bits if there's room, and
-// anything else gets the first offset that's free in the block and in each of its motors and tags.
+// A new part for a block. A lamp or an alarm joins the block's first word of bits if one is spare,
+// and anything else gets the first offset that's free in the block and in its motors and tags.
 pub fn new_part(checked: Checked, block: Block, role: Role) -> Part? {
   // Its bit means nothing else, in the block or in any of the block's motors and motor tags.
   claim if result is some(part) and part.role is :state(bit) | :alarm(bit) {
@@ -175,20 +195,22 @@ pub fn new_part(checked: Checked, block: Block, role: Role) -> Part? {
 
   name = unused_name(role.label(), block.parts.map(it => it.name))
   part = Part { id: checked.project.unused_id(), name, offset: 0, role }
-  if role is not :number(_) and spare_bit(block) is some((offset, bit)) {
+  if role is not :number(_) and spare_bit(checked, block) is some((offset, bit)) {
     return Part { ..part, offset, role: if role is :alarm(_) { :alarm(bit) } else { :state(bit) } }
   }
 
   Part { ..part, offset: try free_offset(checked, block, role.words()) }
 }
 
-fn spare_bit(block: Block) -> (Offset, Bit)? {
+fn spare_bit(checked: Checked, block: Block) -> (Offset, Bit)? {
   offset = (try block.parts.first_where(part => part.role is not :number(_))).offset
-  sharing = block.parts.filter(part => part.offset == offset)
+  sharing = block.parts.filter(it => it.offset <= offset < it.offset + it.role.words())
+  bases = checked.project.motors_of(block.id).map(motor => motor.address)
+    + checked.project.tags_of(block.id).map(tag => tag.address)
   for bit in 0..=15 {
-    if not sharing.any(part => part.role == :state(bit) or part.role == :alarm(bit)) {
-      return (offset, bit)
-    }
+    if sharing.any(part => part.role.has_bit(bit)) { continue }
+    taken = words_with_bit(checked, bit)
+    if not bases.any(base => taken[base + offset]) { return (offset, bit) }
   }
 
   none

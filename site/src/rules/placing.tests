@@ -1,7 +1,9 @@
+import ./checked { max_values }
 import ./fixtures { accepted, checked_small_project, drive_type, gauge, small_project, tag, widget }
 import ./memory { Zone }
 import ./model { is_sound }
 import ./project { Alarm, Quantity }
+import ./values { all_values }
 
 expect unused_name("Gauge", ["Gauge 1", "Gauge 3"]) == "Gauge 2"
 
@@ -161,6 +163,7 @@ test "a new lamp or alarm gets the lowest spare bit of its word, or else a numbe
   project.blocks[0].parts.truncate(2)
   project.blocks.push(Block { id: 60, name: "Starter" })
   for thing in things { add_thing(edit project, thing) }
+  if all_values(project).size > max_values { return }
   (checked, block) = (accepted(project), project.blocks[0])
 
   bases = project.motors_of(30).map(it => it.address) + project.tags_of(30).map(it => it.address)

@@ -1,6 +1,6 @@
 // The words that tags name.
 import ./memory { Span }
-import ./project { Project, Tag }
+import ./project { Bit, Project, Tag }
 
 spec fn is_at(span: Span, address: Int, words: Int) -> Bool {
   span.start == address and span.end == address + words
@@ -26,6 +26,19 @@ pub fn spans_of(tag: Tag, project: Project) -> List<Span> {
     :motor(motor) => {
       block = project.block(motor.block_id) else return []
       block.parts.map(part => span_at(tag.address + part.offset, part.role.words()))
+    }
+  }
+}
+
+// Those of the tag's spans in which it has this bit.
+pub fn spans_with_bit(tag: Tag, project: Project, bit: Bit) -> List<Span> {
+  match tag.tag_type {
+    :bit(own) if own != bit => []
+    :bit(_) | :number(_) => spans_of(tag, project)
+    :motor(motor) => {
+      block = project.block(motor.block_id) else return []
+      parts = block.parts.filter(part => part.role.has_bit(bit))
+      parts.map(part => span_at(tag.address + part.offset, part.role.words()))
     }
   }
 }

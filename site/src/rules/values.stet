@@ -13,6 +13,10 @@ pub fn Kind.words(self) -> Size {
   }
 }
 
+pub fn Kind.has_bit(self, bit: Bit) -> Bool {
+  if self is :bit(own) { own == bit } else { true }
+}
+
 // A value's owner is a widget or an alarm. Only a motor's values have a part.
 pub data Value {
   owner_id: Int,
