@@ -135,6 +135,21 @@ test "a refusal lists each bad row, and nothing is imported" {
   expect saved_project(tab) == before and tab.is_disabled("Undo")
 }
 
+test "a row that has slipped beyond the header is refused, but one with only a comment is skipped" {
+  set_time_limit(120s)
+  tab = open_tags()
+  for header in ["name;address;type", "name;address;type;comment"] {
+    choose_list(tab, [header, "Level;600;int16", ";;;Flow;602;float32"])
+    expect tab.texts(css(".faults li")) == ["Line 3: It has more cells than the header."]
+    tab.click("Close")
+    expect tab.is_visible("There are no tags yet.")
+  }
+
+  choose_list(tab, ["name;address;type;comment", "Level;600;int16", ";;;Pumps;;", ";;;;;"])
+  tab.click("Apply")
+  expect saved_project(tab).tags.map(it => it.name) == ["Level"]
+}
+
 test "each edit that would break a tag's rules is refused, with its reason" {
   set_time_limit(120s)
   tab = open_bound_sample()
