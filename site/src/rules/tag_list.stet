@@ -15,8 +15,22 @@ pub data Faults { faults: List<Fault> }
 
 data Malformed { reason: Text }
 
+// Each of its cells is blank, or in a column that the header has and the import ignores.
+spec fn is_only_comments(row: Row, header: [Text]) -> Bool {
+  every at, written in row.cells {
+    written.is_empty() or (at < header.size and not column_names.has(header[at]))
+  }
+}
+
 pub fn read_list(file: Str, blocks: [Block]) -> List<Listed> fails Faults {
   claim if succeeds { result.all_distinct(row => unicode.name_key(row.name)) }
+
+  // No other row is skipped.
+  claim if succeeds {
+    rows = read_sheet(file).rows
+    columns = rows[0].cells.map(it => it.lower_ascii())
+    result.size == rows[1..].count(row => not is_only_comments(row, columns))
+  }
 
   sheet = read_sheet(file)
   header = header_of(sheet)

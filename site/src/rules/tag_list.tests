@@ -67,6 +67,49 @@ test "every malformed or repeated row is listed, by its line" {
     ]
 }
 
+type Slip = Int where 0 <= it <= 7
+type Filling = whole_tag | one_cell | spaces
+
+// A row's cells slip to the right. The header may have an ignored column at either end.
+test "each row is imported, refused by its line, or has nothing but comments" (
+  rows: [(Filling, Slip); 3],
+  has_note: Bool,
+  has_comment: Bool,
+) {
+  (first, separator) = (if has_note { 1 } else { 0 }, each(";", ","))
+  width = first + if has_comment { 4 } else { 3 }
+  var lines: List<Text> = [
+    "{"note;".repeat(first)}name;address;type{if has_comment { ";comment" } else { "" }}",
+  ]
+  var names = List<Text>(), bad_lines = List<Int>(), overlong_lines = List<Int>()
+  for (filling, slip) in rows {
+    line = lines.size + 1
+    (cells, filled): (Text, Int) = match filling {
+      :whole_tag => ("T{line};600;int16", 3)
+      :one_cell => ("T{line}", 1)
+      :spaces => (" ", 0)
+    }
+
+    lines.push("{";".repeat(slip)}{cells};")
+    if filled == 0 { continue }
+    if slip + filled > width { overlong_lines.push(line) }
+    if filled == 3 and slip == first {
+      names.push("T{line}")
+    } else if filled == 3 or first <= slip < first + 3 or slip >= width {
+      bad_lines.push(line)
+    }
+  }
+
+  listed = read_list(lines.join("\n").replace(";", separator), blocks) catch refusal {
+    expect refusal.faults.map(it => it.line) == bad_lines
+    expect refusal.faults.filter(it => it.reason.contains("more cells")).map(it => it.line)
+      == overlong_lines
+    return
+  }
+
+  expect bad_lines == [] and listed.map(it => it.name) == names
+}
+
 test "a file needs a header that has each column once" {
   expect faults_in([each("", ";;")]) == ["1: The file is empty."]
   expect faults_in(["", "name;Name;address", "A;A;1"])
