@@ -50,7 +50,7 @@ So however the operator moves between screens, an overdue alarm waits only for t
 
 **A saved project that can't be read is offered for download.** The page warns and shows the sample. **Download the saved text** gives the text exactly as it was stored, and changes nothing.
 
-**An imported row with more cells than the header is refused,** unless the extra cells are blank. A short row is read as if it ended in blanks, and one with nothing but a comment is skipped.
+**An imported row with more cells than the header is refused,** unless the extra cells are blank, and whatever its other cells hold. A short row is read as if it ended in blanks, and one with nothing but a comment is skipped.
 
 **Blocks may share a name.** While two do, a row that names them is refused, even in a list that the page downloaded.
 
@@ -83,6 +83,7 @@ These must always hold:
 - **A tag, used or not, fits in the memory, and doesn't lie partly on another tag or a value.** A motor tag counts as its block's parts. An unused tag may lie in a forbidden range.
 - **No request splits a tag, and an unused tag changes no plan.**
 - **An import is applied whole or not at all,** as one Undo step.
+- **An accepted import skips no row** but a blank one, or one that's filled only in the header's ignored columns.
 
 **Binding.** A gauge, trend, tank or readout can be bound to a number tag, a lamp or an alarm to a bit tag, and a motor to a motor tag. It then takes its address and its format, bit or block from the tag, and keeps the rest. Unbinding keeps what it had, and Duplicate gives an unbound copy. A tag in use can't be deleted, or given a type that a user of it can't show. **Bind matching** binds everything unbound whose address and type match exactly one tag. New widgets and alarms get addresses clear of tags.
 
@@ -130,7 +131,7 @@ Three limits apply to all of the proofs:
 | **Whatever is bound reads exactly its tag's words, in its type.** When a tag changes, what's bound to it takes its address and type, and keeps everything else. | Which types a widget or an alarm can show, Bind matching, Add to screen and the list of users. |
 | **An unused tag changes no plan.** | That new widgets and numbers keep clear of tags. |
 | **The bit that's chosen for a new alarm, or for a block's new lamp, is one that nothing else has.** For a part, that's in the block and in all of its motors and motor tags. | That a part gets a bit when one is spare, and that it's the lowest. |
-| **An import that's accepted** applies every row that was read. No tag is lost or respelled, and those that the file lacks are unchanged. Apart from the tags, only what's bound to them changes. | Reading and writing the CSV, the faults and their lines, the summary, that a good file is accepted, and that no tag is added that the file doesn't list. |
+| **An import that's accepted** has a tag for each row that the file was split into, unless the row is filled only in the header's ignored columns, and applies them all. No tag is lost or respelled, and those that the file lacks are unchanged. Apart from the tags, only what's bound to them changes. | Splitting the CSV into rows, reading a row's tag, writing the CSV, the faults and their lines, the summary, that a good file is accepted, and that no tag is added that the file doesn't list. |
 | **A hidden widget costs nothing but its alarms.** A screen is planned as if its hidden widgets weren't on it, apart from their alarms. | That the loads, verdicts and costliest blocks then equal those of a project with the widgets deleted. |
 | **The Hidden switch changes nothing else, and never decides whether a project is accepted.** So no rule can refuse to show a widget. Hiding one and showing it again gives back the same project. | That a hidden widget is never drawn in the preview: only the list of widgets to draw is proved right. How the editor draws one, Duplicate, and that the switch is saved, exported and opened again. |
 | **A new id** isn't already in use, and an import's new ids all differ. | That each new thing asks for one. |

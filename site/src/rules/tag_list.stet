@@ -27,20 +27,22 @@ pub fn read_list(file: Str, blocks: [Block]) -> List<Listed> fails Faults {
 
   // No other row is skipped.
   claim if succeeds {
-    rows = read_sheet(file).rows
-    columns = rows[0].cells.map(it => it.lower_ascii())
-    result.size == rows[1..].count(row => not is_only_comments(row, columns))
+    parsed = read_sheet(file)
+    result.size == parsed.rows[1..].count(row => not is_only_comments(row, header_of(parsed)))
   }
 
   sheet = read_sheet(file)
   header = header_of(sheet)
   var listed = List<Listed>(), faults = copy sheet.faults, first_lines = Map<Text, Int>()
-  for row in sheet.rows[1..] {
+  for index, row in sheet.rows[1..] {
+    invariant if faults.is_empty() {
+      listed.size == sheet.rows[1..][..index].count(it => not is_only_comments(it, header))
+    }
+
     invariant listed.all_distinct(it => unicode.name_key(it.name))
     invariant every it in listed { first_lines.has(unicode.name_key(it.name)) }
 
-    // A row that has only other columns, such as a comment, is blank once those are skipped.
-    if column_names.all(name => cell(row, header, name).is_empty()) { continue }
+    if is_blank(row, header) { continue }
     name = csv.unescape_formula(cell(row, header, "name"))
     name_key = unicode.name_key(name)
     repeated = copy first_lines.get(name_key)
@@ -95,9 +97,21 @@ fn cell(row: Row, header: [Text], name: Str) -> Text {
   row.cells.get(header.find_where(it => it == name) else return "") else ""
 }
 
+fn has_extra_cells(row: Row, header: [Text]) -> Bool {
+  row.cells[min(header.size, row.cells.size)..].any(it => not it.is_empty())
+}
+
+// A row that has only the header's other columns, such as a comment, is blank without those.
+fn is_blank(row: Row, header: [Text]) -> Bool {
+  proved require every name in column_names { header.count(it => it == name) <= 1 }
+  claim result == is_only_comments(row, header)
+
+  not has_extra_cells(row, header) and column_names.all(name => cell(row, header, name).is_empty())
+}
+
 fn read_row(name: Str, row: Row, header: [Text], blocks: [Block]) -> Listed fails Malformed {
   // That's often the only sign of a cell that was cut in two at a separator.
-  if row.cells[min(header.size, row.cells.size)..].any(it => not it.is_empty()) {
+  if has_extra_cells(row, header) {
     fail Malformed { reason: "It has more cells than the header." }
   }
 
