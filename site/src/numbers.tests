@@ -1,7 +1,9 @@
 // A widget never draws just part of a number.
 import test_tabs { BoundingBox, BrowserTab, css, wait }
 import ./helpers { open_with }
-import ./rules/project { Meter, Quantity, Style }
+import ./rules/fixtures { small_project }
+import ./rules/frame { Frame }
+import ./rules/project { Content, Meter, Motor, Project, Quantity, Style, Widget }
 import ./rules/sample { sample }
 
 with test_tabs
@@ -36,7 +38,7 @@ test "a meter at its narrowest shows the minus and all eight digits" {
   bottles.content = :meter(Meter { style, quantity: far_below_zero })
   bottles.frame.width = 4
   project.screens[0].widgets = [bottles]
-  expect_eight_digits(open_with(project), ".figure")
+  expect_eight_digits(open_with(project), ".figure .digits")
 }
 
 test "a motor at its narrowest shows the minus and all eight digits" {
@@ -45,5 +47,85 @@ test "a motor at its narrowest shows the minus and all eight digits" {
   drive.frame.width = 4
   project.screens[0].widgets = [drive]
   project.blocks[0].parts[3].role = :number(Quantity { ..far_below_zero, format: :float32 })
-  expect_eight_digits(open_with(project), ".line:nth-child(2) .amount")
+  expect_eight_digits(open_with(project), ".line:nth-child(2) .amount .digits")
+}
+
+// Each number is at its full size in the last.
+const widths: [Size] = [4, 5, 6, 7, 8, 10, 12, 16, 48]
+
+// Every kind of widget that has a number, at each of the widths. They may lie on each other, since
+// each is measured by itself.
+fn every_width(quantity: Quantity, is_hidden: Bool) -> Project {
+  var project = small_project()
+  project.blocks[0].parts.truncate(3)
+  project.blocks[0].parts[2].role = :number(quantity)
+  meters = Style.all.map(style => Content.meter(Meter { style, quantity }))
+  var widgets = List<Widget>()
+  for content in meters + [Content.motor(Motor { block_id: 30 })] {
+    for width in widths {
+      frame = Frame { x: 0, y: 0, width, height: 10 }
+      (id, address) = (100 + widgets.size, if content is :motor(_) { 200 } else { 201 })
+      widgets.push(Widget { id, name: "Rig", frame, address, rate: :ms100, content, is_hidden })
+    }
+  }
+
+  project.screens[0].widgets = widgets
+  project.screens.truncate(1)
+  project
+}
+
+fn expect_whole_numbers(tab: BrowserTab) {
+  // No name or unit has a digit, so this finds any number that the rest would miss.
+  expect digits_in(tab.texts(css(".face"))) == digits_in(tab.texts(css(".digits")))
+
+  cell = tab.bounding_box(css("#field")).width / 48.0
+  faces = tab.bounding_boxes(css(".face"))
+  for index, face in faces {
+    numbers = boxes_in(tab, index, ".digits")
+    covers = boxes_in(tab, index, ".stale-mark, .hidden-mark")
+    widest = index - index % widths.size + widths.size - 1
+    for at, full in boxes_in(tab, widest, ".digits") {
+      number = numbers[at]
+      expect number.width > 0.0 and is_within(number, face)
+      expect (numbers + covers).filter(it => it.overlaps(number)) == [number]
+
+      // One that has room keeps its size. A gauge's scale follows the size of its dial.
+      is_on_a_dial = index < widths.size and at < 2
+      if full.width + 2.0 * cell < face.width and not is_on_a_dial {
+        expect number.width.is_near(full.width, 0.1)
+      }
+    }
+  }
+}
+
+fn boxes_in(tab: BrowserTab, widget_index: Int, selector: Str) -> List<BoundingBox> {
+  target = css(":nth-child({widget_index + 1} of .placed) :is({selector})")
+  if tab.count(target) == 0 { [] } else { tab.bounding_boxes(target) }
+}
+
+const scales: List<Quantity> = [
+  Quantity { format: :int16, high: 900 },
+  Quantity { format: :int32, high: 200_000, unit: "bottles" },
+  Quantity { ..far_below_zero, unit: "A" },
+  Quantity { format: :float64, low: -999_999_998.999, high: -999_999_998.111, unit: "WWWWWWWW" },
+]
+
+test "every number is whole and uncovered in the editor, at any width" {
+  set_time_limit(120s)
+  tab = open_with(every_width(scales[each(0..4)], each(false, true)))
+  expect_whole_numbers(tab)
+}
+
+// Each answer takes over 200 ms, so every widget is soon stale.
+test "every number is whole and uncovered in the preview, even on a phone" {
+  set_time_limit(120s)
+  var project = every_width(scales[each(0..4)], false)
+  project.link.delay_ms = 200
+  tab = open_with(project)
+  tab.click("Preview")
+  wait(500ms)
+  expect tab.count(css(".stale-mark")) == 5 * widths.size
+  expect_whole_numbers(tab)
+  tab.resize(390, 800)
+  expect_whole_numbers(tab)
 }

@@ -1,6 +1,7 @@
 // How each kind of widget looks on the panel.
 import ../rules/project { Color, Quantity, Widget, bound_text }
 import ../rules/reading { Reading, level_of, trend_ms }
+import ./digits { Digits }
 import ./motor_face { MotorFace }
 
 // There's a reading for each of the widget's values.
@@ -28,7 +29,7 @@ pub view Face(widget: Widget, readings: [Reading]) {
 }
 
 view Figure(reading: Reading, quantity: Quantity) {
-  <span class="figure">{reading.text(quantity)} <small>" {quantity.unit}"</small></span>
+  <span class="figure"><Digits text={reading.text(quantity)}/><small>" {quantity.unit}"</small></span>
 }
 
 // The dial is an arc of 240 degrees around the origin.
@@ -50,8 +51,8 @@ view Gauge(reading: Reading, quantity: Quantity) {
     }
     <path class="needle" d="M -2 0 L 0 -33 L 2 0 Z" style.rotate="{level * 240.0 - 120.0}deg"/>
     <circle class="hub" r="3.6"/>
-    <text x="-36" y="34">{bound_text(quantity.low)}</text>
-    <text x="36" y="34">{bound_text(quantity.high)}</text>
+    <text class="digits" x="-36" y="34">{bound_text(quantity.low)}</text>
+    <text class="digits" x="36" y="34">{bound_text(quantity.high)}</text>
   </svg>
   <div class="under-dial"><Figure reading={reading} quantity={quantity}/></div>
 }
@@ -78,7 +79,8 @@ view Trend(reading: Reading, quantity: Quantity) {
   <div class="corner"><Figure reading={reading} quantity={quantity}/></div>
   <div class="plot">
     <div class="axis">
-      <span>{bound_text(quantity.high)}</span><span>{bound_text(quantity.low)}</span>
+      <span><Digits text={bound_text(quantity.high)}/></span>
+      <span><Digits text={bound_text(quantity.low)}/></span>
     </div>
     <svg viewBox="0 0 300 100" preserveAspectRatio="none" aria-hidden="true">
       <path class="rules" d="M0 0H300M0 50H300M0 100H300M100 0V100M200 0V100"/>

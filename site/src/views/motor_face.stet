@@ -1,5 +1,6 @@
 // A motor's faceplate, which has a lamp for each bit of its block and a line for each number.
 import ../rules/reading { Reading }
+import ./digits { Digits }
 
 pub view MotorFace(name: Str, readings: [Reading]) {
   is_running = readings.any(it => it.is_on() and it.value.kind is :bit(_) and not it.value.is_alarm)
@@ -29,7 +30,7 @@ pub view MotorFace(name: Str, readings: [Reading]) {
         <div class="line">
           <span class="part">{reading.value.part_name else ""}</span>
           <span class="bar"><span style.width="{reading.level(quantity) * 100.0}%"></span></span>
-          <span class="amount">{reading.text(quantity)} <small>" {quantity.unit}"</small></span>
+          <span class="amount"><Digits text={reading.text(quantity)}/><small>" {quantity.unit}"</small></span>
         </div>
       }
     }
