@@ -56,6 +56,10 @@ So however the operator moves between screens, an overdue alarm waits only for t
 
 **The real panel reads a scale's decimals.** The export writes three for each end, as in `6.000` and `1.600`.
 
+## Numbers and the banner
+
+**The panel never cuts a digit or a sign off either end of a number,** in the editor or the preview. That includes a scale's ends and a motor's lines. A number that's too wide for its frame is drawn smaller, and any other keeps its size. Its unit, and a motor's bars and names, give way first. A trend's numbers move clear of the Stale and Hidden marks.
+
 ## Hidden widgets
 
 Every widget has a **Hidden** switch in its settings. It's off at first, and each change is one Undo step.
@@ -150,6 +154,7 @@ These are only tested too:
 - **That the plan is the cheapest.** It's compared with trying every plan, on generated sets of four values. Shortening requests to cure a late screen is compared with trying every size limit, on generated sets of six.
 - **Each block's share and the promised savings,** against figures worked out by hand. On generated projects, the shares add up to the load.
 - **The export's warnings.**
+- **That no number is cut.** Each kind of widget is measured in Chromium, at nine widths and four scales.
 
 A plain model, `rules/model.tests`, shares no code with the planner. It has to agree on whether each generated edit or import is accepted, and it checks the four rules, the bindings, the load and the verdict again on the exported text. Another, in `rules/sending.tests`, has to agree on every turn of the line, over generated tours of the screens with edits along the way.
 

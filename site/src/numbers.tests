@@ -74,33 +74,43 @@ fn every_width(quantity: Quantity, is_hidden: Bool) -> Project {
   project
 }
 
-fn expect_whole_numbers(tab: BrowserTab) {
+fn expect_whole_numbers(tab: BrowserTab, mark: Str?) {
   // No name or unit has a digit, so this finds any number that the rest would miss.
-  expect digits_in(tab.texts(css(".face"))) == digits_in(tab.texts(css(".digits")))
+  texts = tab.texts(css(".digits"))
+  expect digits_in(tab.texts(css(".face"))) == digits_in(texts)
 
   cell = tab.bounding_box(css("#field")).width / 48.0
-  faces = tab.bounding_boxes(css(".face"))
+  (faces, boxes) = (tab.bounding_boxes(css(".face")), tab.bounding_boxes(css(".digits")))
+  marks = if mark is some(selector) { tab.bounding_boxes(css(selector)) } else { [] }
+  var first = 0
   for index, face in faces {
-    numbers = boxes_in(tab, index, ".digits")
-    covers = boxes_in(tab, index, ".stale-mark, .hidden-mark")
-    widest = index - index % widths.size + widths.size - 1
-    for at, full in boxes_in(tab, widest, ".digits") {
-      number = numbers[at]
+    // The gauges and then the trends come first, and each has its scale's two ends as well.
+    count = if index < 2 * widths.size { 3 } else { 1 }
+    numbers = boxes[first..first + count]
+    widest = first + count * (widths.size - 1 - index % widths.size)
+    for at, number in numbers {
+      if texts[first + at] == "– – –" { continue }
       expect number.width > 0.0 and is_within(number, face)
-      expect (numbers + covers).filter(it => it.overlaps(number)) == [number]
+      expect numbers.count(other => ink_of(other).overlaps(ink_of(number))) == 1
+      if marks.get(index) is some(cover) { expect not cover.overlaps(ink_of(number)) }
 
       // One that has room keeps its size. A gauge's scale follows the size of its dial.
+      full_width = boxes[widest + at].width
       is_on_a_dial = index < widths.size and at < 2
-      if full.width + 2.0 * cell < face.width and not is_on_a_dial {
-        expect number.width.is_near(full.width, 0.1)
+      if full_width + 2.0 * cell < face.width and not is_on_a_dial {
+        expect number.width.is_near(full_width, 0.1)
       }
     }
+
+    first += count
   }
+
+  expect first == boxes.size
 }
 
-fn boxes_in(tab: BrowserTab, widget_index: Int, selector: Str) -> List<BoundingBox> {
-  target = css(":nth-child({widget_index + 1} of .placed) :is({selector})")
-  if tab.count(target) == 0 { [] } else { tab.bounding_boxes(target) }
+// A line of text has some space above and below its digits.
+fn ink_of(line: BoundingBox) -> BoundingBox {
+  BoundingBox { ..line, y: line.y + 0.12 * line.height, height: 0.76 * line.height }
 }
 
 const scales: List<Quantity> = [
@@ -112,8 +122,9 @@ const scales: List<Quantity> = [
 
 test "every number is whole and uncovered in the editor, at any width" {
   set_time_limit(120s)
-  tab = open_with(every_width(scales[each(0..4)], each(false, true)))
-  expect_whole_numbers(tab)
+  is_hidden = each(false, true)
+  tab = open_with(every_width(scales[each(0..4)], is_hidden))
+  expect_whole_numbers(tab, if is_hidden { ".hidden-mark" } else { none })
 }
 
 // Each answer takes over 200 ms, so every widget is soon stale.
@@ -125,7 +136,7 @@ test "every number is whole and uncovered in the preview, even on a phone" {
   tab.click("Preview")
   wait(500ms)
   expect tab.count(css(".stale-mark")) == 5 * widths.size
-  expect_whole_numbers(tab)
+  expect_whole_numbers(tab, ".stale-mark")
   tab.resize(390, 800)
-  expect_whole_numbers(tab)
+  expect_whole_numbers(tab, ".stale-mark")
 }

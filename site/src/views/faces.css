@@ -1,5 +1,9 @@
-/* Sizes are in the panel's grid cells, so that a face scales with the panel. */
+/* Sizes are in the panel's grid cells, so that a face scales with the panel. As a length, a cell
+   is worked out where it's set, and not again inside each container here. */
+@property --cell { syntax: "<length>"; inherits: true; initial-value: 0px }
+
 .face {
+  container-type: inline-size;
   position: absolute;
   inset: calc(var(--cell) * 0.18);
   display: flex;
@@ -13,6 +17,9 @@
   line-height: 1.25;
   text-align: start;
 }
+
+/* A number may run on through the padding, almost to the edge. */
+.face > :global(*) { --room: calc(100cqw + var(--cell) * 0.55) }
 
 .name {
   flex: none;
@@ -30,13 +37,27 @@
 .figure small { color: var(--hmi-dim); font-size: 0.6em; font-weight: 400 }
 .readout { margin-block: auto; font-size: 1.25em; text-align: end }
 
-.gauge { flex: 1; min-height: 0; width: 100% }
+.gauge { container-type: size; position: relative; flex: 1; min-height: 0 }
+.gauge svg { display: block; width: 100%; height: 100% }
 .track, .swept { fill: none; stroke: var(--hmi-track); stroke-width: 6 }
 .swept { stroke: var(--hmi-ink); transition: stroke-dasharray 0.2s }
 .tick { stroke: var(--hmi-dim); stroke-width: 0.7 }
 .needle { fill: var(--hmi-text); transition: rotate 0.2s }
 .hub { fill: var(--hmi-text) }
-.gauge text { fill: var(--hmi-dim); font-size: 8px; text-anchor: middle }
+/* These are centered under the ends of the arc, in the units of the dial's drawing. */
+.ends {
+  --unit: min(100cqw / 104, 100cqh / 86);
+  --room: min(var(--unit) * 68, 100cqw + var(--cell) * 1.1 - var(--unit) * 72);
+  position: absolute;
+  inset: calc(50% + var(--unit) * 33.6) 0 auto;
+  display: grid;
+  grid-template-columns: repeat(2, calc(var(--unit) * 72));
+  justify-content: center;
+  justify-items: center;
+  color: var(--hmi-dim);
+  font-size: calc(var(--unit) * 8);
+  text-rendering: geometricPrecision;
+}
 .under-dial { margin-top: -0.5em; text-align: center }
 
 .vessel {
@@ -62,8 +83,9 @@
   position: absolute;
   top: 0.4em;
   right: 0.75em;
-  padding-left: 0.5em;
+  max-width: var(--room);
   background: inherit;
+  box-shadow: -0.5em 0 var(--hmi-tile);
   font-size: 0.85em;
 }
 .plot { display: flex; flex: 1; gap: 0.5em; min-height: 0; margin-top: 0.8em }
@@ -99,9 +121,11 @@
 .bulb[data-color="blue"] { --light: var(--hmi-ink) }
 
 .dimmed { opacity: 0.55 }
+.dimmed .axis { margin-bottom: calc(var(--cell) * 0.6) } /* Clear of the Hidden mark. */
 .dimmed .needle, .dimmed .liquid { display: none }
 
 .stale { --hmi-ink: #7b8794; --hmi-text: #9aa6b2; box-shadow: inset 0 0 0 1.5px var(--hmi-amber) }
+.stale .corner { padding-top: 0.85em } /* Clear of the mark. */
 .stale-mark {
   position: absolute;
   inset: 0 0 auto auto;

@@ -38,22 +38,26 @@ const dial = "M -36.4 21 A 42 42 0 1 1 36.4 21"
 view Gauge(reading: Reading, quantity: Quantity) {
   level = reading.level(quantity)
 
-  <svg class="gauge" viewBox="-52 -49 104 86" aria-hidden="true">
-    <path class="track" d={dial}/>
-    <path class="swept" d={dial} pathLength="100" stroke-dasharray="{level * 100.0} 101"/>
-    for tick in 0..=20 {
-      <line
-        class="tick"
-        y1="-36"
-        y2={if tick % 5 == 0 { -30 } else { -33 }}
-        transform="rotate({tick * 12 - 120})"
-      />
-    }
-    <path class="needle" d="M -2 0 L 0 -33 L 2 0 Z" style.rotate="{level * 240.0 - 120.0}deg"/>
-    <circle class="hub" r="3.6"/>
-    <text class="digits" x="-36" y="34">{bound_text(quantity.low)}</text>
-    <text class="digits" x="36" y="34">{bound_text(quantity.high)}</text>
-  </svg>
+  <div class="gauge">
+    <svg viewBox="-52 -49 104 86" aria-hidden="true">
+      <path class="track" d={dial}/>
+      <path class="swept" d={dial} pathLength="100" stroke-dasharray="{level * 100.0} 101"/>
+      for tick in 0..=20 {
+        <line
+          class="tick"
+          y1="-36"
+          y2={if tick % 5 == 0 { -30 } else { -33 }}
+          transform="rotate({tick * 12 - 120})"
+        />
+      }
+      <path class="needle" d="M -2 0 L 0 -33 L 2 0 Z" style.rotate="{level * 240.0 - 120.0}deg"/>
+      <circle class="hub" r="3.6"/>
+    </svg>
+    <div class="ends" aria-hidden="true">
+      <Digits text={bound_text(quantity.low)}/>
+      <Digits text={bound_text(quantity.high)}/>
+    </div>
+  </div>
   <div class="under-dial"><Figure reading={reading} quantity={quantity}/></div>
 }
 

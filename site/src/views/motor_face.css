@@ -39,11 +39,13 @@
 .bit.on { color: var(--light) }
 .bit.on::before { background: var(--light); box-shadow: 0 0 0.5em var(--light) }
 
+/* As a motor narrows, the bars give way to the numbers, then the names, and then the gaps. */
 .lines {
+  --gap: clamp(0em, (100cqw - 5em) / 2, 0.6em);
   display: grid;
   flex: 1;
-  grid-template-columns: minmax(0, 5.2em) 1fr minmax(5em, auto);
-  gap: 0 0.6em;
+  grid-template-columns: minmax(0, 5.2em) 1fr max-content;
+  gap: 0 var(--gap);
   align-content: space-evenly;
   align-items: center;
   margin-top: 0.3em;
@@ -52,5 +54,12 @@
 .part { overflow: hidden; color: var(--hmi-dim); text-overflow: ellipsis; white-space: nowrap }
 .bar { height: 0.35em; border-radius: 1em; background: var(--hmi-track) }
 .bar span { display: block; height: 100%; border-radius: inherit; background: var(--hmi-ink) }
-.amount { font-variant-numeric: tabular-nums; text-align: end; white-space: nowrap }
+.amount {
+  --room: calc(100cqw + var(--cell) * 0.55 - 2 * var(--gap));
+  min-width: min(5em, 100cqw);
+  max-width: calc(100cqw - 2 * var(--gap));
+  font-variant-numeric: tabular-nums;
+  text-align: end;
+  white-space: nowrap;
+}
 .amount small { color: var(--hmi-dim); font-size: 0.85em }
