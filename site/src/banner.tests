@@ -1,4 +1,7 @@
 import test_tabs { BrowserTab, css, open_tab, wait }
+import ./helpers { open_with }
+import ./rules/fixtures { small_project }
+import ./rules/project { Alarm }
 
 with test_tabs
 
@@ -30,4 +33,28 @@ test "the banner counts the alarms, and names the newest first" {
   expect banner_of(tab) == ["4 alarms", pump, infeed, air, stop]
   trip_or_clear(tab, door)
   expect banner_of(tab) == ["5 alarms", door, pump, infeed, air, stop]
+}
+
+// They share a bit, so one switch trips them all.
+test "the count is in view however many alarms there are, and however long the names" {
+  set_time_limit(120s)
+  (count, heading) = each((2, "2 alarms"), (17, "17 alarms"), (1000, "1,000 alarms"))
+  var project = small_project()
+  project.alarms =
+    List.filled_by(count, i => Alarm { id: 100 + i, message: "W".repeat(80), address: 0, bit: 0 })
+  project.alarms[0].message = "First"
+  project.screens.truncate(1)
+  (project.screens[0].name, project.screens[0].widgets) = ("W".repeat(80), [])
+  tab = open_with(project)
+  tab.click("Preview")
+  trip_or_clear(tab, "First")
+  expect banner_of(tab)[..2] == [heading, "First"] and banner_of(tab).size == count + 1
+  for width in [1400, 390] {
+    tab.resize(width, 800)
+    (shown, display) = (tab.bounding_box(css(".banner .count")), tab.bounding_box(css(".display")))
+    expect not tab.overflows_horizontally(css(".banner .count"))
+
+    // There's room for the newest name after it.
+    expect display.x < shown.x and shown.x + shown.width < display.x + display.width / 2.0
+  }
 }

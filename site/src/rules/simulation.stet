@@ -126,6 +126,13 @@ pub fn Simulation.reading(self, value: Value) -> Reading {
   }
 }
 
+// Those of the alarms that the panel last read as raised.
+pub fn Simulation.raised(self, alarms: [Value]) -> List<Value> {
+  claim is_permutation(result, alarms.filter(alarm => @reading(alarm).is_on()))
+
+  alarms.filter(alarm => @reading(alarm).is_on())
+}
+
 // Whether one of the value's periods has lately gone by without an answer. They're counted from
 // the start of the plan, as the schedule's are.
 fn Simulation.has_missed_a_turn(self, period_ms: Int, samples: [Sample]) -> Bool {

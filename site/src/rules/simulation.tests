@@ -106,3 +106,44 @@ test "an old answer is never shown as current, whichever screens are visited" (
     }
   }
 }
+
+// A long stay outlasts the samples that are kept.
+type Move = trip(u8) | clear(u8) | touch(u8) | stay(Stay) | long_stay
+
+// The model goes through each alarm's answers, and notes when it turns from clear to raised.
+test "the raised alarms are newest first, and otherwise in the project's order" (
+  link: Link,
+  alarm_rate: Rate,
+  moves: [Move; 24],
+) {
+  set_time_limit(120s)
+  checked = accepted(Project { ..sample().project, link, alarm_rate })
+  plans = List.filled_by(3, index => estimate(checked, index))
+  alarms = checked.values.filter(it => it.is_alarm)
+  var simulation = Simulation(checked, plans[0])
+  var raised_ms = Map<Int, Int>(), seen_ms = Map<Int, Int>()
+  for move in moves {
+    match move {
+      :trip(which) => simulation.set_tripped(alarms[which % alarms.size], true)
+      :clear(which) => simulation.set_tripped(alarms[which % alarms.size], false)
+      :touch(screen) => simulation.follow(checked, plans[screen % 3])
+      :stay(stay_ms) => simulation.advance(stay_ms)
+      :long_stay => simulation.advance(16_000)
+    }
+
+    for at, alarm in alarms {
+      for answer in simulation.reading(alarm).samples {
+        if answer.at_ms <= (seen_ms.get(at) else -1) { continue }
+        seen_ms[at] = answer.at_ms
+        if answer.number == 0.0 {
+          _ = raised_ms.swap_remove(at)
+        } else if not raised_ms.has(at) {
+          raised_ms[at] = answer.at_ms
+        }
+      }
+    }
+
+    in_order = raised_ms.keys().sorted_by(at => (-raised_ms[at], at))
+    expect simulation.raised(alarms).map(it => it.name()) == in_order.map(at => alarms[at].name())
+  }
+}

@@ -35,7 +35,7 @@ view RunningWidget(widget: Widget, simulation: Simulation) {
 // It shows the alarms that the panel has read, which may lag behind the machine's.
 view AlarmBanner(simulation: Simulation) {
   readings = preview.alarms.map(alarm => simulation.reading(alarm))
-  raised = readings.filter(reading => reading.is_on()).map(reading => reading.value.name())
+  raised = simulation.raised(preview.alarms).map(alarm => alarm.name())
   is_stale = readings.any(reading => reading.is_stale)
 
   <span class="banner" class.raised={not raised.is_empty()} class.lagging={is_stale} role="status">
