@@ -60,6 +60,8 @@ So however the operator moves between screens, an overdue alarm waits only for t
 
 **The panel never cuts a digit or a sign off either end of a number,** in the editor or the preview. That includes a scale's ends and a motor's lines. A number that's too wide for its frame is drawn smaller, and any other keeps its size. Its unit, and a motor's bars and names, give way first. A trend's numbers move clear of the Stale and Hidden marks.
 
+**The banner never hides how many alarms are raised.** With two or more, it begins with their count, as in "5 alarms". The names follow as far as there's room, newest first, by when the panel read each one going from clear to raised. Those from one answer are in the order of the Trip an alarm menu, and a change of screen keeps the order.
+
 ## Hidden widgets
 
 Every widget has a **Hidden** switch in its settings. It's off at first, and each change is one Undo step.
@@ -130,6 +132,7 @@ Three limits apply to all of the proofs:
 | **On a *fresh* or *tight* screen,** every shown value and every alarm gets a new answer in each of its periods, and no turn finds an alarm overdue. That's proved for the ten seconds that the verdict plays out, starting with a free line and no alarm waiting. It isn't promised just after a change of screen or plan, when a value can miss a period and an alarm can be overdue. | That it stays so after those ten seconds, and that the preview of such a screen shows nothing stale. |
 | **Overdue alarms go first.** If an alarm is overdue, the line doesn't rest, and its next request serves that alarm or one that has waited at least as long. Otherwise the nearest deadline goes first. Only an answer that has an alarm's word ends its wait. | That the line is told of every alarm, how a tie goes, and which period an overdue turn counts for. That at a change of screen or plan the alarms keep their ages, and the exchange under way is finished. |
 | **The preview's line** is set up with exactly the plan's requests, at the project's speed and delay. | That the preview takes the turns as time passes, which values an answer updates, and the stale marks. |
+| **The banner's list** has just those of the alarms that were last read as raised, each once. | Their order, which is compared with a model, and that their count is drawn in full. |
 | **A project is accepted exactly when it keeps the rules for a project,** which are listed under this table. | That no id is missed when they're compared, and the wording of a refusal. |
 | **Each widget and alarm reads the words and the bit that its settings give,** at the rate that they give. | |
 | **Whatever is bound reads exactly its tag's words, in its type.** When a tag changes, what's bound to it takes its address and type, and keeps everything else. | Which types a widget or an alarm can show, Bind matching, Add to screen and the list of users. |

@@ -46,15 +46,17 @@ test "the count is in view however many alarms there are, and however long the n
   project.screens.truncate(1)
   (project.screens[0].name, project.screens[0].widgets) = ("W".repeat(80), [])
   tab = open_with(project)
-  tab.click("Preview")
-  trip_or_clear(tab, "First")
-  expect banner_of(tab)[..2] == [heading, "First"] and banner_of(tab).size == count + 1
+  for button in ["Preview", "Trip an alarm", "First"] { tab.click(button) }
+  wait(50ms)
+  banner = banner_of(tab)
+  expect banner[..2] == [heading, "First"] and banner.size == count + 1
   for width in [1400, 390] {
     tab.resize(width, 800)
     (shown, display) = (tab.bounding_box(css(".banner .count")), tab.bounding_box(css(".display")))
-    expect not tab.overflows_horizontally(css(".banner .count"))
+    line = tab.bounding_box(css(".banner > span"))
+    expect display.x < line.x and line.x + line.width < display.x + display.width
 
-    // There's room for the newest name after it.
-    expect display.x < shown.x and shown.x + shown.width < display.x + display.width / 2.0
+    // Only the line's end is cut, and there's room for the newest name before that.
+    expect shown.x == line.x and shown.width < line.width / 2.0
   }
 }

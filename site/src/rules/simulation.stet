@@ -13,8 +13,9 @@ const stale_mark_ms = 1500
 // How much of the line's traffic is remembered.
 pub const traffic_us = 2_000_000
 
-// `since_us` is the time of the newest answer, or until there is one, when the watch began.
-data Watch { value: Value, samples: List<Sample>, since_us: Int }
+// `since_us` is the time of the newest answer, or until there is one, when the watch began. While
+// a bit is on, `raised_us` is the time of the answer that turned it on, which outlasts its sample.
+data Watch { value: Value, samples: List<Sample>, since_us: Int, raised_us: Int? }
 
 pub type Simulation {
   pub readonly now_ms: Int = 0,
@@ -55,6 +56,7 @@ pub fn Simulation.follow(edit self, checked: Checked, plan: Estimate) {
       value,
       samples: kept?.samples else [],
       since_us: kept?.since_us else (@now_ms * 1000),
+      raised_us: kept?.raised_us,
     }
   }
 
@@ -105,7 +107,9 @@ fn Simulation.receive(edit self, exchange: Exchange) {
   for _, edit watch in @watches {
     if not exchange.request.span.contains(watch.value.span) { continue }
     watch.since_us = exchange.end_us
-    watch.samples.push(Sample { at_ms, number: @machine.read(watch.value, at_ms) })
+    number = @machine.read(watch.value, at_ms)
+    watch.samples.push(Sample { at_ms, number })
+    watch.raised_us = if number == 1.0 { watch.raised_us else exchange.end_us } else { none }
 
     // One sample is kept beyond the trend's left edge, so that its line reaches the edge.
     while watch.samples.size > 1 and watch.samples[1].at_ms <= at_ms - trend_ms {
@@ -126,11 +130,16 @@ pub fn Simulation.reading(self, value: Value) -> Reading {
   }
 }
 
-// Those of the alarms that the panel last read as raised.
+// Those of the alarms that the panel last read as raised, newest first. Those that one answer
+// raised keep their order.
 pub fn Simulation.raised(self, alarms: [Value]) -> List<Value> {
   claim is_permutation(result, alarms.filter(alarm => @reading(alarm).is_on()))
 
-  alarms.filter(alarm => @reading(alarm).is_on())
+  alarms.filter(alarm => @reading(alarm).is_on()).sorted_by(alarm => -@raised_us(alarm))
+}
+
+fn Simulation.raised_us(self, alarm: Value) -> Int {
+  @watches[point_of(alarm)].raised_us else panic("an answer raised it")
 }
 
 // Whether one of the value's periods has lately gone by without an answer. They're counted from

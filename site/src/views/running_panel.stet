@@ -41,7 +41,10 @@ view AlarmBanner(simulation: Simulation) {
   <span class="banner" class.raised={not raised.is_empty()} class.lagging={is_stale} role="status">
     if not raised.is_empty() {
       <Icon name={icons.triangle_alert}/>
-      <span>{raised.join(" · ")}</span>
+      <span>
+        if raised.size > 1 { <span class="count">"{raised.size.with_commas()} alarms"</span> " · " }
+        {raised.join(" · ")}
+      </span>
     } else if is_stale {
       "Alarms are stale"
     } else if readings.any(reading => reading.samples.is_empty()) {
