@@ -1,6 +1,6 @@
 // What's typed in a field is kept, however the person goes on from it.
-import test_tabs { BrowserTab, css, open_blank_tab, wait }
-import ./helpers { reload_with, saved_project }
+import test_tabs { BrowserTab, css, open_blank_tab, open_tab, role, wait }
+import ./helpers { load_of, reload_with, saved_project }
 import ./rules/fixtures { small_project }
 
 with test_tabs
@@ -88,4 +88,22 @@ test "Escape is the one way to leave an entry behind" {
   tab.type("Name", "Typed")
   tab.press("escape")
   expect saved_project(tab) == small_project()
+}
+
+test "Escape drops an address that's typed during the preview, or on another page" {
+  set_time_limit(120s)
+  place = each("Preview", "Reading plan", "Tags", "Motor blocks", "Alarms", "Controller")
+  address = css(".inspector [inputmode=numeric]")
+  tab = open_tab("/")
+  tab.click("Gauge Fill pressure")
+  tab.click(if place == "Preview" { place } else { role(:tab, place) })
+  tab.type(address, "130")
+  tab.press("escape")
+  tab.click(css(".load"))
+  expect tab.value(address) == "102" and load_of(tab) == "46.7%" and tab.is_disabled("Undo")
+  expect tab.is_visible("Stop") == (place == "Preview")
+
+  tab.type(address, "130")
+  tab.press("enter")
+  expect load_of(tab) == "56.6%"
 }
