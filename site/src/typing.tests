@@ -1,7 +1,8 @@
 // What's typed in a field is kept, however the person goes on from it.
 import test_tabs { BrowserTab, css, open_blank_tab, open_tab, role, wait }
-import ./helpers { load_of, reload_with, saved_project }
-import ./rules/fixtures { small_project }
+import ./helpers { load_of, open_with, reload_with, saved_project }
+import ./rules/fixtures { small_project, tag }
+import ./state/navigation { Section }
 
 with test_tabs
 
@@ -106,4 +107,45 @@ test "Escape drops an address that's typed during the preview, or on another pag
   tab.type(address, "130")
   tab.press("enter")
   expect load_of(tab) == "56.6%"
+}
+
+const text_field = "input:not([type=checkbox])"
+
+// Where a widget's settings have a field to type in, whichever kind it is.
+const fields: List<Text> = [
+  ".settings > :nth-child(1)", ".settings > :nth-child(2)", ".settings > :nth-child(3)",
+  ".settings > label:nth-child(4)", ".range > :nth-child(1)", ".range > :nth-child(2)",
+  ".range > :nth-child(3)",
+]
+
+// Every field would accept a 7. Tag offers a list for it, except to the motor.
+test "Escape drops an entry in any of a widget's settings, wherever they're shown" {
+  set_time_limit(180s)
+  section = each(Section.all)
+  is_previewing = section == :panel and each(false, true)
+  var project = small_project()
+  project.tags = [tag(50, "Word 7", 300, :number(:int16)), tag(51, "Bit 7", 301, :bit(7))]
+  tab = open_with(project)
+  if is_previewing { tab.click("Preview") }
+  tab.click(role(:tab, section.label))
+  is_editing = section == :panel and not is_previewing
+  for (screen, widget) in [("Boiler", "Feed"), ("Boiler", "Burner"), ("Pumps", "Pump")] {
+    tab.click("Open {screen}")
+    tab.click(widget)
+    targets = fields.map(it => css(".inspector {it} {text_field}")).filter(it => tab.count(it) > 0)
+    expect targets.size == tab.count(css(".inspector {text_field}"))
+    for target in targets {
+      before = tab.value(target)
+      tab.type(target, "7")
+      tab.press("escape")
+
+      // Where the panel is being edited, it also selects nothing.
+      if is_editing and tab.is_visible("This screen") { tab.click(widget) }
+      expect tab.value(target) == before
+    }
+  }
+
+  tab.click(role(:tab, "Panel"))
+  expect saved_project(tab) == project and tab.is_disabled("Undo")
+  expect tab.is_visible("Stop") == is_previewing
 }
