@@ -27,7 +27,7 @@ The page opens on a sample bottling line. For a quick tour, open its Conveyors s
 - **Alarms** and **Controller** have the alarm bits, the line's speed, the size limit and the forbidden ranges.
 - **Export** gives one JSON file with the layout and every screen's plan, and **Open** reads it again.
 
-The project is saved in the browser at each change, where it outlasts a crash. What's typed in a field is saved when you leave it or press Enter. Escape drops it in a widget's settings, and so does a reload anywhere. Undo goes back 200 steps, and not past a reload or a change in another tab. If a tab has missed another's changes, its next edit is refused and it catches up. The **?** button lists the keys.
+The project is saved in the browser at each change, where it outlasts a crash. What's typed in a field is saved when you leave it or press Enter. Escape drops it in a widget's settings, on any page and during the preview, with no Undo step. So does a reload, in any field. Undo goes back 200 steps, and not past a reload or a change in another tab. If a tab has missed another's changes, its next edit is refused and it catches up. The **?** button lists the keys.
 
 ## What the owner has settled
 

@@ -120,7 +120,7 @@ const fields: List<Text> = [
 
 // Every field would accept a 7. Tag offers a list for it, except to the motor.
 test "Escape drops an entry in any of a widget's settings, wherever they're shown" {
-  set_time_limit(180s)
+  set_time_limit(300s)
   section = each(Section.all)
   is_previewing = section == :panel and each(false, true)
   var project = small_project()
@@ -141,11 +141,23 @@ test "Escape drops an entry in any of a widget's settings, wherever they're show
 
       // Where the panel is being edited, it also selects nothing.
       if is_editing and tab.is_visible("This screen") { tab.click(widget) }
-      expect tab.value(target) == before
+      expect tab.value(target) == before and (is_editing or tab.is_focused(target))
     }
   }
 
   tab.click(role(:tab, "Panel"))
   expect saved_project(tab) == project and tab.is_disabled("Undo")
   expect tab.is_visible("Stop") == is_previewing
+}
+
+test "Escape drops an entry even if it also closes a tooltip" {
+  tab = open_with(small_project())
+  tab.click("Gauge Feed")
+  tab.type("Address", "300")
+  tab.hover("Duplicate")
+  wait(1s)
+  expect tab.is_visible(role(:tooltip))
+  tab.press("escape")
+  tab.press("tab")
+  expect saved_project(tab) == small_project()
 }

@@ -47,7 +47,18 @@ view ScreenSettings() {
   </div>
 }
 
+const fields = "#widget-settings input"
+
 view Settings(widget: Widget) {
+  var drops = 0
+
+  // The fields are drawn afresh, and one that goes while it has the focus never reports its entry.
+  fn drop_entry() {
+    focused = Window.find(fields, "").find_where(((_, has_focus)) => has_focus) else return
+    @drops += 1
+    Window.focus_match(fields, focused)
+  }
+
   fn set_content(content: Content) {
     selection.change_widget(widget.id, it => it.content = content)
   }
@@ -73,7 +84,14 @@ view Settings(widget: Widget) {
       <Icon name={icons.trash}/>
     </button>
   </div>
-  <div class="settings">
+  // A tooltip or the list of tags takes Escape's press for itself, and leaves only its release.
+  <div
+    class="settings"
+    id="widget-settings"
+    key={@drops}
+    on.keydown.escape={drop_entry()}
+    on.keyup.escape={drop_entry()}
+  >
     <label class="whole">
       "Name"
       <NameInput
