@@ -14,7 +14,8 @@ It's a web page with no server, written in Stet. Stet's pages are experimental, 
 
 The page does what this says, until it's told otherwise.
 
-- **Should hiding a motor silence its alarms?** It doesn't. The ticket says that none of a hidden widget's values is read, but the brief keeps every alarm in every plan, and the ticket doesn't lift that. So a hidden motor's alarm bits are still read on every screen, and still reach the banner. Such a motor saves less than deleting it would, and its duplicate adds to the load.
+- **Is a header's unnamed column one of its ignored columns?** It is. So under `name;address;type;;;`, the row `;;;Flow;602;float32` is skipped as a comment. A spreadsheet pads its header like that when a row has slipped to the right. Refusing such rows would also refuse a list with notes in an unnamed column.
+- **Should a number shrink in a frame that's too low for it?** It only shrinks to fit the width. In a readout three cells high, or a tank or a trend of three or four, the frame's bottom edge cuts through a whole number or hides it.
 
 ## Using it
 
@@ -52,9 +53,13 @@ So however the operator moves between screens, an overdue alarm waits only for t
 
 **An imported row with more cells than the header is refused,** unless the extra cells are blank, and whatever its other cells hold. A short row is read as if it ended in blanks, and one with nothing but a comment is skipped.
 
+**Hiding a motor doesn't silence its alarms.** So it saves less than deleting it would, and its hidden duplicate adds to the load.
+
 **Blocks may share a name.** While two do, a row that names them is refused, even in a list that the page downloaded.
 
 **The real panel reads a scale's decimals.** The export writes three for each end, as in `6.000` and `1.600`.
+
+**On the other questions in REVIEWS.md,** the page stays as it is.
 
 ## Numbers and the banner
 
