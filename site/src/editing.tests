@@ -40,7 +40,7 @@ test "a blank name and an upside-down range are refused" {
   enter(tab, "Minimum", "100")
   expect tab.value("Name") == "Feed" and tab.value("Minimum") == "0"
   enter(tab, "Minimum", "-40")
-  expect tab.texts(css(".selected text")) == ["-40", "100"]
+  expect tab.texts(css(".selected .ends .digits")) == ["-40", "100"]
 }
 
 test "an entry that's left unfinished goes to its own widget, and not to the next one" {

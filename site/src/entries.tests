@@ -95,7 +95,7 @@ test "a gauge can be drawn from 0 to 1.6, also after a reload and in an export" 
   expect_refusal(tab, "Maximum", "1.6005", "Three decimals is the most")
   expect_refusal(tab, "Minimum", "1,6", "The minimum has to be less than the maximum.")
   expect_refusal(tab, "Address", "abc", "This field takes a whole number from 0 to 4095.")
-  ends = css("[aria-label='Gauge Fill pressure'] text")
+  ends = css("[aria-label='Gauge Fill pressure'] .ends .digits")
   expect tab.texts(ends) == ["0", "1.6"]
   tab.reload()
   expect tab.texts(ends) == ["0", "1.6"]
