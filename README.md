@@ -142,8 +142,8 @@ Three limits apply to all of the proofs:
 | **Each widget and alarm reads the words and the bit that its settings give,** at the rate that they give. | |
 | **Whatever is bound reads exactly its tag's words, in its type.** When a tag changes, what's bound to it takes its address and type, and keeps everything else. | Which types a widget or an alarm can show, Bind matching, Add to screen and the list of users. |
 | **An unused tag changes no plan.** | That new widgets and numbers keep clear of tags. |
-| **The bit that's chosen for a new alarm, or for a block's new lamp, is one that nothing else has.** For a part, that's in the block and in all of its motors and motor tags. | That a part gets a bit when one is spare, and that it's the lowest. |
-| **An import that's accepted** has a tag for each row that the file was split into, unless the row is filled only in the header's ignored columns, and applies them all. No tag is lost or respelled, and those that the file lacks are unchanged. Apart from the tags, only what's bound to them changes. | Splitting the CSV into rows, reading a row's tag, writing the CSV, the faults and their lines, the summary, that a good file is accepted, and that no tag is added that the file doesn't list. |
+| **The bit that's chosen for a new alarm, or for a block's new lamp, is one that nothing else has.** For a part, that's in the block and in all of its motors and motor tags. | That a bit is found when one is spare, and that a part gets the lowest. |
+| **An import that's accepted** has a tag for each row that the file was split into, unless the row is filled only in the header's ignored columns, and applies them all. No tag is lost or respelled, and those that the file lacks are unchanged. Apart from the tags, only what's bound to them changes. | Splitting the CSV into rows, reading the header and each row's tag, writing the CSV, the faults and their lines, the summary, that a good file is accepted, and that no tag is added that the file doesn't list. |
 | **A hidden widget costs nothing but its alarms.** A screen is planned as if its hidden widgets weren't on it, apart from their alarms. | That the loads, verdicts and costliest blocks then equal those of a project with the widgets deleted. |
 | **The Hidden switch changes nothing else, and never decides whether a project is accepted.** So no rule can refuse to show a widget. Hiding one and showing it again gives back the same project. | That a hidden widget is never drawn in the preview: only the list of widgets to draw is proved right. How the editor draws one, Duplicate, and that the switch is saved, exported and opened again. |
 | **A new id** isn't already in use, and an import's new ids all differ. | That each new thing asks for one. |
@@ -162,7 +162,7 @@ These are only tested too:
 - **That the plan is the cheapest.** It's compared with trying every plan, on generated sets of four values. Shortening requests to cure a late screen is compared with trying every size limit, on generated sets of six.
 - **Each block's share and the promised savings,** against figures worked out by hand. On generated projects, the shares add up to the load.
 - **The export's warnings.**
-- **That no number is cut.** Each kind of widget is measured in Chromium, at nine widths and four scales.
+- **That no number is cut at either end.** Each kind of widget is measured in Chromium, at nine widths and four scales.
 
 A plain model, `rules/model.tests`, shares no code with the planner. It has to agree on whether each generated edit or import is accepted, and it checks the four rules, the bindings, the load and the verdict again on the exported text. Another, in `rules/sending.tests`, has to agree on every turn of the line, over generated tours of the screens with edits along the way.
 
