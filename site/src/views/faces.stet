@@ -29,7 +29,9 @@ pub view Face(widget: Widget, readings: [Reading]) {
 }
 
 view Figure(reading: Reading, quantity: Quantity) {
-  <span class="figure"><Digits text={reading.text(quantity)}/><small>" {quantity.unit}"</small></span>
+  <span class="figure">
+    <Digits text={reading.text(quantity)}/><small>" {quantity.unit}"</small>
+  </span>
 }
 
 // The dial is an arc of 240 degrees around the origin.

@@ -84,6 +84,7 @@ view Settings(widget: Widget) {
       <Icon name={icons.trash}/>
     </button>
   </div>
+
   // A tooltip or the list of tags takes Escape's press for itself, and leaves only its release.
   <div
     class="settings"

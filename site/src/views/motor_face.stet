@@ -30,7 +30,9 @@ pub view MotorFace(name: Str, readings: [Reading]) {
         <div class="line">
           <span class="part">{reading.value.part_name else ""}</span>
           <span class="bar"><span style.width="{reading.level(quantity) * 100.0}%"></span></span>
-          <span class="amount"><Digits text={reading.text(quantity)}/><small>" {quantity.unit}"</small></span>
+          <span class="amount">
+            <Digits text={reading.text(quantity)}/><small>" {quantity.unit}"</small>
+          </span>
         </div>
       }
     }

@@ -42,7 +42,9 @@ view AlarmBanner(simulation: Simulation) {
     if not raised.is_empty() {
       <Icon name={icons.triangle_alert}/>
       <span>
-        if raised.size > 1 { <span class="count">"{raised.size.with_commas()} alarms"</span> " · " }
+        if raised.size > 1 {
+          <span class="count">"{raised.size.with_commas()} alarms"</span> " · "
+        }
         {raised.join(" · ")}
       </span>
     } else if is_stale {
