@@ -1,6 +1,7 @@
 import test_tabs { BrowserTab, css, open_tab, role }
 import ./helpers {
-  choose_list, enter, last_toast, load_of, loads_in, open_with, sample_loads, saved_project,
+  choose_list, enter, forbid, last_toast, load_of, loads_in, open_empty_project, open_with,
+  sample_loads, saved_project,
 }
 import ./rules/fixtures { gauge, small_project, widget }
 import ./rules/project { Alarm, Motor, Offset, Role }
@@ -28,6 +29,18 @@ test "a new part appears in every motor, at an offset that's free in all of them
   expect parts[4].offset == 12 and (parts[5].offset, parts[5].role) == (0, :alarm(2))
   tab.click("Panel")
   expect tab.count(css(".widget .part", text: "Number 1")) == 2
+}
+
+test "new numbers fill a block's gaps, until its motor has no free word left" {
+  tab = open_empty_project()
+  forbid(tab, "5", "4095")
+  for button in ["Panel", "Add Motor", "Direct starter"] { tab.click(button) }
+  expect tab.value("Base address") == "0"
+  tab.click("Motor blocks")
+  tab.click(role(:button, "Direct starter"))
+  for _ in 0..3 { tab.click("Add a number") }
+  expect saved_project(tab).blocks[1].parts[3..].map(it => it.offset) == [1, 4]
+  expect last_toast(tab).contains("No offset is free in all of this block's motors and tags.")
 }
 
 test "an offset that would split a value of the next motor is refused" {

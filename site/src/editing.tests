@@ -1,6 +1,8 @@
 import json
 import test_tabs { TabStorageArea, css, open_blank_tab, open_tab }
-import ./helpers { enter, last_toast, load_of, open_small_project, open_with, saved_project }
+import ./helpers {
+  enter, last_toast, load_of, loads_in, sample_loads, open_small_project, open_with, saved_project,
+}
 import ./rules/fixtures { earlier_export, small_project, widget }
 import ./rules/link { Link }
 import ./rules/memory { Controller }
@@ -59,6 +61,31 @@ test "slowing a costly block saves what was promised" {
   expect tab.texts(css(".relief"))[0] == "Slow to 500 ms and save 4.2%"
   tab.click("Slow Pressure to 500 ms")
   expect load_of(tab) == "8.9%"
+}
+
+// This is README.md's example.
+test "following two offers makes the sample's overloaded screen fresh" {
+  tab = open_tab("/")
+  tab.click("Open Conveyors")
+  expect load_of(tab) == "114.8%" and tab.texts(css(".headline .badge")) == ["Overloaded"]
+  for (widget, offer, load, verdict) in [
+    ("Infeed", "Slow to 250 ms and save 28.1%", "86.7%", "Tight"),
+    ("Belt tension", "Slow to 250 ms and save 17.7%", "69.1%", "Fresh"),
+  ] {
+    link = css("[aria-label='Slow {widget} to 250 ms']")
+    expect tab.texts(link) == [offer]
+    tab.click(link)
+    expect load_of(tab) == load and tab.texts(css(".headline .badge")) == [verdict]
+  }
+}
+
+test "a lamp's color lasts through a reload, and changes no load" {
+  tab = open_tab("/")
+  tab.click("Lamp Rinser")
+  tab.type("Color", "Red")
+  tab.reload()
+  expect tab.attribute(css("[aria-label='Lamp Rinser'] .bulb"), "data-color") == "red"
+  expect loads_in(tab) == sample_loads
 }
 
 test "undo opens the screen that it changes" {

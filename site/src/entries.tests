@@ -1,6 +1,8 @@
 // Every field that takes a number is tried just inside its range, and just outside it.
 import test_tabs { BrowserTab, css, open_tab, role }
-import ./helpers { choose_file, enter, exported, last_toast, open_small_project, saved_project }
+import ./helpers {
+  choose_file, choose_list, enter, exported, last_toast, open_small_project, saved_project,
+}
 
 with test_tabs
 
@@ -17,7 +19,7 @@ fn expect_refusal(tab: BrowserTab, field: Str, typed: Str, reason: Str) {
 
 fn expect_range(tab: BrowserTab, field: Str, least: Int, most: Int, reason: Str) {
   for outside in [least - 1, most + 1] { expect_refusal(tab, field, "{outside}", reason) }
-  for typed in ["abc", "", "1.5", "99999999999999999999"] {
+  for typed in ["x", "abc", "", "1.5", "99999999999999999999"] {
     expect_refusal(tab, field, typed, "This field takes a whole number from {least} to {most}.")
   }
 
@@ -63,6 +65,46 @@ test "a part's offset and bit are refused with the reason" {
   expect_range(tab, css("[data-part='31'] [name=offset]"), 0, 255, "An offset is 0 to 255 words.")
   expect_range(tab, css("[data-part='31'] [name=bit]"), 0, 15, bits)
   expect_range(tab, css("[data-part='32'] [name=bit]"), 0, 15, bits)
+}
+
+test "a tag's name, address and bit are refused with the reason" {
+  set_time_limit(120s)
+  tab = open_tab("/")
+  tab.click(role(:tab, "Tags"))
+  choose_list(tab, ["name;address;type;bit", "Stop;600;bit;3"])
+  tab.click("Apply")
+  expect_refusal(tab, "Name of Stop", " ", "A name can't be blank.")
+  expect_range(tab, "Bit of Stop", 0, 15, bits)
+  expect_range(tab, "Address of Stop", 0, 4095, addresses)
+}
+
+test "a new tag's address and bit are refused with the reason, and stay in the form" {
+  set_time_limit(120s)
+  tab = open_tab("/")
+  tab.click(role(:tab, "Tags"))
+  tab.type("Tag name", "Go")
+  tab.type("Tag type", "Bit")
+  for (address, bit, reason) in [
+    ("601", "16", bits),
+    ("601", "-1", bits),
+    ("601", "x", "This field takes a whole number from 0 to 15."),
+    ("4096", "0", addresses),
+    ("-1", "0", addresses),
+    ("x", "0", "This field takes a whole number from 0 to 4095."),
+  ] {
+    tab.type("Tag address", address)
+    enter(tab, "Tag bit", bit)
+    expect last_toast(tab).contains("Not changed. {reason}") and tab.is_disabled("Undo")
+    expect ["Tag name", "Tag address", "Tag bit"].map(it => tab.value(it)) == ["Go", address, bit]
+    tab.click("Dismiss")
+  }
+
+  for (name, address, bit) in [("Last", "4095", "15"), ("First", "0", "0")] {
+    tab.type("Tag name", name)
+    tab.type("Tag address", address)
+    enter(tab, "Tag bit", bit)
+    expect tab.value("Address of {name}") == address and tab.value("Bit of {name}") == bit
+  }
 }
 
 test "a forbidden range has to lie in the memory" {

@@ -1,7 +1,8 @@
 import json
 import test_tabs { css, open_tab, role }
 import ./helpers {
-  choose_file, enter, last_toast, load_of, open_small_project, open_with, saved_project,
+  choose_file, enter, last_toast, load_of, loads_in, open_empty_project, sample_loads,
+  open_small_project, open_with, saved_project,
 }
 import ./rules/bundle { Bundle, write_bundle }
 import ./rules/fixtures {
@@ -167,11 +168,26 @@ test "a file that breaks a rule is turned down with the reason" {
   expect tab.is_disabled("Undo")
 }
 
-test "an empty project has something to say on every page" {
+test "a file that isn't text is turned down" {
   tab = open_tab("/")
+  choose_file(tab, [0xff, 0xfe, 0xfc])
+  expect last_toast(tab).contains("That file wasn't opened. It isn't a text file.")
+  expect tab.is_disabled("Undo")
+}
+
+test "loading the sample asks first, and can be undone" {
+  tab = open_empty_project()
   tab.click("New")
-  tab.click("Empty project")
+  tab.click("Sample bottling line")
+  expect tab.is_visible("Load the sample?")
   tab.click("Replace")
+  expect loads_in(tab) == sample_loads
+  tab.click("Undo")
+  expect tab.value("Project name") == "New panel" and loads_in(tab) == ["0.0%"]
+}
+
+test "an empty project has something to say on every page" {
+  tab = open_empty_project()
   expect load_of(tab) == "0.0%" and tab.has_text(css("#field"), "This screen is empty.")
   tab.click("Preview")
   expect tab.is_disabled("Trip an alarm")

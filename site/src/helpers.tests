@@ -1,6 +1,6 @@
 // Steps that the page's tests share.
 import json
-import test_tabs { BrowserTab, css, open_tab }
+import test_tabs { BrowserTab, css, open_tab, role }
 import ./rules/fixtures { small_project }
 import ./rules/project { Project }
 
@@ -19,6 +19,12 @@ pub fn reload_with(tab: BrowserTab, project: Project) {
 
 pub fn open_small_project() -> BrowserTab { open_with(small_project()) }
 
+pub fn open_empty_project() -> BrowserTab {
+  tab = open_tab("/")
+  for button in ["New", "Empty project", "Replace"] { tab.click(button) }
+  tab
+}
+
 pub fn load_of(tab: BrowserTab) -> Text { tab.texts(css(".load")).join("|") }
 
 pub fn loads_in(tab: BrowserTab) -> List<Text> { tab.texts(css(".screen-load")) }
@@ -28,14 +34,20 @@ pub fn enter(tab: BrowserTab, field: Str, text: Str) {
   tab.press("enter")
 }
 
+pub fn forbid(tab: BrowserTab, first: Str, last: Str) {
+  tab.click(role(:tab, "Controller"))
+  tab.type("First word", first)
+  enter(tab, "Last word", last)
+}
+
 pub fn last_toast(tab: BrowserTab) -> Text { tab.texts(css(".toast")).first() else "" }
 
 pub fn saved_project(tab: BrowserTab) -> Project {
   json.try_decode<Project>(tab.stored(:unsent, "project") else "") else panic("nothing is saved")
 }
 
-pub fn choose_file(tab: BrowserTab, text: Str) {
-  tab.add_file("rig.json", "application/json", text.bytes)
+pub fn choose_file(tab: BrowserTab, contents: [u8]) {
+  tab.add_file("rig.json", "application/json", contents)
   tab.type(css("header input[type=file]"), "rig.json")
 }
 

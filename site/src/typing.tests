@@ -91,6 +91,15 @@ test "Escape is the one way to leave an entry behind" {
   expect saved_project(tab) == small_project()
 }
 
+test "in the editor, Escape drops the entry and selects nothing" {
+  tab = open_tab("/")
+  tab.click("Gauge Fill pressure")
+  tab.type("Address", "130")
+  tab.press("escape")
+  expect tab.count(css(".widget.selected")) == 0 and tab.is_visible("This screen")
+  expect tab.is_disabled("Undo") and load_of(tab) == "46.7%"
+}
+
 test "Escape drops an address that's typed during the preview, or on another page" {
   set_time_limit(120s)
   place = each("Preview", "Reading plan", "Tags", "Motor blocks", "Alarms", "Controller")

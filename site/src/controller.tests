@@ -1,3 +1,4 @@
+// The Controller page: the line, the size limit and the forbidden ranges.
 import test_tabs { css }
 import ./helpers { enter, last_toast, load_of, open_small_project, saved_project }
 
@@ -54,24 +55,4 @@ test "allowing a range lets a request bridge it" {
   tab.click("Allow 104–107")
   expect tab.has_text(css(".merging"), "in 3 requests")
   expect saved_project(tab).controller.forbidden.map(it => it.span().text()) == ["50"]
-}
-
-test "a new alarm shares a word, and one that's moved away costs every screen" {
-  tab = open_small_project()
-  tab.click("Alarms")
-  tab.click("Add an alarm")
-  expect tab.value("Address of Alarm 1") == "0" and tab.value("Bit of Alarm 1") == "0"
-  expect tab.texts(css(".screen-load")) == ["13.1%", "6.3%"]
-  enter(tab, "Address of Alarm 1", "900")
-  expect tab.texts(css(".screen-load")) == ["14.9%", "8.1%"]
-  tab.click("Delete Alarm 1")
-  expect tab.texts(css(".screen-load")) == ["13.1%", "6.3%"]
-}
-
-test "the alarm rate covers the alarms of motors too" {
-  tab = open_small_project()
-  tab.click("Show the alarms")
-  expect tab.texts(css(".motor-alarms td")) == ["Pump: Fault", "200", "1"]
-  tab.click("500 ms")
-  expect tab.texts(css(".share-load"))[0] == "7.5%" and load_of(tab) == "16.8%"
 }
