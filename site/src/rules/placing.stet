@@ -6,7 +6,8 @@ import ./project {
   Bit, Block, Content, Lamp, Meter, Motor, Offset, Part, Project, Quantity, Role, Screen, Style,
   Tag, Widget,
 }
-import ./tags { spans_of, spans_with_bit, tag_spans }
+import ./slots { part_slot, words_of }
+import ./tags { slots_of, spans_of, tag_spans }
 import ./values { values_of }
 
 // The first of "Gauge 1", "Gauge 2" and so on that isn't taken.
@@ -114,10 +115,9 @@ fn taken_words(checked: Checked, zones: [Zone]) -> List<Bool> {
 fn words_with_bit(checked: Checked, bit: Bit) -> List<Bool> {
   claim every word, is_taken in result { is_taken or is_spare(checked, word, bit) }
 
-  of_values = checked.values.filter(it => it.kind.has_bit(bit)).map(it => it.span)
-  words_in(
-    of_values + checked.project.tags.flat_map(it => spans_with_bit(it, checked.project, bit))
-  )
+  slots = checked.values.map(it => it.slot())
+    + checked.project.tags.flat_map(it => slots_of(it, checked.project))
+  words_in(slots.filter(it => it.has_bit(bit)).map(it => it.span()))
 }
 
 fn words_in(spans: [Span]) -> List<Bool> {
@@ -154,7 +154,7 @@ spec fn is_spare(checked: Checked, word: Int, bit: Bit) -> Bool {
 
 spec fn is_spare_in(block: Block, offset: Int, bit: Bit) -> Bool {
   every part in block.parts {
-    if part.offset <= offset < part.offset + part.role.words() {
+    if part.offset <= offset < part.offset + words_of(part.role) {
       part.role is :state(taken) | :alarm(taken) and taken != bit
     }
   }
@@ -199,16 +199,17 @@ pub fn new_part(checked: Checked, block: Block, role: Role) -> Part? {
     return Part { ..part, offset, role: if role is :alarm(_) { :alarm(bit) } else { :state(bit) } }
   }
 
-  Part { ..part, offset: try free_offset(checked, block, role.words()) }
+  Part { ..part, offset: try free_offset(checked, block, part_slot(part, 0).kind.words()) }
 }
 
 fn spare_bit(checked: Checked, block: Block) -> (Offset, Bit)? {
   offset = (try block.parts.first_where(part => part.role is not :number(_))).offset
-  sharing = block.parts.filter(it => it.offset <= offset < it.offset + it.role.words())
+  sharing =
+    block.parts.map(it => part_slot(it, 0)).filter(it => it.span().start <= offset < it.span().end)
   bases = checked.project.motors_of(block.id).map(motor => motor.address)
     + checked.project.tags_of(block.id).map(tag => tag.address)
   for bit in 0..=15 {
-    if sharing.any(part => part.role.has_bit(bit)) { continue }
+    if sharing.any(slot => slot.has_bit(bit)) { continue }
     taken = words_with_bit(checked, bit)
     if not bases.any(base => taken[base + offset]) { return (offset, bit) }
   }
@@ -224,10 +225,8 @@ fn free_offset(checked: Checked, block: Block, words: Size) -> Offset? {
   tags = checked.project.tags_of(block.id).map(tag => tag.address)
   for_tags = taken_words(checked, [])
   for offset in 0..=255 {
-    is_taken =
-      block.parts.any(it => it.offset < offset + words and offset < it.offset + it.role.words())
     part = Span { start: offset, end: offset + words }
-    if not is_taken
+    if not block.parts.any(it => part_slot(it, 0).span().overlaps(part))
         and motors.all(base => is_free(for_motors, part, base))
         and tags.all(base => is_free(for_tags, part, base)) {
       return offset

@@ -113,15 +113,6 @@ pub fn Role.label(self) -> Str {
   }
 }
 
-pub fn Role.words(self) -> Size {
-  if self is :number(quantity) { quantity.format.words } else { 1 }
-}
-
-// A number has all the bits of its words.
-pub fn Role.has_bit(self, bit: Bit) -> Bool {
-  if self is :state(own) | :alarm(own) { own == bit } else { true }
-}
-
 // A part with no rate of its own is read at its motor's. An alarm is always read at the alarm rate.
 pub data Part { key id: Int, name: Text, offset: Offset, role: Role, rate: Rate? = none }
 

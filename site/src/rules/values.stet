@@ -1,21 +1,9 @@
 // The values that a project reads from the controller.
 import ./memory { Span }
-import ./project { Alarm, Bit, Part, Project, Quantity, Widget }
+import ./project { Alarm, Part, Project, Widget }
 import ./rate { Rate }
 import ./requests { Need }
-
-pub type Kind = bit(Bit) | number(Quantity)
-
-pub fn Kind.words(self) -> Size {
-  match self {
-    :bit(_) => 1
-    :number(quantity) => quantity.format.words
-  }
-}
-
-pub fn Kind.has_bit(self, bit: Bit) -> Bool {
-  if self is :bit(own) { own == bit } else { true }
-}
+import ./slots { Kind, Slot, part_slot, words_of }
 
 // A value's owner is a widget or an alarm. Only a motor's values have a part.
 pub data Value {
@@ -34,16 +22,14 @@ pub fn Value.name(self) -> Text {
 
 pub fn Value.need(self) -> Need { Need { span: @span, rate: @rate } }
 
-fn span_of(kind: Kind, address: Size) -> Span {
-  Span { start: address, end: address + kind.words() }
-}
+pub fn Value.slot(self) -> Slot { Slot { address: @span.start, kind: @kind } }
 
 spec fn is_at(value: Value, address: Int, words: Int) -> Bool {
   value.span.start == address and value.span.end == address + words
 }
 
 spec fn is_for_part(value: Value, part: Part, motor: Widget) -> Bool {
-  is_at(value, motor.address + part.offset, part.role.words())
+  is_at(value, motor.address + part.offset, words_of(part.role))
     and value.kind == match part.role {
       :state(bit) | :alarm(bit) => Kind.bit(bit)
       :number(quantity) => Kind.number(quantity)
@@ -90,23 +76,19 @@ pub fn values_of(widget: Widget, project: Project) -> List<Value> {
 }
 
 fn only_value(widget: Widget, take kind: Kind) -> Value {
-  span = span_of(kind, widget.address)
+  span = Slot { address: widget.address, kind }.span()
   Value { owner_id: widget.id, owner_name: widget.name, span, kind, rate: widget.rate }
 }
 
 fn value_of_part(part: Part, motor: Widget, alarm_rate: Rate) -> Value {
-  kind: Kind = match part.role {
-    :state(bit) | :alarm(bit) => :bit(bit)
-    :number(quantity) => :number(quantity)
-  }
-
+  slot = part_slot(part, motor.address)
   is_alarm = part.role is :alarm(_)
   Value {
     owner_id: motor.id,
     owner_name: motor.name,
     part_name: part.name,
-    span: span_of(kind, motor.address + part.offset),
-    kind,
+    span: slot.span(),
+    kind: slot.kind,
     rate: if is_alarm { alarm_rate } else { part.rate else motor.rate },
     is_alarm,
   }
@@ -114,7 +96,7 @@ fn value_of_part(part: Part, motor: Widget, alarm_rate: Rate) -> Value {
 
 fn value_of_alarm(alarm: Alarm, rate: Rate) -> Value {
   kind = Kind.bit(alarm.bit)
-  span = span_of(kind, alarm.address)
+  span = Slot { address: alarm.address, kind }.span()
   Value { owner_id: alarm.id, owner_name: alarm.message, span, kind, rate, is_alarm: true }
 }
 
