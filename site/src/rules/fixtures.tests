@@ -97,6 +97,18 @@ pub fn bound_project() -> Project {
   project
 }
 
+// The tags lie just where a new widget, alarm or part would go without them.
+pub fn with_unused_tags() -> Project {
+  var project = small_project()
+  project.tags = [
+    tag(50, "Next", 109, :number(:float32)),
+    tag(51, "Spare", 111, drive_type),
+    tag(52, "Stop", 0, :bit(0)),
+    tag(53, "Beyond", 116, :number(:int16)),
+  ]
+  project
+}
+
 // The page exported the sample like this before it had tags or decimals. Only the spacing differs.
 pub const earlier_export: [u8] = embed "earlier_export.json"
 

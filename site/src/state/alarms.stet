@@ -1,5 +1,6 @@
 // Changes to the project's own alarms.
-import ../rules/placing { free_alarm_bit, unused_name }
+import ../rules/naming { unused_name }
+import ../rules/new_alarm { free_alarm_bit }
 import ../rules/project { Alarm }
 import ./workspace
 

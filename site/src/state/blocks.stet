@@ -1,5 +1,6 @@
 // The motor block that's open, and changes to it. A change reaches every motor that uses the block.
-import ../rules/placing { new_part, unused_name }
+import ../rules/naming { unused_name }
+import ../rules/new_part { new_part }
 import ../rules/project { Block, Part, Role }
 import ./workspace
 

@@ -1,6 +1,6 @@
 // Changes to the list of screens.
 import extra/sortable { Move }
-import ../rules/placing { unused_name }
+import ../rules/naming { unused_name }
 import ../rules/project { Screen }
 import ./workspace
 
