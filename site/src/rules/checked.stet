@@ -4,7 +4,7 @@ import unicode
 import ./bindings { readers_in }
 import ./memory { Span, Zone, first_clash, word_count }
 import ./project { Project, Tag, Widget }
-import ./promises { reads_its_tags }
+import ./promises { reads_its_tags, reads_just }
 import ./tags { spans_of, tag_spans }
 import ./values { Value, all_values, is_complete }
 
@@ -106,6 +106,10 @@ spec fn agrees_with(widget: Widget, tag: Tag) -> Bool {
   }
 }
 
+proof fn agreeing_reads_the_tag(widget: Widget, tag: Tag, project: Project) {
+  claim if agrees_with(widget, tag) { reads_just(tag, widget, project) }
+}
+
 spec fn has_good_names(tags: [Tag]) -> Bool {
   tags.size <= 2000
     and tags.all_distinct(tag => unicode.name_key(tag.name))
@@ -167,6 +171,15 @@ fn check_references(project: Project) {
 
 fn check_bindings(project: Project) {
   claim succeeds == has_its_bindings(project)
+  claim if succeeds { reads_its_tags(project) }
+
+  prove every widget in project.widgets() {
+    every tag in project.tags {
+      if agrees_with(widget, tag) { reads_just(tag, widget, project) }
+    }
+  } by {
+    agreeing_reads_the_tag(widget, tag, project)
+  }
 
   for reader in readers_in(project) {
     tag = project.tag(reader.tag_id else continue) else fail Problem.missing_tag(reader.name)

@@ -3,7 +3,7 @@ import ./checked { Checked }
 import ./memory { Address, Span }
 import ./naming { unused_name }
 import ./project { Bit, Block, Motor, Offset, Part, Project, Role }
-import ./slots { part_slot }
+import ./slots { part_slot, words_of }
 import ./vacancy { is_free, is_spare, is_spare_in, slots_in, spare_bit, taken_words }
 
 // The addresses from which a block's offsets are counted.
@@ -41,17 +41,34 @@ pub fn new_part(checked: Checked, block: Block, role: Role) -> Part? {
   Part { ..part, offset: try free_offset(checked, block, bases, part_slot(part, 0).kind.words()) }
 }
 
+spec fn is_spare_at(checked: Checked, block: Block, bases: Bases, offset: Int, bit: Bit) -> Bool {
+  is_spare_in(block, offset, bit)
+    and (every base in bases.motors { is_spare(checked, base + offset, bit) })
+    and every base in bases.tags { is_spare(checked, base + offset, bit) }
+}
+
 fn bit_in_first_word(checked: Checked, block: Block, bases: Bases) -> (Offset, Bit)? {
+  claim if result is some((offset, bit)) { is_spare_at(checked, block, bases, offset, bit) }
+
   offset = (try block.parts.first_where(part => part.role is not :number(_))).offset
 
   // A block that nothing uses has only its own parts to keep clear of.
   word = Span { start: offset, end: offset + 1 }
   own = block.parts.map(part => part_slot(part, 0)).filter(slot => slot.span().overlaps(word))
+  prove every part in block.parts {
+    if part.offset <= offset < part.offset + words_of(part.role) { own.has(part_slot(part, 0)) }
+  }
+
   others = slots_in(checked, (bases.motors + bases.tags).map(base => base + offset))
   (offset, try spare_bit(own + others))
 }
 
 fn free_offset(checked: Checked, block: Block, bases: Bases, words: Size) -> Offset? {
+  require words > 0
+  claim if result is some(offset) {
+    every bit: Bit { is_spare_at(checked, block, bases, offset, bit) }
+  }
+
   own = block.parts.map(part => part_slot(part, 0).span())
   for_motors = taken_words(checked, checked.project.controller.forbidden)
 

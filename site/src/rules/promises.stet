@@ -94,7 +94,7 @@ pub spec fn reads_its_tags(project: Project) -> Bool {
   }
 }
 
-spec fn reads_just(tag: Tag, widget: Widget, project: Project) -> Bool {
+pub spec fn reads_just(tag: Tag, widget: Widget, project: Project) -> Bool {
   (values, spans) = (values_of(widget, project), spans_of(tag, project))
   values.size == spans.size
     and (every index in 0..spans.size { values[index].span == spans[index] })

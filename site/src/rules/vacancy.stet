@@ -57,6 +57,10 @@ pub fn taken_words(checked: Checked, zones: [Zone]) -> List<Bool> {
 }
 
 pub fn is_free(taken: [Bool], span: Span, base: Address) -> Bool {
+  claim if result {
+    every word in base + span.start..base + span.end { not taken[word] }
+  }
+
   base + span.end <= word_count and not taken[base + span.start..base + span.end].has(true)
 }
 
@@ -71,22 +75,52 @@ fn words_in(spans: [Span]) -> List<Bool> {
   taken
 }
 
-// The slots of the values and tags that have any of these words.
+// Those of the values' and tags' slots that have any of these words.
 pub fn slots_in(checked: Checked, words: [Size]) -> List<Slot> {
-  claim every bit: Bit {
-    if not result.any(slot => slot.has_bit(bit)) {
-      every word in words { is_spare(checked, word, bit) }
+  claim every word in words {
+    every bit: Bit {
+      is_spare(checked, word, bit) or any slot in result { holds(slot, word, bit) }
     }
   }
 
   is_wanted = words_in(words.map(word => Span { start: word, end: word + 1 }))
-  slots = checked.values.map(value => value.slot())
-    + checked.project.tags.flat_map(tag => slots_of(tag, checked.project))
-  slots.filter(slot => not is_free(is_wanted, slot.span(), 0))
+  prove every word in words { is_wanted[word] }
+  slots = all_slots(checked)
+  var found = List<Slot>()
+  for index, slot in slots {
+    invariant every earlier in slots[..index] {
+      found.has(earlier)
+        or every word in earlier.span().start..earlier.span().end { not is_wanted[word] }
+    }
+
+    if not is_free(is_wanted, slot.span(), 0) { found.push(slot) }
+  }
+
+  found
+}
+
+fn all_slots(checked: Checked) -> List<Slot> {
+  claim every word: Int {
+    every bit: Bit {
+      is_spare(checked, word, bit) or any slot in result { holds(slot, word, bit) }
+    }
+  }
+
+  of_values = checked.values.map(value => value.slot())
+  of_tags = checked.project.tags.flat_map(tag => slots_of(tag, checked.project))
+  of_values + of_tags
+}
+
+spec fn holds(slot: Slot, word: Int, bit: Bit) -> Bool {
+  slot.span().start <= word < slot.span().end and slot.has_bit(bit)
 }
 
 // The lowest bit that none of the slots has.
 pub fn spare_bit(slots: [Slot]) -> Bit? {
+  claim if result is some(bit) {
+    every slot in slots { not slot.has_bit(bit) }
+  }
+
   for bit in 0..=15 {
     if not slots.any(slot => slot.has_bit(bit)) { return bit }
   }
