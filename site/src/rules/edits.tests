@@ -12,6 +12,7 @@ import ./project { Alarm, Block, Format, Lamp, Motor, Part, Project, Quantity, R
 import ./rate { Rate }
 import ./replanning { replan }
 import ./sample { sample }
+import ./shares { shares_of }
 
 fn expect_true_answers(checked: Checked) {
   text = write_bundle(checked)
@@ -19,7 +20,7 @@ fn expect_true_answers(checked: Checked) {
   expect read_bundle(text).project == checked.project
   for index in 0..checked.project.screens.size {
     plan = estimate(checked, index)
-    shares = plan.shares(checked.project.link).map(share => share.busy_us)
+    shares = shares_of(plan, checked.project.link).map(share => share.busy_us)
     expect shares.sum() == plan.busy_us and shares == shares.sorted().reversed()
   }
 }

@@ -1,10 +1,9 @@
-// What a screen's plan costs on the line, whether it keeps the values fresh, and who is to blame.
+// What a screen's plan costs on the line, and whether it keeps the values fresh.
 import ./checked { Checked, check }
 import ./freshness { answers_keep_values_fresh, nothing_goes_stale }
 import ./link { Link, Speed, cycle_us }
 import ./plan { Demand, demand_of, plan_for, plans_keep_the_rules, wanted_values }
 import ./promises { keeps_the_rules }
-import ./rate { Rate }
 import ./requests { Request }
 import ./schedule { Exchange, answers_every_period, first_cycle, is_timetable }
 import ./values { Value }
@@ -18,9 +17,6 @@ pub table Verdict | label: Str   | is_fresh: Bool {
   late            | "Late"       | false
   overloaded      | "Overloaded" | false
 }
-
-// The part of the load that's owed to one widget, or to all the alarms if `widget_id` is none.
-pub data Share { widget_id: Int?, name: Text, busy_us: Int }
 
 // The part of an estimate that follows from a screen's demand, and is slow to work out.
 pub data Forecast {
@@ -122,54 +118,4 @@ pub fn Estimate.served_by(self, request: Request) -> List<Value> {
 // The load if every value had a request of its own.
 pub fn Estimate.unmerged_us(self, link: Link) -> Int {
   @values.sum(value => link.busy_us(Request { span: value.span, rate: value.rate }))
-}
-
-// Each request's time is divided among the values that it serves, by the words a second that each
-// asks for. So a slow value that rides along in a fast request pays little. The costliest is first.
-pub fn Estimate.shares(self, link: Link) -> List<Share> {
-  var shares = Map<Int?, Share>()
-  for request in @requests {
-    served = @served_by(request)
-    weights = served.map(value => value.span.size() * value.rate.reads_per_cycle())
-    for index, busy_us in divide(link.busy_us(request), weights) {
-      share = empty_share_for(served[index])
-      shares.get_or_insert(share.widget_id, share).busy_us += busy_us
-    }
-  }
-
-  shares.values().sorted_by(share => -share.busy_us)
-}
-
-fn empty_share_for(value: Value) -> Share {
-  if value.is_alarm { return Share { widget_id: none, name: "Alarms", busy_us: 0 } }
-  Share { widget_id: value.owner_id, name: value.owner_name, busy_us: 0 }
-}
-
-// The last part takes what rounding leaves over, so the parts add up to the whole.
-fn divide(whole: Int, weights: [Int]) -> List<Int> {
-  total = weights.sum()
-  var parts = weights.map(weight => whole * weight / total)
-  left_over = whole - parts.sum()
-  if edit parts.last() is some(last) { last += left_over }
-  parts
-}
-
-// What a screen would demand if one widget were read a step more slowly, at this rate.
-pub data Slowdown { rate: Rate, demand: Demand }
-
-pub fn slow_down(checked: Checked, screen_index: Size, widget_id: Int) -> Slowdown? {
-  var screen = copy checked.project.screens[screen_index]
-  edit widget = try screen.widgets.first_where(it => it.id == widget_id)
-  rate = try widget.rate.slower()
-  widget.rate = rate
-  Slowdown { rate, demand: demand_of(checked, screen) }
-}
-
-pub data Relief { rate: Rate, saved_us: Int }
-
-// What it would save, which is found by planning again. It's none if nothing would be saved, as
-// when a neighbor keeps the same request going.
-pub fn Slowdown.relief(self, busy_us: Int) -> Relief? {
-  saved_us = busy_us - @demand.link.total_busy_us(plan_for(@demand).requests)
-  if saved_us > 0 { Relief { rate: @rate, saved_us } } else { none }
 }

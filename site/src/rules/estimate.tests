@@ -1,6 +1,7 @@
 import ./fixtures { accepted, checked_small_project, far_apart, small_project }
 import ./link { Delay }
 import ./project { Format, Project }
+import ./rate { Rate }
 
 fn estimate_after(change: fn(edit Project)) -> Estimate {
   var project = small_project()
@@ -15,16 +16,6 @@ test "the load is each request's time, as often as it's sent in ten seconds" {
   expect boiler.busy_us == 40 * 20_886 + (10 + 10 + 5) * 18_594
   expect boiler.unmerged_us(checked.project.link) == 40 * 19_740 + (10 + 10 + 10 + 5) * 18_594
   expect boiler.verdict == :fresh
-}
-
-test "a shared request is paid for by the words a second that each value asks for" {
-  checked = checked_small_project()
-  expect estimate(checked, 0).shares(checked.project.link).map(it => (it.name, it.busy_us)) == [
-    ("Pressure", 40 * 20_886 * 8 / 9),
-    ("Alarms", 20 * 18_594),
-    ("Feed", 5 * 18_594),
-    ("Burner", 40 * 20_886 / 9 + 1),
-  ]
 }
 
 test "the verdict worsens as the controller gets slower to answer" {
@@ -73,11 +64,3 @@ test "an answer that ends exactly at its deadline is on time" {
 }
 
 expect Verdict.all.filter(verdict => verdict.is_fresh) == [:fresh, :tight]
-
-test "slowing a widget is offered only if it saves time" {
-  checked = checked_small_project()
-  busy_us = estimate(checked, 0).busy_us
-  expect slow_down(checked, 0, 10)?.relief(busy_us)
-    == Relief { rate: :ms500, saved_us: 20 * 20_886 }
-  expect slow_down(checked, 0, 11)?.relief(busy_us) is none
-}

@@ -8,6 +8,7 @@ import ./link { Link }
 import ./model { expect_a_true_export }
 import ./project { Alarm, Block, Motor, Part, Project }
 import ./sample { sample }
+import ./shares { shares_of }
 
 // A motor leaves its alarm behind, which both of the sample's blocks have at offset 0, bit 1.
 fn without_the_hidden(layout: Project) -> Project {
@@ -41,7 +42,7 @@ test "plans, loads, verdicts and shares are what they'd be without the hidden wi
     (one, other) = (estimate(hidden, index), estimate(deleted, index))
     expect (one.requests, one.busy_us, one.verdict)
       == (other.requests, other.busy_us, other.verdict)
-    expect one.shares(link) == other.shares(link)
+    expect shares_of(one, link) == shares_of(other, link)
   }
 
   text = write_bundle(hidden)

@@ -1,7 +1,7 @@
 // The plans and loads that follow from the project.
-import ../rules/estimate { Share }
 import ../rules/plan { wanted_values }
 import ../rules/replanning { Planned, replan }
+import ../rules/shares { Share, shares_of }
 import ./workspace
 
 // This only saves time. The plans are the same whatever it holds.
@@ -21,7 +21,7 @@ pub live current = @plans[workspace.screen_index].forecast.with_values(
   wanted_values(workspace.checked, workspace.screen)
 )
 
-pub live shares = @current.shares(workspace.project.link)
+pub live shares = shares_of(@current, workspace.project.link)
 pub live costliest_widgets = first_three(@shares.filter(share => share.widget_id is not none))
 
 // The plan that's shown reads the open screen and the alarms. No proof follows a var, so tests and

@@ -1,6 +1,7 @@
 // The open screen's load, block by block.
-import ../rules/estimate { Share, slow_down }
 import ../rules/link { percent }
+import ../rules/shares { Share }
+import ../rules/slowing { slow_down }
 import ../state/costs
 import ../state/navigation
 import ../state/selection
