@@ -1,12 +1,13 @@
 // The file that's exported, which has the layout and the reading plan of every screen.
 import json { Json }
 import ./checked { Checked, check }
-import ./estimate { Verdict, estimate }
+import ./estimate { estimate }
 import ./link { percent }
 import ./project { Project }
 import ./promises { is_read, keeps_the_rules }
 import ./requests { Request }
 import ./schedule { overdue_ms }
+import ./verdict { Verdict }
 
 const format_name = "taktwerk-1"
 const sending_order = "overdue alarms, then nearest deadline"
@@ -51,7 +52,7 @@ spec fn is_plan_of(written: ScreenPlan, checked: Checked, index: Size) -> Bool {
   require index < checked.project.screens.size
 
   screen = checked.project.screens[index]
-  plan = estimate(checked, index)
+  plan = estimate(checked, index).plan
   written.screen_id == screen.id
     and written.screen == screen.name
     and written.load == percent(plan.busy_us)
@@ -90,13 +91,14 @@ fn screen_plan(checked: Checked, index: Size) -> ScreenPlan {
   claim is_plan_of(result, checked, index)
 
   screen = checked.project.screens[index]
-  plan = estimate(checked, index)
+  planned = estimate(checked, index)
+  plan = planned.plan
   requests = plan.requests.map(request => PlannedRequest {
     first_word: request.span.start,
     words: request.span.size(),
     every_ms: request.rate.period_ms,
-    serves_alarm: plan.values.any(value => value.is_alarm and request.serves(value.need())),
-    serves: plan.served_by(request).map(value => value.name()),
+    serves_alarm: planned.values.any(value => value.is_alarm and request.serves(value.need())),
+    serves: planned.served_by(request).map(value => value.name()),
   })
 
   ScreenPlan {

@@ -19,9 +19,9 @@ fn expect_true_answers(checked: Checked) {
   expect_a_true_export(json.decode<Bundle>(text) catch error { panic("{error}") })
   expect read_bundle(text).project == checked.project
   for index in 0..checked.project.screens.size {
-    plan = estimate(checked, index)
-    shares = shares_of(plan, checked.project.link).map(share => share.busy_us)
-    expect shares.sum() == plan.busy_us and shares == shares.sorted().reversed()
+    planned = estimate(checked, index)
+    shares = shares_of(planned, checked.project.link).map(share => share.busy_us)
+    expect shares.sum() == planned.plan.busy_us and shares == shares.sorted().reversed()
   }
 }
 
@@ -188,10 +188,7 @@ test "plans that are carried from edit to edit are those of a project that's ope
     before = checked.project
     checked = check(edited) catch _ { continue }
     plans = replan(checked, plans)
-    for index in 0..2 {
-      afresh = estimate(checked, index)
-      expect plans[index].forecast.with_values(afresh.values) == afresh
-    }
+    for index in 0..2 { expect plans[index].plan == estimate(checked, index).plan }
   }
 }
 

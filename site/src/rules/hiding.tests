@@ -40,8 +40,8 @@ test "plans, loads, verdicts and shares are what they'd be without the hidden wi
   (hidden, deleted) = (accepted(layout), accepted(without_the_hidden(layout)))
   for index in 0..3 {
     (one, other) = (estimate(hidden, index), estimate(deleted, index))
-    expect (one.requests, one.busy_us, one.verdict)
-      == (other.requests, other.busy_us, other.verdict)
+    expect (one.plan.requests, one.plan.busy_us, one.plan.verdict)
+      == (other.plan.requests, other.plan.busy_us, other.plan.verdict)
     expect shares_of(one, link) == shares_of(other, link)
   }
 

@@ -1,9 +1,9 @@
 // A slow, plain version of what README.md promises, for tests to compare with. It goes word by
 // word, and calls nothing of the planner's, not even for what a widget reads.
 import ./bundle { Bundle, PlannedRequest }
-import ./estimate { Verdict }
 import ./link { Link }
 import ./project { Format, Project, Widget }
+import ./verdict { Verdict }
 
 data Words { first: Int, count: Int, every_ms: Int, is_alarm: Bool = false }
 

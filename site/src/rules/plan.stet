@@ -1,13 +1,15 @@
 // The reading plan for a screen.
 import ./checked { Checked }
 import ./link { Link }
-import ./memory { Controller }
+import ./memory { Controller, SizeLimit }
 import ./merging { has_as_fast, in_address_order }
 import ./planner { Proposal, propose }
 import ./project { Project, Screen }
 import ./promises { keeps_the_rules }
-import ./requests { Need, secure }
+import ./requests { Need, Request, secure }
+import ./schedule { Exchange, first_cycle }
 import ./values { Value, values_of }
+import ./verdict { Verdict, verdict_on }
 
 // What has to be read while a screen is open. That includes the alarms of hidden motors.
 pub fn wanted_values(checked: Checked, screen: Screen) -> List<Value> {
@@ -22,6 +24,8 @@ pub fn wanted_values(checked: Checked, screen: Screen) -> List<Value> {
 
 // All that a screen's plan depends on. It has no names, and of the other screens only their alarms.
 pub data Demand { shown: List<Need>, alarms: List<Need>, controller: Controller, link: Link }
+
+fn Demand.needs(self) -> List<Need> { @shown + @alarms }
 
 pub fn demand_of(checked: Checked, screen: Screen) -> Demand {
   demand_with(alarm_needs(checked), screen, checked.project)
@@ -69,11 +73,41 @@ fn demand_with(alarms: [Need], screen: Screen, project: Project) -> Demand {
   Demand { shown, alarms, controller: project.controller, link: project.link }
 }
 
-pub fn plan_for(demand: Demand) -> Proposal {
-  needs = demand.shown + demand.alarms
-  proposal = propose(needs, demand.controller, demand.link)
+// The requests once they've been checked, and how they fare on the line. `size_limit` is less than
+// the controller's if they were shortened to keep them on time.
+pub data Plan {
+  requests: List<Request>,
+  size_limit: SizeLimit,
+  exchanges: List<Exchange>,
+  busy_us: Int,
+  verdict: Verdict,
+}
+
+pub fn plan_for(demand: Demand) -> Plan {
+  proposal = propose(demand.needs(), demand.controller, demand.link)
+  requests = checked_requests(proposal, demand)
+  busy_us = demand.link.total_busy_us(requests)
+  exchanges = first_cycle(requests, demand.link, alarms: demand.alarms)
+  verdict = verdict_on(busy_us, exchanges)
+  Plan { requests, size_limit: proposal.size_limit, exchanges, busy_us, verdict }
+}
+
+// The load that `plan_for` would give, without the time that it takes to play out the turns.
+pub fn busy_us_for(demand: Demand) -> Int {
+  claim if plan_for(demand) returns plan { result == plan.busy_us }
+
+  proposal = propose(demand.needs(), demand.controller, demand.link)
+  demand.link.total_busy_us(checked_requests(proposal, demand))
+}
+
+fn checked_requests(proposal: Proposal, demand: Demand) -> List<Request> {
   in_order = proposal.requests.sorted_by(request => (request.span.start, request.rate.period_ms))
-  Proposal { ..proposal, requests: secure(in_order, needs, demand.controller) }
+  secure(in_order, demand.needs(), demand.controller)
+}
+
+// A request that never gets a turn is late too, though it has no exchange to say so.
+pub fn Plan.is_late(self, request: Request) -> Bool {
+  @exchanges.count(it => not it.is_late and it.request == request) < request.rate.reads_per_cycle()
 }
 
 pub proof fn plans_keep_the_rules(checked: Checked, screen_index: Size) {

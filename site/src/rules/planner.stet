@@ -5,7 +5,7 @@ import ./merging { Search }
 import ./requests { Need, Request }
 import ./schedule { is_on_time }
 
-// `size_limit` is less than the controller's if the requests were shortened to keep them on time.
+// The planner's guess, which nothing has checked. `plan_for` makes a Plan of it.
 pub data Proposal { requests: List<Request>, size_limit: SizeLimit }
 
 // Proposes the cheapest requests, unless they'd be late and shorter ones wouldn't.

@@ -1,7 +1,7 @@
 // The order on the line is compared with a slow, plain version of the owner's rules. That keeps
 // nothing but the turns so far, and calls nothing of the schedule's.
 import ./checked { Checked }
-import ./estimate { Estimate, estimate }
+import ./estimate { PlanWithValues, estimate }
 import ./fixtures { accepted, one_of_each_verdict, two_busy_screens }
 import ./link { Link }
 import ./project { Alarm, Project }
@@ -13,10 +13,10 @@ import ./simulation { Simulation }
 import ./values { Value }
 
 // A time for which one plan is open.
-data Stay { checked: Checked, plan: Estimate, ms: Int }
+data Stay { checked: Checked, planned: PlanWithValues, ms: Int }
 
 fn stay_on(screen_index: Size, checked: Checked, ms: Int) -> Stay {
-  Stay { checked, plan: estimate(checked, screen_index), ms }
+  Stay { checked, planned: estimate(checked, screen_index), ms }
 }
 
 fn reads(request: Request, alarm: Value) -> Bool {
@@ -60,8 +60,8 @@ fn for_an_overdue_alarm(
 fn modeled_turns(tour: [Stay], heeds_alarms: Bool = true) -> List<Exchange> {
   var turns = List<Exchange>(), alarms = List<(Value, Int)>(), opened_us = 0
   for stay in tour {
-    (plan, link) = (stay.plan.requests, stay.checked.project.link)
-    alarms = stay.plan.values.filter(it => it.is_alarm and heeds_alarms).map(alarm => {
+    (plan, link) = (stay.planned.plan.requests, stay.checked.project.link)
+    alarms = stay.planned.values.filter(it => it.is_alarm and heeds_alarms).map(alarm => {
       known = alarms.first_where(((it, _)) => it.span == alarm.span and it.kind == alarm.kind)
       (alarm, known?.1 else opened_us)
     })
@@ -89,9 +89,9 @@ fn modeled_turns(tour: [Stay], heeds_alarms: Bool = true) -> List<Exchange> {
 }
 
 fn previewed_turns(tour: [Stay]) -> List<Exchange> {
-  var simulation = Simulation(tour[0].checked, tour[0].plan), turns = List<Exchange>()
+  var simulation = Simulation(tour[0].checked, tour[0].planned), turns = List<Exchange>()
   for stay in tour {
-    simulation.follow(stay.checked, stay.plan)
+    simulation.follow(stay.checked, stay.planned)
 
     // The preview remembers two seconds of traffic.
     for passed_ms in 0..stay.ms by 1000 {
@@ -210,9 +210,9 @@ test "a screen's drawing keeps the order, and a fresh or tight one goes by its d
   set_time_limit(120s)
   checked = accepted(project_of(plant, link, alarm_rate))
   stay = stay_on(screen % checked.project.screens.size, checked, 10_000)
-  drawn = stay.plan.exchanges.filter(it => it.end_us <= 10_000_000)
+  drawn = stay.planned.plan.exchanges.filter(it => it.end_us <= 10_000_000)
   expect first_difference(drawn, modeled_turns([stay])) is none
-  if stay.plan.verdict.is_fresh {
+  if stay.planned.plan.verdict.is_fresh {
     tour = [Stay { ..stay, ms: 25_000 }]
     expect first_difference(previewed_turns(tour), modeled_turns(tour, heeds_alarms: false)) is none
   }
@@ -223,6 +223,7 @@ test "each of the sample's screens goes by its deadlines alone for a minute" {
   (screen, load, verdict) =
     each((0, "46.7%", "Fresh"), (1, "114.8%", "Overloaded"), (2, "41.6%", "Fresh"))
   tour = [stay_on(screen, sample(), 60_000)]
-  expect link.percent(tour[0].plan.busy_us) == load and tour[0].plan.verdict.label == verdict
+  expect link.percent(tour[0].planned.plan.busy_us) == load
+    and tour[0].planned.plan.verdict.label == verdict
   expect first_difference(previewed_turns(tour), modeled_turns(tour, heeds_alarms: false)) is none
 }

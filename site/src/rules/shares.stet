@@ -1,5 +1,5 @@
 // How much of a screen's load each widget is to blame for.
-import ./estimate { Estimate }
+import ./estimate { PlanWithValues }
 import ./link { Link }
 import ./values { Value }
 
@@ -8,10 +8,10 @@ pub data Share { widget_id: Int?, name: Text, busy_us: Int }
 
 // Each request's time is divided among the values that it serves, by the words a second that each
 // asks for. So a slow value that rides along in a fast request pays little. The costliest is first.
-pub fn shares_of(estimate: Estimate, link: Link) -> List<Share> {
+pub fn shares_of(planned: PlanWithValues, link: Link) -> List<Share> {
   var shares = Map<Int?, Share>()
-  for request in estimate.requests {
-    served = estimate.served_by(request)
+  for request in planned.plan.requests {
+    served = planned.served_by(request)
     weights = served.map(value => value.span.size() * value.rate.reads_per_cycle())
     for index, busy_us in divide(link.busy_us(request), weights) {
       share = empty_share_for(served[index])

@@ -1,7 +1,7 @@
 // The panel at work. A value only changes when a request that covers it is answered, so what's
 // seen is what the plan would really deliver.
 import ./checked { Checked }
-import ./estimate { Estimate }
+import ./estimate { PlanWithValues }
 import ./machine { Machine, Point, point_of }
 import ./reading { Reading, Sample, trend_ms }
 import ./schedule { Exchange, Line, WatchedAlarm }
@@ -27,22 +27,23 @@ pub type Simulation {
   watches: Map<Point, Watch> = Map(),
 }
 
-pub fn Simulation.new(checked: Checked, plan: Estimate) -> Simulation {
-  claim result.line.requests() == plan.requests and result.line.connection() == checked.project.link
+pub fn Simulation.new(checked: Checked, planned: PlanWithValues) -> Simulation {
+  claim result.line.requests() == planned.plan.requests
+    and result.line.connection() == checked.project.link
 
   var simulation = Simulation {
     machine: Machine(checked.values),
     line: Line([], checked.project.link),
   }
 
-  simulation.follow(checked, plan)
+  simulation.follow(checked, planned)
   simulation
 }
 
 // Changes to another plan, as when another screen is opened. Values that both have are kept, and
 // its periods begin once any exchange that's under way has ended.
-pub fn Simulation.follow(edit self, checked: Checked, plan: Estimate) {
-  claim @line.requests() == plan.requests and @line.connection() == checked.project.link
+pub fn Simulation.follow(edit self, checked: Checked, planned: PlanWithValues) {
+  claim @line.requests() == planned.plan.requests and @line.connection() == checked.project.link
 
   var machine = Machine(checked.values)
   for alarm in checked.values.filter(it => it.is_alarm) {
@@ -50,7 +51,7 @@ pub fn Simulation.follow(edit self, checked: Checked, plan: Estimate) {
   }
 
   earlier = replace(edit @watches, Map())
-  for value in plan.values {
+  for value in planned.values {
     kept: read Watch? = earlier.get(point_of(value))
     @watches[point_of(value)] = Watch {
       value,
@@ -60,11 +61,11 @@ pub fn Simulation.follow(edit self, checked: Checked, plan: Estimate) {
     }
   }
 
-  alarms = plan.values.filter(it => it.is_alarm).map(alarm => @once_free(alarm))
+  alarms = planned.values.filter(it => it.is_alarm).map(alarm => @once_free(alarm))
   start_us = @in_flight?.end_us else (@now_ms * 1000)
   @machine = machine
   @plan_began_ms = start_us / 1000
-  @line = Line(plan.requests, checked.project.link, alarms: alarms, start_us: start_us)
+  @line = Line(planned.plan.requests, checked.project.link, alarms: alarms, start_us: start_us)
 }
 
 // The alarm as it will be when the line comes free.

@@ -42,10 +42,10 @@ test "a later plan starts when the line comes free, and isn't blamed for the tim
 }
 
 fn is_stale_at(now_ms: Int, checked: Checked, screen_index: Size) -> Bool {
-  plan = estimate(checked, screen_index)
-  var simulation = Simulation(checked, plan)
+  planned = estimate(checked, screen_index)
+  var simulation = Simulation(checked, planned)
   simulation.advance(now_ms)
-  plan.values.any(value => simulation.reading(value).is_stale)
+  planned.values.any(value => simulation.reading(value).is_stale)
 }
 
 test "a value is stale as soon as one of its periods has passed with no answer" {
@@ -59,11 +59,11 @@ test "a value is stale as soon as one of its periods has passed with no answer" 
     == [false, true, true, false]
 }
 
-fn ever_goes_stale(checked: Checked, plan: Estimate) -> Bool {
-  var simulation = Simulation(checked, plan)
+fn ever_goes_stale(checked: Checked, planned: PlanWithValues) -> Bool {
+  var simulation = Simulation(checked, planned)
   for _ in 0..50 {
     simulation.advance(430)
-    if plan.values.any(value => simulation.reading(value).is_stale) { return true }
+    if planned.values.any(value => simulation.reading(value).is_stale) { return true }
   }
 
   false
@@ -78,8 +78,8 @@ test "nothing goes stale on a screen that's called fresh" (link: Link, which: u8
   var project = sample().project
   project.link = link
   checked = check(project) catch _ { panic("the sample is sound on any line") }
-  plan = estimate(checked, which % 3)
-  if plan.verdict.is_fresh { expect not ever_goes_stale(checked, plan) }
+  planned = estimate(checked, which % 3)
+  if planned.plan.verdict.is_fresh { expect not ever_goes_stale(checked, planned) }
 }
 
 type Stay = Int where 0 <= it <= 1500
@@ -96,10 +96,10 @@ test "an old answer is never shown as current, whichever screens are visited" (
   plans = List.filled_by(3, index => estimate(checked, index))
   var simulation = Simulation(checked, plans[0])
   for visit in visits {
-    plan = plans[visit.screen % 3]
-    simulation.follow(checked, plan)
+    planned = plans[visit.screen % 3]
+    simulation.follow(checked, planned)
     simulation.advance(visit.stay_ms)
-    for value in plan.values {
+    for value in planned.values {
       reading = simulation.reading(value)
       newest = reading.samples.last() else continue
       if simulation.now_ms - newest.at_ms > 2 * value.rate.period_ms { expect reading.is_stale }

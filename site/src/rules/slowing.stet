@@ -1,6 +1,6 @@
 // The "Slow to…" offers: what a screen would save if one widget were read less often.
 import ./checked { Checked }
-import ./plan { Demand, demand_of, plan_for }
+import ./plan { Demand, busy_us_for, demand_of }
 import ./rate { Rate }
 
 // What a screen would demand if one widget were read a step more slowly, at this rate.
@@ -19,6 +19,6 @@ pub data Relief { rate: Rate, saved_us: Int }
 // What it would save, which is found by planning again. It's none if nothing would be saved, as
 // when a neighbor keeps the same request going.
 pub fn Slowdown.relief(self, busy_us: Int) -> Relief? {
-  saved_us = busy_us - @demand.link.total_busy_us(plan_for(@demand).requests)
+  saved_us = busy_us - busy_us_for(@demand)
   if saved_us > 0 { Relief { rate: @rate, saved_us } } else { none }
 }

@@ -2,7 +2,7 @@
 import fields
 import icons { Icon }
 import extra/data_table { Table, column }
-import ../rules/estimate { estimate_at }
+import ../rules/estimate { plan_at }
 import ../rules/link { Speed, milliseconds, percent }
 import ../rules/memory { Address, Zone, last_word }
 import ../state/workspace
@@ -56,7 +56,7 @@ view Connection() {
 }
 
 view SpeedChoice(speed: Speed) {
-  live trial = estimate_at(speed, workspace.checked, workspace.screen_index)
+  live trial = plan_at(speed, workspace.checked, workspace.screen_index)
 
   <button
     class="plain speed"

@@ -62,7 +62,7 @@ view ShareRow(share: Share, most_us: Int) {
 view SlowDown(widget_id: Int, name: Str) {
   // Only the last of these plans, and a move or a new name leaves the first two as they were.
   live slowdown = slow_down(workspace.checked, workspace.screen_index, widget_id)
-  live busy_us = costs.current.busy_us
+  live busy_us = costs.current.plan.busy_us
   live found = @slowdown?.relief(@busy_us)
 
   if @found is some(offer) {

@@ -17,10 +17,10 @@ pub view ExportDialog(on.close) {
       "One file has the layout and every screen's reading plan. You can open it here again."
     </p>
     for index, screen in workspace.project.screens {
-      forecast = costs.plans[index].forecast
-      if not forecast.verdict.is_fresh {
+      plan = costs.plans[index].plan
+      if not plan.verdict.is_fresh {
         <p class="alert warning">
-          "The connection can't keep {screen.name} fresh. Its load is {percent(forecast.busy_us)}, and some answers will be late."
+          "The connection can't keep {screen.name} fresh. Its load is {percent(plan.busy_us)}, and some answers will be late."
         </p>
       }
     }

@@ -2,9 +2,9 @@
 import fields
 import extra/data_table { Table, column }
 import widgets/dialog { Dialog }
-import ../rules/estimate { Forecast }
 import ../rules/importing { Import, Refusal }
 import ../rules/link { percent }
+import ../rules/plan { Plan }
 import ../rules/replanning { replan }
 import ../state/costs
 import ../state/tag_files { Outcome }
@@ -37,7 +37,7 @@ view Summary(found: Import) {
 data LoadRow { id: Int, screen: Text, before: Text, after: Text }
 LoadRow is fields.Fields
 
-fn load_text(forecast: Forecast) -> Text { "{percent(forecast.busy_us)} {forecast.verdict.label}" }
+fn load_text(plan: Plan) -> Text { "{percent(plan.busy_us)} {plan.verdict.label}" }
 
 view Loads(found: Import) {
   live screens = found.checked.project.screens
@@ -45,8 +45,8 @@ view Loads(found: Import) {
   live rows = List.filled_by(@screens.size, index => LoadRow {
     id: @screens[index].id,
     screen: @screens[index].name,
-    before: load_text(costs.plans[index].forecast),
-    after: load_text(@after[index].forecast),
+    before: load_text(costs.plans[index].plan),
+    after: load_text(@after[index].plan),
   })
 
   live columns = [

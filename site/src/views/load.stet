@@ -1,6 +1,7 @@
 // How much of the connection a screen takes, and what that means for its values.
-import ../rules/estimate { Estimate, Verdict }
 import ../rules/link { cycle_us, percent }
+import ../rules/plan { Plan }
+import ../rules/verdict { Verdict }
 import ../state/costs
 import ../state/workspace
 
@@ -20,9 +21,9 @@ pub view VerdictBadge(verdict: Verdict) {
   <span class="badge {tone_of(verdict)}">{verdict.label}</span>
 }
 
-fn meaning_of(estimate: Estimate) -> Text {
-  late = estimate.requests.count(request => estimate.is_late(request))
-  match estimate.verdict {
+fn meaning_of(plan: Plan) -> Text {
+  late = plan.requests.count(request => plan.is_late(request))
+  match plan.verdict {
     :fresh => "Every request is answered in time."
     :tight => "Every request is answered in time, but there's little room left."
     :late => "There's time overall, but {late.with_noun("request waits", "requests wait")} too long behind others."
@@ -31,21 +32,22 @@ fn meaning_of(estimate: Estimate) -> Text {
 }
 
 pub view LoadSummary() {
-  estimate = costs.current
+  plan = costs.current.plan
+  values = costs.current.values
   link = workspace.project.link
 
   <section class="summary" aria-label="Load">
     <h2>"Load at {link.speed.baud.with_commas()} baud"</h2>
     <div class="headline">
-      <strong class="load">{percent(estimate.busy_us)}</strong>
-      <VerdictBadge verdict={estimate.verdict}/>
+      <strong class="load">{percent(plan.busy_us)}</strong>
+      <VerdictBadge verdict={plan.verdict}/>
     </div>
-    <LoadBar busy_us={estimate.busy_us} verdict={estimate.verdict}/>
-    <p class="meaning" role="status">{meaning_of(estimate)}</p>
-    if not estimate.values.is_empty() {
+    <LoadBar busy_us={plan.busy_us} verdict={plan.verdict}/>
+    <p class="meaning" role="status">{meaning_of(plan)}</p>
+    if not values.is_empty() {
       <p class="merging muted">
-        "{estimate.values.size.with_noun("value", "values")} in {estimate.requests.size.with_noun("request", "requests")}. "
-        "Read one by one, they'd take {percent(estimate.unmerged_us(link))}."
+        "{values.size.with_noun("value", "values")} in {plan.requests.size.with_noun("request", "requests")}. "
+        "Read one by one, they'd take {percent(costs.current.unmerged_us(link))}."
       </p>
     }
   </section>

@@ -9,7 +9,7 @@ import ../state/workspace
 import ./listing { Listing }
 
 pub view MemoryMap() {
-  live found = stretches(costs.current.requests)
+  live found = stretches(costs.current.plan.requests)
 
   <section class="sheet" aria-label="Memory map">
     <div class="heading">

@@ -1,7 +1,7 @@
 // The open screen's plan, request by request.
 import fields
 import extra/data_table { Table, column }
-import ../rules/estimate { Estimate }
+import ../rules/estimate { PlanWithValues }
 import ../rules/link { Link, milliseconds, percent }
 import ../rules/rate { Rate }
 import ../rules/requests { Request }
@@ -23,8 +23,8 @@ data RequestRow {
 
 RequestRow is fields.Fields
 
-fn row_for(request: Request, estimate: Estimate, link: Link) -> RequestRow {
-  owners = estimate.served_by(request)
+fn row_for(request: Request, planned: PlanWithValues, link: Link) -> RequestRow {
+  owners = planned.served_by(request)
     .map(value => if value.is_alarm { value.name() } else { value.owner_name })
   RequestRow {
     start: request.span.start,
@@ -34,7 +34,7 @@ fn row_for(request: Request, estimate: Estimate, link: Link) -> RequestRow {
     time_us: link.time_us(request.span.size()),
     busy_us: link.busy_us(request),
     serves: without_repeats(owners).join(", "),
-    is_late: estimate.is_late(request),
+    is_late: planned.plan.is_late(request),
   }
 }
 
@@ -51,14 +51,14 @@ pub view PlanPage() {
   <MemoryMap/>
   <Traffic
     title="The first two seconds on the line"
-    exchanges={costs.current.exchanges}
+    exchanges={costs.current.plan.exchanges}
     from_us={0}
   />
   <section class="sheet">
     <h2>"Requests while {workspace.screen.name} is open"</h2>
-    if costs.current.size_limit < workspace.project.controller.size_limit {
+    if costs.current.plan.size_limit < workspace.project.controller.size_limit {
       <p class="alert">
-        "Requests are kept to {costs.current.size_limit} words here, since longer ones would make others late."
+        "Requests are kept to {costs.current.plan.size_limit} words here, since longer ones would make others late."
       </p>
     }
     <RequestTable/>
@@ -66,8 +66,9 @@ pub view PlanPage() {
 }
 
 view RequestTable() {
-  live rows =
-    costs.current.requests.map(request => row_for(request, costs.current, workspace.project.link))
+  live rows = costs.current.plan.requests.map(
+    request => row_for(request, costs.current, workspace.project.link)
+  )
   live columns = [
     column("start", "Words", width: 80),
     column("size", "Size", width: 68, numeric: true),

@@ -37,7 +37,7 @@ pub view ScreenList() {
 
 view ScreenButton(screen: Screen) {
   index = workspace.project.screens.find_where(it => it.id == screen.id) else return
-  forecast = costs.plans[index].forecast
+  plan = costs.plans[index].plan
 
   <button
     class="plain screen"
@@ -49,9 +49,9 @@ view ScreenButton(screen: Screen) {
     }
   >
     <span class="screen-name">{screen.name}</span>
-    <span class="screen-load" class.danger={not forecast.verdict.is_fresh}>
-      {percent(forecast.busy_us)}
+    <span class="screen-load" class.danger={not plan.verdict.is_fresh}>
+      {percent(plan.busy_us)}
     </span>
-    <LoadBar busy_us={forecast.busy_us} verdict={forecast.verdict}/>
+    <LoadBar busy_us={plan.busy_us} verdict={plan.verdict}/>
   </button>
 }
