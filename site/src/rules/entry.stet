@@ -1,24 +1,46 @@
-// A number that a person has typed, which may be outside its field's range, or no number at all.
+// Reads what a person has typed. Each range and each refusal comes from the type that's wanted, so
+// that no field has to repeat it.
 import fields
 import unicode
-import ./project { Bound, Thousandths }
+import ./memory { Address, Zone }
+import ./project { Bound, Quantity, Thousandths }
 
 data Entry<T> { number: T }
 Entry<T: fields.Fields> is fields.Fields
 
 pub data BadEntry { reason: Text }
 
-// The reason is the sentence that the type gives with its range, so that's written only once.
-pub fn in_range<T: fields.Fields + Owned>(typed: Int) -> T fails BadEntry {
-  var texts = Map<Text, Text>()
-  texts["number"] = "{typed}"
-  if fields.read<Entry<T>>(texts) is some(entry) { return entry.number }
-  problems = fields.inspect<Entry<T>>(texts).filter_map(field => field.problem)
+// Builds a record from the texts of its fields, or fails with the sentence of the rule that's
+// broken.
+fn built<R: fields.Fields + Owned>(named: [(Text, Text)]) -> R fails BadEntry {
+  texts = Map.of_pairs(named)
+  if fields.read<R>(texts) is some(record) { return record }
+  problems = fields.inspect<R>(texts).filter_map(field => field.problem)
   fail BadEntry { reason: "{problems[0]}" }
 }
 
+pub fn read_name(typed: Str) -> Text fails BadEntry {
+  name = unicode.trim(typed)
+  if name.is_empty() { fail BadEntry { reason: "A name can't be blank." } }
+  name
+}
+
+// T is an Int with a range, such as Bit.
+pub fn read_whole<T: fields.Fields + Owned + wrapper of Int>(typed: Str, decimal_mark: Str) -> T
+    fails BadEntry {
+  number = whole_number(typed, decimal_mark)
+    else fail BadEntry { reason: "This field takes a whole number from {range_of<T>}." }
+  built<Entry<T>>([("number", "{number}")]).number
+}
+
+// Such as "0 to 15". It's worked out during the build, which fails for a type that has no range.
+const range_of<T: wrapper of Int>: Text = {
+  range = T.facts.rules[0].range else panic("its rule is a range")
+  "{range.low?.whole else panic("it has a least")} to {range.high?.whole else panic("it has a most")}"
+}
+
 // A thousand may be written as in the person's language, with the mark that isn't its decimal one.
-pub fn whole_number(typed: Str, decimal_mark: Str) -> Int? {
+fn whole_number(typed: Str, decimal_mark: Str) -> Int? {
   plain = unicode.nfkc(unicode.trim(typed))
   (thousands, rest) = plain.cut_text(if decimal_mark == "," { "." } else { "," })
   if rest is some(units) and units.size == 3 and thousands.to_int() is some(1..=999) {
@@ -46,4 +68,13 @@ pub fn read_bound(typed: Str) -> Bound fails BadEntry {
 
   if Thousandths.read(plain) is some(number) and Bound.of(number) is some(bound) { return bound }
   fail BadEntry { reason: "That has too many digits. {bounds_taken}" }
+}
+
+pub fn with_scale(quantity: Quantity, low: Bound, high: Bound) -> Quantity fails BadEntry {
+  scale = built<Quantity>([("format", quantity.format.name), ("low", "{low}"), ("high", "{high}")])
+  Quantity { ..scale, unit: quantity.unit }
+}
+
+pub fn zone_of(first: Address, last: Address, reason: Str) -> Zone fails BadEntry {
+  Zone { ..built<Zone>([("first", "{first}"), ("last", "{last}")]), reason }
 }

@@ -1,11 +1,17 @@
-import ./memory { Address }
+import ./memory { SizeLimit }
 import ./project { bound_text }
 
-expect in_range<Address>(0) == 0 and in_range<Address>(4095) == 4095
+expect read_whole<Address>("0", ".") == 0 and read_whole<Address>("4095", ".") == 4095
 
 test "a number outside its range gets its type's sentence" {
-  expect in_range<Address>(each(-1, 4096, Int.max_value())) fails BadEntry {
+  expect read_whole<Address>("{each(-1, 4096, Int.max_value())}", ".") fails BadEntry {
     reason: "The controller has words 0 to 4095.",
+  }
+}
+
+test "text that isn't a whole number gets its type's range" {
+  expect read_whole<SizeLimit>("x", ".") fails BadEntry {
+    reason: "This field takes a whole number from 4 to 125.",
   }
 }
 
@@ -30,4 +36,32 @@ test "a scale's end has up to three decimals, after a point or a comma" {
 
 test "a scale's end reads back as it's shown" (bound: Bound) {
   expect read_bound(bound_text(bound)) == bound
+}
+
+test "a new scale changes nothing else, unless it's upside down" (
+  quantity: Quantity,
+  low: Bound,
+  high: Bound,
+) {
+  if low < high {
+    expect with_scale(quantity, low, high) == Quantity { ..quantity, low, high }
+  } else {
+    expect with_scale(quantity, low, high) fails BadEntry {
+      reason: "The minimum has to be less than the maximum.",
+    }
+  }
+}
+
+test "a forbidden range is taken as it's given, unless it's backward" (
+  first: Address,
+  last: Address,
+  reason: Text,
+) {
+  if first <= last {
+    expect zone_of(first, last, reason) == Zone { first, last, reason }
+  } else {
+    expect zone_of(first, last, reason) fails BadEntry {
+      reason: "The last word can't come before the first.",
+    }
+  }
 }

@@ -1,8 +1,8 @@
 // The memory of the KX-40, an invented controller, and what one request may read from it.
+import fields
 import json { Json }
 
 pub const word_count = 4096
-pub const last_word = word_count - 1
 
 pub type Address = Int where 0 <= it < word_count, "The controller has words 0 to 4095."
 
@@ -72,6 +72,8 @@ spec fn is_held(span: Span, until: Int, holders: Map<Int, Span>) -> Bool {
 // Words that the controller won't let anyone read. Both ends are included.
 pub data Zone { first: Address, last: Address, reason: Text }
   where first <= last, "The last word can't come before the first."
+
+pub Zone is fields.Fields
 
 pub fn Zone.span(self) -> Span { Span { start: @first, end: @last + 1 } }
 

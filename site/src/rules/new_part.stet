@@ -35,7 +35,7 @@ pub fn new_part(checked: Checked, block: Block, role: Role) -> Part? {
   name = unused_name(role.label(), block.parts.map(it => it.name))
   part = Part { id: checked.project.unused_id(), name, offset: 0, role }
   if role is not :number(_) and bit_in_first_word(checked, block, bases) is some((offset, bit)) {
-    return Part { ..part, offset, role: if role is :alarm(_) { :alarm(bit) } else { :state(bit) } }
+    return Part { ..part, offset, role: role.with_bit(bit) }
   }
 
   Part { ..part, offset: try free_offset(checked, block, bases, part_slot(part, 0).kind.words()) }

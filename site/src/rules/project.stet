@@ -24,6 +24,8 @@ pub fn bound_text(bound: Bound) -> Text { "{bound}".without_trailing_zeros() }
 pub data Quantity { format: Format, low: Bound = 0, high: Bound = 100, unit: Text = "" }
   where low < high, "The minimum has to be less than the maximum."
 
+pub Quantity is fields.Fields
+
 // No version is written, since JSON's 6 and 6.000 are the same number.
 pub Quantity is Json {
   version = 2
@@ -110,6 +112,15 @@ pub fn Role.label(self) -> Str {
     :state(_) => "Lamp"
     :alarm(_) => "Alarm"
     :number(_) => "Number"
+  }
+}
+
+// A number has no bit to change.
+pub fn Role.with_bit(self, bit: Bit) -> Role {
+  match self {
+    :state(_) => :state(bit)
+    :alarm(_) => :alarm(bit)
+    :number(_) => self
   }
 }
 

@@ -3,7 +3,6 @@ import fields
 import icons { Icon }
 import extra/data_table { Table, column }
 import ../rules/bindings { alarm_reader }
-import ../rules/memory { last_word }
 import ../rules/project { Alarm }
 import ../rules/values { Value }
 import ../state/alarms
@@ -71,18 +70,14 @@ view AlarmCell(alarm: Alarm, field: Str) {
     />
     "address" => <NumberInput
       aria-label="Address of {alarm.message}"
-      inputmode="numeric"
       disabled={alarm.tag_id is not none}
       number={alarm.address}
-      most={last_word}
       on.enter={alarms.change(alarm.id, it => it.address = value)}
     />
     "bit" => <NumberInput
       aria-label="Bit of {alarm.message}"
-      inputmode="numeric"
       disabled={alarm.tag_id is not none}
       number={alarm.bit}
-      most={15}
       on.enter={alarms.change(alarm.id, it => it.bit = value)}
     />
     else => <button

@@ -2,9 +2,10 @@
 import fields
 import icons { Icon }
 import extra/data_table { Table, column }
+import ../rules/entry { zone_of }
 import ../rules/estimate { plan_at }
 import ../rules/link { Speed, milliseconds, percent }
-import ../rules/memory { Address, Zone, last_word }
+import ../rules/memory { Address, Zone }
 import ../state/workspace
 import ./inputs { NumberInput, read_number }
 import ./load { LoadBar }
@@ -32,19 +33,14 @@ view Connection() {
       <label>
         "Answer delay in ms"
         <NumberInput
-          inputmode="numeric"
           number={link.delay_ms}
-          most={200}
           on.enter={workspace.change(it => it.link.delay_ms = value)}
         />
       </label>
       <label>
         "Most words in a request"
         <NumberInput
-          inputmode="numeric"
           number={workspace.project.controller.size_limit}
-          least={4}
-          most={125}
           on.enter={workspace.change(it => it.controller.size_limit = value)}
         />
       </label>
@@ -119,17 +115,14 @@ view NewZone() {
   var last = ""
   var reason = ""
 
+  fn typed_zone() -> Zone {
+    from = read_number<Address>(@first)
+    to = if @last.is_blank() { from } else { read_number<Address>(@last) }
+    zone_of(from, to, @reason.trim())
+  }
+
   fn forbid() {
-    from = read_number<Address>(@first, last_word) catch e { return workspace.refuse(e.reason) }
-    to = read_number<Address>(if @last.is_blank() { @first } else { @last }, last_word) catch e {
-      return workspace.refuse(e.reason)
-    }
-
-    if to < from {
-      return workspace.refuse("The last word can't come before the first.")
-    }
-
-    zone = Zone { first: from, last: to, reason: @reason.trim() }
+    zone = typed_zone() catch refusal { return workspace.refuse(refusal.reason) }
     if workspace.change(it => it.controller.forbidden.push(zone)) {
       (@first, @last, @reason) = ("", "", "")
     }

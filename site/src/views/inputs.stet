@@ -2,43 +2,34 @@
 // goes back to what it was.
 import fields
 import locale
-import unicode
-import ../rules/entry { BadEntry, in_range, read_bound, whole_number }
+import ../rules/entry { read_bound, read_name, read_whole, with_scale }
 import ../rules/project { Bound, Format, Quantity, bound_text }
 import ../rules/rate { Rate }
 import ../state/workspace
 
 pub view NameInput(name: Text, longest: Int? = 40, on.rename: Text, ...input) {
   fn finish(typed: Str) {
-    trimmed = unicode.trim(typed)
-    if trimmed.is_empty() { workspace.refuse("A name can't be blank.") } else { on.rename(trimmed) }
+    on.rename(read_name(typed) catch refusal { return workspace.refuse(refusal.reason) })
   }
 
   <input maxlength={longest} autocomplete="off" value={name} on.change={finish(value)} .../>
 }
 
-// T decides what's accepted. `least` and `most` are its range, which a refusal can't ask it for.
-pub fn read_number<T: fields.Fields + Owned>(typed: Str, most: Int, least: Int = 0) -> T {
-  number = whole_number(typed, locale.decimal_mark())
-    else fail BadEntry { reason: "This field takes a whole number from {least} to {most}." }
-  in_range<T>(number)
+pub fn read_number<T: fields.Fields + Owned + wrapper of Int>(typed: Str) -> T {
+  read_whole<T>(typed, locale.decimal_mark())
 }
 
 // The field takes any text, since one that's tied to a number could only say "This isn't valid."
-pub view NumberInput<T: fields.Fields + Shown + Copy + Owned>(
+pub view NumberInput<T: fields.Fields + Shown + Copy + Owned + wrapper of Int>(
   number: T,
-  most: Int,
-  least: Int = 0,
   on.enter: T,
   ...input,
 ) {
   fn finish(typed: Str) {
-    on.enter(read_number<T>(typed, most, least: least) catch refusal {
-      return workspace.refuse(refusal.reason)
-    })
+    on.enter(read_number<T>(typed) catch refusal { return workspace.refuse(refusal.reason) })
   }
 
-  <input autocomplete="off" value="{number}" on.change={finish(value)} .../>
+  <input autocomplete="off" inputmode="numeric" value="{number}" on.change={finish(value)} .../>
 }
 
 view BoundInput(bound: Bound, on.enter: Bound) {
@@ -67,11 +58,9 @@ pub view RatePicker(label: Str, rate: Rate, on.pick: Rate) {
 
 pub view QuantityFields(quantity: Quantity, is_bound: Bool = false, on.edit: Quantity) {
   fn set_range(low: Bound, high: Bound) {
-    if low >= high {
-      return workspace.refuse("The minimum has to be less than the maximum.")
-    }
-
-    on.edit(Quantity { ..quantity, low, high })
+    on.edit(with_scale(quantity, low, high) catch refusal {
+      return workspace.refuse(refusal.reason)
+    })
   }
 
   <label class="format">

@@ -1,7 +1,6 @@
 // The settings of the selected widget, or else of the open screen.
 import icons { Icon }
 import ../rules/bindings { widget_reader }
-import ../rules/memory { last_word }
 import ../rules/project { Color, Content, Lamp, Meter, Motor, Widget }
 import ../rules/values { values_of }
 import ../state/screens
@@ -108,10 +107,8 @@ view Settings(widget: Widget) {
     <label>
       if widget.content is :motor(_) { "Base address" } else { "Address" }
       <NumberInput
-        inputmode="numeric"
         disabled={is_bound}
         number={widget.address}
-        most={last_word}
         on.enter={selection.change_widget(widget.id, it => it.address = value)}
       />
     </label>
@@ -160,10 +157,8 @@ view LampFields(lamp: Lamp, is_bound: Bool, on.edit: Lamp) {
   <label>
     "Bit"
     <NumberInput
-      inputmode="numeric"
       disabled={is_bound}
       number={lamp.bit}
-      most={15}
       on.enter={on.edit(Lamp { ..lamp, bit: value })}
     />
   </label>

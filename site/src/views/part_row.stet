@@ -20,9 +20,7 @@ pub view PartRow(block_id: Int, part: Part) {
       "Offset"
       <NumberInput
         name="offset"
-        inputmode="numeric"
         number={part.offset}
-        most={255}
         on.enter={blocks.change_part(block_id, part.id, it => it.offset = value)}
       />
     </label>
@@ -43,25 +41,9 @@ pub view PartRow(block_id: Int, part: Part) {
     }
     <div class="details">
       match part.role {
-        :state(bit) => <label class="bit">
+        :state(bit) | :alarm(bit) => <label class="bit">
           "Bit"
-          <NumberInput
-            name="bit"
-            inputmode="numeric"
-            number={bit}
-            most={15}
-            on.enter={set_role(:state(value))}
-          />
-        </label>
-        :alarm(bit) => <label class="bit">
-          "Bit"
-          <NumberInput
-            name="bit"
-            inputmode="numeric"
-            number={bit}
-            most={15}
-            on.enter={set_role(:alarm(value))}
-          />
+          <NumberInput name="bit" number={bit} on.enter={set_role(part.role.with_bit(value))}/>
         </label>
         :number(quantity) => <QuantityFields
           quantity={quantity}

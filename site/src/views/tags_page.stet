@@ -1,11 +1,11 @@
 // The names of the controller's values.
 import icons { Icon }
-import unicode
 import uploads { FileButton }
 import extra/data_table { Table, column }
 import widgets/toasts
 import ../rules/bindings { users_by_tag }
-import ../rules/memory { Address, last_word }
+import ../rules/entry { read_name }
+import ../rules/memory { Address }
 import ../rules/project { Bit, Format, Motor, Tag, TagType }
 import ../state/selection
 import ../state/tag_files
@@ -47,16 +47,13 @@ view NewTag() {
   var bit = "0"
   var tag_type = TagType.number(:int16)
 
-  fn add() {
-    trimmed = Text(unicode.trim(@name))
-    if trimmed.is_empty() { return workspace.refuse("A name can't be blank.") }
-    word = read_number<Address>(@address, last_word) catch e { return workspace.refuse(e.reason) }
-    chosen: TagType = if @tag_type is :bit(_) {
-      :bit(read_number<Bit>(@bit, 15) catch e { return workspace.refuse(e.reason) })
-    } else {
-      @tag_type
-    }
+  fn typed_tag() -> (Text, Address, TagType) {
+    (trimmed, word) = (read_name(@name), read_number<Address>(@address))
+    (trimmed, word, if @tag_type is :bit(_) { :bit(read_number<Bit>(@bit)) } else { @tag_type })
+  }
 
+  fn add() {
+    (trimmed, word, chosen) = typed_tag() catch refusal { return workspace.refuse(refusal.reason) }
     if not tags.add(trimmed, word, chosen) { return }
     toasts.show("Added “{trimmed}”.")
     (@name, @address) = ("", "")
@@ -134,9 +131,7 @@ view TagCell(tag: Tag, field: Str) {
     "address" => <NumberInput
       class="filling number"
       aria-label="Address of {tag.name}"
-      inputmode="numeric"
       number={tag.address}
-      most={last_word}
       on.enter={tags.change(tag.id, it => it.address = value)}
     />
     "type" => <TypeSelect
@@ -149,9 +144,7 @@ view TagCell(tag: Tag, field: Str) {
       <NumberInput
         class="filling number"
         aria-label="Bit of {tag.name}"
-        inputmode="numeric"
         number={bit}
-        most={15}
         on.enter={tags.change(tag.id, it => it.tag_type = :bit(value))}
       />
     }
