@@ -4,6 +4,7 @@ import ./gesture
 import ./navigation
 import ./preview
 import ./selection
+import ./widgets
 import ./workspace
 
 pub type Action =
@@ -53,11 +54,11 @@ pub fn run(chosen: Action) {
   match chosen {
     :undo => workspace.undo()
     :redo => workspace.redo()
-    :duplicate => selection.duplicate()
-    :delete => selection.delete()
+    :duplicate => widgets.duplicate_selected()
+    :delete => widgets.delete_selected()
     :deselect => selection.cancel()
     :cancel_drag => gesture.cancel()
-    :move(right, down) => selection.move(right, down)
-    :resize(right, down) => selection.resize(right, down)
+    :move(right, down) => widgets.move_selected(right, down)
+    :resize(right, down) => widgets.resize_selected(right, down)
   }
 }

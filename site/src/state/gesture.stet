@@ -5,7 +5,7 @@ import extra/sortable/dragging { Point }
 import ../rules/frame { Frame, columns, rows }
 import ../rules/placing { blank_widget }
 import ../rules/project { Content, Widget }
-import ./selection
+import ./widgets
 import ./workspace
 
 pub type Grip = move(Widget) | resize(Widget) | add(Content)
@@ -71,8 +71,8 @@ fn centered(content: Content, column: Int, row: Int) -> Frame? {
 fn drop() {
   if @grip is some(held) and @landing is some(frame) {
     match held {
-      :move(widget) | :resize(widget) => selection.change_widget(widget.id, it => it.frame = frame)
-      :add(content) => selection.add(content, frame: frame)
+      :move(widget) | :resize(widget) => widgets.change(widget.id, it => it.frame = frame)
+      :add(content) => widgets.add(content, frame: frame)
     }
   }
 

@@ -5,6 +5,7 @@ import ../rules/slowing { slow_down }
 import ../state/costs
 import ../state/navigation
 import ../state/selection
+import ../state/widgets
 import ../state/workspace
 
 const first_few = 6
@@ -69,7 +70,7 @@ view SlowDown(widget_id: Int, name: Str) {
     <button
       class="link relief"
       aria-label="Slow {name} to {offer.rate.label}"
-      on.click={selection.change_widget(widget_id, it => it.rate = offer.rate)}
+      on.click={widgets.change(widget_id, it => it.rate = offer.rate)}
     >
       "Slow to {offer.rate.label} and save {percent(offer.saved_us)}"
     </button>

@@ -5,6 +5,7 @@ import ../rules/project { Color, Content, Lamp, Meter, Motor, Widget }
 import ../rules/values { values_of }
 import ../state/screens
 import ../state/selection
+import ../state/widgets
 import ../state/workspace
 import ./inputs { NameInput, NumberInput, QuantityFields, RatePicker }
 import ./tag_picker { TagPicker }
@@ -59,7 +60,7 @@ view Settings(widget: Widget) {
   }
 
   fn set_content(content: Content) {
-    selection.change_widget(widget.id, it => it.content = content)
+    widgets.change(widget.id, it => it.content = content)
   }
 
   is_bound = widget.tag_id is not none
@@ -70,7 +71,7 @@ view Settings(widget: Widget) {
       class="ghost icon small"
       aria-label="Duplicate"
       data-tip="Duplicate"
-      on.click={selection.duplicate()}
+      on.click={widgets.duplicate_selected()}
     >
       <Icon name={icons.copy_plus}/>
     </button>
@@ -78,7 +79,7 @@ view Settings(widget: Widget) {
       class="ghost icon small"
       aria-label="Delete"
       data-tip="Delete"
-      on.click={selection.delete()}
+      on.click={widgets.delete_selected()}
     >
       <Icon name={icons.trash}/>
     </button>
@@ -97,7 +98,7 @@ view Settings(widget: Widget) {
       <NameInput
         id="widget-name"
         name={widget.name}
-        on.rename={selection.change_widget(widget.id, it => it.name = value)}
+        on.rename={widgets.change(widget.id, it => it.name = value)}
       />
     </label>
     <div class="whole tag">
@@ -109,7 +110,7 @@ view Settings(widget: Widget) {
       <NumberInput
         disabled={is_bound}
         number={widget.address}
-        on.enter={selection.change_widget(widget.id, it => it.address = value)}
+        on.enter={widgets.change(widget.id, it => it.address = value)}
       />
     </label>
     match widget.content {
@@ -132,7 +133,7 @@ view Settings(widget: Widget) {
     <RatePicker
       label="Read every"
       rate={widget.rate}
-      on.pick={selection.change_widget(widget.id, it => it.rate = value)}
+      on.pick={widgets.change(widget.id, it => it.rate = value)}
     />
     <HiddenSwitch widget={widget}/>
   </div>
@@ -144,7 +145,7 @@ view HiddenSwitch(widget: Widget) {
       type="checkbox"
       role="switch"
       checked={widget.is_hidden}
-      on.change={selection.set_hidden(widget.id, checked)}
+      on.change={widgets.set_hidden(widget.id, checked)}
     />
     "Hidden"
   </label>

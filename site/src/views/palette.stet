@@ -3,7 +3,7 @@ import icons { Icon }
 import widgets/menus { Menu, MenuItem }
 import ../rules/project { Content, Lamp, Meter, Motor, Quantity, Style }
 import ../state/gesture
-import ../state/selection
+import ../state/widgets
 import ../state/workspace
 
 fn new_meter(style: Style) -> Content {
@@ -22,7 +22,7 @@ pub view Palette() {
         <Icon name={icons.fan}/> "Motor" <Icon name={icons.chevron_down}/>
       }
       for block in workspace.project.blocks {
-        <MenuItem on.click={selection.add(:motor(Motor { block_id: block.id }))}>
+        <MenuItem on.click={widgets.add(:motor(Motor { block_id: block.id }))}>
           {block.name}
         </MenuItem>
       }
@@ -33,7 +33,7 @@ pub view Palette() {
 view PartButton(content: Content, children: view()) {
   <button
     aria-label="Add {content.label()}"
-    on.click={selection.add(content)}
+    on.click={widgets.add(content)}
     on.pointerdown={gesture.press(:add(content), event)}
     on.touchmove={if gesture.is_dragging { event.prevent_default() }}
   >

@@ -7,9 +7,9 @@ import ../rules/bindings { users_by_tag }
 import ../rules/entry { read_name }
 import ../rules/memory { Address }
 import ../rules/project { Bit, Format, Motor, Tag, TagType }
-import ../state/selection
 import ../state/tag_files
 import ../state/tags
+import ../state/widgets
 import ../state/workspace
 import ./inputs { NameInput, NumberInput, read_number }
 
@@ -106,7 +106,7 @@ view TagTable() {
           <button
             class="link"
             aria-label="Add to screen: {tag.name}"
-            on.click={selection.add_bound(tag)}
+            on.click={widgets.add_bound(tag)}
           >
             "Add to screen"
           </button>
