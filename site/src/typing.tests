@@ -1,7 +1,8 @@
-// What's typed in a field is kept, however the person goes on from it.
+// What's typed in a field is kept however the person goes on from it, except by Escape.
 import test_tabs { BrowserTab, css, open_blank_tab, open_tab, role, wait }
-import ./helpers { load_of, open_with, reload_with, saved_project }
+import ./helpers { enter, load_of, open_with, reload_with, saved_project }
 import ./rules/fixtures { small_project, tag }
+import ./rules/sample { sample }
 import ./state/navigation { Section }
 
 with test_tabs
@@ -83,39 +84,17 @@ test "every way on from a field keeps its entry, once and in its own place" {
   expect lost == []
 }
 
-test "Escape is the one way to leave an entry behind" {
-  tab = open_on_a_tablet()
-  tab.click("Gauge Feed")
-  tab.type("Name", "Typed")
-  tab.press("escape")
-  expect saved_project(tab) == small_project()
-}
-
+// A touch screen puts this in Chromium, which has its own idea of when a field reports a change.
 test "in the editor, Escape drops the entry and selects nothing" {
-  tab = open_tab("/")
+  set_time_limit(120s)
+  tab = open_on_a_tablet()
+  reload_with(tab, sample().project)
   tab.click("Gauge Fill pressure")
-  tab.type("Address", "130")
+  tab.type(each("Address", "Name"), "130")
   tab.press("escape")
   expect tab.count(css(".widget.selected")) == 0 and tab.is_visible("This screen")
   expect tab.is_disabled("Undo") and load_of(tab) == "46.7%"
-}
-
-test "Escape drops an address that's typed during the preview, or on another page" {
-  set_time_limit(120s)
-  place = each("Preview", "Reading plan", "Tags", "Motor blocks", "Alarms", "Controller")
-  address = css(".inspector [inputmode=numeric]")
-  tab = open_tab("/")
-  tab.click("Gauge Fill pressure")
-  tab.click(if place == "Preview" { place } else { role(:tab, place) })
-  tab.type(address, "130")
-  tab.press("escape")
-  tab.click(css(".load"))
-  expect tab.value(address) == "102" and load_of(tab) == "46.7%" and tab.is_disabled("Undo")
-  expect tab.is_visible("Stop") == (place == "Preview")
-
-  tab.type(address, "130")
-  tab.press("enter")
-  expect load_of(tab) == "56.6%"
+  expect saved_project(tab) == sample().project
 }
 
 const text_field = "input:not([type=checkbox])"
@@ -154,8 +133,12 @@ test "Escape drops an entry in any of a widget's settings, wherever they're show
     }
   }
 
+  // Leaving the field doesn't bring its entry back, and the next entry is saved as usual.
+  tab.click(css(".load"))
+  expect saved_project(tab) == project and tab.is_disabled("Undo") and load_of(tab) == "6.3%"
+  enter(tab, css(".inspector [inputmode=numeric]"), "400")
+  expect saved_project(tab).screens[1].widgets[0].address == 400
   tab.click(role(:tab, "Panel"))
-  expect saved_project(tab) == project and tab.is_disabled("Undo")
   expect tab.is_visible("Stop") == is_previewing
 }
 

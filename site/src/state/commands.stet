@@ -56,7 +56,7 @@ pub fn run(chosen: Action) {
     :redo => workspace.redo()
     :duplicate => widgets.duplicate_selected()
     :delete => widgets.delete_selected()
-    :deselect => selection.cancel()
+    :deselect => selection.clear()
     :cancel_drag => gesture.cancel()
     :move(right, down) => widgets.move_selected(right, down)
     :resize(right, down) => widgets.resize_selected(right, down)

@@ -5,6 +5,7 @@ import ../rules/hiding
 import ../rules/placing { blank_widget, free_address, free_frame, widget_for }
 import ../rules/project { Content, Tag, Widget }
 import ./selection
+import ./typing
 import ./workspace
 
 pub fn change(id: Int, make_change: fn(edit Widget)) {
@@ -32,7 +33,7 @@ pub fn add_bound(tag: Tag) { put_on_screen(widget_for(workspace.project, tag), n
 pub action duplicate_selected() {
   queue if running
 
-  await selection.finish_typing()
+  await typing.finish()
   original = selection.widget else return
   blank = blank_widget(workspace.project, original.content)
   place(Widget { ..original, id: blank.id, name: blank.name, tag_id: none }, none)

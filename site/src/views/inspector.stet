@@ -5,6 +5,7 @@ import ../rules/project { Color, Content, Lamp, Meter, Motor, Widget }
 import ../rules/values { values_of }
 import ../state/screens
 import ../state/selection
+import ../state/typing
 import ../state/widgets
 import ../state/workspace
 import ./inputs { NameInput, NumberInput, QuantityFields, RatePicker }
@@ -47,18 +48,7 @@ view ScreenSettings() {
   </div>
 }
 
-const fields = "#widget-settings input"
-
 view Settings(widget: Widget) {
-  var drops = 0
-
-  // The fields are drawn afresh, and one that goes while it has the focus never reports its entry.
-  fn drop_entry() {
-    focused = Window.find(fields, "").find_where(((_, has_focus)) => has_focus) else return
-    @drops += 1
-    Window.focus_match(fields, focused)
-  }
-
   fn set_content(content: Content) {
     widgets.change(widget.id, it => it.content = content)
   }
@@ -88,10 +78,10 @@ view Settings(widget: Widget) {
   // A tooltip or the list of tags takes Escape's press for itself, and leaves only its release.
   <div
     class="settings"
-    id="widget-settings"
-    key={@drops}
-    on.keydown.escape={drop_entry()}
-    on.keyup.escape={drop_entry()}
+    id={typing.settings_id}
+    key={typing.drops}
+    on.keydown.escape={typing.drop()}
+    on.keyup.escape={typing.drop()}
   >
     <label class="whole">
       "Name"
