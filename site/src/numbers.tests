@@ -74,38 +74,61 @@ fn every_width(quantity: Quantity, is_hidden: Bool) -> Project {
   project
 }
 
-fn expect_whole_numbers(tab: BrowserTab, mark: Str?) {
-  // No name or unit has a digit, so this finds any number that the rest would miss.
-  texts = tab.texts(css(".digits"))
-  expect digits_in(tab.texts(css(".face"))) == digits_in(texts)
+// Where a kind of widget draws its numbers. `feature` is something that only that kind has.
+data Layout { feature: Text, numbers: List<Text>, on_the_dial: List<Text> = [] }
 
+const layouts: List<Layout> = [
+  Layout {
+    feature: ".gauge",
+    numbers: [".figure"],
+    on_the_dial: [".ends > :first-child", ".ends > :last-child"],
+  },
+  Layout { feature: ".plot", numbers: [".figure", ".axis > :first-child", ".axis > :last-child"] },
+  Layout { feature: ".vessel", numbers: [".figure"] },
+  Layout { feature: ".readout", numbers: [".figure"] },
+  Layout { feature: ".lines", numbers: [".amount"] },
+]
+
+// The boxes of one part of one kind of widget, at each of the widths in turn.
+fn at_each_width(tab: BrowserTab, layout: Layout, part: Str) -> List<BoundingBox> {
+  boxes = tab.bounding_boxes(css(".placed:has({layout.feature}) {part}"))
+  expect boxes.size == widths.size
+  boxes
+}
+
+fn expect_whole_numbers(tab: BrowserTab, mark: Str?) {
+  // No name or unit has a digit, so these find any number that the rest would miss.
+  expect digits_in(tab.texts(css(".face"))) == digits_in(tab.texts(css(".digits")))
+  expect tab.count(css(".digits"))
+    == widths.size * layouts.sum(it => it.numbers.size + it.on_the_dial.size)
+
+  for layout in layouts { expect_whole_numbers_in(tab, layout, mark) }
+}
+
+fn expect_whole_numbers_in(tab: BrowserTab, layout: Layout, mark: Str?) {
   cell = tab.bounding_box(css("#field")).width / 48.0
-  (faces, boxes) = (tab.bounding_boxes(css(".face")), tab.bounding_boxes(css(".digits")))
-  marks = if mark is some(selector) { tab.bounding_boxes(css(selector)) } else { [] }
-  var first = 0
-  for index, face in faces {
-    // The gauges and then the trends come first, and each has its scale's two ends as well.
-    count = if index < 2 * widths.size { 3 } else { 1 }
-    numbers = boxes[first..first + count]
-    widest = first + count * (widths.size - 1 - index % widths.size)
-    for at, number in numbers {
-      if texts[first + at] == "– – –" { continue }
-      expect number.width > 0.0 and is_within(number, face)
-      expect numbers.count(other => ink_of(other).overlaps(ink_of(number))) == 1
-      if marks.get(index) is some(cover) { expect not cover.overlaps(ink_of(number)) }
+  faces = at_each_width(tab, layout, ".face")
+  marks = if mark is some(selector) { at_each_width(tab, layout, selector) } else { [] }
+  numbers = Map.of(
+    layout.numbers + layout.on_the_dial,
+    part => (part, at_each_width(tab, layout, "{part} .digits")),
+  )
+
+  for part, boxes in numbers {
+    texts = tab.texts(css(".placed:has({layout.feature}) {part} .digits"))
+    full_width = boxes.last()?.width else panic("there are widths")
+    for at, number in boxes {
+      if texts[at] == "– – –" { continue }
+      expect number.width > 0.0 and is_within(number, faces[at])
+      expect numbers.count((_, others) => ink_of(others[at]).overlaps(ink_of(number))) == 1
+      if marks.get(at) is some(cover) { expect not cover.overlaps(ink_of(number)) }
 
       // One that has room keeps its size. A gauge's scale follows the size of its dial.
-      full_width = boxes[widest + at].width
-      is_on_a_dial = index < widths.size and at < 2
-      if full_width + 2.0 * cell < face.width and not is_on_a_dial {
+      if full_width + 2.0 * cell < faces[at].width and not layout.on_the_dial.has(part) {
         expect number.width.is_near(full_width, 0.1)
       }
     }
-
-    first += count
   }
-
-  expect first == boxes.size
 }
 
 // A line of text has some space above and below its digits.

@@ -1,4 +1,6 @@
-/* As a length, it's worked out where it's set, and not again inside .full-size. */
+/* The width that a number may take. faces.css sets it for any number and for a gauge's scale, and
+   motor_face.css for a motor's lines. As a length, it's worked out where it's set, and not again
+   inside .full-size. */
 @property --room { syntax: "<length>"; inherits: true; initial-value: 0px }
 
 /* An unseen copy gives .full-size the width that the text has in this browser's font. */

@@ -3,12 +3,15 @@
 @property --cell { syntax: "<length>"; inherits: true; initial-value: 0px }
 
 .face {
+  --side-padding: calc(var(--cell) * 0.65);
+  /* A number may run on through that padding, to a tenth of a cell from the face's edge. */
+  --overrun: calc(var(--side-padding) - var(--cell) * 0.1);
   container-type: inline-size;
   position: absolute;
   inset: calc(var(--cell) * 0.18);
   display: flex;
   flex-direction: column;
-  padding: calc(var(--cell) * 0.5) calc(var(--cell) * 0.65);
+  padding: calc(var(--cell) * 0.5) var(--side-padding);
   overflow: hidden;
   border-radius: calc(var(--cell) * 0.45);
   background: var(--hmi-tile);
@@ -18,8 +21,8 @@
   text-align: start;
 }
 
-/* A number may run on through the padding, almost to the edge. */
-.face > :global(*) { --room: calc(100cqw + var(--cell) * 0.55) }
+/* A number has the width between the paddings, and overruns one of them. */
+.face > :global(*) { --room: calc(100cqw + var(--overrun)) }
 
 .name {
   flex: none;
@@ -44,14 +47,19 @@
 .tick { stroke: var(--hmi-dim); stroke-width: 0.7 }
 .needle { fill: var(--hmi-text); transition: rotate 0.2s }
 .hub { fill: var(--hmi-text) }
-/* These are centered under the ends of the arc, in the units of the dial's drawing. */
+/* The scale's two numbers are centered under the ends of the arc. So each has room until it nears
+   the other, or until it has overrun the padding, whichever comes first. */
 .ends {
+  /* One unit of the dial's drawing, whose viewBox in faces.stet is 104 by 86. */
   --unit: min(100cqw / 104, 100cqh / 86);
-  --room: min(var(--unit) * 68, 100cqw + var(--cell) * 1.1 - var(--unit) * 72);
+  /* The arc ends about 36 units to either side of the hub. */
+  --ends-apart: calc(var(--unit) * 72);
+  --least-gap: calc(var(--unit) * 4);
+  --room: min(var(--ends-apart) - var(--least-gap), 100cqw + 2 * var(--overrun) - var(--ends-apart));
   position: absolute;
   inset: calc(50% + var(--unit) * 33.6) 0 auto;
   display: grid;
-  grid-template-columns: repeat(2, calc(var(--unit) * 72));
+  grid-template-columns: repeat(2, var(--ends-apart));
   justify-content: center;
   justify-items: center;
   color: var(--hmi-dim);

@@ -55,7 +55,8 @@
 .bar { height: 0.35em; border-radius: 1em; background: var(--hmi-track) }
 .bar span { display: block; height: 100%; border-radius: inherit; background: var(--hmi-ink) }
 .amount {
-  --room: calc(100cqw + var(--cell) * 0.55 - 2 * var(--gap));
+  /* It has the room that faces.css gives any number, less the gaps between the three columns. */
+  --room: calc(100cqw + var(--overrun) - 2 * var(--gap));
   min-width: min(5em, 100cqw);
   max-width: calc(100cqw - 2 * var(--gap));
   font-variant-numeric: tabular-nums;
