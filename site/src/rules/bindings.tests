@@ -1,13 +1,6 @@
 import ./checked { check }
-import ./fixtures { bound_project, drive_type, small_project, tag }
+import ./fixtures { answer_to, bound_project, drive_type, small_project, tag }
 import ./project { Block, Motor }
-
-fn verdict_on(change: fn(edit Project)) -> Text {
-  var project = bound_project()
-  change(edit project)
-  _ = check(follow_tags(project)) catch problem { return problem.explain() }
-  "accepted"
-}
 
 test "whatever is bound takes its tag's address and type, and keeps the rest" {
   var moved = bound_project()
@@ -33,15 +26,17 @@ test "whatever is bound takes its tag's address and type, and keeps the rest" {
 
 test "a tag in use can't go, or get a type that its user can't show" {
   for index, user in ["Pressure", "Burner", "Pump", "Door open"] {
-    expect verdict_on(it => _ = it.tags.remove(index))
+    expect answer_to(bound_project(), it => _ = it.tags.remove(index))
       == "“{user}” would be left without the tag that it's bound to."
   }
 
-  expect verdict_on(it => it.tags[0].tag_type = drive_type)
+  expect answer_to(bound_project(), it => it.tags[0].tag_type = drive_type)
     == "“Pressure” is bound to “P”, and can't show the type “Motor: Drive”."
-  expect verdict_on(it => it.tags[2].tag_type = :bit(0)).starts_with("“Pump” is bound")
-  expect verdict_on(it => it.tags[3].tag_type = :number(:int16)).starts_with("“Door open” is bound")
-  expect verdict_on(it => it.tags[1].address = 104).contains("forbidden range")
+  expect answer_to(bound_project(), it => it.tags[2].tag_type = :bit(0))
+    .starts_with("“Pump” is bound")
+  expect answer_to(bound_project(), it => it.tags[3].tag_type = :number(:int16))
+    .starts_with("“Door open” is bound")
+  expect answer_to(bound_project(), it => it.tags[1].address = 104).contains("forbidden range")
 }
 
 test "an address, a format or a bit that differs from the tag's is refused" {

@@ -7,7 +7,7 @@ import ./verdict { Verdict, verdict_on }
 fn plan_after(change: fn(edit Project)) -> Plan {
   var project = small_project()
   change(edit project)
-  estimate(check(project) catch _ { panic("the change is sound") }, 0).plan
+  estimate(accepted(project), 0).plan
 }
 
 // A request takes 18,594 µs for one word, 19,740 for two and 20,886 for three.

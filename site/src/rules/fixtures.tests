@@ -1,8 +1,10 @@
-// A project that's small enough to work out by hand.
+// Projects that are small enough to work out by hand, and the helpers that tests of the rules
+// share.
+import ./bindings { follow_tags }
 import ./checked { Checked, check }
 import ./frame { Frame }
 import ./link { Delay, Link }
-import ./memory { Address, Controller, Zone }
+import ./memory { Address, Controller, Span, Zone }
 import ./merging { Search }
 import ./project {
   Alarm, Block, Content, Format, Lamp, Meter, Motor, Part, Project, Quantity, Screen, Tag, TagType,
@@ -28,6 +30,13 @@ pub fn gauge(format: Format) -> Content {
 
 pub fn tag(id: Int, name: Str, address: Address, tag_type: TagType) -> Tag {
   Tag { id, name, address, tag_type }
+}
+
+// As in a Span, `end` is the word after the last.
+pub fn need(start: Size, end: Size, rate: Rate) -> Need { Need { span: Span { start, end }, rate } }
+
+pub fn request(start: Size, end: Size, rate: Rate) -> Request {
+  Request { span: Span { start, end }, rate }
 }
 
 pub const drive_type = TagType.motor(Motor { block_id: 30 })
@@ -181,6 +190,14 @@ pub fn plant_of(motors: Size) -> Project {
 
 pub fn accepted(take project: Project) -> Checked {
   check(project) catch problem { panic("a fixture is refused: {problem.explain()}") }
+}
+
+// Gives "accepted" or the reason for refusing. As on the page, what's bound follows its tag first.
+pub fn answer_to(start: Project, change: fn(edit Project)) -> Text {
+  var project = copy start
+  change(edit project)
+  _ = check(follow_tags(project)) catch problem { return problem.explain() }
+  "accepted"
 }
 
 // Each call searches afresh, so it's a check on reusing one search for a lower limit.

@@ -1,11 +1,9 @@
-import ./fixtures { cheapest_requests }
+import ./fixtures { cheapest_requests, need }
 import ./memory { Zone }
 import ./requests { secure }
 
 const line = Link { speed: :b19200, delay_ms: 10 }
 const roomy = Controller { size_limit: 32 }
-
-fn need(start: Size, end: Size, rate: Rate) -> Need { Need { span: Span { start, end }, rate } }
 
 fn merged(needs: [Need], controller: Controller = roomy) -> List<Text> {
   cheapest_requests(needs, controller, line).map(it => "{it.span.text()} at {it.rate.label}")

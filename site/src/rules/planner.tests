@@ -1,5 +1,4 @@
-import ./fixtures { cheapest_requests }
-import ./memory { Span }
+import ./fixtures { cheapest_requests, need }
 import ./rate { Rate }
 
 const slow_link = Link { speed: :b9600, delay_ms: 0 }
@@ -7,9 +6,7 @@ const controller = Controller { size_limit: 125 }
 
 // One fast word, and far from it a hundred words that change slowly.
 fn needs_with_table_at(rate: Rate) -> List<Need> {
-  table_needs =
-    List.filled_by(50, i => Need { span: Span { start: 500 + 2 * i, end: 502 + 2 * i }, rate })
-  [Need { span: Span { start: 0, end: 1 }, rate: :ms100 }] + table_needs
+  [need(0, 1, :ms100)] + List.filled_by(50, i => need(500 + 2 * i, 502 + 2 * i, rate))
 }
 
 test "a long request is cut up so that a fast one isn't held up" {
@@ -35,8 +32,6 @@ test "the cheapest requests are kept if they're on time, or if nothing would be"
     expect proposal.requests.map(it => it.span.text()).sorted() == ["0", "500–599"]
   }
 }
-
-fn need(start: Size, end: Size, rate: Rate) -> Need { Need { span: Span { start, end }, rate } }
 
 test "a screen is cured when only a limit of 7 or 8 would do it" {
   link = Link { speed: :b4800, delay_ms: 12 }

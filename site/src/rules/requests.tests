@@ -1,12 +1,9 @@
+import ./fixtures { need, request }
 import ./memory { Zone }
 
 const controller = Controller { size_limit: 8, forbidden: [Zone { first: 4, last: 4, reason: "" }] }
-const flow = Need { span: Span { start: 0, end: 2 }, rate: :ms500 }
-const level = Need { span: Span { start: 2, end: 3 }, rate: :s1 }
-
-fn request(start: Size, end: Size, rate: Rate) -> Request {
-  Request { span: Span { start, end }, rate }
-}
+const flow = need(0, 2, :ms500)
+const level = need(2, 3, :s1)
 
 fn secured(proposed: [Request]) -> List<Request> { secure(proposed, [flow, level], controller) }
 

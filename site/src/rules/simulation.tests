@@ -1,4 +1,3 @@
-import ./checked { check }
 import ./estimate { estimate }
 import ./fixtures { accepted, checked_small_project, far_apart, one_of_each_verdict }
 import ./link { Link }
@@ -75,9 +74,7 @@ test "the sample's overloaded screen goes stale" {
 
 test "nothing goes stale on a screen that's called fresh" (link: Link, which: u8) {
   set_time_limit(120s)
-  var project = sample().project
-  project.link = link
-  checked = check(project) catch _ { panic("the sample is sound on any line") }
+  checked = accepted(Project { ..sample().project, link })
   planned = estimate(checked, which % 3)
   if planned.plan.verdict.is_fresh { expect not ever_goes_stale(checked, planned) }
 }
