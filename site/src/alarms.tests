@@ -1,7 +1,7 @@
 // The Alarms page.
 import test_tabs { css, open_tab, role }
 import ./helpers {
-  choose_list, enter, forbid, last_toast, load_of, open_empty_project, open_small_project,
+  enter, forbid, import_list, last_toast, load_of, loads_in, open_empty_project, open_small_project,
   saved_project,
 }
 
@@ -12,11 +12,11 @@ test "a new alarm shares a word, and one that's moved away costs every screen" {
   tab.click("Alarms")
   tab.click("Add an alarm")
   expect tab.value("Address of Alarm 1") == "0" and tab.value("Bit of Alarm 1") == "0"
-  expect tab.texts(css(".screen-load")) == ["13.1%", "6.3%"]
+  expect loads_in(tab) == ["13.1%", "6.3%"]
   enter(tab, "Address of Alarm 1", "900")
-  expect tab.texts(css(".screen-load")) == ["14.9%", "8.1%"]
+  expect loads_in(tab) == ["14.9%", "8.1%"]
   tab.click("Delete Alarm 1")
-  expect tab.texts(css(".screen-load")) == ["13.1%", "6.3%"]
+  expect loads_in(tab) == ["13.1%", "6.3%"]
 }
 
 test "a new alarm takes a spare bit of a motor's word, unless a motor tag has that word" {
@@ -25,8 +25,7 @@ test "a new alarm takes a spare bit of a motor's word, unless a motor tag has th
   tab = open_tab("/")
   if has_motor_tag {
     tab.click(role(:tab, "Tags"))
-    choose_list(tab, ["name;address;type;block", "Infeed;216;motor;Variable drive"])
-    tab.click("Apply")
+    import_list(tab, ["name;address;type;block", "Infeed;216;motor;Variable drive"])
   }
 
   tab.click(role(:tab, "Alarms"))

@@ -1,5 +1,5 @@
 import test_tabs { css, open_tab, role }
-import ./helpers { enter, load_of, open_small_project, open_with }
+import ./helpers { enter, load_of, loads_in, open_small_project, open_with }
 import ./rules/fixtures { small_project }
 
 with test_tabs
@@ -26,7 +26,7 @@ test "the load, and each block's share of it, follow the open screen" {
   // This is 10 × 18,594 µs for the alarm, 20 × 20,886 for the motor and 19,740 for its hours.
   tab.click("Open Pumps")
   expect load_of(tab) == "6.3%"
-  expect tab.texts(css(".screen-load")) == ["13.1%", "6.3%"]
+  expect loads_in(tab) == ["13.1%", "6.3%"]
 }
 
 test "an overloaded screen says so, and its costliest block is listed first" {
@@ -58,14 +58,14 @@ test "deleting a screen takes its motors' alarms out of every plan, and the last
   tab = open_small_project()
   tab.click("Open Pumps")
   tab.click("Delete this screen")
-  expect tab.texts(css(".screen-load")) == ["11.2%"] and tab.is_disabled("Delete this screen")
+  expect loads_in(tab) == ["11.2%"] and tab.is_disabled("Delete this screen")
 }
 
 test "screens can be put in order, and the open one stays open" {
   tab = open_small_project()
   tab.focus(css(".screens li:first-child button:not(.screen)"))
   for key in ["space", "down", "space"] { tab.press(key) }
-  expect tab.texts(css(".screen-load")) == ["6.3%", "13.1%"] and load_of(tab) == "13.1%"
+  expect loads_in(tab) == ["6.3%", "13.1%"] and load_of(tab) == "13.1%"
 }
 
 test "random clicking and typing never panics" {

@@ -1,12 +1,11 @@
 import test_tabs { BrowserTab, css, open_tab }
-import ./helpers { last_toast, load_of, open_small_project, open_with, saved_project }
+import ./helpers { last_toast, load_of, open_small_project, open_with, saved_project, saved_widget }
 import ./rules/fixtures { small_project }
 
 with test_tabs
 
 fn frame_of(tab: BrowserTab, name: Str) -> (Int, Int, Int, Int) {
-  widget =
-    saved_project(tab).widgets().first_where(it => it.name == name) else panic("no such widget")
+  widget = saved_widget(tab, name)
   (widget.frame.x, widget.frame.y, widget.frame.width, widget.frame.height)
 }
 

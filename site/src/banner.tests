@@ -1,14 +1,12 @@
 import test_tabs { BrowserTab, css, open_tab, wait }
-import ./helpers { open_with }
+import ./helpers { open_with, trip_or_clear }
 import ./rules/fixtures { small_project }
 import ./rules/project { Alarm }
 
 with test_tabs
 
-fn trip_or_clear(tab: BrowserTab, alarm: Str) {
-  tab.click("Trip an alarm")
-  tab.click(alarm)
-  tab.press("escape")
+fn switch_and_wait(tab: BrowserTab, alarm: Str) {
+  trip_or_clear(tab, alarm)
   wait(2s)
 }
 
@@ -22,16 +20,16 @@ test "the banner counts the alarms, and names the newest first" {
   (infeed, pump) = ("Infeed: Fault", "Spray pump: Tripped")
   tab = open_tab("/")
   tab.click("Preview")
-  trip_or_clear(tab, stop)
+  switch_and_wait(tab, stop)
   expect banner_of(tab) == [stop]
-  for alarm in [door, air, infeed, pump] { trip_or_clear(tab, alarm) }
+  for alarm in [door, air, infeed, pump] { switch_and_wait(tab, alarm) }
   expect banner_of(tab) == ["5 alarms", pump, infeed, air, door, stop]
 
   tab.click("Touch Pasteurizer")
   expect banner_of(tab) == ["5 alarms", pump, infeed, air, door, stop]
-  trip_or_clear(tab, door)
+  switch_and_wait(tab, door)
   expect banner_of(tab) == ["4 alarms", pump, infeed, air, stop]
-  trip_or_clear(tab, door)
+  switch_and_wait(tab, door)
   expect banner_of(tab) == ["5 alarms", door, pump, infeed, air, stop]
 }
 
@@ -46,7 +44,8 @@ test "the count is in view however many alarms there are, and however long the n
   project.screens.truncate(1)
   (project.screens[0].name, project.screens[0].widgets) = ("W".repeat(80), [])
   tab = open_with(project)
-  for button in ["Preview", "Trip an alarm", "First"] { tab.click(button) }
+  tab.click("Preview")
+  trip_or_clear(tab, "First")
   wait(50ms)
   banner = banner_of(tab)
   expect banner[..2] == [heading, "First"] and banner.size == count + 1

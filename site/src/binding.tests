@@ -1,7 +1,7 @@
 import test_tabs { BrowserTab, css, role }
-import ./helpers { enter, last_toast, open_with, saved_project }
-import ./rules/fixtures { bound_project, gauge, small_project, tag }
-import ./rules/project { Block, Motor, Project }
+import ./helpers { enter, last_toast, open_tags, open_with, saved_project }
+import ./rules/fixtures { bound_project, gauge, small_project, tag, with_tags }
+import ./rules/project { Block, Motor }
 
 with test_tabs
 
@@ -70,8 +70,7 @@ test "a duplicate is unbound, and clear of tags" {
 }
 
 test "an edit to a tag reaches what's bound to it, and one Undo takes both back" {
-  tab = open_with(bound_project())
-  tab.click(role(:tab, "Tags"))
+  tab = open_tags(bound_project())
   enter(tab, "Address of P", "300")
   tab.type("Type of P", "64-bit float")
   enter(tab, "Bit of D", "9")
@@ -99,17 +98,15 @@ test "a tag is added to the open screen as a bound readout, lamp or motor with i
 }
 
 test "a tag in a forbidden range can't be added to a screen" {
-  tab = open_with(Project { ..small_project(), tags: [tag(50, "Locked", 105, :bit(0))] })
-  tab.click(role(:tab, "Tags"))
+  tab = open_tags(with_tags([tag(50, "Locked", 105, :bit(0))]))
   tab.click("Add to screen: Locked")
   expect last_toast(tab).contains("“Locked” at 105 would be in the forbidden range 104–107.")
   expect tab.is_disabled("Undo")
 }
 
 test "Bind matching is one step to undo, and none if nothing matches" {
-  unbound = Project { ..small_project(), tags: bound_project().tags }
-  tab = open_with(unbound)
-  tab.click(role(:tab, "Tags"))
+  unbound = with_tags(bound_project().tags)
+  tab = open_tags(unbound)
   tab.click("Bind matching")
   expect last_toast(tab).contains("Bound 4 things.") and saved_project(tab) == bound_project()
   expect tab.texts(css(".tags .users"))

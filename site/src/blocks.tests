@@ -1,7 +1,7 @@
 import test_tabs { BrowserTab, css, open_tab, role }
 import ./helpers {
-  choose_list, enter, forbid, last_toast, load_of, loads_in, open_empty_project, open_with,
-  sample_loads, saved_project,
+  enter, forbid, import_list, last_toast, load_of, loads_in, open_empty_project, open_tags,
+  open_with, sample_loads, saved_project,
 }
 import ./rules/fixtures { gauge, small_project, widget }
 import ./rules/project { Alarm, Motor, Offset, Role }
@@ -102,14 +102,6 @@ test "a motor whose parts are far apart is added as long as its own words are fr
   expect last_toast(tab) == "" and tab.value("Name") == "Motor 1"
 }
 
-fn open_sample_with_tags(rows: [Text]) -> BrowserTab {
-  tab = open_tab("/")
-  tab.click(role(:tab, "Tags"))
-  choose_list(tab, ["name;address;type;bit;block"] + rows)
-  tab.click("Apply")
-  tab
-}
-
 fn add_to_first_block(tab: BrowserTab, button: Str) -> (Offset, Role) {
   tab.click(role(:tab, "Motor blocks"))
   tab.click(button)
@@ -121,7 +113,9 @@ test "a new alarm or lamp passes over a bit that a tag has, in a motor or in a m
   set_time_limit(120s)
   expect add_to_first_block(open_tab("/", browser: "laptop"), "Add an alarm") == (0, :alarm(2))
 
-  tab = open_sample_with_tags([
+  tab = open_tags(sample().project)
+  import_list(tab, [
+    "name;address;type;bit;block",
     "FillerManual;200;bit;2",
     "Spare;600;motor;;Variable drive",
     "SpareManual;600;bit;3",
@@ -142,6 +136,7 @@ test "a new lamp passes over a bit that one of the project's alarms has" {
 }
 
 test "a new alarm gets a word of its own if a number has the block's first" {
-  tab = open_sample_with_tags(["FillerStatus;200;int16"])
+  tab = open_tags(sample().project)
+  import_list(tab, ["name;address;type", "FillerStatus;200;int16"])
   expect add_to_first_block(tab, "Add an alarm") == (5, :alarm(0))
 }

@@ -1,6 +1,6 @@
 // The Controller page: the line, the size limit and the forbidden ranges.
 import test_tabs { css }
-import ./helpers { enter, last_toast, load_of, open_small_project, saved_project }
+import ./helpers { enter, forbid, last_toast, load_of, open_small_project, saved_project }
 
 with test_tabs
 
@@ -33,9 +33,7 @@ test "a size limit has to leave room for the widest value" {
 
 test "a range can't be forbidden while a value is in it, or written backward" {
   tab = open_small_project()
-  tab.click("Controller")
-  tab.type("First word", "204")
-  enter(tab, "Last word", "210")
+  forbid(tab, "204", "210")
   expect last_toast(tab)
     .contains("“Pump: Hours” at 203–204 would be in the forbidden range 204–210.")
   enter(tab, "First word", "211")

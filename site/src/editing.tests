@@ -1,7 +1,8 @@
 import json
 import test_tabs { TabStorageArea, css, open_blank_tab, open_tab }
 import ./helpers {
-  enter, last_toast, load_of, loads_in, sample_loads, open_small_project, open_with, saved_project,
+  enter, last_toast, load_of, loads_in, open_small_project, open_with, sample_loads, save_unheard,
+  saved_project,
 }
 import ./rules/fixtures { earlier_export, small_project, widget }
 import ./rules/link { Link }
@@ -101,7 +102,7 @@ test "moving a motor changes the other screens' plans, and Undo changes them bac
   tab = open_tab("/")
   tab.focus("Motor Capper")
   enter(tab, "Base address", "300")
-  moved = tab.texts(css(".screen-load"))
+  moved = loads_in(tab)
   tab.click("List the words")
   for screen in ["Conveyors", "Pasteurizer"] {
     tab.click("Touch {screen}")
@@ -109,11 +110,11 @@ test "moving a motor changes the other screens' plans, and Undo changes them bac
   }
 
   tab.click("Undo")
-  expect tab.texts(css(".screen-load")) == ["46.7%", "114.8%", "41.6%"]
+  expect loads_in(tab) == sample_loads
   tab.click("Redo")
-  expect tab.texts(css(".screen-load")) == moved
+  expect loads_in(tab) == moved
   tab.reload()
-  expect tab.texts(css(".screen-load")) == moved and moved[2] != "41.6%"
+  expect loads_in(tab) == moved and moved[2] != "41.6%"
 }
 
 // test/edit_speed.py times these edits.
@@ -136,7 +137,7 @@ test "an edit to one of 100 screens changes its load alone" {
   enter(tab, "Name", "Burner")
   expect load_of(tab) == "88.2%" and tab.texts(css(".share-name")) == ["Alarms", "Burner"]
   tab.click("1 s")
-  loads = tab.texts(css(".screen-load"))
+  loads = loads_in(tab)
   expect loads[0] == load_of(tab) and loads.count(load => load == "88.2%") == 99
   tab.click("Undo")
   expect load_of(tab) == "88.2%" and loads[0] != "88.2%"
@@ -151,12 +152,11 @@ test "two tabs build on each other's changes, and neither can undo the other's" 
   expect first.is_disabled("Undo") and load_of(first) == load_of(second)
 }
 
-// A tab that's frozen, or in the back/forward cache, doesn't hear of another's saves.
 test "a tab that has missed another's changes doesn't erase them" {
   tab = open_small_project()
   var newer = saved_project(tab)
   newer.screens[0].name = "Boiler house"
-  tab.store(:unsent, "project", json.encode(newer), is_heard: false)
+  save_unheard(tab, newer)
   tab.click("Add a screen")
   expect saved_project(tab).screens[0].name == "Boiler house"
 }
@@ -170,7 +170,7 @@ test "no kind of save is made over unseen changes, and the tab then catches up" 
 
   var newer = saved_project(tab)
   newer.screens.reverse()
-  tab.store(:unsent, "project", json.encode(newer), is_heard: false)
+  save_unheard(tab, newer)
   tab.click(each("Undo", "Redo", "Delete", "Add Lamp", "100 ms"))
   expect saved_project(tab) == newer
   expect last_toast(tab).contains("Not changed. Another tab has changed the project.")
@@ -243,7 +243,7 @@ test "the download is still the unreadable text after a save that the tab has mi
   tab = open_tab("/")
   tab.store(:unsent, "project", "damaged")
   tab.reload()
-  tab.store(:unsent, "project", json.encode(small_project()), is_heard: false)
+  save_unheard(tab, small_project())
   tab.store(:unsent, "project.unread", "damaged", is_heard: false)
   tab.click("Download the saved text")
   tab.store(:unsent, "project.unread", none, is_heard: false)

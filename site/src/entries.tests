@@ -1,8 +1,10 @@
 // Every field that takes a number is tried just inside its range, and just outside it.
 import test_tabs { BrowserTab, css, open_tab, role }
 import ./helpers {
-  choose_file, choose_list, enter, exported, last_toast, open_small_project, saved_project,
+  choose_file, enter, exported, import_list, last_toast, open_small_project, open_tags,
+  saved_project,
 }
+import ./rules/sample { sample }
 
 with test_tabs
 
@@ -69,10 +71,8 @@ test "a part's offset and bit are refused with the reason" {
 
 test "a tag's name, address and bit are refused with the reason" {
   set_time_limit(120s)
-  tab = open_tab("/")
-  tab.click(role(:tab, "Tags"))
-  choose_list(tab, ["name;address;type;bit", "Stop;600;bit;3"])
-  tab.click("Apply")
+  tab = open_tags(sample().project)
+  import_list(tab, ["name;address;type;bit", "Stop;600;bit;3"])
   expect_refusal(tab, "Name of Stop", " ", "A name can't be blank.")
   expect_range(tab, "Bit of Stop", 0, 15, bits)
   expect_range(tab, "Address of Stop", 0, 4095, addresses)
@@ -80,8 +80,7 @@ test "a tag's name, address and bit are refused with the reason" {
 
 test "a new tag's address and bit are refused with the reason, and stay in the form" {
   set_time_limit(120s)
-  tab = open_tab("/")
-  tab.click(role(:tab, "Tags"))
+  tab = open_tags(sample().project)
   tab.type("Tag name", "Go")
   tab.type("Tag type", "Bit")
   for (address, bit, reason) in [

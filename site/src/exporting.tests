@@ -1,8 +1,8 @@
 import json
 import test_tabs { css, open_tab, role }
 import ./helpers {
-  choose_file, enter, last_toast, load_of, loads_in, open_empty_project, sample_loads,
-  open_small_project, open_with, saved_project,
+  choose_file, enter, exported, exported_plans, last_toast, load_of, loads_in, open_empty_project,
+  open_small_project, open_with, sample_loads, saved_project,
 }
 import ./rules/bundle { Bundle, write_bundle }
 import ./rules/fixtures {
@@ -32,9 +32,7 @@ test "the download has the layout as it's been edited, and each screen's plan" {
 // The request at 220 passes over a fault word, but only every 2 s.
 test "the download gives the order on the line, and which requests serve an alarm" {
   tab = open_tab("/")
-  tab.click("Export")
-  tab.click("Download")
-  text = tab.downloads()[0].text()
+  text = exported(tab)
   expect text.lines()[2] == `  "sending_order": "overdue alarms, then nearest deadline",`
   expect text.lines()[3] == `  "alarm_overdue_ms": 2000,`
   conveyors = json.decode<Bundle>(text).reading_plan[1].requests
@@ -56,9 +54,8 @@ test "an export opens with the order's fields, and so does an earlier one withou
 
 test "the dialog shows the file that's downloaded" {
   tab = open_small_project()
+  expect exported(tab) == write_bundle(checked_small_project())
   tab.click("Export")
-  tab.click("Download")
-  expect tab.downloads()[0].text() == write_bundle(checked_small_project())
   expect tab.has_text(css("dialog"), `"width": 10`)
     and not tab.has_text(css("dialog"), `"width": 48`)
 }
@@ -82,9 +79,8 @@ test "the page, the export's warnings and its file agree on each kind of verdict
     "The connection can't keep Late fresh. Its load is 78.9%, and some answers will be late.",
     "The connection can't keep Overloaded fresh. Its load is 154.0%, and some answers will be late.",
   ]
-  tab.click("Download")
-  plans = json.decode<Bundle>(tab.downloads()[0].text()).reading_plan
-  expect plans.map(it => (it.screen, it.load, it.verdict)) == [
+  tab.click("Close")
+  expect exported_plans(tab).map(it => (it.screen, it.load, it.verdict)) == [
     ("Fresh", "8.5%", :fresh),
     ("Tight", "85.1%", :tight),
     ("Late", "78.9%", :late),
@@ -99,9 +95,7 @@ test "a long plan is listed and downloaded in full" {
   tab.click("Reading plan")
   listed =
     tab.texts(css("tbody td")).chunks(6).map(cells => cells[0].cut_text("–").0.to_int() else -1)
-  tab.click("Export")
-  tab.click("Download")
-  requests = json.decode<Bundle>(tab.downloads()[0].text()).reading_plan[0].requests
+  requests = exported_plans(tab)[0].requests
   expect requests.size == 4 + 24 + 12 and requests.map(it => it.first_word) == listed
   expect requests.last()?.serves == ["Motor 23: Fault"]
 }

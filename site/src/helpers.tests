@@ -1,8 +1,9 @@
 // Steps that the page's tests share.
 import json
 import test_tabs { BrowserTab, css, open_tab, role }
+import ./rules/bundle { Bundle, ScreenPlan }
 import ./rules/fixtures { small_project }
-import ./rules/project { Project }
+import ./rules/project { Project, Widget }
 
 pub const sample_loads: List<Text> = ["46.7%", "114.8%", "41.6%"]
 
@@ -22,6 +23,12 @@ pub fn open_small_project() -> BrowserTab { open_with(small_project()) }
 pub fn open_empty_project() -> BrowserTab {
   tab = open_tab("/")
   for button in ["New", "Empty project", "Replace"] { tab.click(button) }
+  tab
+}
+
+pub fn open_tags(project: Project) -> BrowserTab {
+  tab = open_with(project)
+  tab.click(role(:tab, "Tags"))
   tab
 }
 
@@ -46,6 +53,22 @@ pub fn saved_project(tab: BrowserTab) -> Project {
   json.try_decode<Project>(tab.stored(:unsent, "project") else "") else panic("nothing is saved")
 }
 
+pub fn saved_widget(tab: BrowserTab, name: Str) -> Widget {
+  saved_project(tab).widgets().first_where(it => it.name == name) else panic("no such widget")
+}
+
+// A tab that's frozen, or in the back/forward cache, doesn't hear of another's saves.
+pub fn save_unheard(tab: BrowserTab, project: Project) {
+  tab.store(:unsent, "project", json.encode(project), is_heard: false)
+}
+
+// The preview has to be running.
+pub fn trip_or_clear(tab: BrowserTab, alarm: Str) {
+  tab.click("Trip an alarm")
+  tab.click(alarm)
+  tab.press("escape")
+}
+
 pub fn choose_file(tab: BrowserTab, contents: [u8]) {
   tab.add_file("rig.json", "application/json", contents)
   tab.type(css("header input[type=file]"), "rig.json")
@@ -58,9 +81,18 @@ pub fn choose_bytes(tab: BrowserTab, bytes: [u8]) {
 
 pub fn choose_list(tab: BrowserTab, lines: [Text]) { choose_bytes(tab, lines.join("\r\n").bytes) }
 
+pub fn import_list(tab: BrowserTab, lines: [Text]) {
+  choose_list(tab, lines)
+  tab.click("Apply")
+}
+
 pub fn exported(tab: BrowserTab) -> Text {
   tab.click("Export")
   tab.click("Download")
   tab.click("Close")
   tab.downloads().last()?.text() else panic("nothing was downloaded")
+}
+
+pub fn exported_plans(tab: BrowserTab) -> List<ScreenPlan> {
+  json.decode<Bundle>(exported(tab)).reading_plan
 }

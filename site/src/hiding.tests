@@ -2,10 +2,10 @@
 import json
 import test_tabs { BrowserTab, css, open_tab, role, wait }
 import ./helpers {
-  choose_file, enter, exported, last_toast, load_of, loads_in, open_small_project, open_with,
-  saved_project,
+  choose_file, enter, exported, exported_plans, forbid, last_toast, load_of, loads_in,
+  open_small_project, open_tags, open_with, save_unheard, saved_project, trip_or_clear,
 }
-import ./rules/bundle { Bundle, PlannedRequest }
+import ./rules/bundle { PlannedRequest }
 import ./rules/fixtures { small_project }
 import ./rules/sample { sample }
 
@@ -25,7 +25,7 @@ fn open_hiding(screen: Str, widgets: [Str]) -> BrowserTab {
 
 // The exported requests of one screen that have any of these words.
 fn requests_with(tab: BrowserTab, screen_index: Size, words: [Int]) -> List<PlannedRequest> {
-  json.decode<Bundle>(exported(tab)).reading_plan[screen_index].requests
+  exported_plans(tab)[screen_index].requests
     .filter(it => words.any(word => it.first_word <= word < it.first_word + it.words))
 }
 
@@ -85,17 +85,14 @@ test "a hidden gauge keeps its words" {
   tab.click("Gauge Fill pressure")
   enter(tab, "Address", "20")
   expect last_toast(tab).contains("“Fill pressure” at 20–21 would be in the forbidden range 16–63.")
-  tab.click("Controller")
-  tab.type("First word", "102")
-  enter(tab, "Last word", "103")
+  forbid(tab, "102", "103")
   expect last_toast(tab)
     .contains("“Fill pressure” at 102–103 would be in the forbidden range 102–103.")
   expect saved_project(tab) == before
 }
 
 test "a hidden gauge follows its tag, and counts as a user" {
-  tab = open_tab("/")
-  tab.click(role(:tab, "Tags"))
+  tab = open_tags(sample().project)
   tab.type("Tag name", "FillPressure")
   tab.type("Tag address", "102")
   tab.type("Tag type", "32-bit float")
@@ -191,7 +188,8 @@ test "a hidden motor's fault still reaches the banner, whichever screen is open"
   expect tab.is_visible("Its alarms are still read, on every screen.")
   expect loads_in(tab) == ["13.1%", "3.8%"]
   tab.click(each("Open Pumps", "Open Boiler"))
-  for button in ["Preview", "Trip an alarm", "Pump: Fault"] { tab.click(button) }
+  tab.click("Preview")
+  trip_or_clear(tab, "Pump: Fault")
   wait(1s)
   expect tab.texts(css(".banner")) == ["Pump: Fault"] and tab.count(css(".motor-name")) == 0
 }
@@ -201,7 +199,7 @@ test "in a tab that has missed another's change, the switch goes back and then w
   project.screens[0].widgets[2].is_hidden = true
   tab = open_with(project)
   project.name = "Rig B"
-  tab.store(:unsent, "project", json.encode(project), is_heard: false)
+  save_unheard(tab, project)
   switch_hidden(tab, "Gauge Feed")
   expect tab.is_checked(role(:switch, "Hidden")) and saved_project(tab) == project
   switch_hidden(tab, "Gauge Feed")

@@ -2,12 +2,12 @@
 import json
 import test_tabs { BrowserTab, css, open_tab, role }
 import ./helpers {
-  choose_bytes, choose_file, choose_list, enter, exported, last_toast, loads_in, sample_loads,
-  saved_project,
+  choose_bytes, choose_file, choose_list, enter, exported, exported_plans, import_list, last_toast,
+  loads_in, open_tags, sample_loads, saved_project, saved_widget,
 }
 import ./rules/bindings { readers_in }
-import ./rules/bundle { Bundle }
-import ./rules/project { Quantity, Widget }
+import ./rules/project { Quantity }
+import ./rules/sample { sample }
 
 with test_tabs
 
@@ -31,26 +31,15 @@ const moved_alarms: List<Text> = [
 // Added, changed, unchanged and missing.
 fn counts_in(tab: BrowserTab) -> Text { tab.texts(css("dialog dd")).join(" ") }
 
-fn open_tags() -> BrowserTab {
-  tab = open_tab("/")
-  tab.click(role(:tab, "Tags"))
-  tab
-}
-
 fn open_bound_sample() -> BrowserTab {
-  tab = open_tags()
-  choose_list(tab, first_list)
-  tab.click("Apply")
+  tab = open_tags(sample().project)
+  import_list(tab, first_list)
   tab.click("Bind matching")
   tab
 }
 
-fn saved_widget(tab: BrowserTab, name: Str) -> Widget {
-  saved_project(tab).widgets().first_where(it => it.name == name) else panic("it's on a screen")
-}
-
 test "seven tags are added to the sample, and five things then match" {
-  tab = open_tags()
+  tab = open_tags(sample().project)
   expect tab.is_visible("There are no tags yet.")
   choose_list(tab, first_list)
   expect counts_in(tab) == "7 0 0 0"
@@ -97,11 +86,10 @@ test "the summary has each screen's load before and after, and moved alarms reac
   tab.click("Cancel")
   expect saved_project(tab) == before and loads_in(tab) == sample_loads
 
-  choose_list(tab, moved_alarms)
-  tab.click("Apply")
+  import_list(tab, moved_alarms)
   expect loads_in(tab) == ["50.9%", "118.4%", "46.1%"]
   expect saved_project(tab).alarms[..2].map(it => (it.address, it.bit)) == [(500, 3), (0, 1)]
-  for plan in json.decode<Bundle>(exported(tab)).reading_plan {
+  for plan in exported_plans(tab) {
     for word in [300, 500] {
       expect plan.requests.any(it => it.first_word == word and it.every_ms == 1000)
     }
@@ -137,7 +125,7 @@ test "a refusal lists each bad row, and nothing is imported" {
 
 test "a row that has slipped beyond the header is refused, but one with only a comment is skipped" {
   set_time_limit(120s)
-  tab = open_tags()
+  tab = open_tags(sample().project)
   for header in ["name;address;type", "name;address;type;comment"] {
     choose_list(tab, [header, "Level;600;int16", ";;;Flow;602;float32"])
     expect tab.texts(css(".faults li")) == ["Line 3: It has more cells than the header."]
@@ -145,8 +133,7 @@ test "a row that has slipped beyond the header is refused, but one with only a c
     expect tab.is_visible("There are no tags yet.")
   }
 
-  choose_list(tab, ["name;address;type;comment", "Level;600;int16", ";;;Pumps;;", ";;;;;"])
-  tab.click("Apply")
+  import_list(tab, ["name;address;type;comment", "Level;600;int16", ";;;Pumps;;", ";;;;;"])
   expect saved_project(tab).tags.map(it => it.name) == ["Level"]
 }
 
@@ -199,7 +186,7 @@ test "the downloaded list and the export both open again, unless a binding disag
 // test/edit_speed.py times a rename among these tags.
 test "2,000 tags change no load, can be searched, and leave no room for another" {
   set_time_limit(180s)
-  tab = open_tags()
+  tab = open_tags(sample().project)
   choose_list(tab, ["name,address,type"] + List.filled_by(2000, i => "T{i},{2000 + i},int16"))
   expect counts_in(tab) == "2,000 0 0 0"
   tab.click("Apply")

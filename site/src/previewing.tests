@@ -1,5 +1,5 @@
 import test_tabs { BrowserTab, css, open_tab, role, wait }
-import ./helpers { open_small_project, open_with }
+import ./helpers { open_small_project, open_with, trip_or_clear }
 import ./rules/fixtures { checked_small_project, plant_of, small_project, two_busy_screens, widget }
 import ./rules/machine { Machine }
 import ./rules/project { Lamp, Meter, Quantity }
@@ -27,12 +27,10 @@ test "a motor's fault comes through while another screen is open" {
   tab = open_small_project()
   tab.click("Preview")
   wait(200ms)
-  tab.click("Trip an alarm")
-  tab.click("Pump: Fault")
+  trip_or_clear(tab, "Pump: Fault")
   expect tab.texts(css(".banner")) == ["No alarms"]
   wait(1s)
   expect tab.texts(css(".banner")) == ["Pump: Fault"]
-  tab.press("escape")
   tab.click("Touch Pumps")
   expect tab.texts(css(".banner")) == ["Pump: Fault"]
   wait(200ms)
@@ -42,8 +40,7 @@ test "a motor's fault comes through while another screen is open" {
 test "the preview runs the whole of a long plan" {
   tab = open_with(plant_of(24))
   tab.click("Preview")
-  tab.click("Trip an alarm")
-  tab.click("Motor 23: Fault")
+  trip_or_clear(tab, "Motor 23: Fault")
   wait(2100ms)
   expect tab.texts(css(".banner")) == ["Motor 23: Fault"] and tab.count(css(".stale")) == 0
   amounts = tab.texts(css(".amount"))
@@ -70,9 +67,7 @@ test "an alarm that was answered once is read again, though the operator's touch
   tab.click("Preview")
   wait(2500ms)
   expect not tab.is_visible("Reading the alarms…")
-  tab.click("Trip an alarm")
-  tab.click("Door open")
-  tab.press("escape")
+  trip_or_clear(tab, "Door open")
   for screen in ["Pumps", "Boiler", "Pumps", "Boiler", "Pumps"] {
     tab.click("Touch {screen}")
     wait(1s)
@@ -87,8 +82,8 @@ test "a tripped alarm comes through however often the operator changes screen" {
   set_time_limit(120s)
   stay_ms = each(1000, 50, 40)
   tab = open_with(two_busy_screens())
-  for button in ["Preview", "Trip an alarm", "Door open"] { tab.click(button) }
-  tab.press("escape")
+  tab.click("Preview")
+  trip_or_clear(tab, "Door open")
   for touch in 0..4200 / stay_ms {
     wait(Duration.from_ms(stay_ms))
     tab.click(if touch % 2 == 0 { "Touch Pumps" } else { "Touch Boiler" })
@@ -119,9 +114,7 @@ test "the keys don't edit a running panel, and a tripped alarm can be deleted" {
   tab.click("Preview")
   tab.press("delete")
   expect tab.is_disabled("Undo")
-  tab.click("Trip an alarm")
-  tab.click("Door open")
-  tab.press("escape")
+  trip_or_clear(tab, "Door open")
   tab.click(role(:tab, "Alarms"))
   tab.click("Delete Door open")
   tab.click("Panel")

@@ -1,15 +1,8 @@
-import test_tabs { BrowserTab, css, role }
-import ./helpers { enter, last_toast, open_small_project, open_with, saved_project }
-import ./rules/fixtures { drive_type, small_project, tag }
-import ./rules/project { Project, Tag }
+import test_tabs { BrowserTab, css }
+import ./helpers { enter, last_toast, loads_in, open_tags, saved_project }
+import ./rules/fixtures { drive_type, small_project, tag, with_tags }
 
 with test_tabs
-
-fn open_tags(tags: [Tag]) -> BrowserTab {
-  tab = open_with(Project { ..small_project(), tags })
-  tab.click(role(:tab, "Tags"))
-  tab
-}
 
 fn add_tag(tab: BrowserTab, name: Str, address: Str, type_label: Str) {
   tab.type("Tag name", name)
@@ -19,7 +12,7 @@ fn add_tag(tab: BrowserTab, name: Str, address: Str, type_label: Str) {
 }
 
 test "tags of each type are added, change no load, and last through a reload" {
-  tab = open_tags([])
+  tab = open_tags(small_project())
   add_tag(tab, " Level ", "104", "32-bit float")
   add_tag(tab, "Spare", "300", "Motor: Drive")
   tab.type("Tag type", "Bit")
@@ -28,11 +21,11 @@ test "tags of each type are added, change no load, and last through a reload" {
   tab.reload()
   expect saved_project(tab).tags.map(it => (it.name, it.address, it.tag_type))
     == [("Level", 104, :number(:float32)), ("Spare", 300, drive_type), ("Stop", 0, :bit(7))]
-  expect tab.texts(css(".screen-load")) == ["13.1%", "6.3%"]
+  expect loads_in(tab) == ["13.1%", "6.3%"]
 }
 
 test "a tag that would break a rule isn't added, and what was typed stays" {
-  tab = open_tags([tag(50, "Level", 300, :number(:float32))])
+  tab = open_tags(with_tags([tag(50, "Level", 300, :number(:float32))]))
   for (name, address, reason) in [
     (" ", "400", "A name can't be blank."),
     ("LEVEL", "400", "Two tags would be named “LEVEL”"),
@@ -50,7 +43,7 @@ test "a tag that would break a rule isn't added, and what was typed stays" {
 
 test "a tag is edited and deleted in its row, a step at a time" {
   start = tag(50, "Level", 300, :number(:float32))
-  tab = open_tags([start])
+  tab = open_tags(with_tags([start]))
   enter(tab, "Name of Level", "level")
   enter(tab, "Address of level", "100")
   tab.type("Type of level", "Bit")
@@ -68,13 +61,16 @@ test "a tag is edited and deleted in its row, a step at a time" {
 }
 
 test "the search goes by names alone" {
-  tab = open_tags([tag(50, "Zone 300", 400, :bit(0)), tag(51, "Level", 300, :bit(0))])
+  tab = open_tags(with_tags([tag(50, "Zone 300", 400, :bit(0)), tag(51, "Level", 300, :bit(0))]))
   tab.type("Search tags", each("300", "zONE"))
   expect tab.is_visible("Name of Zone 300") and not tab.is_visible("Name of Level")
 }
 
 test "a block can't be changed so that its tag overlaps in part, or deleted from under it" {
-  tab = open_tags([tag(50, "Spare", 300, drive_type), tag(51, "Level", 305, :number(:float32))])
+  tab = open_tags(with_tags([
+    tag(50, "Spare", 300, drive_type),
+    tag(51, "Level", 305, :number(:float32)),
+  ]))
   tab.click("Open Pumps")
   tab.click("Delete this screen")
   tab.click("Motor blocks")

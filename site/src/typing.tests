@@ -1,5 +1,5 @@
 // What's typed in a field is kept however the person goes on from it, except by Escape.
-import test_tabs { BrowserTab, css, open_blank_tab, open_tab, role, wait }
+import test_tabs { BrowserTab, css, open_blank_tab, role, wait }
 import ./helpers { enter, load_of, open_with, reload_with, saved_project }
 import ./rules/fixtures { small_project, tag }
 import ./rules/sample { sample }

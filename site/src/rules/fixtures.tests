@@ -90,6 +90,8 @@ pub fn small_project() -> Project {
   }
 }
 
+pub fn with_tags(tags: [Tag]) -> Project { Project { ..small_project(), tags } }
+
 // Everything in the small project but Feed is bound to a tag.
 pub fn bound_project() -> Project {
   var project = small_project()
@@ -108,14 +110,12 @@ pub fn bound_project() -> Project {
 
 // The tags lie just where a new widget, alarm or part would go without them.
 pub fn with_unused_tags() -> Project {
-  var project = small_project()
-  project.tags = [
+  with_tags([
     tag(50, "Next", 109, :number(:float32)),
     tag(51, "Spare", 111, drive_type),
     tag(52, "Stop", 0, :bit(0)),
     tag(53, "Beyond", 116, :number(:int16)),
-  ]
-  project
+  ])
 }
 
 // The page exported the sample like this before it had tags or decimals. Only the spacing differs.

@@ -1,6 +1,6 @@
-// An entry that's been typed in a field, and not yet saved. A field saves its entry on Enter or when
-// it's left, and never if it's removed while it has the focus. So `finish` keeps an entry by leaving
-// its field, and `drop` loses one by replacing its field.
+// An entry that's been typed in a field, and not yet saved. A field saves its entry on Enter or
+// when it's left, and never if it's removed while it has the focus. So `finish` keeps an entry by
+// leaving its field, and `drop` loses one by replacing its field.
 //
 // Escape in a widget's settings always reaches `drop`, on any page and during the preview, and
 // nothing else drops an entry. In the editor the same press then goes on to the "Select nothing"

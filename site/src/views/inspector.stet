@@ -49,9 +49,7 @@ view ScreenSettings() {
 }
 
 view Settings(widget: Widget) {
-  fn set_content(content: Content) {
-    widgets.change(widget.id, it => it.content = content)
-  }
+  fn set_content(content: Content) { widgets.change(widget.id, it => it.content = content) }
 
   is_bound = widget.tag_id is not none
 
