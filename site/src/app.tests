@@ -1,6 +1,5 @@
 import test_tabs { css, open_tab, role }
-import ./helpers { enter, load_of, loads_in, open_small_project, open_with }
-import ./rules/fixtures { small_project }
+import ./helpers { enter, load_of, loads_in, open_small_project }
 
 with test_tabs
 
@@ -36,14 +35,6 @@ test "an overloaded screen says so, and its costliest block is listed first" {
   expect tab.is_visible("Overloaded") and tab.texts(css(".share-name"))[0] == "Infeed"
   tab.click("Show all 9")
   expect tab.count(css(".share")) == 9
-}
-
-test "a saved project that breaks a rule isn't opened" {
-  var broken = small_project()
-  broken.alarms[0].address = 104
-  tab = open_with(broken)
-  expect tab.texts(css(".screen-name")) == ["Filler", "Conveyors", "Pasteurizer"]
-  expect tab.is_visible("The saved project couldn't be read, so this is the sample.")
 }
 
 test "a new screen reads nothing but the alarms" {

@@ -1,4 +1,4 @@
-// Every field that takes a number is tried just inside its range, and just outside it.
+// What the fields refuse. Every one that takes a number is tried inside its range, and outside it.
 import test_tabs { BrowserTab, css, open_tab, role }
 import ./helpers {
   choose_file, enter, exported, import_list, last_toast, open_small_project, open_tags,
@@ -45,6 +45,16 @@ test "a widget's address, bit and range are refused with the reason" {
   )
   expect_refusal(tab, "Minimum", "-1000000000", "That has too many digits.")
   expect_refusal(tab, "Maximum", "1000000000", "That has too many digits.")
+}
+
+test "a blank name and an upside-down range are refused" {
+  tab = open_small_project()
+  tab.click("Gauge Feed")
+  enter(tab, "Name", "  ")
+  enter(tab, "Minimum", "100")
+  expect tab.value("Name") == "Feed" and tab.value("Minimum") == "0"
+  enter(tab, "Minimum", "-40")
+  expect tab.texts(css(".selected .ends .digits")) == ["-40", "100"]
 }
 
 test "the size limit and the delay are refused with the reason" {

@@ -1,6 +1,6 @@
 // What's typed in a field is kept however the person goes on from it, except by Escape.
 import test_tabs { BrowserTab, css, open_blank_tab, role, wait }
-import ./helpers { enter, load_of, open_with, reload_with, saved_project }
+import ./helpers { enter, load_of, open_small_project, open_with, reload_with, saved_project }
 import ./rules/fixtures { small_project, tag }
 import ./rules/sample { sample }
 import ./state/navigation { Section }
@@ -13,6 +13,16 @@ fn open_on_a_tablet() -> BrowserTab {
   tab.visit("/")
   reload_with(tab, small_project())
   tab
+}
+
+test "an entry that's left unfinished goes to its own widget, and not to the next one" {
+  tab = open_small_project()
+  tab.click("Gauge Feed")
+  tab.type("Name", "Feed water")
+  tab.click("Gauge Pressure")
+  expect saved_project(tab).screens[0].widgets.map(it => it.name)
+    == ["Pressure", "Burner", "Feed water"]
+  expect tab.value("Name") == "Pressure"
 }
 
 test "a tap on the next widget keeps the address that was typed for the last" {
