@@ -1,5 +1,8 @@
+// Widgets and alarms that are bound to tags.
 import test_tabs { BrowserTab, css, role }
-import ./helpers { enter, last_toast, open_tags, open_with, saved_project }
+import ./helpers {
+  enter, last_toast, open_bound_sample, open_tags, open_with, saved_project, saved_widget,
+}
 import ./rules/fixtures { bound_project, gauge, small_project, tag, with_tags }
 import ./rules/project { Block, Motor }
 
@@ -115,4 +118,30 @@ test "Bind matching is one step to undo, and none if nothing matches" {
   expect last_toast(tab).contains("Nothing unbound matches exactly one tag.")
   tab.click("Undo")
   expect saved_project(tab) == unbound and tab.is_disabled("Undo")
+}
+
+test "each edit that would break a tag's rules is refused, with its reason" {
+  set_time_limit(120s)
+  tab = open_bound_sample()
+  before = saved_project(tab)
+  tab.click("Panel")
+  tab.focus("Readout Rejects")
+  enter(tab, "Tag", "SafetyCount")
+  expect last_toast(tab).contains("“Rejects” at 20–21 would be in the forbidden range 16–63.")
+  tab.focus("Lamp Rinser")
+  enter(tab, "Address", "109")
+  expect last_toast(tab).contains("“Rinser” at 109 would lie partly on “Flow” (a tag) at 108–109.")
+  tab.click(role(:tab, "Tags"))
+  enter(tab, "Address of LineSpeed", "30")
+  expect last_toast(tab).contains("“Line speed” at 30 would be in the forbidden range 16–63.")
+  tab.type("Type of Estop", "16-bit integer")
+  expect last_toast(tab).contains("“Emergency stop pressed” is bound to “Estop”, and can't show")
+  tab.click("Delete LineSpeed")
+  expect last_toast(tab).contains("“Line speed” would be left without the tag")
+  expect saved_project(tab) == before
+
+  tab.click("Delete Flow")
+  tab.click("Panel")
+  enter(tab, "Address", "109")
+  expect saved_widget(tab, "Rinser").address == 109
 }

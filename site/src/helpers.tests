@@ -4,8 +4,21 @@ import test_tabs { BrowserTab, css, open_tab, role }
 import ./rules/bundle { Bundle, ScreenPlan }
 import ./rules/fixtures { small_project }
 import ./rules/project { Project, Widget }
+import ./rules/sample { sample }
 
 pub const sample_loads: List<Text> = ["46.7%", "114.8%", "41.6%"]
+
+// Five of these match something in the sample.
+pub const sample_tags: List<Text> = [
+  "Name;Address;Type;Bit;Block;Comment",
+  `FillPressure;102;float32;;;"P1; after the valve"`,
+  "LineSpeed;104;INT16;;;",
+  "ProductTemp;106;float32;;;",
+  "Flow;108;float32;;;",
+  "Estop;0;bit;0;;",
+  "SafetyCount;20;int32;;;",
+  "Capper;208;motor;;Direct starter;",
+]
 
 pub fn open_with(project: Project) -> BrowserTab {
   tab = open_tab("/")
@@ -29,6 +42,13 @@ pub fn open_empty_project() -> BrowserTab {
 pub fn open_tags(project: Project) -> BrowserTab {
   tab = open_with(project)
   tab.click(role(:tab, "Tags"))
+  tab
+}
+
+pub fn open_bound_sample() -> BrowserTab {
+  tab = open_tags(sample().project)
+  import_list(tab, sample_tags)
+  tab.click("Bind matching")
   tab
 }
 
@@ -60,6 +80,11 @@ pub fn saved_widget(tab: BrowserTab, name: Str) -> Widget {
 // A tab that's frozen, or in the back/forward cache, doesn't hear of another's saves.
 pub fn save_unheard(tab: BrowserTab, project: Project) {
   tab.store(:unsent, "project", json.encode(project), is_heard: false)
+}
+
+pub fn switch_hidden(tab: BrowserTab, widget: Str) {
+  tab.click(widget)
+  tab.click(role(:switch, "Hidden"))
 }
 
 // The preview has to be running.

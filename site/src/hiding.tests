@@ -1,20 +1,14 @@
-// The cases that the owner gave for hidden widgets, and then what those leave out.
+// Hidden widgets.
 import json
 import test_tabs { BrowserTab, css, open_tab, role, wait }
 import ./helpers {
   choose_file, enter, exported, exported_plans, forbid, last_toast, load_of, loads_in,
-  open_small_project, open_tags, open_with, save_unheard, saved_project, trip_or_clear,
+  open_small_project, open_tags, saved_project, switch_hidden, trip_or_clear,
 }
 import ./rules/bundle { PlannedRequest }
-import ./rules/fixtures { small_project }
 import ./rules/sample { sample }
 
 with test_tabs
-
-fn switch_hidden(tab: BrowserTab, widget: Str) {
-  tab.click(widget)
-  tab.click(role(:switch, "Hidden"))
-}
 
 fn open_hiding(screen: Str, widgets: [Str]) -> BrowserTab {
   tab = open_tab("/")
@@ -33,6 +27,8 @@ fn reads_of(tab: BrowserTab, screen_index: Size, words: [Int]) -> List<Text> {
   requests_with(tab, screen_index, words)
     .map(it => "{it.first_word}–{it.first_word + it.words - 1} every {it.every_ms}")
 }
+
+// What a hidden widget costs.
 
 test "hiding two widgets makes Conveyors fresh, and each is one step to undo" {
   tab = open_hiding("Conveyors", ["Lamp Bottles at infeed"])
@@ -56,6 +52,21 @@ test "a word whose lamps are all hidden is read only for another screen's" {
   expect reads_of(tab, 0, [121]) == ["120–121 every 1000"]
 }
 
+test "a hidden motor's fault still reaches the banner, whichever screen is open" {
+  tab = open_small_project()
+  tab.click("Open Pumps")
+  switch_hidden(tab, "Motor Pump")
+  expect tab.is_visible("Its alarms are still read, on every screen.")
+  expect loads_in(tab) == ["13.1%", "3.8%"]
+  tab.click(each("Open Pumps", "Open Boiler"))
+  tab.click("Preview")
+  trip_or_clear(tab, "Pump: Fault")
+  wait(1s)
+  expect tab.texts(css(".banner")) == ["Pump: Fault"] and tab.count(css(".motor-name")) == 0
+}
+
+// How it's drawn.
+
 test "a hidden gauge is left out of the preview, marked in the editor, and comes back as it was" {
   tab = open_tab("/")
   untouched = exported(tab)
@@ -74,6 +85,55 @@ test "a hidden gauge is left out of the preview, marked in the editor, and comes
   expect tab.attribute("Gauge Fill pressure", "aria-description") == "Hidden"
   switch_hidden(tab, "Gauge Fill pressure")
   expect exported(tab) == untouched and tab.count(css(".dimmed, .hidden-mark")) == 0
+}
+
+test "every kind of widget can be hidden, and then shows no made-up value and isn't previewed" {
+  set_time_limit(120s)
+  widgets = sample().project.screens[0].widgets
+  tab = open_tab("/")
+  expect tab.count(css(".bulb.on")) > 0 and tab.count(css(".bit.on")) > 0
+  for widget in widgets { switch_hidden(tab, "{widget.content.label()} {widget.name}") }
+  expect tab.count(css(".hidden-mark")) == 12 and tab.texts(css(".share-name")) == ["Alarms"]
+  expect tab.texts(css(".figure, .amount")).map(it => it.starts_with("– – –"))
+    == List.filled(11, true)
+  expect tab.count(css(".bulb.on, .bit.on, .cost")) == 0
+  expect tab.attribute(css("polyline"), "points") == ""
+  tab.click("Preview")
+  expect tab.count(css("#field > *")) == 0
+}
+
+// A style sheet reaches only its own file's tags, so the class alone doesn't show that it applies.
+test "the dimmed style takes a gauge's needle away" {
+  tab = open_small_project()
+  switch_hidden(tab, "Gauge Feed")
+  expect tab.bounding_boxes(css(".needle")).count(it => it.height > 0.0) == 1
+}
+
+test "a widget can be hidden and shown while the preview runs" {
+  tab = open_small_project()
+  tab.click("Gauge Feed")
+  tab.click("Preview")
+  tab.click(role(:switch, "Hidden"))
+  expect tab.texts(css(".running .name")) == ["Pressure"]
+  wait(5s)
+  tab.press("ctrl+z")
+  wait(500ms)
+  expect tab.texts(css(".running .name")) == ["Pressure", "Feed"] and tab.count(css(".stale")) == 0
+  expect not tab.has_text(css("#field"), "– – –")
+}
+
+// How it's edited.
+
+test "a hidden widget can be moved, edited and deleted" {
+  tab = open_small_project()
+  switch_hidden(tab, "Gauge Feed")
+  enter(tab, "Address", "300")
+  tab.focus("Gauge Feed")
+  tab.press("down")
+  feed = saved_project(tab).screens[0].widgets[2]
+  expect (feed.is_hidden, feed.address, feed.frame.y) == (true, 300, 1)
+  tab.click("Delete")
+  expect saved_project(tab).screens[0].widgets.map(it => it.name) == ["Pressure", "Burner"]
 }
 
 test "a hidden gauge keeps its words" {
@@ -113,6 +173,8 @@ test "a hidden gauge follows its tag, and counts as a user" {
   expect reads_of(tab, 0, [130]) == ["130–131 every 250"] and load_of(tab) == "56.6%"
 }
 
+// How it's saved and exported.
+
 test "a duplicate is hidden too, and both last through a reload" {
   tab = open_hiding("Pasteurizer", ["Gauge Steam pressure"])
   expect load_of(tab) == "29.8%"
@@ -139,77 +201,4 @@ test "the export has a hidden gauge in its layout and not in its plan, and opens
   other.click("Replace")
   other.click("Open Pasteurizer")
   expect other.texts(css(".dimmed .name")) == ["Steam pressure"] and load_of(other) == "29.8%"
-}
-
-test "every kind of widget can be hidden, and then shows no made-up value and isn't previewed" {
-  set_time_limit(120s)
-  widgets = sample().project.screens[0].widgets
-  tab = open_tab("/")
-  expect tab.count(css(".bulb.on")) > 0 and tab.count(css(".bit.on")) > 0
-  for widget in widgets { switch_hidden(tab, "{widget.content.label()} {widget.name}") }
-  expect tab.count(css(".hidden-mark")) == 12 and tab.texts(css(".share-name")) == ["Alarms"]
-  expect tab.texts(css(".figure, .amount")).map(it => it.starts_with("– – –"))
-    == List.filled(11, true)
-  expect tab.count(css(".bulb.on, .bit.on, .cost")) == 0
-  expect tab.attribute(css("polyline"), "points") == ""
-  tab.click("Preview")
-  expect tab.count(css("#field > *")) == 0
-}
-
-test "a hidden widget can be moved, edited and deleted" {
-  tab = open_small_project()
-  switch_hidden(tab, "Gauge Feed")
-  enter(tab, "Address", "300")
-  tab.focus("Gauge Feed")
-  tab.press("down")
-  feed = saved_project(tab).screens[0].widgets[2]
-  expect (feed.is_hidden, feed.address, feed.frame.y) == (true, 300, 1)
-  tab.click("Delete")
-  expect saved_project(tab).screens[0].widgets.map(it => it.name) == ["Pressure", "Burner"]
-}
-
-test "a widget can be hidden and shown while the preview runs" {
-  tab = open_small_project()
-  tab.click("Gauge Feed")
-  tab.click("Preview")
-  tab.click(role(:switch, "Hidden"))
-  expect tab.texts(css(".running .name")) == ["Pressure"]
-  wait(5s)
-  tab.press("ctrl+z")
-  wait(500ms)
-  expect tab.texts(css(".running .name")) == ["Pressure", "Feed"] and tab.count(css(".stale")) == 0
-  expect not tab.has_text(css("#field"), "– – –")
-}
-
-test "a hidden motor's fault still reaches the banner, whichever screen is open" {
-  tab = open_small_project()
-  tab.click("Open Pumps")
-  switch_hidden(tab, "Motor Pump")
-  expect tab.is_visible("Its alarms are still read, on every screen.")
-  expect loads_in(tab) == ["13.1%", "3.8%"]
-  tab.click(each("Open Pumps", "Open Boiler"))
-  tab.click("Preview")
-  trip_or_clear(tab, "Pump: Fault")
-  wait(1s)
-  expect tab.texts(css(".banner")) == ["Pump: Fault"] and tab.count(css(".motor-name")) == 0
-}
-
-test "in a tab that has missed another's change, the switch goes back and then works" {
-  var project = small_project()
-  project.screens[0].widgets[2].is_hidden = true
-  tab = open_with(project)
-  project.name = "Rig B"
-  save_unheard(tab, project)
-  switch_hidden(tab, "Gauge Feed")
-  expect tab.is_checked(role(:switch, "Hidden")) and saved_project(tab) == project
-  switch_hidden(tab, "Gauge Feed")
-  expect saved_project(tab).name == "Rig B"
-    and saved_project(tab).screens == small_project().screens
-}
-
-// A style sheet reaches only its own file's tags, so the class alone doesn't show that it applies.
-test "the dimmed style takes a gauge's needle away" {
-  tab = open_small_project()
-  switch_hidden(tab, "Gauge Feed")
-  expect tab.bounding_boxes(css(".needle")).count(it => it.height > 0.0) == 1
 }

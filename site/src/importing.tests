@@ -1,26 +1,15 @@
-// The cases that the owner gave for tags. Most begin where the first one ends.
+// Importing and downloading the list of tags.
 import json
 import test_tabs { BrowserTab, css, open_tab, role }
 import ./helpers {
   choose_bytes, choose_file, choose_list, enter, exported, exported_plans, import_list, last_toast,
-  loads_in, open_tags, sample_loads, saved_project, saved_widget,
+  loads_in, open_bound_sample, open_tags, sample_loads, sample_tags, saved_project, saved_widget,
 }
 import ./rules/bindings { readers_in }
 import ./rules/project { Quantity }
 import ./rules/sample { sample }
 
 with test_tabs
-
-const first_list: List<Text> = [
-  "Name;Address;Type;Bit;Block;Comment",
-  `FillPressure;102;float32;;;"P1; after the valve"`,
-  "LineSpeed;104;INT16;;;",
-  "ProductTemp;106;float32;;;",
-  "Flow;108;float32;;;",
-  "Estop;0;bit;0;;",
-  "SafetyCount;20;int32;;;",
-  "Capper;208;motor;;Direct starter;",
-]
 
 const moved_alarms: List<Text> = [
   "name;address;type;bit;block",
@@ -31,17 +20,12 @@ const moved_alarms: List<Text> = [
 // Added, changed, unchanged and missing.
 fn counts_in(tab: BrowserTab) -> Text { tab.texts(css("dialog dd")).join(" ") }
 
-fn open_bound_sample() -> BrowserTab {
-  tab = open_tags(sample().project)
-  import_list(tab, first_list)
-  tab.click("Bind matching")
-  tab
-}
+// A list that's accepted.
 
 test "seven tags are added to the sample, and five things then match" {
   tab = open_tags(sample().project)
   expect tab.is_visible("There are no tags yet.")
-  choose_list(tab, first_list)
+  choose_list(tab, sample_tags)
   expect counts_in(tab) == "7 0 0 0"
   tab.click("Apply")
   expect loads_in(tab) == sample_loads and tab.count(css("dialog")) == 0
@@ -96,6 +80,26 @@ test "the summary has each screen's load before and after, and moved alarms reac
   }
 }
 
+test "an import that's waiting doesn't erase what another tab does meanwhile" {
+  set_time_limit(120s)
+  tab = open_bound_sample()
+  choose_list(tab, moved_alarms)
+  var newer = saved_project(tab)
+  _ = newer.screens.pop()
+  is_heard = each(true, false)
+  tab.store(:unsent, "project", json.encode(newer), is_heard: is_heard)
+  if not is_heard {
+    tab.click("Apply")
+    expect saved_project(tab) == newer
+  }
+
+  expect tab.count(css("dialog td")) == 6
+  tab.click("Apply")
+  expect saved_project(tab).screens.size == 2 and saved_project(tab).alarms[0].address == 500
+}
+
+// A list that's refused.
+
 test "a refusal lists each bad row, and nothing is imported" {
   set_time_limit(120s)
   tab = open_bound_sample()
@@ -137,30 +141,23 @@ test "a row that has slipped beyond the header is refused, but one with only a c
   expect saved_project(tab).tags.map(it => it.name) == ["Level"]
 }
 
-test "each edit that would break a tag's rules is refused, with its reason" {
-  set_time_limit(120s)
-  tab = open_bound_sample()
-  before = saved_project(tab)
-  tab.click("Panel")
-  tab.focus("Readout Rejects")
-  enter(tab, "Tag", "SafetyCount")
-  expect last_toast(tab).contains("“Rejects” at 20–21 would be in the forbidden range 16–63.")
-  tab.focus("Lamp Rinser")
-  enter(tab, "Address", "109")
-  expect last_toast(tab).contains("“Rinser” at 109 would lie partly on “Flow” (a tag) at 108–109.")
-  tab.click(role(:tab, "Tags"))
-  enter(tab, "Address of LineSpeed", "30")
-  expect last_toast(tab).contains("“Line speed” at 30 would be in the forbidden range 16–63.")
-  tab.type("Type of Estop", "16-bit integer")
-  expect last_toast(tab).contains("“Emergency stop pressed” is bound to “Estop”, and can't show")
-  tab.click("Delete LineSpeed")
-  expect last_toast(tab).contains("“Line speed” would be left without the tag")
-  expect saved_project(tab) == before
+// The largest list, and one that the page wrote.
 
-  tab.click("Delete Flow")
-  tab.click("Panel")
-  enter(tab, "Address", "109")
-  expect saved_widget(tab, "Rinser").address == 109
+// test/edit_speed.py times a rename among these tags.
+test "2,000 tags change no load, can be searched, and leave no room for another" {
+  set_time_limit(180s)
+  tab = open_tags(sample().project)
+  choose_list(tab, ["name,address,type"] + List.filled_by(2000, i => "T{i},{2000 + i},int16"))
+  expect counts_in(tab) == "2,000 0 0 0"
+  tab.click("Apply")
+  expect loads_in(tab) == sample_loads
+  tab.type("Search tags", "t199")
+  expect tab.count(css(".tags .users")) == 11
+  tab.type("Tag name", "One more")
+  enter(tab, "Tag address", "1999")
+  expect last_toast(tab).contains("A project holds 2,000 tags at most.")
+  choose_list(tab, ["name,address,type", "One more,1999,int16"])
+  expect tab.texts(css("dialog .alert")) == ["A project holds 2,000 tags at most."]
 }
 
 test "the downloaded list and the export both open again, unless a binding disagrees" {
@@ -181,39 +178,4 @@ test "the downloaded list and the export both open again, unless a binding disag
   choose_file(other, text)
   other.click("Replace")
   expect saved_project(other) == saved_project(tab)
-}
-
-// test/edit_speed.py times a rename among these tags.
-test "2,000 tags change no load, can be searched, and leave no room for another" {
-  set_time_limit(180s)
-  tab = open_tags(sample().project)
-  choose_list(tab, ["name,address,type"] + List.filled_by(2000, i => "T{i},{2000 + i},int16"))
-  expect counts_in(tab) == "2,000 0 0 0"
-  tab.click("Apply")
-  expect loads_in(tab) == sample_loads
-  tab.type("Search tags", "t199")
-  expect tab.count(css(".tags .users")) == 11
-  tab.type("Tag name", "One more")
-  enter(tab, "Tag address", "1999")
-  expect last_toast(tab).contains("A project holds 2,000 tags at most.")
-  choose_list(tab, ["name,address,type", "One more,1999,int16"])
-  expect tab.texts(css("dialog .alert")) == ["A project holds 2,000 tags at most."]
-}
-
-test "an import that's waiting doesn't erase what another tab does meanwhile" {
-  set_time_limit(120s)
-  tab = open_bound_sample()
-  choose_list(tab, moved_alarms)
-  var newer = saved_project(tab)
-  _ = newer.screens.pop()
-  is_heard = each(true, false)
-  tab.store(:unsent, "project", json.encode(newer), is_heard: is_heard)
-  if not is_heard {
-    tab.click("Apply")
-    expect saved_project(tab) == newer
-  }
-
-  expect tab.count(css("dialog td")) == 6
-  tab.click("Apply")
-  expect saved_project(tab).screens.size == 2 and saved_project(tab).alarms[0].address == 500
 }

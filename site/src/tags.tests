@@ -1,3 +1,4 @@
+// Adding, editing and deleting tags by hand.
 import test_tabs { BrowserTab, css }
 import ./helpers { enter, last_toast, loads_in, open_tags, saved_project }
 import ./rules/fixtures { drive_type, small_project, tag, with_tags }

@@ -1,6 +1,9 @@
 // One project in two tabs, which may miss each other's saves.
-import test_tabs { css, open_tab }
-import ./helpers { last_toast, load_of, open_small_project, save_unheard, saved_project }
+import test_tabs { css, open_tab, role }
+import ./helpers {
+  last_toast, load_of, open_small_project, open_with, save_unheard, saved_project, switch_hidden,
+}
+import ./rules/fixtures { small_project }
 
 with test_tabs
 
@@ -39,4 +42,17 @@ test "no kind of save is made over unseen changes, and the tab then catches up" 
   expect tab.is_disabled("Undo") and tab.is_disabled("Redo")
   tab.click("Add a screen")
   expect saved_project(tab).screens[..2] == newer.screens and saved_project(tab).screens.size == 3
+}
+
+test "in a tab that has missed another's change, the Hidden switch goes back and then works" {
+  var project = small_project()
+  project.screens[0].widgets[2].is_hidden = true
+  tab = open_with(project)
+  project.name = "Rig B"
+  save_unheard(tab, project)
+  switch_hidden(tab, "Gauge Feed")
+  expect tab.is_checked(role(:switch, "Hidden")) and saved_project(tab) == project
+  switch_hidden(tab, "Gauge Feed")
+  expect saved_project(tab).name == "Rig B"
+    and saved_project(tab).screens == small_project().screens
 }
