@@ -25,18 +25,21 @@ pub fn read_name(typed: Str) -> Text fails BadEntry {
   name
 }
 
-// T is an Int with a range, such as Bit.
-pub fn read_whole<T: fields.Fields + Owned + wrapper of Int>(typed: Str, decimal_mark: Str) -> T
-    fails BadEntry {
-  number = whole_number(typed, decimal_mark)
-    else fail BadEntry { reason: "This field takes a whole number from {range_of<T>}." }
-  built<Entry<T>>([("number", "{number}")]).number
+// An Int with a range, such as Bit. Its ends are read from the type's own `where`.
+pub trait Ranged: fields.Fields + Owned reads { ends() -> (Int, Int) uses nothing }
+
+every wrapper of Int is Ranged {
+  fn ends() -> (Int, Int) {
+    range = Self.facts.rules[0].range else panic("its rule is a range")
+    (range.low?.whole else panic("it has a least"), range.high?.whole else panic("it has a most"))
+  }
 }
 
-// Such as "0 to 15". It's worked out during the build, which fails for a type that has no range.
-const range_of<T: wrapper of Int>: Text = {
-  range = T.facts.rules[0].range else panic("its rule is a range")
-  "{range.low?.whole else panic("it has a least")} to {range.high?.whole else panic("it has a most")}"
+pub fn read_whole<T: Ranged>(typed: Str, decimal_mark: Str) -> T fails BadEntry {
+  (least, most) = T.ends()
+  number = whole_number(typed, decimal_mark)
+    else fail BadEntry { reason: "This field takes a whole number from {least} to {most}." }
+  built<Entry<T>>([("number", "{number}")]).number
 }
 
 // A thousand may be written as in the person's language, with the mark that isn't its decimal one.

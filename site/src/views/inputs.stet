@@ -1,8 +1,7 @@
 // Fields that several forms share. Each shows what's in the project, so an entry that's refused
 // goes back to what it was.
-import fields
 import locale
-import ../rules/entry { read_bound, read_name, read_whole, with_scale }
+import ../rules/entry { Ranged, read_bound, read_name, read_whole, with_scale }
 import ../rules/project { Bound, Format, Quantity, bound_text }
 import ../rules/rate { Rate }
 import ../state/workspace
@@ -15,16 +14,10 @@ pub view NameInput(name: Text, longest: Int? = 40, on.rename: Text, ...input) {
   <input maxlength={longest} autocomplete="off" value={name} on.change={finish(value)} .../>
 }
 
-pub fn read_number<T: fields.Fields + Owned + wrapper of Int>(typed: Str) -> T {
-  read_whole<T>(typed, locale.decimal_mark())
-}
+pub fn read_number<T: Ranged>(typed: Str) -> T { read_whole<T>(typed, locale.decimal_mark()) }
 
 // The field takes any text, since one that's tied to a number could only say "This isn't valid."
-pub view NumberInput<T: fields.Fields + Shown + Copy + Owned + wrapper of Int>(
-  number: T,
-  on.enter: T,
-  ...input,
-) {
+pub view NumberInput<T: Ranged + Shown + Copy>(number: T, on.enter: T, ...input) {
   fn finish(typed: Str) {
     on.enter(read_number<T>(typed) catch refusal { return workspace.refuse(refusal.reason) })
   }
