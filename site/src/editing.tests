@@ -1,7 +1,8 @@
 // Edits to a widget, and what they do to the loads.
-import test_tabs { css, open_tab }
+import test_tabs { css, open_tab, wait }
 import ./helpers {
-  enter, last_toast, load_of, loads_in, open_small_project, open_with, sample_loads, saved_project,
+  enter, exported_plans, last_toast, load_of, loads_in, open_small_project, open_with, sample_loads,
+  saved_project,
 }
 import ./rules/fixtures { widget }
 import ./rules/link { Link }
@@ -32,9 +33,13 @@ test "slowing a costly block saves what was promised" {
 
 // This is README.md's example.
 test "following two offers makes the sample's overloaded screen fresh" {
+  set_time_limit(120s)
   tab = open_tab("/")
   tab.click("Open Conveyors")
   expect load_of(tab) == "114.8%" and tab.texts(css(".headline .badge")) == ["Overloaded"]
+  tab.click("Preview")
+  wait(3s)
+  expect tab.count(css(".stale")) > 0
   for (widget, offer, load, verdict) in [
     ("Infeed", "Slow to 250 ms and save 28.1%", "86.7%", "Tight"),
     ("Belt tension", "Slow to 250 ms and save 17.7%", "69.1%", "Fresh"),
@@ -44,6 +49,11 @@ test "following two offers makes the sample's overloaded screen fresh" {
     tab.click(link)
     expect load_of(tab) == load and tab.texts(css(".headline .badge")) == [verdict]
   }
+
+  wait(3s)
+  expect tab.count(css(".stale")) == 0
+  expect exported_plans(tab).map(it => it.load) == ["46.7%", "69.1%", "41.6%"]
+  expect tab.downloads()[0].name == "bottling-line-3.json"
 }
 
 test "a lamp's color lasts through a reload, and changes no load" {
