@@ -3,7 +3,7 @@
 // leaving its field, and `drop` loses one by replacing its field.
 //
 // Escape in a widget's settings always reaches `drop`, on any page and during the preview, and
-// nothing else drops an entry. In the editor the same press then goes on to the "Select nothing"
+// that's what drops the entry. In the editor the same press then goes on to the "Select nothing"
 // command, unless a tooltip or the list of tags has taken it.
 import browser
 
